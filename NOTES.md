@@ -1,0 +1,19 @@
+# Notes
+
+## Open questions
+- **Which pages does a damaged outline reach?** Nobody can tell past the break. So while the file
+  has a damaged outline, no page counts as free, and changes go to the end of the file. Reuse starts
+  again once every damaged outline has been replaced or deleted.
+- **What is a point?** The spec doesn't say. Here it's two decimal numbers with up to six places,
+  which is enough for 1/64 inch, in whatever unit the shop uses. A number with more places is
+  refused, not rounded. Whether the points make a shape that can be cut isn't checked.
+
+## Rules that must always hold
+1. I get back exactly the points that I saved, and changing one outline never changes another.
+2. If the program is killed or the power fails during a change, I have the old outline or the whole
+   new one. Once a command has said that it's done, the change stays.
+3. A damaged outline, such as one whose chain loops or points outside the file, is refused. The
+   program doesn't hang, and I never get part of a shape.
+4. A page that a stored outline reaches is never treated as free.
+5. Pages that a replacement, a deletion or a crash left behind are used again before the file grows.
+6. Commands that run at the same time act as if one ran after the other.
