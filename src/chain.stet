@@ -1,0 +1,102 @@
+// A chain stores bytes of any length in pages that each point to the next.
+import bytes { Bytes }
+import crc
+import io
+import ./page { Page, end_of_chain }
+import ./page_file { first_chain_page, next_in, read_page, write_page }
+
+// Where a chain starts, and what it should hold. The size and the checksum expose a chain of sound
+// pages that isn't the one that was written, as when a pointer strays into another chain.
+pub data Chain { first: u32, size: Size, checksum: u32 }
+
+pub Chain is Bytes { is_saved = true }
+
+pub data Contents { pages: List<u32>, payload: List<u8> }
+
+pub type Damage = outside(u32) | loops(u32) | corrupt_page(u32) | wrong_contents
+
+pub Damage is Shown {
+  fn text(self) -> LogLine {
+    match self {
+      :outside(number) => "its chain points to page {number}, outside the file's data pages"
+      :loops(number) => "its chain loops back to page {number}"
+      :corrupt_page(number) => "page {number} is corrupt"
+      :wrong_contents => "its chain doesn't hold what was saved"
+    }
+  }
+}
+
+// Even an empty payload has a page, so that every chain has a first one.
+pub fn pages_needed(payload_size: Size) -> Size { max(payload_size.ceil_div(page.capacity), 1) }
+
+// Writes the payload to these pages, in this order. It doesn't sync them.
+pub fn write(file: io.File, pages: [u32], payload: [u8]) -> Chain {
+  require pages.size == pages_needed(payload.size)
+  claim before write_page(_, number, _) { pages.has(number) }
+
+  for index, number in pages {
+    start = index * page.capacity
+    part = copy payload[start..min(start + page.capacity, payload.size)]
+    write_page(file, number, Page { next: pages.get(index + 1) else end_of_chain, payload: part })
+  }
+
+  Chain { first: pages[0], size: payload.size, checksum: crc.crc32c(0, payload) }
+}
+
+// Reads a whole chain from a file of `page_count` pages, or fails with what's wrong with it.
+pub fn read(file: io.File, page_count: u32, chain: Chain) -> Contents {
+  claim never uses files except [files.read]
+
+  // No damage keeps it going for longer than it takes to read the file once.
+  claim read_page.calls.size <= page_count
+
+  // It succeeds only if the pointers in the file lead to an end without leaving the file.
+  claim every contents: List<u8> {
+    if succeeds and io.holds(file.name, contents) { is_whole(contents, chain.first, result.pages) }
+  }
+
+  claim if succeeds {
+    every number in result.pages { first_chain_page <= number < page_count }
+  }
+
+  claim if succeeds {
+    result.payload.size == chain.size and crc.crc32c(0, result.payload) == chain.checksum
+  }
+
+  var pages = List<u32>(), payload = List<u8>()
+  var is_visited = Set<u32>(), number = chain.first
+  loop {
+    invariant read_page.calls.size == pages.size and is_visited.keys() == pages
+    invariant every visited in pages { first_chain_page <= visited < page_count }
+    invariant if pages.is_empty() { number == chain.first } else { pages[0] == chain.first }
+    invariant every contents: List<u8> {
+      if io.holds(file.name, contents) { is_linked(contents, pages, number) }
+    }
+
+    if not (first_chain_page <= number < page_count) { fail Damage.outside(number) }
+    if not is_visited.add(number) { fail Damage.loops(number) }
+    proof pigeonhole_in_range(is_visited.keys(), visited => Int(visited), 0, page_count)
+    found = read_page(file, number) else fail Damage.corrupt_page(number)
+    pages.push(number)
+    payload.extend(found.payload)
+    if found.next == end_of_chain { break }
+    number = found.next
+  }
+
+  if payload.size != chain.size or crc.crc32c(0, payload) != chain.checksum {
+    fail Damage.wrong_contents
+  }
+
+  Contents { pages, payload }
+}
+
+// Whether `pages` starts at `first`, each points to the one after it, and the last ends the chain.
+pub spec fn is_whole(contents: [u8], first: u32, pages: [u32]) -> Bool {
+  pages.size > 0 and pages[0] == first and is_linked(contents, pages, end_of_chain)
+}
+
+spec fn is_linked(contents: [u8], pages: [u32], after_last: u32) -> Bool {
+  every i in 0..pages.size {
+    next_in(contents, pages[i]) == if i + 1 < pages.size { pages[i + 1] } else { after_last }
+  }
+}

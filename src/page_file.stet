@@ -1,0 +1,29 @@
+// An open file, seen as numbered pages. The first two hold the header, and the rest hold chains.
+import io
+import ./page { Page }
+
+pub const first_chain_page: u32 = 2
+
+// The size of a file with this many pages, which is also where the page with this number starts.
+pub fn offset_of(number: u32) -> Size { Int(number) * page.size }
+
+// Returns none if the page is corrupt, or the file ends before it does.
+pub fn read_page(file: io.File, number: u32) -> Page? {
+  claim never uses files except [files.read]
+  claim every contents: List<u8> {
+    if succeeds and io.holds(file.name, contents) and result is some(found) {
+      found.next == next_in(contents, number)
+    }
+  }
+
+  page.decode(number, try file.read_exact(offset_of(number), page.size))
+}
+
+pub fn write_page(file: io.File, number: u32, content: Page) {
+  file.write_at(offset_of(number), page.encode(number, content))
+}
+
+// The pointer that a page has in a file with these contents, whether or not the page is sound.
+pub spec fn next_in(contents: [u8], number: u32) -> u32 {
+  contents.le32(Int(number) * page.size + page.next_offset) else page.end_of_chain
+}
