@@ -1,0 +1,18 @@
+fn printed(outline: Outline) -> Text { outline.points.map(point => point.line()).join("") }
+
+test "what's printed parses to the same points" (outline: Outline) {
+  expect parse(printed(outline)) == outline
+}
+
+test "spacing, line ends and padding zeros don't matter" {
+  expect printed(parse("\u{feff}0 0\r\n\n  100.50\t-3 \n0.015625 1200"))
+    == "0 0\n100.5 -3\n0.015625 1200\n"
+}
+
+test "a line that isn't a point is refused, and nothing is rounded" {
+  line = each("1", "1 2 3", "1,2", "a 2", "1 0.0000001", "1 nan", "1 9300000000000")
+  expect parse("0 0\n\n{line}\n") fails ParseError.bad_point(3)
+  expect parse([0xff, ' ', '1']) fails ParseError.bad_point(1)
+}
+
+test "an outline needs a point" { expect parse(each("", " \n\n")) fails ParseError.no_points }
