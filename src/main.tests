@@ -1,0 +1,66 @@
+// These tests run the real main on a simulated machine.
+import server/scenarios { CommandResult, read_file, run_command, write_file }
+
+const triangle = "0 0\n600 0\n300.5 -450.25\n"
+
+// The text of an outline. 400 points take one page, 700 take two, and 1,200 take three.
+fn curve(points: Int, seed: Int = 0) -> Text {
+  List.filled_by(points, i => "{1000 + i} {1000 + seed}.5\n").join("")
+}
+
+fn succeed(arguments: Str, input: Str = "") {
+  expect run_command(arguments, input: input) == CommandResult {}
+}
+
+fn expect_output(arguments: Str, stdout: Str) {
+  expect run_command(arguments) == CommandResult { stdout }
+}
+
+fn expect_failure(arguments: Str, exit_code: Int, message: Str, input: Str = "") {
+  expect run_command(arguments, input: input)
+    == CommandResult { exit_code, stderr: "panes: {message}\n" }
+}
+
+// Runs a test's commands on a machine with an empty template file named shop.
+fn with_shop(scene: fn()) {
+  scenarios.run(main, autostart: false, () => {
+    succeed("create shop")
+    scene()
+  })
+}
+
+test "short and long outlines come back as they were saved" with scenarios {
+  with_shop(() => {
+    expect_output("list shop", "")
+    succeed("save shop gable", triangle)
+    succeed("save shop arch", curve(1200))
+    expect_output("fetch shop gable", triangle)
+    expect_output("fetch shop arch", curve(1200))
+    expect_output("list shop", "arch\ngable\n")
+  })
+}
+
+test "a mistake is refused, and changes nothing" with scenarios {
+  with_shop(() => {
+    succeed("save shop gable", triangle)
+    expect_failure("save shop gable", 1, "there's already an outline named gable", curve(3))
+    expect_failure("save shop arch", 1, "the outline has no points")
+    expect_failure("fetch shop arch", 1, "there's no outline named arch")
+    expect_failure("create shop", 4, "\"shop\": it already exists")
+    expect_failure("save shpo arch", 4, "\"shpo\": no such file or folder", triangle)
+    expect run_command("save shop ''", input: triangle).exit_code == 2
+    expect run_command("save shop 'a\nb'", input: triangle).exit_code == 2
+    expect_output("list shop", "gable\n")
+    expect_output("fetch shop gable", triangle)
+  })
+}
+
+test "a file of another kind is left alone" with scenarios {
+  with_shop(() => {
+    text = curve(each(0, 2000))
+    write_file("notes", text)
+    message = "this isn't a template file, or both copies of its header are corrupt"
+    expect_failure("save notes gable", 3, message, triangle)
+    expect read_file("notes") == text
+  })
+}

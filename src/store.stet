@@ -1,0 +1,115 @@
+// The storage engine. The header points to the catalog, which points to each outline's chain.
+//
+// Nothing that the header reaches is ever overwritten. A change writes new chains to other pages,
+// syncs them, and only then replaces the header.
+import bytes { Bytes }
+import io
+import ./chain { Chain, Damage }
+import ./header { Header }
+import ./outline { Outline }
+import ./page
+
+pub type Name = Text
+  where not it.is_empty() and not it.chars.any(c => c.is_unsafe_to_print()),
+    "can't be empty or have control characters"
+
+data Catalog { chains: Map<Name, Chain> = Map() }
+
+Catalog is Bytes { is_saved = true }
+
+// Why a sound file can't do what was asked.
+pub type Refusal = missing(Name) | exists(Name)
+
+pub Refusal is Shown {
+  fn text(self) -> LogLine {
+    match self {
+      :missing(name) => "there's no outline named {name}"
+      :exists(name) => "there's already an outline named {name}"
+    }
+  }
+}
+
+pub type Damaged = header | catalog(Damage) | outline(Name, Damage)
+
+pub Damaged is Shown {
+  fn text(self) -> LogLine {
+    match self {
+      :header => "this isn't a template file, or both copies of its header are corrupt"
+      :catalog(damage) => "the catalog is damaged: {damage}"
+      :outline(name, damage) => "the outline {name} is damaged: {damage}"
+    }
+  }
+}
+
+// A template file as of its last commit. It holds a lock until it's dropped, so that stays true.
+pub type Store { file: io.File, copies: header.Copies, page_count: u32, catalog: Catalog }
+
+// Makes a file with no outlines, unless the path is taken.
+pub fn create(path: Path) { io.save_new(path, header.new_file()) }
+
+pub fn open(path: Path) -> Store {
+  file = io.open(path)
+  file.lock(shared: true)
+  load(file)
+}
+
+pub fn Store.names(self) -> List<Name> { @catalog.chains.keys().sorted() }
+
+pub fn Store.fetch(self, name: Name) -> Outline {
+  stored = @catalog.chains.get(name) else fail Refusal.missing(name)
+  contents = chain.read(@file, @page_count, stored) catch Damage(damage) {
+    fail Damaged.outline(name, damage)
+  }
+
+  outline.decode(contents.payload) else fail Damaged.outline(name, :wrong_contents)
+}
+
+// Stores an outline under a name that isn't in use.
+pub fn save(path: Path, name: Name, shape: Outline) {
+  store = open_to_change(path)
+  if store.catalog.chains.has(name) { fail Refusal.exists(name) }
+  store.commit(name, shape)
+}
+
+fn open_to_change(path: Path) -> Store {
+  file = io.open_to_write(path, create: false)
+  file.lock()
+
+  // The run that created the file may have been killed before its name was safe.
+  io.sync_parent(path)
+  load(file)
+}
+
+fn load(take file: io.File) -> Store {
+  copies = header.read(file) else fail Damaged.header
+  current = copies.current()
+
+  // A file that was cut short has fewer pages than its header says.
+  page_count = u32(min(Int(current.page_count), file.size() / page.size))
+  root = current.catalog else return Store { file, copies, page_count, catalog: Catalog {} }
+  contents = chain.read(file, page_count, root) catch Damage(damage) {
+    fail Damaged.catalog(damage)
+  }
+
+  catalog = bytes.try_decode<Catalog>(contents.payload) else fail Damaged.catalog(:wrong_contents)
+
+  Store { file, copies, page_count, catalog }
+}
+
+// It takes the store because that's out of date afterward, even if the change fails.
+fn Store.commit(take self, name: Name, shape: Outline) {
+  @copies.settle(@file)
+
+  var page_count = @page_count, catalog = copy @catalog
+  catalog.chains[name] = write_chain(@file, edit page_count, shape.encode())
+  root = write_chain(@file, edit page_count, bytes.encode(catalog))
+  @file.sync()
+
+  header.publish(@file, Header { page_count, catalog: root })
+}
+
+fn write_chain(file: io.File, edit page_count: u32, payload: [u8]) -> Chain {
+  first = page_count
+  page_count = u32.of(first + chain.pages_needed(payload.size)) else fail file.error(:too_large)
+  chain.write(file, List.filled_by(page_count - first, i => u32(first + i)), payload)
+}
