@@ -13,8 +13,8 @@ const primary_page: u32 = 0
 const backup_page: u32 = 1
 const magic = "pane templates 1\n"
 
-// Whatever lies past `page_count` pages was stranded by a change that didn't finish. A file with no
-// outlines has no catalog.
+// Whatever lies past `page_count` pages was stranded by a change that didn't finish. A new file has
+// no catalog.
 pub data Header { page_count: u32, catalog: Chain? } where page_count >= first_chain_page
 
 pub Header is Bytes { is_saved = true }

@@ -10,10 +10,12 @@ const exit_io_error: u8 = 4
 
 // Keeps cutting templates for glass panes. An outline has one point on each line, as "X Y".
 type Command =
-  | create(file: cli.File)             // make a file with no outlines
-  | save(file: cli.File, name: Name)   // store a new outline, read from standard input
-  | fetch(file: cli.File, name: Name)  // print an outline
-  | list(file: cli.File)               // print the outlines' names
+  | create(file: cli.File)               // make a file with no outlines
+  | save(file: cli.File, name: Name)     // store a new outline, read from standard input
+  | replace(file: cli.File, name: Name)  // replace an outline, from standard input
+  | delete(file: cli.File, name: Name)   // delete an outline
+  | fetch(file: cli.File, name: Name)    // print an outline
+  | list(file: cli.File)                 // print the outlines' names
 
 Command is cli.Cli
 
@@ -23,6 +25,8 @@ fn run(command: Command) {
   match command {
     :create(file) => store.create(file.path())
     :save(file, name) => store.save(file.path(), name, outline.parse(io.read_stdin()))
+    :replace(file, name) => store.replace(file.path(), name, outline.parse(io.read_stdin()))
+    :delete(file, name) => store.delete(file.path(), name)
     :fetch(file, name) => {
       shape = store.open(file.path()).fetch(name)
       io.with_stdout(add => for point in shape.points { add(point.line()) })

@@ -46,6 +46,14 @@ test "a mistake is refused, and changes nothing" with scenarios {
     expect_failure("save shop gable", 1, "there's already an outline named gable", curve(3))
     expect_failure("save shop arch", 1, "the outline has no points")
     expect_failure("fetch shop arch", 1, "there's no outline named arch")
+    expect_failure("replace shop arch", 1, "there's no outline named arch", triangle)
+    expect_failure("delete shop arch", 1, "there's no outline named arch")
+    expect_failure(
+      "replace shop gable",
+      1,
+      "line 2: expected two numbers, below 9 trillion and with at most 6 decimal places",
+      "0 0\n1",
+    )
     expect_failure("create shop", 4, "\"shop\": it already exists")
     expect_failure("save shpo arch", 4, "\"shpo\": no such file or folder", triangle)
     expect run_command("save shop ''", input: triangle).exit_code == 2
@@ -62,5 +70,34 @@ test "a file of another kind is left alone" with scenarios {
     message = "this isn't a template file, or both copies of its header are corrupt"
     expect_failure("save notes gable", 3, message, triangle)
     expect read_file("notes") == text
+  })
+}
+
+type Pane = arch | gable | oval
+type Pages = Int where 1 <= it <= 3
+type Step = save(Pane, Pages) | replace(Pane, Pages) | delete(Pane)
+type Steps = List<Step> where it.size <= 12
+
+fn curve_of(pages: Pages, seed: Int) -> Text { curve([3, 700, 1200][pages - 1], seed) }
+
+test "any series of changes matches a map from names to outlines" (steps: Steps) with scenarios {
+  with_shop(() => {
+    var model = Map<Text, Text>()
+    for seed, step in steps {
+      (verb, name, input) = match step {
+        :save(pane, pages) => ("save", pane.name, curve_of(pages, seed))
+        :replace(pane, pages) => ("replace", pane.name, curve_of(pages, seed))
+        :delete(pane) => ("delete", pane.name, "")
+      }
+
+      is_allowed = model.has(name) != (step is :save(_, _))
+      result = run_command("{verb} shop {name}", input: input)
+      expect result.exit_code == if is_allowed { 0 } else { 1 }
+      if not is_allowed { continue }
+      if step is :delete(_) { _ = model.swap_remove(name) } else { model[name] = input }
+    }
+
+    expect_output("list shop", model.keys().sorted().map(name => "{name}\n").join(""))
+    for name, text in model { expect_output("fetch shop {name}", text) }
   })
 }

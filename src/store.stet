@@ -71,6 +71,19 @@ pub fn save(path: Path, name: Name, shape: Outline) {
   store.commit(name, shape)
 }
 
+// Stores an outline in place of the one with this name, even if that one is damaged.
+pub fn replace(path: Path, name: Name, shape: Outline) {
+  store = open_to_change(path)
+  if not store.catalog.chains.has(name) { fail Refusal.missing(name) }
+  store.commit(name, shape)
+}
+
+pub fn delete(path: Path, name: Name) {
+  store = open_to_change(path)
+  if not store.catalog.chains.has(name) { fail Refusal.missing(name) }
+  store.commit(name, none)
+}
+
 fn open_to_change(path: Path) -> Store {
   file = io.open_to_write(path, create: false)
   file.lock()
@@ -96,12 +109,18 @@ fn load(take file: io.File) -> Store {
   Store { file, copies, page_count, catalog }
 }
 
-// It takes the store because that's out of date afterward, even if the change fails.
-fn Store.commit(take self, name: Name, shape: Outline) {
+// Gives the name this outline, or deletes it if there's none. It takes the store because that's out
+// of date afterward, even if the change fails.
+fn Store.commit(take self, name: Name, shape: read Outline?) {
   @copies.settle(@file)
 
   var page_count = @page_count, catalog = copy @catalog
-  catalog.chains[name] = write_chain(@file, edit page_count, shape.encode())
+  if shape is some(new_shape) {
+    catalog.chains[name] = write_chain(@file, edit page_count, new_shape.encode())
+  } else {
+    _ = catalog.chains.swap_remove(name)
+  }
+
   root = write_chain(@file, edit page_count, bytes.encode(catalog))
   @file.sync()
 
