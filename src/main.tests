@@ -1,5 +1,6 @@
 // These tests run the real main on a simulated machine.
-import server/scenarios { CommandResult, read_file, run_command, write_file }
+import server/scenarios { CommandResult, read_file, read_file_bytes, run_command, write_file }
+import ./page
 
 const triangle = "0 0\n600 0\n300.5 -450.25\n"
 
@@ -20,6 +21,10 @@ fn expect_failure(arguments: Str, exit_code: Int, message: Str, input: Str = "")
   expect run_command(arguments, input: input)
     == CommandResult { exit_code, stderr: "panes: {message}\n" }
 }
+
+fn shop_bytes() -> List<u8> { read_file_bytes("shop") else panic("the file exists") }
+
+fn pages_in_shop() -> Int { shop_bytes().size / page.size }
 
 // Runs a test's commands on a machine with an empty template file named shop.
 fn with_shop(scene: fn()) {
@@ -67,9 +72,36 @@ test "a file of another kind is left alone" with scenarios {
   with_shop(() => {
     text = curve(each(0, 2000))
     write_file("notes", text)
-    message = "this isn't a template file, or both copies of its header are corrupt"
+    message = "this isn't a template file, or its header is beyond repair"
     expect_failure("save notes gable", 3, message, triangle)
     expect read_file("notes") == text
+  })
+}
+
+test "replacing an outline over and over needs room for just two versions" with scenarios {
+  with_shop(() => {
+    succeed("save shop arch", curve(1200))
+    for seed in 1..=10 {
+      succeed("replace shop arch", curve(1200, seed))
+
+      // There are two headers, and each version has three pages and a catalog.
+      expect pages_in_shop() == 10
+      expect_output("fetch shop arch", curve(1200, seed))
+    }
+  })
+}
+
+test "a deleted outline's pages go to the next ones" with scenarios {
+  with_shop(() => {
+    succeed("save shop arch", curve(1200))
+    succeed("save shop gable", triangle)
+    succeed("delete shop arch")
+    expect pages_in_shop() == 8
+
+    succeed("save shop oval", curve(1200, 1))
+    expect pages_in_shop() == 8
+    expect_output("fetch shop oval", curve(1200, 1))
+    expect_output("fetch shop gable", triangle)
   })
 }
 

@@ -8,6 +8,8 @@ import ./chain { Chain, Damage }
 import ./header { Header }
 import ./outline { Outline }
 import ./page
+import ./page_file { first_chain_page, offset_of }
+import ./space { Space }
 
 pub type Name = Text
   where not it.is_empty() and not it.chars.any(c => c.is_unsafe_to_print()),
@@ -34,7 +36,7 @@ pub type Damaged = header | catalog(Damage) | outline(Name, Damage)
 pub Damaged is Shown {
   fn text(self) -> LogLine {
     match self {
-      :header => "this isn't a template file, or both copies of its header are corrupt"
+      :header => "this isn't a template file, or its header is beyond repair"
       :catalog(damage) => "the catalog is damaged: {damage}"
       :outline(name, damage) => "the outline {name} is damaged: {damage}"
     }
@@ -42,7 +44,13 @@ pub Damaged is Shown {
 }
 
 // A template file as of its last commit. It holds a lock until it's dropped, so that stays true.
-pub type Store { file: io.File, copies: header.Copies, page_count: u32, catalog: Catalog }
+pub type Store {
+  file: io.File,
+  copies: header.Copies,
+  page_count: u32,
+  catalog: Catalog,
+  catalog_pages: List<u32>,
+}
 
 // Makes a file with no outlines, unless the path is taken.
 pub fn create(path: Path) { io.save_new(path, header.new_file()) }
@@ -98,37 +106,61 @@ fn load(take file: io.File) -> Store {
   current = copies.current()
 
   // A file that was cut short has fewer pages than its header says.
-  page_count = u32(min(Int(current.page_count), file.size() / page.size))
-  root = current.catalog else return Store { file, copies, page_count, catalog: Catalog {} }
+  whole_pages = file.size() / page.size
+  if whole_pages < first_chain_page { fail Damaged.header }
+  page_count = u32(min(Int(current.page_count), whole_pages))
+
+  root = current.catalog
+    else return Store { file, copies, page_count, catalog: Catalog {}, catalog_pages: [] }
   contents = chain.read(file, page_count, root) catch Damage(damage) {
     fail Damaged.catalog(damage)
   }
 
   catalog = bytes.try_decode<Catalog>(contents.payload) else fail Damaged.catalog(:wrong_contents)
 
-  Store { file, copies, page_count, catalog }
+  Store { file, copies, page_count, catalog, catalog_pages: contents.pages }
+}
+
+// Finds the pages in use by following every chain.
+fn Store.survey(self) -> Space {
+  var space = Space.new(@page_count)
+  space.mark(@catalog_pages)
+  for _, stored in @catalog.chains {
+    // Any page might be the rest of a damaged chain.
+    contents = chain.read(@file, @page_count, stored) catch Damage(_) {
+      return Space.full(@page_count)
+    }
+
+    space.mark(contents.pages)
+  }
+
+  space
 }
 
 // Gives the name this outline, or deletes it if there's none. It takes the store because that's out
 // of date afterward, even if the change fails.
 fn Store.commit(take self, name: Name, shape: read Outline?) {
+  // The old outline counts as in use here, so its pages are only free for the next change.
+  var space = @survey(), catalog = copy @catalog
   @copies.settle(@file)
 
-  var page_count = @page_count, catalog = copy @catalog
+  // Pages that a crash stranded past the end are cut off rather than overwritten. If their sync
+  // failed, some file systems never save what's written there again.
+  if @file.size() > offset_of(@page_count) { @file.resize(offset_of(@page_count)) }
+
   if shape is some(new_shape) {
-    catalog.chains[name] = write_chain(@file, edit page_count, new_shape.encode())
+    catalog.chains[name] = write_chain(@file, edit space, new_shape.encode())
   } else {
     _ = catalog.chains.swap_remove(name)
   }
 
-  root = write_chain(@file, edit page_count, bytes.encode(catalog))
+  root = write_chain(@file, edit space, bytes.encode(catalog))
   @file.sync()
 
-  header.publish(@file, Header { page_count, catalog: root })
+  header.publish(@file, Header { page_count: space.page_count(), catalog: root })
 }
 
-fn write_chain(file: io.File, edit page_count: u32, payload: [u8]) -> Chain {
-  first = page_count
-  page_count = u32.of(first + chain.pages_needed(payload.size)) else fail file.error(:too_large)
-  chain.write(file, List.filled_by(page_count - first, i => u32(first + i)), payload)
+fn write_chain(file: io.File, edit space: Space, payload: [u8]) -> Chain {
+  pages = space.allocate(chain.pages_needed(payload.size)) else fail file.error(:too_large)
+  chain.write(file, pages, payload)
 }
