@@ -39,6 +39,8 @@ pub fn read(file: io.File) -> Copies? {
 
 pub fn Copies.current(self) -> Header { @primary else @backup else panic("one copy is sound") }
 
+pub fn Copies.are_both_sound(self) -> Bool { @primary is not none and @backup is not none }
+
 // Makes sure that both copies on the disk hold the current header. This has to come before any free
 // page is written. An earlier run may have been killed or had a sync fail, and left an older header
 // on the disk that we can't see. A power cut could bring it back, pointing at reused pages.

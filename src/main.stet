@@ -16,12 +16,13 @@ type Command =
   | delete(file: cli.File, name: Name)   // delete an outline
   | fetch(file: cli.File, name: Name)    // print an outline
   | list(file: cli.File)                 // print the outlines' names
+  | check(file: cli.File)                // look for damage
 
 Command is cli.Cli
 
 // Input is read before the file is locked, and output is printed after it's unlocked, so that a
 // slow pipe holds up nobody else.
-fn run(command: Command) {
+fn run(command: Command) -> u8 {
   match command {
     :create(file) => store.create(file.path())
     :save(file, name) => store.save(file.path(), name, outline.parse(io.read_stdin()))
@@ -35,19 +36,37 @@ fn run(command: Command) {
       names = store.open(file.path()).names()
       io.with_stdout(add => for name in names { add("{name}\n") })
     }
+    :check(file) => {
+      report = store.open(file.path()).check()
+      return print_report(report)
+    }
+  }
+
+  0
+}
+
+fn print_report(report: store.Report) -> u8 {
+  match report {
+    :sound(usage) => {
+      outlines = usage.outlines.with_noun("outline", "outlines")
+      Console.print("ok: {outlines}, {usage.pages_in_use} pages in use, {usage.free_pages} free")
+      0
+    }
+    :damaged(problems) => {
+      for problem in problems { io.print_error("panes: {problem}") }
+      exit_damaged
+    }
   }
 }
 
 fn main() -> u8 {
   command = cli.read<Command>("panes") catch e { return cli.report(e) }
   run(command) catch e {
-    return match e {
+    match e {
       outline.ParseError(problem) => io.report(exit_refused, "panes: {problem}")
       store.Refusal(refusal) => io.report(exit_refused, "panes: {refusal}")
       store.Damaged(damaged) => io.report(exit_damaged, "panes: {damaged}")
       io.Error(problem) => io.report(exit_io_error, "panes: {problem}")
     }
   }
-
-  0
 }

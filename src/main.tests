@@ -131,5 +131,129 @@ test "any series of changes matches a map from names to outlines" (steps: Steps)
 
     expect_output("list shop", model.keys().sorted().map(name => "{name}\n").join(""))
     for name, text in model { expect_output("fetch shop {name}", text) }
+    expect run_command("check shop").exit_code == 0
+  })
+}
+
+test "check counts the pages of a sound file" with scenarios {
+  with_shop(() => {
+    expect_output("check shop", "ok: 0 outlines, 2 pages in use, 0 free\n")
+    succeed("save shop arch", curve(1200))
+    expect_output("check shop", "ok: 1 outline, 6 pages in use, 0 free\n")
+    succeed("replace shop arch", triangle)
+    expect_output("check shop", "ok: 1 outline, 4 pages in use, 4 free\n")
+  })
+}
+
+// Puts arch in pages 2 to 4, gable in 6 and the catalog in 7. Page 5 is free.
+fn with_two_outlines(scene: fn()) {
+  with_shop(() => {
+    succeed("save shop arch", curve(1200))
+    succeed("save shop gable", triangle)
+    scene()
+  })
+}
+
+// Changes a page's pointer and keeps its checksum right.
+fn redirect(number: u32, next: u32) {
+  var contents = shop_bytes()
+  edit raw = contents[Int(number) * page.size..(Int(number) + 1) * page.size]
+  found = page.decode(number, raw) else panic("the page was sound")
+  raw.copy_from(page.encode(number, page.Page { ..found, next }))
+  write_file("shop", contents)
+}
+
+fn flip_bit(at: Int) {
+  var contents = shop_bytes()
+  contents[at] ^= 1
+  write_file("shop", contents)
+}
+
+test "a broken chain is refused, and the other outlines can still be fetched" with scenarios {
+  (next, reason) = each(
+    (2, "its chain loops back to page 2"),
+    (3, "its chain loops back to page 3"),
+    (8, "its chain points to page 8, outside the file's data pages"),
+    (0, "its chain doesn't hold what was saved"),
+    (6, "its chain doesn't hold what was saved"),
+  )
+  with_two_outlines(() => {
+    redirect(3, u32(next))
+    expect_failure("fetch shop arch", 3, "the outline arch is damaged: {reason}")
+    expect_failure("check shop", 3, "the outline arch is damaged: {reason}")
+    expect_output("fetch shop gable", triangle)
+  })
+}
+
+test "no page is reused until the damaged outline is replaced or deleted" with scenarios {
+  with_two_outlines(() => {
+    redirect(2, 2)
+    damaged_pages = copy shop_bytes()[2 * page.size..]
+    succeed("save shop oval", curve(1200, 1))
+    succeed(each("replace shop arch", "delete shop arch"), triangle)
+    expect shop_bytes()[2 * page.size..].starts_with(damaged_pages)
+    expect run_command("check shop").exit_code == 0
+
+    pages = pages_in_shop()
+    succeed("replace shop oval", curve(1200, 2))
+    expect pages_in_shop() == pages
+  })
+}
+
+test "a damaged catalog stops every command" with scenarios {
+  with_two_outlines(() => {
+    redirect(7, 7)
+    damaged = shop_bytes()
+    for command in ["check shop", "list shop", "fetch shop arch", "save shop oval"] {
+      expect_failure(command, 3, "the catalog is damaged: its chain loops back to page 7", triangle)
+    }
+
+    expect shop_bytes() == damaged
+  })
+}
+
+test "check reports every problem, and a change repairs the header" with scenarios {
+  with_two_outlines(() => {
+    flip_bit(each(0, 1) * page.size + 30)
+    flip_bit(4 * page.size + 30)
+    flip_bit(6 * page.size + 30)
+    expect run_command("check shop").stderr.lines() == [
+      "panes: one copy of the header is corrupt, which the next change will repair",
+      "panes: the outline arch is damaged: page 4 is corrupt",
+      "panes: the outline gable is damaged: page 6 is corrupt",
+    ]
+
+    succeed("delete shop arch")
+    expect_failure("check shop", 3, "the outline gable is damaged: page 6 is corrupt")
+  })
+}
+
+test "a file that lost only free pages from its end is reported, and still works" with scenarios {
+  with_two_outlines(() => {
+    succeed("delete shop gable")
+    write_file("shop", shop_bytes()[..6 * page.size + 100])
+    expect_failure("check shop", 3, "the file has been cut short")
+    succeed("save shop oval", triangle)
+    expect_output("check shop", "ok: 2 outlines, 7 pages in use, 1 free\n")
+  })
+}
+
+test "after any flipped bit or cut, fetch prints all of a shape or nothing" (
+  position: u16,
+  is_cut: Bool,
+) with scenarios {
+  with_two_outlines(() => {
+    at = Int(position) % shop_bytes().size
+    if is_cut { write_file("shop", shop_bytes()[..at]) } else { flip_bit(at) }
+
+    fetched = run_command("fetch shop arch")
+    if is_cut or at / page.size is 2..=4 | 7 {
+      expect fetched.exit_code == 3 and fetched.stdout == ""
+    } else {
+      expect fetched == CommandResult { stdout: curve(1200) }
+    }
+
+    is_harmless = not is_cut and at / page.size == 5
+    expect run_command("check shop").exit_code == if is_harmless { 0 } else { 3 }
   })
 }

@@ -28,6 +28,8 @@ pub fn Space.page_count(self) -> u32 { u32(@in_use.size) }
 
 pub fn Space.is_in_use(self, number: u32) -> Bool { number < @in_use.size and @in_use[number] }
 
+pub fn Space.count_in_use(self) -> Size { @in_use.count(is_in_use => is_in_use) }
+
 pub fn Space.mark(edit self, pages: [u32]) {
   require every number in pages { number < @page_count() }
   claim @page_count() == old @page_count()

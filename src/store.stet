@@ -31,12 +31,14 @@ pub Refusal is Shown {
   }
 }
 
-pub type Damaged = header | catalog(Damage) | outline(Name, Damage)
+pub type Damaged = header | header_copy | cut_short | catalog(Damage) | outline(Name, Damage)
 
 pub Damaged is Shown {
   fn text(self) -> LogLine {
     match self {
       :header => "this isn't a template file, or its header is beyond repair"
+      :header_copy => "one copy of the header is corrupt, which the next change will repair"
+      :cut_short => "the file has been cut short"
       :catalog(damage) => "the catalog is damaged: {damage}"
       :outline(name, damage) => "the outline {name} is damaged: {damage}"
     }
@@ -51,6 +53,9 @@ pub type Store {
   catalog: Catalog,
   catalog_pages: List<u32>,
 }
+
+pub type Report = sound(Usage) | damaged(List<Damaged>)
+pub data Usage { outlines: Size, pages_in_use: Size, free_pages: Int }
 
 // Makes a file with no outlines, unless the path is taken.
 pub fn create(path: Path) { io.save_new(path, header.new_file()) }
@@ -70,6 +75,22 @@ pub fn Store.fetch(self, name: Name) -> Outline {
   }
 
   outline.decode(contents.payload) else fail Damaged.outline(name, :wrong_contents)
+}
+
+// Reads every outline. Pages that a crash stranded aren't damage, and count as free.
+pub fn Store.check(self) -> Report {
+  var problems = List<Damaged>()
+  if not @copies.are_both_sound() { problems.push(:header_copy) }
+  if @page_count < @copies.current().page_count { problems.push(:cut_short) }
+  for name in @names() {
+    _ = @fetch(name) catch Damaged(problem) { problems.push(problem) }
+  }
+
+  if not problems.is_empty() { return :damaged(problems) }
+
+  pages_in_use = @survey().count_in_use()
+  free_pages = @file.size().ceil_div(page.size) - pages_in_use
+  :sound(Usage { outlines: @catalog.chains.size, pages_in_use, free_pages })
 }
 
 // Stores an outline under a name that isn't in use.
