@@ -1,5 +1,8 @@
 // These tests run the real main on a simulated machine.
-import server/scenarios { CommandResult, read_file, read_file_bytes, run_command, write_file }
+import server/scenarios {
+  CommandResult, check_all_or_nothing, check_concurrent, read_file, read_file_bytes, run_command,
+  write_file,
+}
 import ./page
 
 const triangle = "0 0\n600 0\n300.5 -450.25\n"
@@ -256,4 +259,38 @@ test "after any flipped bit or cut, fetch prints all of a shape or nothing" (
     is_harmless = not is_cut and at / page.size == 5
     expect run_command("check shop").exit_code == if is_harmless { 0 } else { 3 }
   })
+}
+
+const reads: List<Text> = ["list shop", "fetch shop arch", "fetch shop gable", "fetch shop oval"]
+
+// The file has a free page, so a long outline both reuses a page and makes the file grow.
+test "whatever fails during a change, the state is the old one or the new one" with scenarios {
+  set_time_limit(120s)
+  command = each("replace shop arch", "save shop oval", "delete shop arch")
+  with_two_outlines(() => check_all_or_nothing(command, input: curve(1200, 1), reads: reads))
+}
+
+test "whatever fails, a new file is whole or missing" with scenarios {
+  with_shop(() => check_all_or_nothing("create other", reads: ["check other"]))
+}
+
+table Concurrent | arguments: Str {
+  save           | "save shop oval"
+  replace        | "replace shop arch"
+  delete         | "delete shop arch"
+  fetch          | "fetch shop arch"
+  check          | "check shop"
+}
+
+test "two commands at once act as if one ran after the other" with scenarios {
+  (first, second) = (each(Concurrent.all), each(Concurrent.all))
+  with_two_outlines(
+    () => check_concurrent(
+      first.arguments,
+      second.arguments,
+      reads: reads,
+      first_input: curve(700, 1),
+      second_input: curve(700, 2),
+    )
+  )
 }

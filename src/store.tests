@@ -1,0 +1,87 @@
+// These tests put one fault after another, which the tests of whole commands only sample.
+import system { FakeDisk }
+import ./outline { Coordinate, Point }
+
+with Fs, Disk, FileInfo, FileControl = FakeDisk.new()
+
+// Each version takes two pages.
+fn version(seed: Int) -> Outline {
+  Outline {
+    points: List.filled_by(500, i => Point {
+      x: Coordinate.units((1000 + i) * 1_000_000),
+      y: Coordinate.units((1000 + seed) * 1_000_000),
+    }),
+  }
+}
+
+// More than a replacement makes, so that each test also tries one that finishes.
+const max_disk_changes = 20
+
+fn set_up() {
+  create("shop")
+  save("shop", "gable", version(9))
+  save("shop", "arch", version(0))
+}
+
+fn try_replace(seed: Int) -> Bool {
+  replace("shop", "arch", version(seed)) catch io.Error { .. } { return false }
+  true
+}
+
+// Stops a replacement partway, and leaves what it wrote in the system's cache. A write that stops
+// it is as good as a kill, since the engine doesn't clean up.
+fn interrupt_replace(seed: Int, after_changes: Int) -> Bool {
+  Disk.failing_changes = [after_changes]
+  is_done = try_replace(seed)
+  Disk.failing_changes = []
+  is_done
+}
+
+fn stored_arch() -> Outline {
+  store = open("shop")
+  expect store.fetch("gable") == version(9)
+  store.fetch("arch")
+}
+
+test "an interrupted replacement and then a power cut in the next leave a whole outline" {
+  set_time_limit(120s)
+  set_up()
+  is_first_done = interrupt_replace(1, each(0..=max_disk_changes))
+
+  Disk.garbles_torn_writes = true
+  Disk.power_loss_after = each(0..=max_disk_changes)
+  is_second_done = try_replace(2)
+  Disk.restart(each(0..4))
+
+  oldest_allowed = if is_second_done { 2 } else if is_first_done { 1 } else { 0 }
+  arch = stored_arch()
+  expect [0, 1, 2].any(seed => seed >= oldest_allowed and arch == version(seed))
+}
+
+test "pages stranded by any number of crashes are recovered" {
+  set_up()
+  after_changes = each(0..=max_disk_changes)
+  for seed in 1..=5 { _ = interrupt_replace(seed, after_changes) }
+  expect open("shop").check() is :sound(Usage { pages_in_use: 7, .. })
+
+  // The file has only the room that it needs for a second version of arch and of the catalog.
+  expect try_replace(6) and try_replace(7)
+  Disk.restart(0)
+  expect stored_arch() == version(7)
+  expect open("shop").check() == :sound(Usage { outlines: 2, pages_in_use: 7, free_pages: 3 })
+}
+
+test "a full disk keeps the old outline, which can still be deleted" {
+  set_up()
+  Disk.free_bytes = 0
+  expect replace("shop", "arch", version(1)) fails io.Error { reason: :full, .. }
+  expect stored_arch() == version(0)
+
+  delete("shop", "arch")
+  expect open("shop").names() == ["gable"]
+}
+
+test "the tests' range of faults covers a whole replacement" {
+  set_up()
+  expect interrupt_replace(1, max_disk_changes)
+}
