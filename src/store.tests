@@ -85,3 +85,13 @@ test "the tests' range of faults covers a whole replacement" {
   set_up()
   expect interrupt_replace(1, max_disk_changes)
 }
+
+test "a save lasts even if the run that created the file didn't sync its name" {
+  file = io.create_new("shop", replacing: none)
+  file.add(header.new_file())
+  file.sync()
+
+  save("shop", "arch", version(0))
+  Disk.restart(0)
+  expect open("shop").fetch("arch") == version(0)
+}
