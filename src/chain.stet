@@ -100,3 +100,38 @@ spec fn is_linked(contents: [u8], pages: [u32], after_last: u32) -> Bool {
     next_in(contents, pages[i]) == if i + 1 < pages.size { pages[i + 1] } else { after_last }
   }
 }
+
+// Where you are after following this many pointers from `first`. The end of a chain leads nowhere.
+pub spec fn page_after(contents: [u8], first: u32, steps: Int) -> u32 {
+  if steps <= 0 { return first }
+  previous = page_after(contents, first, steps - 1)
+  if previous == end_of_chain { end_of_chain } else { next_in(contents, previous) }
+}
+
+pub spec fn reaches(contents: [u8], first: u32, number: u32) -> Bool {
+  opaque
+  number != end_of_chain and any steps: Int { page_after(contents, first, steps) == number }
+}
+
+// A chain that's whole reaches no other pages, however far it's followed.
+pub proof fn reaches_only_its_pages(contents: [u8], first: u32, pages: [u32]) {
+  require is_whole(contents, first, pages)
+  claim every number: u32 {
+    if reaches(contents, first, number) { pages.has(number) }
+  }
+
+  prove every steps: Int {
+    page_after(contents, first, steps) == end_of_chain
+      or pages.has(page_after(contents, first, steps))
+  } by {
+    stays_on_its_pages(contents, first, pages, steps)
+  }
+}
+
+proof fn stays_on_its_pages(contents: [u8], first: u32, pages: [u32], steps: Int) {
+  require is_whole(contents, first, pages)
+  claim page_after(contents, first, steps) == end_of_chain
+    or pages.has(page_after(contents, first, steps))
+
+  if steps > 0 { stays_on_its_pages(contents, first, pages, steps - 1) }
+}

@@ -8,7 +8,7 @@ import ./chain { Chain, Damage }
 import ./header { Header }
 import ./outline { Outline }
 import ./page
-import ./page_file { first_chain_page, offset_of }
+import ./page_file { first_chain_page, offset_of, write_page }
 import ./space { Space }
 
 pub type Name = Text
@@ -46,13 +46,8 @@ pub Damaged is Shown {
 }
 
 // A template file as of its last commit. It holds a lock until it's dropped, so that stays true.
-pub type Store {
-  file: io.File,
-  copies: header.Copies,
-  page_count: u32,
-  catalog: Catalog,
-  catalog_pages: List<u32>,
-}
+pub type Store { file: io.File, copies: header.Copies, page_count: u32, catalog: Catalog }
+  where page_count >= first_chain_page
 
 pub type Report = sound(Usage) | damaged(List<Damaged>)
 pub data Usage { outlines: Size, pages_in_use: Size, free_pages: Int }
@@ -131,28 +126,82 @@ fn load(take file: io.File) -> Store {
   if whole_pages < first_chain_page { fail Damaged.header }
   page_count = u32(min(Int(current.page_count), whole_pages))
 
-  root = current.catalog
-    else return Store { file, copies, page_count, catalog: Catalog {}, catalog_pages: [] }
+  root = current.catalog else return Store { file, copies, page_count, catalog: Catalog {} }
   contents = chain.read(file, page_count, root) catch Damage(damage) {
     fail Damaged.catalog(damage)
   }
 
   catalog = bytes.try_decode<Catalog>(contents.payload) else fail Damaged.catalog(:wrong_contents)
 
-  Store { file, copies, page_count, catalog, catalog_pages: contents.pages }
+  Store { file, copies, page_count, catalog }
+}
+
+// Whether following the pointers in the file leads to this page from the catalog or an outline.
+spec fn Store.reaches(self, contents: [u8], number: u32) -> Bool {
+  (@copies.current().catalog is some(root) and chain.reaches(contents, root.first, number))
+    or any _, stored in @catalog.chains { chain.reaches(contents, stored.first, number) }
+}
+
+spec fn is_marked(space: Space, contents: [u8], stored: Chain) -> Bool {
+  opaque
+  every number: u32 {
+    if chain.reaches(contents, stored.first, number) { space.is_in_use(number) }
+  }
 }
 
 // Finds the pages in use by following every chain.
 fn Store.survey(self) -> Space {
+  claim never uses files except [files.read]
+  claim if succeeds {
+    every number: u32 {
+      if number < first_chain_page { result.is_in_use(number) }
+    }
+  }
+
+  claim every contents: List<u8> {
+    if succeeds and io.holds(@file.name, contents) {
+      every number: u32 {
+        if number < @page_count and @reaches(contents, number) { result.is_in_use(number) }
+      }
+    }
+  }
+
+  var chains = @catalog.chains.values()
+  if @copies.current().catalog is some(root) { chains.push(root) }
+
   var space = Space.new(@page_count)
-  space.mark(@catalog_pages)
-  for _, stored in @catalog.chains {
+  for index, stored in chains {
+    invariant space.page_count() == @page_count
+    invariant every number: u32 {
+      if number < first_chain_page { space.is_in_use(number) }
+    }
+
+    invariant every contents: List<u8> {
+      if io.holds(@file.name, contents) {
+        every done in 0..index { is_marked(space, contents, chains[done]) }
+      }
+    }
+
     // Any page might be the rest of a damaged chain.
-    contents = chain.read(@file, @page_count, stored) catch Damage(_) {
+    found = chain.read(@file, @page_count, stored) catch Damage(_) {
       return Space.full(@page_count)
     }
 
-    space.mark(contents.pages)
+    spec earlier = space
+    space.mark(found.pages)
+    prove every contents: List<u8> {
+      if io.holds(@file.name, contents) { is_marked(space, contents, stored) }
+    } by {
+      if io.holds(@file.name, contents) {
+        chain.reaches_only_its_pages(contents, stored.first, found.pages)
+      }
+    }
+
+    prove every contents: List<u8> {
+      every other: Chain {
+        if is_marked(earlier, contents, other) { is_marked(space, contents, other) }
+      }
+    }
   }
 
   space
@@ -161,13 +210,36 @@ fn Store.survey(self) -> Space {
 // Gives the name this outline, or deletes it if there's none. It takes the store because that's out
 // of date afterward, even if the change fails.
 fn Store.commit(take self, name: Name, shape: read Outline?) {
-  // The old outline counts as in use here, so its pages are only free for the next change.
+  // It never writes to a page that the catalog or a stored outline reaches, and that includes the
+  // outline that it's replacing. All of its reads come before its first write.
+  claim before write_page(_, number, _) {
+    every contents: List<u8> {
+      if io.holds(@file.name, contents) and first_chain_page <= number < @page_count {
+        not @reaches(contents, number)
+      }
+    }
+  }
+
+  claim before io.File.read_exact(_, _, _) { write_page never called }
+  claim before io.File.size(_) { write_page never called }
+
+  // It changes the file in no other way, except to cut off what lies past its pages.
+  claim never uses files except [files.read, write_page, io.File.sync, io.File.resize]
+  claim before io.File.resize(_, size) { size == Int(@page_count) * page.size }
+
+  // The new chains are written after the header is settled, and synced before it's replaced.
+  claim before chain.write(_, _, _) { header.Copies.settle returned _ }
+  claim before header.publish(_, _) {
+    after write_page(_, _, _) returned _ { io.File.sync returned _ }
+  }
+
   var space = @survey(), catalog = copy @catalog
+  has_stranded_pages = @file.size() > offset_of(@page_count)
   @copies.settle(@file)
 
   // Pages that a crash stranded past the end are cut off rather than overwritten. If their sync
   // failed, some file systems never save what's written there again.
-  if @file.size() > offset_of(@page_count) { @file.resize(offset_of(@page_count)) }
+  if has_stranded_pages { @file.resize(offset_of(@page_count)) }
 
   if shape is some(new_shape) {
     catalog.chains[name] = write_chain(@file, edit space, new_shape.encode())
