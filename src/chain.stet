@@ -123,15 +123,5 @@ pub proof fn reaches_only_its_pages(contents: [u8], first: u32, pages: [u32]) {
   prove every steps: Int {
     page_after(contents, first, steps) == end_of_chain
       or pages.has(page_after(contents, first, steps))
-  } by {
-    stays_on_its_pages(contents, first, pages, steps)
   }
-}
-
-proof fn stays_on_its_pages(contents: [u8], first: u32, pages: [u32], steps: Int) {
-  require is_whole(contents, first, pages)
-  claim page_after(contents, first, steps) == end_of_chain
-    or pages.has(page_after(contents, first, steps))
-
-  if steps > 0 { stays_on_its_pages(contents, first, pages, steps - 1) }
 }

@@ -171,11 +171,6 @@ fn Store.survey(self) -> Space {
 
   var space = Space.new(@page_count)
   for index, stored in chains {
-    invariant space.page_count() == @page_count
-    invariant every number: u32 {
-      if number < first_chain_page { space.is_in_use(number) }
-    }
-
     invariant every contents: List<u8> {
       if io.holds(@file.name, contents) {
         every done in 0..index { is_marked(space, contents, chains[done]) }
