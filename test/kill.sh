@@ -1,0 +1,34 @@
+#!/bin/sh
+# Kills the built program, $PROGRAM, at moments spread over a replacement and a little beyond.
+set -eu
+
+for version in 0 1; do
+  awk -v y="$version" 'BEGIN { for (i = 0; i < 100000; i++) printf "%d %d.5\n", i, 1000 + y }' \
+    > "version$version"
+done
+
+"$PROGRAM" create shop
+"$PROGRAM" save shop arch < version1
+start=$(date +%s%N)
+"$PROGRAM" replace shop arch < version0
+microseconds=$(( ($(date +%s%N) - start) / 1000 ))
+size=$(wc -c < shop)
+
+stored=0
+for percent in $(seq 1 150); do
+  next=$((1 - stored))
+  delay=$(awk -v us=$((microseconds * percent / 100)) 'BEGIN { printf "%.6f", us / 1e6 }')
+  code=0
+  timeout --foreground --preserve-status -s KILL "$delay" \
+    "$PROGRAM" replace shop arch < "version$next" || code=$?
+  [ "$code" -eq 0 ] || [ "$code" -eq 137 ]
+
+  "$PROGRAM" fetch shop arch > fetched
+  if [ "$code" -eq 0 ] || ! cmp -s fetched "version$stored"; then stored=$next; fi
+  cmp fetched "version$stored"
+  "$PROGRAM" check shop > /dev/null
+done
+
+# No kill has leaked a page.
+"$PROGRAM" replace shop arch < version1
+[ "$(wc -c < shop)" -eq "$size" ]
