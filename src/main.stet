@@ -49,7 +49,9 @@ fn print_report(report: store.Report) -> u8 {
   match report {
     :sound(usage) => {
       outlines = usage.outlines.with_noun("outline", "outlines")
-      Console.print("ok: {outlines}, {usage.pages_in_use} pages in use, {usage.free_pages} free")
+      pages =
+        "{usage.pages_in_use.with_commas()} pages in use, {usage.free_pages.with_commas()} free"
+      io.write_stdout("ok: {outlines}, {pages}\n")
       0
     }
     :damaged(problems) => {
