@@ -17,3 +17,15 @@
 4. A page that a stored outline reaches is never treated as free.
 5. Pages that a replacement, a deletion or a crash left behind are used again before the file grows.
 6. Commands that run at the same time act as if one ran after the other.
+
+## Other rules
+- A name is any text without control characters, and isn't empty. Names are compared exactly, so
+  `Arch` and `arch` differ, and `list` sorts them by their bytes.
+- An outline needs at least one point, so empty input can't wipe one out. Blank lines are skipped.
+- `fetch` prints numbers without padding zeros, so `100.50` comes back as `100.5`.
+- Only `create` makes a file, so a mistyped path can't start a second one.
+- A command waits for as long as another is changing the file.
+- If one copy of the header is corrupt, everything still works. `check` reports it, and the next
+  change repairs it.
+- There's one catalog. If it's damaged, every command refuses the file and leaves it as it is.
+- `check` changes nothing, and doesn't look inside free pages.
