@@ -294,3 +294,50 @@ test "two commands at once act as if one ran after the other" with scenarios {
     )
   )
 }
+
+// Two of these names fit in a page of the catalog.
+fn long_name(index: Int) -> Text { "{index}".repeat(1900) }
+
+// Adds five long names to `with_two_outlines`, which puts the catalog in pages 11, 14 and 15. Pages
+// 12 and 13 are free, and still hold the previous catalog.
+fn with_long_catalog(scene: fn()) {
+  with_two_outlines(() => {
+    for index in 0..5 { succeed("save shop {long_name(index)}", curve(3, index)) }
+    scene()
+  })
+}
+
+test "damage to any page of a long catalog stops every command" with scenarios {
+  (number, next, reason) = each(
+    (11, none, "page 11 is corrupt"),
+    (14, none, "page 14 is corrupt"),
+    (15, none, "page 15 is corrupt"),
+    (15, some(11), "its chain loops back to page 11"),
+    (14, some(16), "its chain points to page 16, outside the file's data pages"),
+    (14, some(0), "its chain doesn't hold what was saved"),
+    (11, some(13), "its chain doesn't hold what was saved"),
+  )
+  with_long_catalog(() => {
+    if next is some(target) {
+      redirect(u32(number), u32(target))
+    } else {
+      flip_bit(number * page.size + 30)
+    }
+
+    damaged = shop_bytes()
+    for command in Concurrent.all {
+      expect_failure(command.arguments, 3, "the catalog is damaged: {reason}", triangle)
+    }
+
+    expect_failure("list shop", 3, "the catalog is damaged: {reason}")
+    expect shop_bytes() == damaged
+  })
+}
+
+test "whatever fails as a long catalog grows or shrinks, the state is old or new" with scenarios {
+  set_time_limit(120s)
+  page_long_name = "n".repeat(page.size)
+  command = each("replace shop arch", "save shop {page_long_name}", "delete shop {long_name(0)}")
+  fetches = [page_long_name, long_name(0), long_name(4)].map(name => "fetch shop {name}")
+  with_long_catalog(() => check_all_or_nothing(command, input: triangle, reads: reads + fetches))
+}

@@ -95,3 +95,55 @@ test "a save lasts even if the run that created the file didn't sync its name" {
   Disk.restart(0)
   expect open("shop").fetch("arch") == version(0)
 }
+
+fn dot(seed: Int) -> Outline {
+  Outline { points: [Point { x: Coordinate.units(seed), y: Coordinate.units(0) }] }
+}
+
+fn pages_in_shop() -> Int { io.open("shop").size() / page.size }
+
+fn catalog_pages() -> List<u32> {
+  store = open("shop")
+  root = store.copies.current().catalog else return []
+  chain.read(store.file, store.page_count, root).pages
+}
+
+fn job_name(job: Int) -> Text { "St Mary's, north aisle, window {job.zero_pad(3)}" }
+
+test "hundreds of outlines keep their names, and their pages are used again" {
+  set_time_limit(120s)
+  create("shop")
+  for job in 0..200 { save("shop", job_name(job), dot(job)) }
+  replace("shop", job_name(0), dot(0))
+
+  // There's room for the headers, the outlines, and a second version of one and of the catalog.
+  expect catalog_pages().size == 3
+  expect pages_in_shop() == 2 + 200 + 1 + 2 * 3
+
+  for job in 0..200 by 5 { delete("shop", job_name(job)) }
+  expect open("shop").check() == :sound(Usage { outlines: 160, pages_in_use: 164, free_pages: 45 })
+
+  for job in 0..200 by 5 { save("shop", job_name(job), dot(-job)) }
+  Disk.restart(0)
+  store = open("shop")
+  expect store.check() == :sound(Usage { outlines: 200, pages_in_use: 205, free_pages: 4 })
+  expect store.names() == List.filled_by(200, job => job_name(job))
+  for job in 0..200 {
+    expect store.fetch(job_name(job)) == dot(if job % 5 == 0 { -job } else { job })
+  }
+}
+
+test "a catalog reads back wherever the end of a page splits an entry" {
+  set_up()
+  var page_counts = Set<Int>()
+  for size in page.capacity - 80..page.capacity {
+    name = "n".repeat(size)
+    save("shop", name, dot(size))
+    page_counts.add(catalog_pages().size)
+    expect open("shop").fetch(name) == dot(size)
+    delete("shop", name)
+  }
+
+  expect page_counts.keys() == [1, 2]
+  expect stored_arch() == version(0)
+}

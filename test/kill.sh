@@ -7,7 +7,12 @@ for version in 0 1; do
     > "version$version"
 done
 
+job() { echo "St Mary's, north aisle, window $1"; }
+
+# These names make the catalog overflow.
 "$PROGRAM" create shop
+for number in $(seq 1 300); do echo "$number 0" | "$PROGRAM" save shop "$(job "$number")"; done
+
 "$PROGRAM" save shop arch < version1
 start=$(date +%s%N)
 "$PROGRAM" replace shop arch < version0
@@ -32,3 +37,7 @@ done
 # No kill has leaked a page.
 "$PROGRAM" replace shop arch < version1
 [ "$(wc -c < shop)" -eq "$size" ]
+
+for number in $(seq 1 300); do
+  [ "$("$PROGRAM" fetch shop "$(job "$number")")" = "$number 0" ]
+done
