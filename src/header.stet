@@ -44,14 +44,20 @@ pub fn Copies.are_both_sound(self) -> Bool { @primary is not none and @backup is
 // Makes sure that both copies on the disk hold the current header. This has to come before any free
 // page is written. An earlier run may have been killed or had a sync fail, and left an older header
 // on the disk that we can't see. A power cut could bring it back, pointing at reused pages.
-pub fn Copies.settle(self, file: io.File) {
+//
+// If the file was cut short, `page_count` is what's left of it. Recording that now keeps the pages
+// that an unfinished change adds outside the count, where the next change will cut them off.
+pub fn Copies.settle(self, file: io.File, page_count: u32) {
+  require page_count >= first_chain_page
   claim before write_page(_, number, _) { number < first_chain_page }
 
   // The copy that readers rely on is flushed first and written last, so a cut can't lose what they
   // saw. It's written all the same, because no later sync saves a page whose own sync failed.
   file.sync()
   order = if @primary is none { [primary_page, backup_page] } else { [backup_page, primary_page] }
-  for number in order { write_copy(file, number, @current()) }
+  for number in order {
+    write_copy(file, number, Header { ..@current(), page_count })
+  }
 }
 
 // Commits a change. The copies must have been settled, and all that the header reaches synced.

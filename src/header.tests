@@ -16,7 +16,7 @@ fn scratch(number: u32) { open().write_at(page_file.offset_of(number) + 20, "scr
 
 fn change_to(header: Header) {
   file = open()
-  copies().settle(file)
+  copies().settle(file, copies().current().page_count)
   publish(file, header)
 }
 
@@ -35,7 +35,7 @@ test "one corrupt copy loses nothing, and settling repairs it" {
   scratch(each(primary_page, backup_page))
   expect copies().current() == numbered(9)
 
-  copies().settle(open())
+  copies().settle(open(), 9)
   expect copies() == both(numbered(9))
 }
 
@@ -70,7 +70,7 @@ test "a header that a failed sync lost is written again by settling" {
   expect publish(open(), numbered(3)) fails io.Error { .. }
   Disk.syncs_before_failure = none
 
-  copies().settle(open())
+  copies().settle(open(), 3)
   Disk.restart(0)
   expect copies() == both(numbered(3))
 }

@@ -230,7 +230,7 @@ fn Store.commit(take self, name: Name, shape: read Outline?) {
 
   var space = @survey(), catalog = copy @catalog
   has_stranded_pages = @file.size() > offset_of(@page_count)
-  @copies.settle(@file)
+  @copies.settle(@file, @page_count)
 
   // Pages that a crash stranded past the end are cut off rather than overwritten. If their sync
   // failed, some file systems never save what's written there again.

@@ -147,3 +147,18 @@ test "a catalog reads back wherever the end of a page splits an entry" {
   expect page_counts.keys() == [1, 2]
   expect stored_arch() == version(0)
 }
+
+test "a change to a file that was cut short lasts, even if an earlier one's sync failed" {
+  set_up()
+  replace("shop", "arch", version(1))
+  replace("shop", "arch", version(0))
+  file = io.open_to_write("shop")
+  file.resize(8 * page.size)
+  file.sync()
+  expect open("shop").check() == :damaged([:cut_short])
+
+  _ = interrupt_replace(1, each(0..=max_disk_changes))
+  expect try_replace(2)
+  Disk.restart(0)
+  expect stored_arch() == version(2)
+}
