@@ -3,7 +3,8 @@
 ## Open questions
 - **Which pages does a damaged outline reach?** Nobody can tell past the break. So while the file
   has a damaged outline, no page counts as free, and changes go to the end of the file. Reuse starts
-  again once every damaged outline has been replaced or deleted.
+  again once every damaged outline has been replaced or deleted. If a damaged chain points past the
+  end, the file grows around that page and leaves it blank, so the chain never joins a new one.
 - **What is a point?** The spec doesn't say. Here it's two decimal numbers with up to six places,
   which is enough for 1/64 inch, in whatever unit the shop uses. A number with more places is
   refused, not rounded. Whether the points make a shape that can be cut isn't checked.

@@ -3,7 +3,7 @@ import bytes { Bytes }
 import crc
 import io
 import ./page { Page, end_of_chain }
-import ./page_file { first_chain_page, next_in, read_page, write_page }
+import ./page_file { first_chain_page, next_in, read_next, read_page, write_page }
 
 // Where a chain starts, and what it should hold. The size and the checksum expose a chain of sound
 // pages that isn't the one that was written, as when a pointer strays into another chain.
@@ -88,6 +88,65 @@ pub fn read(file: io.File, page_count: u32, chain: Chain) -> Contents {
   }
 
   Contents { pages, payload }
+}
+
+// Returns every page that these chains' pointers lead to, however they're damaged.
+pub fn pages_reached(file: io.File, chains: [Chain]) -> Set<u32> {
+  claim never uses files except [files.read]
+  claim every contents: List<u8> {
+    if succeeds and io.holds(file.name, contents) {
+      every chain in chains {
+        every number: u32 {
+          if reaches(contents, chain.first, number) { result.has(number) }
+        }
+      }
+    }
+  }
+
+  var reached = Set<u32>()
+  for index, chain in chains {
+    invariant every done in 0..index { is_covered(reached, chains[done].first) }
+    invariant every contents: List<u8> {
+      if io.holds(file.name, contents) { is_closed(contents, reached, end_of_chain) }
+    }
+
+    var number = chain.first
+    while number != end_of_chain and not reached.has(number) {
+      invariant every done in 0..index { is_covered(reached, chains[done].first) }
+      invariant number == chain.first or reached.has(chain.first)
+      invariant every contents: List<u8> {
+        if io.holds(file.name, contents) { is_closed(contents, reached, number) }
+      }
+
+      reached.add(number)
+      number = read_next(file, number)
+    }
+  }
+
+  reached
+}
+
+spec fn is_covered(pages: Set<u32>, number: u32) -> Bool {
+  number == end_of_chain or pages.has(number)
+}
+
+// Whether no pointer leads out of these pages, except to `pending`.
+spec fn is_closed(contents: [u8], pages: Set<u32>, pending: u32) -> Bool {
+  every number: u32 {
+    if pages.has(number) {
+      next_in(contents, number) == pending or is_covered(pages, next_in(contents, number))
+    }
+  }
+}
+
+proof fn stays_in_closed_pages(contents: [u8], pages: Set<u32>, first: u32, number: u32) {
+  about is_closed(contents, pages, end_of_chain), reaches(contents, first, number)
+
+  require is_closed(contents, pages, end_of_chain) and is_covered(pages, first)
+
+  claim if reaches(contents, first, number) { pages.has(number) }
+
+  prove every steps: Int { is_covered(pages, page_after(contents, first, steps)) }
 }
 
 // Whether `pages` starts at `first`, each points to the one after it, and the last ends the chain.

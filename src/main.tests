@@ -1,8 +1,10 @@
 // These tests run the real main on a simulated machine.
+import crc
 import server/scenarios {
   CommandResult, check_all_or_nothing, check_concurrent, read_file, read_file_bytes, run_command,
   write_file,
 }
+import ./outline
 import ./page
 
 const triangle = "0 0\n600 0\n300.5 -450.25\n"
@@ -340,4 +342,81 @@ test "whatever fails as a long catalog grows or shrinks, the state is old or new
   command = each("replace shop arch", "save shop {page_long_name}", "delete shop {long_name(0)}")
   fetches = [page_long_name, long_name(0), long_name(4)].map(name => "fetch shop {name}")
   with_long_catalog(() => check_all_or_nothing(command, input: triangle, reads: reads + fetches))
+}
+
+type Break = loops | corrupt | strays | cut | cut_in_a_page
+
+// Makes a file of 9 pages, with gable in 2, arch in 3, 6 and 7, and the catalog in 5. Then it
+// breaks arch after page 6.
+fn with_damaged_arch(damage: Break, scene: fn()) {
+  with_shop(() => {
+    succeed("save shop gable", triangle)
+    succeed("save shop oval", triangle)
+    succeed("save shop arch", curve(1200))
+    succeed("delete shop oval")
+    match damage {
+      :loops => redirect(6, 3)
+      :corrupt => flip_bit(7 * page.size + 30)
+      :strays => redirect(6, 10)
+      :cut => write_file("shop", shop_bytes()[..7 * page.size])
+      :cut_in_a_page => write_file("shop", shop_bytes()[..7 * page.size + 100])
+    }
+
+    expect run_command("fetch shop arch").exit_code == 3
+    scene()
+  })
+}
+
+test "whatever fails during a change to a damaged file, the state is old or new" with scenarios {
+  set_time_limit(120s)
+  command = each("replace shop arch", "replace shop gable", "delete shop arch")
+  with_damaged_arch(
+    each(Break.all),
+    () => check_all_or_nothing(command, input: curve(700, 1), reads: reads),
+  )
+}
+
+test "a damaged outline stays refused as the file grows, and can be deleted" with scenarios {
+  (damage, reason) = each(
+    (Break.cut, "page 7 is corrupt"),
+    (Break.cut_in_a_page, "page 7 is corrupt"),
+    (Break.strays, "page 10 is corrupt"),
+  )
+
+  // With a short outline, it's the catalog that would have gone in page 10.
+  oval = each(triangle, curve(1200))
+  with_damaged_arch(damage, () => {
+    succeed("save shop oval", oval)
+    expect_failure("fetch shop arch", 3, "the outline arch is damaged: {reason}")
+    expect_failure("check shop", 3, "the outline arch is damaged: {reason}")
+    expect_output("fetch shop oval", oval)
+
+    succeed("delete shop arch")
+    pages = pages_in_shop()
+    succeed("save shop arch", curve(2000))
+    expect pages_in_shop() == pages
+    expect run_command("check shop").exit_code == 0
+    expect_output("fetch shop arch", curve(2000))
+    expect_output("fetch shop gable", triangle)
+    expect_output("fetch shop oval", oval)
+  })
+}
+
+test "an outline that was cut off doesn't come back as one that's saved later" with scenarios {
+  // A chain's size and checksum can't tell these two apart.
+  (lost, twin) = ("0 0\n600 880\n701 612\n", "0 0\n868 917\n943 809\n")
+  (lost_bytes, twin_bytes) = (outline.parse(lost).encode(), outline.parse(twin).encode())
+  expect lost_bytes.size == twin_bytes.size
+  expect crc.crc32c(0, lost_bytes) == crc.crc32c(0, twin_bytes)
+
+  with_shop(() => {
+    succeed("save shop gable", triangle)
+    succeed("save shop arch", lost)
+    succeed("delete shop gable")
+    write_file("shop", shop_bytes()[..4 * page.size])
+
+    succeed("save shop oval", twin)
+    expect_failure("fetch shop arch", 3, "the outline arch is damaged: page 4 is corrupt")
+    expect_output("fetch shop oval", twin)
+  })
 }

@@ -19,8 +19,24 @@ pub fn read_page(file: io.File, number: u32) -> Page? {
   page.decode(number, try file.read_exact(offset_of(number), page.size))
 }
 
+// Reads a page's pointer, whether or not the page is sound.
+pub fn read_next(file: io.File, number: u32) -> u32 {
+  claim never uses files except [files.read]
+  claim every contents: List<u8> {
+    if succeeds and io.holds(file.name, contents) { result == next_in(contents, number) }
+  }
+
+  raw = file.read_exact(offset_of(number) + page.next_offset, 4) else return page.end_of_chain
+  raw.load_le32(0)
+}
+
 pub fn write_page(file: io.File, number: u32, content: Page) {
   file.write_at(offset_of(number), page.encode(number, content))
+}
+
+// Fills a page with zeros, which read as a corrupt page.
+pub fn blank_page(file: io.File, number: u32) {
+  file.write_at(offset_of(number), List.filled(page.size, u8(0)))
 }
 
 // The pointer that a page has in a file with these contents, whether or not the page is sound.

@@ -4,7 +4,10 @@ import ./page_file { first_chain_page }
 
 const max_page_count = 0xffff_ffff
 
-pub type Space { in_use: List<Bool> } where first_chain_page <= in_use.size <= max_page_count
+// A damaged chain can point past the end of the file. Such pages are `reserved`, and count as in
+// use.
+pub type Space { in_use: List<Bool>, reserved: Set<u32> = Set() }
+  where first_chain_page <= in_use.size <= max_page_count
 
 // Starts with only the header's pages in use.
 pub fn Space.new(page_count: u32) -> Space {
@@ -16,17 +19,21 @@ pub fn Space.new(page_count: u32) -> Space {
 }
 
 // Has no free pages, so whatever is allocated makes the file grow.
-pub fn Space.full(page_count: u32) -> Space {
+pub fn Space.full(page_count: u32, take reserved: Set<u32>) -> Space {
   require page_count >= first_chain_page
   claim result.page_count() == page_count
-  claim every number: u32 { result.is_in_use(number) == (number < page_count) }
+  claim every number: u32 {
+    result.is_in_use(number) == (number < page_count or reserved.has(number))
+  }
 
-  Space { in_use: List.filled(page_count, true) }
+  Space { in_use: List.filled(page_count, true), reserved }
 }
 
 pub fn Space.page_count(self) -> u32 { u32(@in_use.size) }
 
-pub fn Space.is_in_use(self, number: u32) -> Bool { number < @in_use.size and @in_use[number] }
+pub fn Space.is_in_use(self, number: u32) -> Bool {
+  if number < @in_use.size { @in_use[number] } else { @reserved.has(number) }
+}
 
 pub fn Space.count_in_use(self) -> Size { @in_use.count(is_in_use => is_in_use) }
 
@@ -42,7 +49,7 @@ pub fn Space.mark(edit self, pages: [u32]) {
 
 // Takes the lowest free pages, and then new ones at the end. Returns none if the numbers run out.
 pub fn Space.allocate(edit self, count: Size) -> List<u32>? {
-  claim if old @page_count() + count <= max_page_count { result is not none }
+  claim if old @page_count() + old @reserved.size + count <= max_page_count { result is not none }
 
   // It hands out as many pages as were asked for, each once, and none that was in use.
   claim if result is some(pages) {
@@ -68,10 +75,10 @@ pub fn Space.allocate(edit self, count: Size) -> List<u32>? {
   while pages.size < count {
     invariant every number in 0..candidate { @in_use[number] }
     invariant @in_use.size == max(old @in_use.size, candidate)
-    invariant candidate <= old @in_use.size + pages.size
+    invariant candidate + @reserved.size <= old @in_use.size + old @reserved.size + pages.size
 
     if candidate == max_page_count { return none }
-    if candidate == @in_use.size { @in_use.push(false) }
+    if candidate == @in_use.size { @in_use.push(@reserved.swap_remove(u32(candidate))) }
     if not @in_use[candidate] {
       @in_use[candidate] = true
       pages.push(u32(candidate))

@@ -8,6 +8,12 @@ test "gaps are filled from the start before the file grows" {
 }
 
 test "a full file can only grow" {
-  var space = Space.full(7)
+  var space = Space.full(7, Set())
   expect space.allocate(2) == [7, 8]
+}
+
+test "a file grows past its reserved pages" {
+  var space = Space.full(7, Set.of([3, 7, 9, 10, 0xffff_ffff]))
+  expect space.allocate(2) == [8, 11]
+  expect space.page_count() == 12
 }

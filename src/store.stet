@@ -8,7 +8,7 @@ import ./chain { Chain, Damage }
 import ./header { Header }
 import ./outline { Outline }
 import ./page
-import ./page_file { first_chain_page, offset_of, write_page }
+import ./page_file { blank_page, first_chain_page, offset_of, write_page }
 import ./space { Space }
 
 pub type Name = Text
@@ -161,7 +161,7 @@ fn Store.survey(self) -> Space {
   claim every contents: List<u8> {
     if succeeds and io.holds(@file.name, contents) {
       every number: u32 {
-        if number < @page_count and @reaches(contents, number) { result.is_in_use(number) }
+        if @reaches(contents, number) { result.is_in_use(number) }
       }
     }
   }
@@ -179,7 +179,7 @@ fn Store.survey(self) -> Space {
 
     // Any page might be the rest of a damaged chain.
     found = chain.read(@file, @page_count, stored) catch Damage(_) {
-      return Space.full(@page_count)
+      return Space.full(@page_count, chain.pages_reached(@file, chains))
     }
 
     spec earlier = space
@@ -209,7 +209,7 @@ fn Store.commit(take self, name: Name, shape: read Outline?) {
   // outline that it's replacing. All of its reads come before its first write.
   claim before write_page(_, number, _) {
     every contents: List<u8> {
-      if io.holds(@file.name, contents) and first_chain_page <= number < @page_count {
+      if io.holds(@file.name, contents) and number >= first_chain_page {
         not @reaches(contents, number)
       }
     }
@@ -218,9 +218,10 @@ fn Store.commit(take self, name: Name, shape: read Outline?) {
   claim before io.File.read_exact(_, _, _) { write_page never called }
   claim before io.File.size(_) { write_page never called }
 
-  // It changes the file in no other way, except to cut off what lies past its pages.
-  claim never uses files except [files.read, write_page, io.File.sync, io.File.resize]
+  // It changes the file in no other way, except to cut off or blank what lies past its pages.
+  claim never uses files except [files.read, write_page, blank_page, io.File.sync, io.File.resize]
   claim before io.File.resize(_, size) { size == Int(@page_count) * page.size }
+  claim before blank_page(_, number) { number >= @page_count }
 
   // The new chains are written after the header is settled, and synced before it's replaced.
   claim before chain.write(_, _, _) { header.Copies.settle returned _ }
@@ -228,7 +229,8 @@ fn Store.commit(take self, name: Name, shape: read Outline?) {
     after write_page(_, _, _) returned _ { io.File.sync returned _ }
   }
 
-  var space = @survey(), catalog = copy @catalog
+  surveyed = @survey()
+  var space = copy surveyed, catalog = copy @catalog
   has_stranded_pages = @file.size() > offset_of(@page_count)
   @copies.settle(@file, @page_count)
 
@@ -243,6 +245,7 @@ fn Store.commit(take self, name: Name, shape: read Outline?) {
   }
 
   root = write_chain(@file, edit space, bytes.encode(catalog))
+  blank_skipped_pages(@file, surveyed, space.page_count())
   @file.sync()
 
   header.publish(@file, Header { page_count: space.page_count(), catalog: root })
@@ -251,4 +254,12 @@ fn Store.commit(take self, name: Name, shape: read Outline?) {
 fn write_chain(file: io.File, edit space: Space, payload: [u8]) -> Chain {
   pages = space.allocate(chain.pages_needed(payload.size)) else fail file.error(:too_large)
   chain.write(file, pages, payload)
+}
+
+// Fills the reserved pages that the file grew past. Left as holes, they'd be as unsafe to reuse
+// after a failed sync as stranded pages are.
+fn blank_skipped_pages(file: io.File, surveyed: Space, page_count: u32) {
+  for number in surveyed.page_count()..page_count {
+    if surveyed.is_in_use(number) { blank_page(file, number) }
+  }
 }

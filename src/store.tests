@@ -148,14 +148,36 @@ test "a catalog reads back wherever the end of a page splits an entry" {
   expect stored_arch() == version(0)
 }
 
+fn cut_shop_to(page_count: u32) {
+  file = io.open_to_write("shop")
+  file.resize(offset_of(page_count))
+  file.sync()
+}
+
 test "a change to a file that was cut short lasts, even if an earlier one's sync failed" {
   set_up()
   replace("shop", "arch", version(1))
   replace("shop", "arch", version(0))
-  file = io.open_to_write("shop")
-  file.resize(8 * page.size)
-  file.sync()
+  cut_shop_to(8)
   expect open("shop").check() == :damaged([:cut_short])
+
+  _ = interrupt_replace(1, each(0..=max_disk_changes))
+  expect try_replace(2)
+  Disk.restart(0)
+  expect stored_arch() == version(2)
+}
+
+test "a page that the file grew past is safe to reuse, even after a failed sync" {
+  create("shop")
+  save("shop", "oval", dot(0))
+  save("shop", "lost", dot(1))
+  delete("shop", "oval")
+  cut_shop_to(4)
+
+  // These skip page 4, where lost was, and then leave it as the third free page.
+  save("shop", "gable", version(9))
+  save("shop", "arch", version(0))
+  delete("shop", "lost")
 
   _ = interrupt_replace(1, each(0..=max_disk_changes))
   expect try_replace(2)
