@@ -7,7 +7,7 @@ import bytes { Bytes }
 import io
 import ./chain { Chain }
 import ./page { Page, end_of_chain }
-import ./page_file { first_chain_page, read_page, write_page }
+import ./page_file { first_chain_page, is_all_synced, read_page, write_page }
 
 const primary_page: u32 = 0
 const backup_page: u32 = 1
@@ -51,6 +51,18 @@ pub fn Copies.settle(self, file: io.File, page_count: u32) {
   require page_count >= first_chain_page
   claim before write_page(_, number, _) { number < first_chain_page }
 
+  // Whenever one copy is being written, the other is sound and on the disk.
+  claim before write_page(_, _, _) { io.File.sync returned _ and is_all_synced() }
+  claim before write_page(_, number, _) {
+    if number == primary_page {
+      @primary is none or was_written(backup_page, Header { ..@current(), page_count })
+    } else {
+      @primary is not none or was_written(primary_page, Header { ..@current(), page_count })
+    }
+  }
+
+  claim if succeeds { is_published(Header { ..@current(), page_count }) }
+
   // The copy that readers rely on is flushed first and written last, so a cut can't lose what they
   // saw. It's written all the same, because no later sync saves a page whose own sync failed.
   file.sync()
@@ -62,10 +74,24 @@ pub fn Copies.settle(self, file: io.File, page_count: u32) {
 
 // Commits a change. The copies must have been settled, and all that the header reaches synced.
 pub fn publish(file: io.File, header: Header) {
-  claim before write_page(_, number, _) { number < first_chain_page }
+  claim before write_page(_, number, _) { number < first_chain_page and is_all_synced() }
+  claim if succeeds { is_published(header) }
 
   write_copy(file, primary_page, header)
   write_copy(file, backup_page, header)
+}
+
+// Whether this header has been written to both copies, and synced.
+pub spec fn is_published(header: Header) -> Bool {
+  was_written(primary_page, header) and was_written(backup_page, header) and is_all_synced()
+}
+
+spec fn was_written(number: u32, header: Header) -> Bool {
+  any write_page(_, written, content) returned _ { written == number and spells(content, header) }
+}
+
+spec fn spells(content: Page, header: Header) -> Bool {
+  content.payload.starts_with(magic) and bytes.spells(content.payload[magic.size..], header)
 }
 
 fn to_page(header: Header) -> Page {

@@ -39,6 +39,11 @@ pub fn blank_page(file: io.File, number: u32) {
   file.write_at(offset_of(number), List.filled(page.size, u8(0)))
 }
 
+// Whether every page that's been written so far has since been synced.
+pub spec fn is_all_synced() -> Bool {
+  after io.File.write_at(_, _, _) returned _ { io.File.sync returned _ }
+}
+
 // The pointer that a page has in a file with these contents, whether or not the page is sound.
 pub spec fn next_in(contents: [u8], number: u32) -> u32 {
   contents.le32(Int(number) * page.size + page.next_offset) else page.end_of_chain

@@ -8,7 +8,7 @@ import ./chain { Chain, Damage }
 import ./header { Header }
 import ./outline { Outline }
 import ./page
-import ./page_file { blank_page, first_chain_page, offset_of, write_page }
+import ./page_file { blank_page, first_chain_page, is_all_synced, offset_of, write_page }
 import ./space { Space }
 
 pub type Name = Text
@@ -229,6 +229,23 @@ fn Store.commit(take self, name: Name, shape: read Outline?) {
     after write_page(_, _, _) returned _ { io.File.sync returned _ }
   }
 
+  claim before header.Copies.settle(copies, _, page_count) {
+    copies == @copies and page_count == @page_count
+  }
+
+  // A copy of the header is written only when all else is on the disk, including the other copy.
+  claim before write_page(_, number, _) { number >= first_chain_page or is_all_synced() }
+
+  // It stops at the first write or sync that fails, and succeeds only when the change is on the
+  // disk.
+  claim before io.File.write_at(_, _, _) {
+    io.File.write_at never failed and io.File.sync never failed
+  }
+
+  claim if succeeds {
+    header.publish returned _ and is_all_synced() and io.File.sync never failed
+  }
+
   surveyed = @survey()
   var space = copy surveyed, catalog = copy @catalog
   has_stranded_pages = @file.size() > offset_of(@page_count)
@@ -260,6 +277,8 @@ fn write_chain(file: io.File, edit space: Space, payload: [u8]) -> Chain {
 // after a failed sync as stranded pages are.
 fn blank_skipped_pages(file: io.File, surveyed: Space, page_count: u32) {
   for number in surveyed.page_count()..page_count {
+    invariant io.File.write_at never failed
+
     if surveyed.is_in_use(number) { blank_page(file, number) }
   }
 }
