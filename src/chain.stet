@@ -3,7 +3,7 @@ import bytes { Bytes }
 import crc
 import io
 import ./page { Page, end_of_chain }
-import ./page_file { first_chain_page, next_in, read_next, read_page, write_page }
+import ./page_file { first_chain_page, next_in, page_in, read_next, read_page, write_page }
 
 // Where a chain starts, and what it should hold. The size and the checksum expose a chain of sound
 // pages that isn't the one that was written, as when a pointer strays into another chain.
@@ -63,6 +63,19 @@ pub fn read(file: io.File, page_count: u32, chain: Chain) -> Contents {
     result.payload.size == chain.size and crc.crc32c(0, result.payload) == chain.checksum
   }
 
+  // It returns just what the chain's pages hold, and never calls a sound chain damaged.
+  claim every contents: List<u8> {
+    if succeeds and io.holds(file.name, contents) { is_stored(contents, page_count, chain, result) }
+  }
+
+  claim every contents: List<u8> {
+    every stored: Contents {
+      if io.holds(file.name, contents) and is_stored(contents, page_count, chain, stored) {
+        fails io.Error or (succeeds and result == stored)
+      }
+    }
+  }
+
   var pages = List<u32>(), payload = List<u8>()
   var is_visited = Set<u32>(), number = chain.first
   loop {
@@ -71,6 +84,20 @@ pub fn read(file: io.File, page_count: u32, chain: Chain) -> Contents {
     invariant if pages.is_empty() { number == chain.first } else { pages[0] == chain.first }
     invariant every contents: List<u8> {
       if io.holds(file.name, contents) { is_linked(contents, pages, number) }
+    }
+
+    invariant every contents: List<u8> {
+      if io.holds(file.name, contents) {
+        are_sound(contents, pages) and payload == payload_in(contents, pages)
+      }
+    }
+
+    invariant every contents: List<u8> {
+      every stored: Contents {
+        if io.holds(file.name, contents) and is_stored(contents, page_count, chain, stored) {
+          pages.is_prefix_of(stored.pages) and stored.pages.get(pages.size) == number
+        }
+      }
     }
 
     if not (first_chain_page <= number < page_count) { fail Damage.outside(number) }
@@ -147,6 +174,32 @@ proof fn stays_in_closed_pages(contents: [u8], pages: Set<u32>, first: u32, numb
   claim if reaches(contents, first, number) { pages.has(number) }
 
   prove every steps: Int { is_covered(pages, page_after(contents, first, steps)) }
+}
+
+// Whether the chain is sound in a file with these contents, and has these pages and this payload.
+pub spec fn is_stored(contents: [u8], page_count: u32, chain: Chain, stored: Contents) -> Bool {
+  pages = stored.pages
+  is_whole(contents, chain.first, pages)
+    and are_sound(contents, pages)
+    and (every number in pages { first_chain_page <= number < page_count })
+    and (every j in 0..pages.size {
+      every i in 0..j { pages[i] != pages[j] }
+    })
+    and stored.payload == payload_in(contents, pages)
+    and stored.payload.size == chain.size
+    and crc.crc32c(0, stored.payload) == chain.checksum
+}
+
+spec fn are_sound(contents: [u8], pages: [u32]) -> Bool {
+  every number in pages { page_in(contents, number) is not none }
+}
+
+spec fn payload_in(contents: [u8], pages: [u32]) -> [u8] {
+  pages.flat_map(number => payload_at(contents, number))
+}
+
+spec fn payload_at(contents: [u8], number: u32) -> [u8] {
+  if page_in(contents, number) is some(found) { found.payload } else { [] }
 }
 
 // Whether `pages` starts at `first`, each points to the one after it, and the last ends the chain.

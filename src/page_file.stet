@@ -16,6 +16,10 @@ pub fn read_page(file: io.File, number: u32) -> Page? {
     }
   }
 
+  claim every contents: List<u8> {
+    if succeeds and io.holds(file.name, contents) { result == page_in(contents, number) }
+  }
+
   page.decode(number, try file.read_exact(offset_of(number), page.size))
 }
 
@@ -47,4 +51,15 @@ pub spec fn is_all_synced() -> Bool {
 // The pointer that a page has in a file with these contents, whether or not the page is sound.
 pub spec fn next_in(contents: [u8], number: u32) -> u32 {
   contents.le32(Int(number) * page.size + page.next_offset) else page.end_of_chain
+}
+
+// The page with this number in a file with these contents, if it's there and sound.
+pub spec fn page_in(contents: [u8], number: u32) -> Page? {
+  opaque
+
+  claim if result is some(found) { found.next == next_in(contents, number) }
+
+  start = Int(number) * page.size
+  if start + page.size > contents.size { return none }
+  page.decode(number, contents[start..start + page.size])
 }
