@@ -7,7 +7,7 @@ import bytes { Bytes }
 import io
 import ./chain { Chain }
 import ./page { Page, end_of_chain }
-import ./page_file { first_chain_page, is_all_synced, read_page, write_page }
+import ./page_file { first_chain_page, is_all_synced, page_in, read_page, write_page }
 
 const primary_page: u32 = 0
 const backup_page: u32 = 1
@@ -31,6 +31,15 @@ pub fn new_file() -> List<u8> {
 
 // Returns none if neither copy is sound.
 pub fn read(file: io.File) -> Copies? {
+  claim never uses files except [files.read]
+  claim every contents: List<u8> {
+    every header: Header {
+      if succeeds and io.holds(file.name, contents) and is_current(contents, header) {
+        result is some(copies) and copies.current() == header
+      }
+    }
+  }
+
   primary = read_copy(file, primary_page)
   backup = read_copy(file, backup_page)
   if primary is none and backup is none { return none }
@@ -79,6 +88,12 @@ pub fn publish(file: io.File, header: Header) {
 
   write_copy(file, primary_page, header)
   write_copy(file, backup_page, header)
+}
+
+// Whether this is the header in force in a file with these contents.
+pub spec fn is_current(contents: [u8], header: Header) -> Bool {
+  (page_in(contents, primary_page) else page_in(contents, backup_page)) is some(content)
+    and spells(content, header)
 }
 
 // Whether this header has been written to both copies, and synced.

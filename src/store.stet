@@ -4,7 +4,7 @@
 // syncs them, and only then replaces the header.
 import bytes { Bytes }
 import io
-import ./chain { Chain, Damage }
+import ./chain { Chain, Contents, Damage }
 import ./header { Header }
 import ./outline { Outline }
 import ./page
@@ -64,6 +64,30 @@ pub fn open(path: Path) -> Store {
 pub fn Store.names(self) -> List<Name> { @catalog.chains.keys().sorted() }
 
 pub fn Store.fetch(self, name: Name) -> Outline {
+  claim never uses files except [files.read]
+  claim (fails Refusal) == not @catalog.chains.has(name)
+
+  // It returns a shape only if this name's chain is sound, and then it's all that the chain holds.
+  claim every contents: List<u8> {
+    if succeeds and io.holds(@file.name, contents) {
+      any found: Contents {
+        chain.is_stored(contents, @page_count, @catalog.chains[name], found)
+          and outline.decode(found.payload) == result
+      }
+    }
+  }
+
+  // If the file has a shape under this name, only a failing disk keeps it from being returned.
+  claim every contents: List<u8> {
+    every shape: Outline {
+      if io.holds(@file.name, contents) and @catalog.leads_to(contents, @page_count, name, shape) {
+        fails io.Error or (succeeds and result == shape)
+      }
+    }
+  }
+
+  claim page_file.read_page.calls.size <= @page_count
+
   stored = @catalog.chains.get(name) else fail Refusal.missing(name)
   contents = chain.read(@file, @page_count, stored) catch Damage(damage) {
     fail Damaged.outline(name, damage)
@@ -74,6 +98,13 @@ pub fn Store.fetch(self, name: Name) -> Outline {
 
 // Reads every outline. Pages that a crash stranded aren't damage, and count as free.
 pub fn Store.check(self) -> Report {
+  claim never uses files except [files.read]
+
+  // It passes a file only if every outline could be fetched.
+  claim if succeeds and result is :sound(_) {
+    every name, _ in @catalog.chains { Store.fetch(name: name) returned _ }
+  }
+
   var problems = List<Damaged>()
   if not @copies.are_both_sound() { problems.push(:header_copy) }
   if @page_count < @copies.current().page_count { problems.push(:cut_short) }
@@ -118,6 +149,41 @@ fn open_to_change(path: Path) -> Store {
 }
 
 fn load(take file: io.File) -> Store {
+  claim never uses files except [files.read]
+
+  // What it returns is what the file holds, even if that was cut short.
+  claim every contents: List<u8> {
+    if succeeds and io.holds(old file.name, contents) {
+      result.page_count == min(Int(result.copies.current().page_count), contents.size / page.size)
+        and if result.copies.current().catalog is some(root) {
+          any found: Contents {
+            chain.is_stored(contents, result.page_count, root, found)
+              and bytes.try_decode<Catalog>(found.payload) == result.catalog
+          }
+        } else {
+          result.catalog.chains.is_empty()
+        }
+    }
+  }
+
+  // It never refuses a sound header and catalog.
+  claim every contents: List<u8> {
+    every current: Header {
+      every catalog: Catalog {
+        if io.holds(old file.name, contents)
+            and header.is_current(contents, current)
+            and offset_of(current.page_count) <= contents.size
+            and has_catalog(contents, current, catalog) {
+          fails io.Error
+            or (succeeds
+              and result.copies.current() == current
+              and result.page_count == current.page_count
+              and result.catalog == catalog)
+        }
+      }
+    }
+  }
+
   copies = header.read(file) else fail Damaged.header
   current = copies.current()
 
@@ -134,6 +200,27 @@ fn load(take file: io.File) -> Store {
   catalog = bytes.try_decode<Catalog>(contents.payload) else fail Damaged.catalog(:wrong_contents)
 
   Store { file, copies, page_count, catalog }
+}
+
+// Whether this header leads to this catalog, in a file with these contents.
+spec fn has_catalog(contents: [u8], current: Header, catalog: Catalog) -> Bool {
+  current.catalog is some(root) and any found: Contents {
+    chain.is_stored(contents, current.page_count, root, found)
+      and bytes.spells(found.payload, catalog)
+  }
+}
+
+// Whether this name leads to a sound chain that holds this shape.
+spec fn Catalog.leads_to(
+  self,
+  contents: [u8],
+  page_count: u32,
+  name: Name,
+  shape: Outline,
+) -> Bool {
+  @chains.get(name) is some(stored) and any found: Contents {
+    chain.is_stored(contents, page_count, stored, found) and bytes.spells(found.payload, shape)
+  }
 }
 
 // Whether following the pointers in the file leads to this page from the catalog or an outline.

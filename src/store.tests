@@ -184,3 +184,15 @@ test "a page that the file grew past is safe to reuse, even after a failed sync"
   Disk.restart(0)
   expect stored_arch() == version(2)
 }
+
+test "a sound chain that holds the wrong kind of thing is refused" {
+  set_up()
+  var store = open_to_change("shop")
+  current = store.copies.current()
+  store.catalog.chains["arch"] = current.catalog else panic("there's a catalog")
+  expect store.fetch("arch") fails Damaged.outline("arch", :wrong_contents)
+
+  header.publish(store.file, Header { ..current, catalog: store.catalog.chains["gable"] })
+  store.file.unlock()
+  expect open("shop") fails Damaged.catalog(:wrong_contents)
+}
