@@ -190,6 +190,10 @@ pub spec fn is_stored(contents: [u8], page_count: u32, chain: Chain, stored: Con
     and crc.crc32c(0, stored.payload) == chain.checksum
 }
 
+pub spec fn is_sound(contents: [u8], page_count: u32, chain: Chain) -> Bool {
+  any stored: Contents { is_stored(contents, page_count, chain, stored) }
+}
+
 spec fn are_sound(contents: [u8], pages: [u32]) -> Bool {
   every number in pages { page_in(contents, number) is not none }
 }
@@ -236,4 +240,12 @@ pub proof fn reaches_only_its_pages(contents: [u8], first: u32, pages: [u32]) {
     page_after(contents, first, steps) == end_of_chain
       or pages.has(page_after(contents, first, steps))
   }
+}
+
+pub proof fn reaches_all_its_pages(contents: [u8], first: u32, pages: [u32]) {
+  require is_whole(contents, first, pages) and not pages.has(end_of_chain)
+  require pages.size <= Int.max_value()
+  claim every number in pages { reaches(contents, first, number) }
+
+  prove every steps in 0..pages.size { page_after(contents, first, steps) == pages[steps] }
 }

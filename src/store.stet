@@ -229,6 +229,12 @@ spec fn Store.reaches(self, contents: [u8], number: u32) -> Bool {
     or any _, stored in @catalog.chains { chain.reaches(contents, stored.first, number) }
 }
 
+// Whether the catalog's chain and every outline's are sound.
+spec fn Store.is_sound(self, contents: [u8]) -> Bool {
+  (if @copies.current().catalog is some(root) { chain.is_sound(contents, @page_count, root) })
+    and every _, stored in @catalog.chains { chain.is_sound(contents, @page_count, stored) }
+}
+
 spec fn is_marked(space: Space, contents: [u8], stored: Chain) -> Bool {
   opaque
   every number: u32 {
@@ -253,6 +259,16 @@ fn Store.survey(self) -> Space {
     }
   }
 
+  // In a sound file, every other page is free, whatever it holds and however it was left behind.
+  claim if succeeds { result.page_count() == @page_count }
+  claim every contents: List<u8> {
+    if succeeds and io.holds(@file.name, contents) and @is_sound(contents) {
+      every number: u32 {
+        if result.is_in_use(number) { number < first_chain_page or @reaches(contents, number) }
+      }
+    }
+  }
+
   var chains = @catalog.chains.values()
   if @copies.current().catalog is some(root) { chains.push(root) }
 
@@ -261,6 +277,14 @@ fn Store.survey(self) -> Space {
     invariant every contents: List<u8> {
       if io.holds(@file.name, contents) {
         every done in 0..index { is_marked(space, contents, chains[done]) }
+      }
+    }
+
+    invariant every contents: List<u8> {
+      if io.holds(@file.name, contents) {
+        every number: u32 {
+          if space.is_in_use(number) { number < first_chain_page or @reaches(contents, number) }
+        }
       }
     }
 
@@ -276,6 +300,16 @@ fn Store.survey(self) -> Space {
     } by {
       if io.holds(@file.name, contents) {
         chain.reaches_only_its_pages(contents, stored.first, found.pages)
+      }
+    }
+
+    prove every contents: List<u8> {
+      if io.holds(@file.name, contents) {
+        every number in found.pages { chain.reaches(contents, stored.first, number) }
+      }
+    } by {
+      if io.holds(@file.name, contents) {
+        chain.reaches_all_its_pages(contents, stored.first, found.pages)
       }
     }
 
@@ -331,6 +365,18 @@ fn Store.commit(take self, name: Name, shape: read Outline?) {
 
   claim if succeeds {
     header.publish returned _ and is_all_synced() and io.File.sync never failed
+  }
+
+  // A sound file grows only if each of its pages is still reached, or has just been written.
+  claim before header.publish(_, next) {
+    every contents: List<u8> {
+      if io.holds(@file.name, contents) and @is_sound(contents) and next.page_count > @page_count {
+        every number in first_chain_page..next.page_count {
+          @reaches(contents, number)
+            or any chain.write(_, pages, _) returned _ { pages.has(number) }
+        }
+      }
+    }
   }
 
   surveyed = @survey()
