@@ -3,7 +3,9 @@ import bytes { Bytes }
 import crc
 import io
 import ./page { Page, end_of_chain }
-import ./page_file { first_chain_page, next_in, page_in, read_next, read_page, write_page }
+import ./page_file {
+  first_chain_page, has_written_pages, next_in, page_in, read_next, read_page, write_page,
+}
 
 // Where a chain starts, and what it should hold. The size and the checksum expose a chain of sound
 // pages that isn't the one that was written, as when a pointer strays into another chain.
@@ -34,7 +36,25 @@ pub fn write(file: io.File, pages: [u32], payload: [u8]) -> Chain {
   require pages.size == pages_needed(payload.size)
   claim before write_page(_, number, _) { pages.has(number) }
 
+  // A file that keeps those pages has the chain that's returned, with this payload.
+  claim every contents: List<u8> {
+    every page_count: u32 {
+      if succeeds and has_written_pages(contents) and are_distinct_data_pages(pages, page_count) {
+        is_stored(contents, page_count, result, Contents { pages, payload })
+      }
+    }
+  }
+
   for index, number in pages {
+    invariant every contents: List<u8> {
+      if has_written_pages(contents) and every each in pages { each >= first_chain_page } {
+        is_linked(contents, pages[..index], pages.get(index) else end_of_chain)
+          and are_sound(contents, pages[..index])
+          and payload_in(contents, pages[..index])
+            == payload[..min(index * page.capacity, payload.size)]
+      }
+    }
+
     start = index * page.capacity
     part = copy payload[start..min(start + page.capacity, payload.size)]
     write_page(file, number, Page { next: pages.get(index + 1) else end_of_chain, payload: part })
@@ -178,13 +198,11 @@ proof fn stays_in_closed_pages(contents: [u8], pages: Set<u32>, first: u32, numb
 
 // Whether the chain is sound in a file with these contents, and has these pages and this payload.
 pub spec fn is_stored(contents: [u8], page_count: u32, chain: Chain, stored: Contents) -> Bool {
+  opaque
   pages = stored.pages
   is_whole(contents, chain.first, pages)
     and are_sound(contents, pages)
-    and (every number in pages { first_chain_page <= number < page_count })
-    and (every j in 0..pages.size {
-      every i in 0..j { pages[i] != pages[j] }
-    })
+    and are_distinct_data_pages(pages, page_count)
     and stored.payload == payload_in(contents, pages)
     and stored.payload.size == chain.size
     and crc.crc32c(0, stored.payload) == chain.checksum
@@ -192,6 +210,12 @@ pub spec fn is_stored(contents: [u8], page_count: u32, chain: Chain, stored: Con
 
 pub spec fn is_sound(contents: [u8], page_count: u32, chain: Chain) -> Bool {
   any stored: Contents { is_stored(contents, page_count, chain, stored) }
+}
+
+spec fn are_distinct_data_pages(pages: [u32], page_count: u32) -> Bool {
+  every i, number in pages {
+    first_chain_page <= number < page_count and every earlier in 0..i { pages[earlier] != number }
+  }
 }
 
 spec fn are_sound(contents: [u8], pages: [u32]) -> Bool {

@@ -35,6 +35,15 @@ pub fn read_next(file: io.File, number: u32) -> u32 {
 }
 
 pub fn write_page(file: io.File, number: u32, content: Page) {
+  // It writes just this page's bytes, and a file that keeps them has this page.
+  claim before io.File.write_at(_, at, raw) {
+    at == Int(number) * page.size and raw.size == page.size and every contents: List<u8> {
+      if appears_at(contents, raw, at) { page_in(contents, number) == content }
+    }
+  }
+
+  claim if succeeds { io.File.write_at returned _ }
+
   file.write_at(offset_of(number), page.encode(number, content))
 }
 
@@ -46,6 +55,13 @@ pub fn blank_page(file: io.File, number: u32) {
 // Whether every page that's been written so far has since been synced.
 pub spec fn is_all_synced() -> Bool {
   after io.File.write_at(_, _, _) returned _ { io.File.sync returned _ }
+}
+
+// Whether a file with these contents has every chain's page that's been written so far.
+pub spec fn has_written_pages(contents: [u8]) -> Bool {
+  every write_page(_, number, content) returned _ {
+    number < first_chain_page or page_in(contents, number) == content
+  }
 }
 
 // The pointer that a page has in a file with these contents, whether or not the page is sound.

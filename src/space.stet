@@ -8,6 +8,7 @@ const max_page_count = 0xffff_ffff
 // use.
 pub type Space { in_use: List<Bool>, reserved: Set<u32> = Set() }
   where first_chain_page <= in_use.size <= max_page_count
+  claim every number in 0..first_chain_page { @in_use[number] }
 
 // Starts with only the header's pages in use.
 pub fn Space.new(page_count: u32) -> Space {
@@ -57,14 +58,15 @@ pub fn Space.allocate(edit self, count: Size) -> List<u32>? {
       and (every i in 1..pages.size { pages[i - 1] < pages[i] })
       and every number: u32 {
         if pages.has(number) {
-          not (old self).is_in_use(number) and @is_in_use(number)
+          number < @page_count() and not (old self).is_in_use(number) and @is_in_use(number)
         } else {
           @is_in_use(number) == (old self).is_in_use(number)
         }
       }
   }
 
-  // The file grows only when it has no free page left.
+  // The file never shrinks, and grows only when it has no free page left.
+  claim @page_count() >= old @page_count()
   claim if @page_count() != old @page_count() {
     every number: u32 {
       if number < @page_count() { @is_in_use(number) }

@@ -8,7 +8,9 @@ import ./chain { Chain, Contents, Damage }
 import ./header { Header }
 import ./outline { Outline }
 import ./page
-import ./page_file { blank_page, first_chain_page, is_all_synced, offset_of, write_page }
+import ./page_file {
+  blank_page, first_chain_page, has_written_pages, is_all_synced, offset_of, write_page,
+}
 import ./space { Space }
 
 pub type Name = Text
@@ -402,6 +404,16 @@ fn Store.commit(take self, name: Name, shape: read Outline?) {
 }
 
 fn write_chain(file: io.File, edit space: Space, payload: [u8]) -> Chain {
+  claim every contents: List<u8> {
+    every page_count: u32 {
+      if succeeds and has_written_pages(contents) and page_count >= space.page_count() {
+        any found: Contents {
+          chain.is_stored(contents, page_count, result, found) and found.payload == payload
+        }
+      }
+    }
+  }
+
   pages = space.allocate(chain.pages_needed(payload.size)) else fail file.error(:too_large)
   chain.write(file, pages, payload)
 }
