@@ -35,6 +35,9 @@ pub fn pages_needed(payload_size: Size) -> Size { max(payload_size.ceil_div(page
 pub fn write(file: io.File, pages: [u32], payload: [u8]) -> Chain {
   require pages.size == pages_needed(payload.size)
   claim before write_page(_, number, _) { pages.has(number) }
+  claim if succeeds {
+    every number: u32 { (write_page(number: number) called) == pages.has(number) }
+  }
 
   // A file that keeps those pages has the chain that's returned, with this payload.
   claim every contents: List<u8> {
@@ -46,6 +49,10 @@ pub fn write(file: io.File, pages: [u32], payload: [u8]) -> Chain {
   }
 
   for index, number in pages {
+    invariant every done: u32 {
+      (write_page(number: done) called) == pages[..index].has(done)
+    }
+
     invariant every contents: List<u8> {
       if has_written_pages(contents) and every each in pages { each >= first_chain_page } {
         is_linked(contents, pages[..index], pages.get(index) else end_of_chain)
@@ -212,7 +219,7 @@ pub spec fn is_sound(contents: [u8], page_count: u32, chain: Chain) -> Bool {
   any stored: Contents { is_stored(contents, page_count, chain, stored) }
 }
 
-spec fn are_distinct_data_pages(pages: [u32], page_count: u32) -> Bool {
+pub spec fn are_distinct_data_pages(pages: [u32], page_count: u32) -> Bool {
   every i, number in pages {
     first_chain_page <= number < page_count and every earlier in 0..i { pages[earlier] != number }
   }
@@ -272,4 +279,32 @@ pub proof fn reaches_all_its_pages(contents: [u8], first: u32, pages: [u32]) {
   claim every number in pages { reaches(contents, first, number) }
 
   prove every steps in 0..pages.size { page_after(contents, first, steps) == pages[steps] }
+}
+
+// A chain depends only on the pages that it reaches.
+pub proof fn stays_stored(
+  contents: [u8],
+  page_count: u32,
+  changed: [u8],
+  new_page_count: u32,
+  chain: Chain,
+  stored: Contents,
+) {
+  about is_stored(contents, page_count, chain, stored),
+    is_stored(changed, new_page_count, chain, stored)
+
+  require is_stored(contents, page_count, chain, stored) and new_page_count >= page_count
+  require every number: u32 {
+    if first_chain_page <= number < page_count and reaches(contents, chain.first, number) {
+      page_in(changed, number) == page_in(contents, number)
+    }
+  }
+
+  claim is_stored(changed, new_page_count, chain, stored)
+
+  reaches_all_its_pages(contents, chain.first, stored.pages)
+  prove every number in stored.pages { payload_at(changed, number) == payload_at(contents, number) }
+  prove every done in 0..=stored.pages.size {
+    payload_in(changed, stored.pages[..done]) == payload_in(contents, stored.pages[..done])
+  }
 }

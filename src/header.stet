@@ -70,6 +70,10 @@ pub fn Copies.settle(self, file: io.File, page_count: u32) {
     }
   }
 
+  claim every number: u32 {
+    if write_page(number: number) called { number < first_chain_page }
+  }
+
   claim if succeeds { is_published(Header { ..@current(), page_count }) }
 
   // The copy that readers rely on is flushed first and written last, so a cut can't lose what they

@@ -64,6 +64,15 @@ pub spec fn has_written_pages(contents: [u8]) -> Bool {
   }
 }
 
+// Whether `changed` has each of the first `page_count` pages as it was, unless it's been written.
+pub spec fn keeps_unwritten_pages(contents: [u8], changed: [u8], page_count: u32) -> Bool {
+  every number: u32 {
+    if number < page_count and write_page(number: number) never called {
+      page_in(changed, number) == page_in(contents, number)
+    }
+  }
+}
+
 // The pointer that a page has in a file with these contents, whether or not the page is sound.
 pub spec fn next_in(contents: [u8], number: u32) -> u32 {
   contents.le32(Int(number) * page.size + page.next_offset) else page.end_of_chain

@@ -9,7 +9,8 @@ import ./header { Header }
 import ./outline { Outline }
 import ./page
 import ./page_file {
-  blank_page, first_chain_page, has_written_pages, is_all_synced, offset_of, write_page,
+  blank_page, first_chain_page, has_written_pages, is_all_synced, keeps_unwritten_pages, offset_of,
+  page_in, write_page,
 }
 import ./space { Space }
 
@@ -237,6 +238,34 @@ spec fn Store.is_sound(self, contents: [u8]) -> Bool {
     and every _, stored in @catalog.chains { chain.is_sound(contents, @page_count, stored) }
 }
 
+// Whether each sound outline has the same shape in `changed`, within its first `page_count` pages.
+spec fn Store.keeps_outlines(self, contents: [u8], changed: [u8], page_count: u32) -> Bool {
+  opaque
+  every name: Name {
+    every shape: Outline {
+      if @catalog.leads_to(contents, @page_count, name, shape) {
+        @catalog.leads_to(changed, page_count, name, shape)
+      }
+    }
+  }
+}
+
+proof fn outlines_need_only_reached_pages(
+  store: Store,
+  contents: [u8],
+  changed: [u8],
+  page_count: u32,
+) {
+  require page_count >= store.page_count
+  require every number: u32 {
+    if first_chain_page <= number < store.page_count and store.reaches(contents, number) {
+      page_in(changed, number) == page_in(contents, number)
+    }
+  }
+
+  claim store.keeps_outlines(contents, changed, page_count)
+}
+
 spec fn is_marked(space: Space, contents: [u8], stored: Chain) -> Bool {
   opaque
   every number: u32 {
@@ -365,9 +394,8 @@ fn Store.commit(take self, name: Name, shape: read Outline?) {
     io.File.write_at never failed and io.File.sync never failed
   }
 
-  claim if succeeds {
-    header.publish returned _ and is_all_synced() and io.File.sync never failed
-  }
+  claim if succeeds { header.publish returned _ and io.File.sync never failed }
+  claim before io.File.write_at(_, _, _) { not header.publish returned _ }
 
   // A sound file grows only if each of its pages is still reached, or has just been written.
   claim before header.publish(_, next) {
@@ -376,6 +404,46 @@ fn Store.commit(take self, name: Name, shape: read Outline?) {
         every number in first_chain_page..next.page_count {
           @reaches(contents, number)
             or any chain.write(_, pages, _) returned _ { pages.has(number) }
+        }
+      }
+    }
+  }
+
+  // Nothing undoes a page that it has written, so the file does keep them all.
+  claim before write_page(_, number, _) {
+    number < first_chain_page or write_page(number: number) never called
+  }
+
+  claim before blank_page(_, number) { write_page(number: number) never called }
+  claim before io.File.resize(_, _) { chain.write never called }
+
+  // The new header leads to a catalog in which the name has the new shape, or is gone, and every
+  // other name has the chain that it had.
+  claim before header.publish(_, next) {
+    every changed: List<u8> {
+      if has_written_pages(changed) {
+        any catalog: Catalog {
+          has_catalog(changed, next, catalog)
+            and (if shape is some(new_shape) {
+              catalog.leads_to(changed, next.page_count, name, new_shape)
+            } else {
+              not catalog.chains.has(name)
+            })
+            and every other: Name {
+              other == name or catalog.chains.get(other) == @catalog.chains.get(other)
+            }
+        }
+      }
+    }
+  }
+
+  // Those chains still hold the same shapes, and the new page count covers them.
+  claim before header.publish(_, next) {
+    every contents: List<u8> {
+      every changed: List<u8> {
+        if io.holds(@file.name, contents)
+            and keeps_unwritten_pages(contents, changed, @page_count) {
+          @keeps_outlines(contents, changed, next.page_count)
         }
       }
     }
@@ -396,14 +464,50 @@ fn Store.commit(take self, name: Name, shape: read Outline?) {
     _ = catalog.chains.swap_remove(name)
   }
 
+  prove every number: u32 {
+    if surveyed.is_in_use(number) {
+      space.is_in_use(number)
+        and (number < first_chain_page or write_page(number: number) never called)
+    }
+  }
+
   root = write_chain(@file, edit space, bytes.encode(catalog))
   blank_skipped_pages(@file, surveyed, space.page_count())
   @file.sync()
+
+  prove every number: u32 {
+    if number >= first_chain_page and surveyed.is_in_use(number) {
+      write_page(number: number) never called
+    }
+  }
+
+  prove every contents: List<u8> {
+    every changed: List<u8> {
+      if io.holds(@file.name, contents) and keeps_unwritten_pages(contents, changed, @page_count) {
+        @keeps_outlines(contents, changed, space.page_count())
+      }
+    }
+  } by {
+    if io.holds(@file.name, contents) and keeps_unwritten_pages(contents, changed, @page_count) {
+      outlines_need_only_reached_pages(self, contents, changed, space.page_count())
+    }
+  }
 
   header.publish(@file, Header { page_count: space.page_count(), catalog: root })
 }
 
 fn write_chain(file: io.File, edit space: Space, payload: [u8]) -> Chain {
+  claim before write_page(_, number, _) {
+    not (old space).is_in_use(number) and write_page(number: number) never called
+  }
+
+  claim if succeeds {
+    every number: u32 {
+      space.is_in_use(number)
+        == ((old space).is_in_use(number) or write_page(number: number) called)
+    }
+  }
+
   claim every contents: List<u8> {
     every page_count: u32 {
       if succeeds and has_written_pages(contents) and page_count >= space.page_count() {
@@ -415,6 +519,10 @@ fn write_chain(file: io.File, edit space: Space, payload: [u8]) -> Chain {
   }
 
   pages = space.allocate(chain.pages_needed(payload.size)) else fail file.error(:too_large)
+  prove every page_count: u32 {
+    if page_count >= space.page_count() { chain.are_distinct_data_pages(pages, page_count) }
+  }
+
   chain.write(file, pages, payload)
 }
 
