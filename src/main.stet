@@ -20,9 +20,35 @@ type Command =
 
 Command is cli.Cli
 
+// Once a file has been created, every command changes it through `commit`, and so keeps its claims.
+claim never uses files except [
+  files.read,
+  store.create,
+  store.Store.commit,
+  io.open_to_write,
+  io.sync_parent,
+  io.File.lock,
+]
+
+// A file is locked before it's read, and a change has that lock to itself.
+claim before store.load(_) { io.File.lock returned _ }
+
+claim before store.Store.commit(_, _, _) {
+  every io.File.lock(shared: is_shared) returned _ { not is_shared }
+}
+
+claim never uses io.File.unlock
+
 // Input is read before the file is locked, and output is printed after it's unlocked, so that a
 // slow pipe holds up nobody else.
 fn run(command: Command) -> u8 {
+  // Points are printed only once the whole of the named shape has been fetched.
+  claim before print_points(points) {
+    command is :fetch(_, name) and any store.Store.fetch(_, asked) returned shape {
+      asked == name and points == shape.points
+    }
+  }
+
   match command {
     :create(file) => store.create(file.path())
     :save(file, name) => store.save(file.path(), name, outline.parse(io.read_stdin()))
@@ -30,7 +56,7 @@ fn run(command: Command) -> u8 {
     :delete(file, name) => store.delete(file.path(), name)
     :fetch(file, name) => {
       shape = store.open(file.path()).fetch(name)
-      io.with_stdout(add => for point in shape.points { add(point.line()) })
+      print_points(shape.points)
     }
     :list(file) => {
       names = store.open(file.path()).names()
@@ -43,6 +69,12 @@ fn run(command: Command) -> u8 {
   }
 
   0
+}
+
+fn print_points(points: [outline.Point]) {
+  claim if succeeds { io.printed() == points.flat_map(point => point.line().bytes) }
+
+  io.with_stdout(add => for point in points { add(point.line()) })
 }
 
 fn print_report(report: store.Report) -> u8 {

@@ -35,6 +35,8 @@ pub fn read_next(file: io.File, number: u32) -> u32 {
 }
 
 pub fn write_page(file: io.File, number: u32, content: Page) {
+  claim never uses files except [io.File.write_at]
+
   // It writes just this page's bytes, and a file that keeps them has this page.
   claim before io.File.write_at(_, at, raw) {
     at == Int(number) * page.size and raw.size == page.size and every contents: List<u8> {
@@ -49,6 +51,11 @@ pub fn write_page(file: io.File, number: u32, content: Page) {
 
 // Fills a page with zeros, which read as a corrupt page.
 pub fn blank_page(file: io.File, number: u32) {
+  claim never uses files except [io.File.write_at]
+  claim before io.File.write_at(_, at, raw) {
+    at == Int(number) * page.size and raw.size == page.size
+  }
+
   file.write_at(offset_of(number), List.filled(page.size, u8(0)))
 }
 

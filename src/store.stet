@@ -124,6 +124,12 @@ pub fn Store.check(self) -> Report {
 
 // Stores an outline under a name that isn't in use.
 pub fn save(path: Path, name: Name, shape: Outline) {
+  claim before Store.commit(opened, changed, given) {
+    changed == name and given == shape and not opened.catalog.chains.has(name)
+  }
+
+  claim if succeeds { Store.commit returned _ }
+
   store = open_to_change(path)
   if store.catalog.chains.has(name) { fail Refusal.exists(name) }
   store.commit(name, shape)
@@ -131,12 +137,24 @@ pub fn save(path: Path, name: Name, shape: Outline) {
 
 // Stores an outline in place of the one with this name, even if that one is damaged.
 pub fn replace(path: Path, name: Name, shape: Outline) {
+  claim before Store.commit(opened, changed, given) {
+    changed == name and given == shape and opened.catalog.chains.has(name)
+  }
+
+  claim if succeeds { Store.commit returned _ }
+
   store = open_to_change(path)
   if not store.catalog.chains.has(name) { fail Refusal.missing(name) }
   store.commit(name, shape)
 }
 
 pub fn delete(path: Path, name: Name) {
+  claim before Store.commit(opened, changed, given) {
+    changed == name and given is none and opened.catalog.chains.has(name)
+  }
+
+  claim if succeeds { Store.commit returned _ }
+
   store = open_to_change(path)
   if not store.catalog.chains.has(name) { fail Refusal.missing(name) }
   store.commit(name, none)
