@@ -467,6 +467,13 @@ fn Store.commit(take self, name: Name, shape: read Outline?) {
     }
   }
 
+  // The count drops no page, and adds only those that the file now has.
+  claim before header.publish(_, next) {
+    next.page_count >= @page_count and every number in @page_count..next.page_count {
+      write_page(number: number) called or blank_page(number: number) called
+    }
+  }
+
   surveyed = @survey()
   var space = copy surveyed, catalog = copy @catalog
   has_stranded_pages = @file.size() > offset_of(@page_count)
@@ -547,8 +554,17 @@ fn write_chain(file: io.File, edit space: Space, payload: [u8]) -> Chain {
 // Fills the reserved pages that the file grew past. Left as holes, they'd be as unsafe to reuse
 // after a failed sync as stranded pages are.
 fn blank_skipped_pages(file: io.File, surveyed: Space, page_count: u32) {
+  claim if succeeds {
+    every number in surveyed.page_count()..page_count {
+      if surveyed.is_in_use(number) { blank_page(number: number) called }
+    }
+  }
+
   for number in surveyed.page_count()..page_count {
     invariant io.File.write_at never failed
+    invariant every done in surveyed.page_count()..number {
+      if surveyed.is_in_use(done) { blank_page(number: done) called }
+    }
 
     if surveyed.is_in_use(number) { blank_page(file, number) }
   }
