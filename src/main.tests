@@ -420,3 +420,17 @@ test "an outline that was cut off doesn't come back as one that's saved later" w
     expect_output("fetch shop oval", twin)
   })
 }
+
+// The other tests would pass if the layout changed for both writing and reading, so don't remake
+// this.
+const first_release: [u8] = embed "golden/first_release.panes"
+
+test "a file that the first release wrote can be read and changed" with scenarios {
+  with_shop(() => {
+    write_file("shop", first_release)
+    expect_output("check shop", "ok: 2 outlines, 6 pages in use, 1 free\n")
+    succeed("save shop oval", curve(3))
+    expect_output("fetch shop arch", curve(700))
+    expect_output("fetch shop gable", triangle)
+  })
+}
