@@ -159,7 +159,6 @@ pub fn pages_reached(file: io.File, chains: [Chain]) -> Set<u32> {
 
   var reached = Set<u32>()
   for index, chain in chains {
-    invariant every done in 0..index { is_covered(reached, chains[done].first) }
     invariant every contents: List<u8> {
       if io.holds(file.name, contents) { is_closed(contents, reached, end_of_chain) }
     }
@@ -303,7 +302,6 @@ pub proof fn stays_stored(
   claim is_stored(changed, new_page_count, chain, stored)
 
   reaches_all_its_pages(contents, chain.first, stored.pages)
-  prove every number in stored.pages { payload_at(changed, number) == payload_at(contents, number) }
   prove every done in 0..=stored.pages.size {
     payload_in(changed, stored.pages[..done]) == payload_in(contents, stored.pages[..done])
   }

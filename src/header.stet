@@ -74,7 +74,9 @@ pub fn Copies.settle(self, file: io.File, page_count: u32) {
     if write_page(number: number) called { number < first_chain_page }
   }
 
-  claim if succeeds { is_published(Header { ..@current(), page_count }) }
+  claim if succeeds {
+    is_published(Header { ..@current(), page_count }) and io.File.sync never failed
+  }
 
   // The copy that readers rely on is flushed first and written last, so a cut can't lose what they
   // saw. It's written all the same, because no later sync saves a page whose own sync failed.
@@ -88,7 +90,7 @@ pub fn Copies.settle(self, file: io.File, page_count: u32) {
 // Commits a change. The copies must have been settled, and all that the header reaches synced.
 pub fn publish(file: io.File, header: Header) {
   claim before write_page(_, number, _) { number < first_chain_page and is_all_synced() }
-  claim if succeeds { is_published(header) }
+  claim if succeeds { is_published(header) and io.File.sync never failed }
 
   write_copy(file, primary_page, header)
   write_copy(file, backup_page, header)

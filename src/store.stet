@@ -412,7 +412,8 @@ fn Store.commit(take self, name: Name, shape: read Outline?) {
     io.File.write_at never failed and io.File.sync never failed
   }
 
-  claim if succeeds { header.publish returned _ and io.File.sync never failed }
+  claim if succeeds { header.publish returned _ }
+  claim if succeeds { io.File.sync never failed }
   claim before io.File.write_at(_, _, _) { not header.publish returned _ }
 
   // A sound file grows only if each of its pages is still reached, or has just been written.
