@@ -28,7 +28,7 @@
 - A command waits for as long as another is changing the file.
 - If one copy of the header is corrupt, everything still works. `check` reports it, and the next
   change repairs it.
-- `check` reports a file that was cut short until a change is tried, even one that doesn't finish.
-  An outline that lost pages is reported until it's replaced or deleted.
+- `check` reports a file that was cut short until the next change records its size, which an
+  unfinished one may do too. An outline that lost pages is reported until it's replaced or deleted.
 - There's one catalog. If it's damaged, every command refuses the file and leaves it as it is.
 - `check` changes nothing, and doesn't look inside free pages.

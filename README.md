@@ -35,23 +35,50 @@ in 40 MB. An outline is held in memory whole, and one of 20 million points takes
 700 MB to save. The file keeps its size when outlines are deleted.
 
 ## What's proved
-These take for granted that no other program writes the file while it's locked.
-- A chain is accepted only if its pointers lead to an end without looping or leaving the file, and
-  what it holds has the recorded size and checksum. However it's damaged, following it reads no
-  more pages than the file has. (src/chain.stet)
-- A change never writes to a data page that a stored outline or the catalog reaches, even through a
-  damaged chain, and even if that outline is the one being replaced. It syncs its new pages before
-  it replaces the header. (src/store.stet)
-- The allocator hands out only pages that aren't marked as in use, each once, and makes the file grow
-  only when none is left. (src/space.stet)
+Each proof is about one command. They take for granted that no other program writes the file while
+it's locked, and that the disk keeps what's written. They're in src/store.stet unless a file is named.
+
+Reading:
+- A chain is accepted exactly when its pages are sound, their pointers lead to an end without looping
+  or leaving the file, and what they hold has the recorded size and checksum. However it's damaged,
+  fetching it reads no more pages than the file has. (src/chain.stet)
+- Unless a file operation fails, a sound file opens with the catalog that its header points to, and
+  `fetch` finds the shape that the name leads to. If the first copy of the header is corrupt, the
+  second is used. A new file, which has no catalog yet, is only tested.
+- `fetch` prints points only once it has the whole shape, and then a line for each. How a line is
+  spelled is only tested. (src/main.stet)
+- `check` passes a file only if every outline can be fetched.
+
+Changing:
+- After a change, the name leads to the new shape, or is gone. Every other name keeps its chain, and
+  its shape if that was sound. The header's page count covers those shapes and the catalog.
+- A change never puts data in a data page that a stored outline or the catalog reaches, even through
+  a damaged chain, even past the end of the file, and even if that outline is the one being replaced.
+  What lies past the last whole page that the header counts isn't kept, though: it's cut off, and a
+  page there that a damaged chain points to is filled with zeros when the file grows past it.
+- While no chain is damaged, every data page that nothing reaches is free, however it was left
+  behind, and the file grows only once they've all been used.
+- A copy of the header is written only after all earlier writes have been synced, including the other
+  copy. A change stops at the first write or sync that fails, and succeeds only when both copies hold
+  the new header and are synced. (also src/header.stet)
+- No command changes an existing file in any other way. Each takes a lock before it loads the file,
+  and a change takes an exclusive one. (src/main.stet)
 - A page and an outline each decode to what was encoded. (src/page.stet, src/outline.stet)
 
 ## What's only tested
-- Sound chains are accepted, and the commands give back what was saved. They're compared with a map.
 - A kill, a power cut or a failing disk at any file operation leaves the old outline or the new one.
-  So does an interrupted replacement followed by a power cut. The built program is also killed for real.
-- Freed and stranded pages are found to be free.
-- The header and the catalog are read correctly, and `check` finds flipped bits and cut files.
+  The order of writes that this rests on is proved, but no proof has a crash in it. It's tried with a
+  catalog of several pages, with a damaged outline, with a file that was cut short, and with one fault
+  after another. The built program is also killed for real, in a file of 300 outlines.
 - Two commands at once act as if one ran after the other.
+- Points are parsed and printed exactly, and the command line reaches the right change. Whole commands
+  are compared with a map, which also covers `list`, and that a valid change is accepted.
+- A page's checksum catches a changed byte, and `check` reports flipped bits, cut files and the right
+  counts.
+- A change to a file with a looping chain comes to an end.
+- A file that the first release wrote still reads.
 
-Checksums are 32 bits, and catch accidents rather than tampering.
+## What's checked as it runs
+Each page's checksum and each chain's are checked whenever a chain is read. They're 32 bits, and catch
+accidents rather than tampering. A pointer that strays into another chain goes unnoticed if the result
+has the same size and checksum.
