@@ -196,3 +196,25 @@ test "a sound chain that holds the wrong kind of thing is refused" {
   store.file.unlock()
   expect open("shop") fails Damaged.catalog(:wrong_contents)
 }
+
+fn scratch_page(number: u32) {
+  file = io.open_to_write("shop")
+  file.write_at(offset_of(number) + 20, "scratch")
+  file.sync()
+}
+
+test "a power cut after a failed repair of the header leaves the outlines readable" {
+  set_up()
+  scratch_page(0)
+
+  // The repair is written, but its sync fails, so the copy only looks sound.
+  Disk.syncs_before_failure = 2
+  expect not try_replace(1)
+  Disk.syncs_before_failure = none
+
+  Disk.garbles_torn_writes = true
+  Disk.power_loss_after = 3
+  expect not try_replace(2)
+  Disk.restart(each(0..4))
+  expect stored_arch() == version(0)
+}
