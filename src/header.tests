@@ -74,3 +74,49 @@ test "a header that a failed sync lost is written again by settling" {
   Disk.restart(0)
   expect copies() == both(numbered(3))
 }
+
+// Each fault comes after this many of a change's writes and syncs. The last lets it finish.
+const max_disk_changes = 9
+
+fn try_change_to(header: Header) -> Bool {
+  change_to(header) catch io.Error { .. } { return false }
+  true
+}
+
+fn change_with_any_fault(header: Header) -> Bool {
+  after_changes = each(0..=max_disk_changes)
+  power_cut_seed = each(none, some(1), some(2))
+  if power_cut_seed is some(seed) {
+    Disk.power_loss_after = after_changes
+    is_done = try_change_to(header)
+    Disk.restart(seed)
+    return is_done
+  }
+
+  Disk.failing_changes = [after_changes]
+  is_done = try_change_to(header)
+  Disk.failing_changes = []
+  is_done
+}
+
+test "no three faults in a row lose the header, even if a copy was corrupt to begin with" {
+  set_time_limit(120s)
+  create()
+  if each(none, some(primary_page), some(backup_page)) is some(number) {
+    scratch(number)
+    open().sync()
+  }
+
+  Disk.garbles_torn_writes = true
+  var last_done: u32 = 2
+  for version in u32(3)..=5 {
+    if change_with_any_fault(numbered(version)) { last_done = version }
+    expect read(open()) is some(found) and last_done <= found.current().page_count <= version
+  }
+}
+
+test "the tests' range of faults covers a whole change" {
+  create()
+  Disk.failing_changes = [max_disk_changes]
+  expect try_change_to(numbered(3))
+}
