@@ -6,7 +6,7 @@
 import bytes { Bytes }
 import io
 import ./chain { Chain }
-import ./page { Page, end_of_chain }
+import ./page { Page }
 import ./page_file { first_chain_page, is_all_synced, page_in, read_page, write_page }
 
 const primary_page: u32 = 0
@@ -19,13 +19,17 @@ pub data Header { page_count: u32, catalog: Chain? } where page_count >= first_c
 
 pub Header is Bytes { is_saved = true }
 
+// `repairs` counts the times that the primary was found corrupt. It's stored in the page's pointer,
+// which a header has no other use for.
+type HeaderCopy { header: Header, repairs: u32 }
+
 // What the two pages held. A copy is none if it's corrupt.
-pub type Copies { primary: Header?, backup: Header? }
+pub type Copies { primary: HeaderCopy?, backup: HeaderCopy? }
   where primary is not none or backup is not none
 
 // Returns the contents of a file with no outlines.
 pub fn new_file() -> List<u8> {
-  content = to_page(Header { page_count: first_chain_page, catalog: none })
+  content = to_page(Header { page_count: first_chain_page, catalog: none }, repairs: 0)
   page.encode(primary_page, content) + page.encode(backup_page, content)
 }
 
@@ -46,9 +50,20 @@ pub fn read(file: io.File) -> Copies? {
   Copies { primary, backup }
 }
 
-pub fn Copies.current(self) -> Header { @primary else @backup else panic("one copy is sound") }
+pub fn Copies.current(self) -> Header { @in_force().header }
+
+fn Copies.in_force(self) -> HeaderCopy { @primary else @backup else panic("one copy is sound") }
 
 pub fn Copies.are_both_sound(self) -> Bool { @primary is not none and @backup is not none }
+
+// A repair whose sync failed reads back as sound, though the disk still has the corrupt page. So a
+// repair isn't trusted until the backup, which is written once it's synced, has the same count.
+fn Copies.needs_repair(self) -> Bool {
+  @backup is some(backup) and @primary?.repairs != backup.repairs
+}
+
+// The count to write in both copies.
+fn Copies.repairs(self) -> u32 { @primary?.repairs else (@in_force().repairs +% 1) }
 
 // Makes sure that both copies on the disk hold the current header. This has to come before any free
 // page is written. An earlier run may have been killed or had a sync fail, and left an older header
@@ -60,13 +75,15 @@ pub fn Copies.settle(self, file: io.File, page_count: u32) {
   require page_count >= first_chain_page
   claim before write_page(_, number, _) { number < first_chain_page }
 
-  // Whenever one copy is being written, the other is sound and on the disk.
+  // A copy is written only if the other has just been, or is sound and isn't an unfinished repair.
   claim before write_page(_, _, _) { io.File.sync returned _ and is_all_synced() }
   claim before write_page(_, number, _) {
     if number == primary_page {
-      @primary is none or was_written(backup_page, Header { ..@current(), page_count })
+      was_written(backup_page, Header { ..@current(), page_count })
+        or (@backup is some(backup) and @primary?.repairs != backup.repairs)
     } else {
-      @primary is not none or was_written(primary_page, Header { ..@current(), page_count })
+      was_written(primary_page, Header { ..@current(), page_count })
+        or (@primary is some(primary) and (@backup is none or @backup?.repairs == primary.repairs))
     }
   }
 
@@ -78,22 +95,22 @@ pub fn Copies.settle(self, file: io.File, page_count: u32) {
     is_published(Header { ..@current(), page_count }) and io.File.sync never failed
   }
 
-  // The copy that readers rely on is flushed first and written last, so a cut can't lose what they
-  // saw. It's written all the same, because no later sync saves a page whose own sync failed.
+  // The copy that can be relied on is flushed first and written last, so a cut can't lose what
+  // readers saw. It's written all the same, because no later sync saves a page whose sync failed.
   file.sync()
-  order = if @primary is none { [primary_page, backup_page] } else { [backup_page, primary_page] }
+  order = if @needs_repair() { [primary_page, backup_page] } else { [backup_page, primary_page] }
   for number in order {
-    write_copy(file, number, Header { ..@current(), page_count })
+    write_copy(file, number, Header { ..@current(), page_count }, @repairs())
   }
 }
 
 // Commits a change. The copies must have been settled, and all that the header reaches synced.
-pub fn publish(file: io.File, header: Header) {
+pub fn Copies.publish(self, file: io.File, header: Header) {
   claim before write_page(_, number, _) { number < first_chain_page and is_all_synced() }
   claim if succeeds { is_published(header) and io.File.sync never failed }
 
-  write_copy(file, primary_page, header)
-  write_copy(file, backup_page, header)
+  write_copy(file, primary_page, header, @repairs())
+  write_copy(file, backup_page, header, @repairs())
 }
 
 // Whether this is the header in force in a file with these contents.
@@ -115,16 +132,17 @@ spec fn spells(content: Page, header: Header) -> Bool {
   content.payload.starts_with(magic) and bytes.spells(content.payload[magic.size..], header)
 }
 
-fn to_page(header: Header) -> Page {
-  Page { next: end_of_chain, payload: concat([magic, bytes.encode(header)]) }
+fn to_page(header: Header, repairs: u32) -> Page {
+  Page { next: repairs, payload: concat([magic, bytes.encode(header)]) }
 }
 
-fn read_copy(file: io.File, number: u32) -> Header? {
+fn read_copy(file: io.File, number: u32) -> HeaderCopy? {
   found = try read_page(file, number)
-  bytes.try_decode<Header>(try found.payload.strip_prefix(magic))
+  header = try bytes.try_decode<Header>(try found.payload.strip_prefix(magic))
+  HeaderCopy { header, repairs: found.next }
 }
 
-fn write_copy(file: io.File, number: u32, header: Header) {
-  write_page(file, number, to_page(header))
+fn write_copy(file: io.File, number: u32, header: Header, repairs: u32) {
+  write_page(file, number, to_page(header, repairs))
   file.sync()
 }

@@ -10,14 +10,17 @@ fn create() { io.save_new("pages", new_file()) }
 
 fn copies() -> Copies { read(open()) else panic("a copy is sound") }
 
-fn both(header: Header) -> Copies { Copies { primary: header, backup: header } }
+fn both(header: Header, repairs: u32 = 0) -> Copies {
+  Copies { primary: HeaderCopy { header, repairs }, backup: HeaderCopy { header, repairs } }
+}
 
 fn scratch(number: u32) { open().write_at(page_file.offset_of(number) + 20, "scratch") }
 
 fn change_to(header: Header) {
   file = open()
-  copies().settle(file, copies().current().page_count)
-  publish(file, header)
+  found = copies()
+  found.settle(file, found.current().page_count)
+  found.publish(file, header)
 }
 
 test "both copies hold what was published" {
@@ -32,11 +35,12 @@ test "both copies hold what was published" {
 test "one corrupt copy loses nothing, and settling repairs it" {
   create()
   change_to(numbered(9))
-  scratch(each(primary_page, backup_page))
+  (number, repairs) = each((primary_page, 1), (backup_page, 0))
+  scratch(number)
   expect copies().current() == numbered(9)
 
   copies().settle(open(), 9)
-  expect copies() == both(numbered(9))
+  expect copies() == both(numbered(9), u32(repairs))
 }
 
 test "a file with no sound copy has no header" {
@@ -67,7 +71,7 @@ test "two power cuts that garble what they tear leave a header that was publishe
 test "a header that a failed sync lost is written again by settling" {
   create()
   Disk.syncs_before_failure = each(0, 1)
-  expect publish(open(), numbered(3)) fails io.Error { .. }
+  expect copies().publish(open(), numbered(3)) fails io.Error { .. }
   Disk.syncs_before_failure = none
 
   copies().settle(open(), 3)
@@ -75,32 +79,33 @@ test "a header that a failed sync lost is written again by settling" {
   expect copies() == both(numbered(3))
 }
 
-// Each fault comes after this many of a change's writes and syncs. The last lets it finish.
+// The writes and syncs in a change, so a fault that comes after this many lets it finish.
 const max_disk_changes = 9
+
+type DiskChanges = Int where 0 <= it <= max_disk_changes
+type Fault = failing_disk(DiskChanges) | power_cut(DiskChanges, seed: u8)
+type Faults = List<Fault> where it.size <= 12
 
 fn try_change_to(header: Header) -> Bool {
   change_to(header) catch io.Error { .. } { return false }
   true
 }
 
-fn change_with_any_fault(header: Header) -> Bool {
-  after_changes = each(0..=max_disk_changes)
-  power_cut_seed = each(none, some(1), some(2))
-  if power_cut_seed is some(seed) {
-    Disk.power_loss_after = after_changes
-    is_done = try_change_to(header)
-    Disk.restart(seed)
-    return is_done
+fn change_with_fault(header: Header, fault: Fault) -> Bool {
+  match fault {
+    :failing_disk(after_changes) => Disk.failing_changes = [after_changes]
+    :power_cut(after_changes, _) => Disk.power_loss_after = after_changes
   }
 
-  Disk.failing_changes = [after_changes]
   is_done = try_change_to(header)
   Disk.failing_changes = []
+  if fault is :power_cut(_, seed) { Disk.restart(seed) }
   is_done
 }
 
-test "no three faults in a row lose the header, even if a copy was corrupt to begin with" {
-  set_time_limit(120s)
+// Starts with either copy corrupt, or neither. The header must stay readable, and be no older than
+// the last change that finished.
+fn expect_header_survives(faults: [Fault]) {
   create()
   if each(none, some(primary_page), some(backup_page)) is some(number) {
     scratch(number)
@@ -108,11 +113,25 @@ test "no three faults in a row lose the header, even if a copy was corrupt to be
   }
 
   Disk.garbles_torn_writes = true
-  var last_done: u32 = 2
-  for version in u32(3)..=5 {
-    if change_with_any_fault(numbered(version)) { last_done = version }
+  var last_done = first_chain_page, version = first_chain_page
+  for fault in faults {
+    version += 1
+    if change_with_fault(numbered(version), fault) { last_done = version }
     expect read(open()) is some(found) and last_done <= found.current().page_count <= version
   }
+}
+
+fn each_fault() -> Fault {
+  changes = each(0..=max_disk_changes)
+  each(Fault.failing_disk(changes), Fault.power_cut(changes, 1), Fault.power_cut(changes, 2))
+}
+
+test "no two faults in a row lose the header" {
+  expect_header_survives([each_fault(), each_fault()])
+}
+
+test "no longer series of faults loses the header" (faults: Faults) {
+  expect_header_survives(faults)
 }
 
 test "the tests' range of faults covers a whole change" {

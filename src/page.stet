@@ -1,7 +1,7 @@
 // The layout of one page. Numbers are little-endian.
 //
 //   4 bytes   CRC-32C of the page's number and the rest of the page
-//   4 bytes   the number of the next page in the chain, or 0 in the last one
+//   4 bytes   the number of the next page in the chain, or 0 in the last one (but see header.stet)
 //   4 bytes   the size of the payload
 //   the rest  the payload, padded with zeros
 import crc

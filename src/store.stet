@@ -395,7 +395,7 @@ fn Store.commit(take self, name: Name, shape: read Outline?) {
 
   // The new chains are written after the header is settled, and synced before it's replaced.
   claim before chain.write(_, _, _) { header.Copies.settle returned _ }
-  claim before header.publish(_, _) {
+  claim before header.Copies.publish(_, _, _) {
     after write_page(_, _, _) returned _ { io.File.sync returned _ }
   }
 
@@ -412,12 +412,12 @@ fn Store.commit(take self, name: Name, shape: read Outline?) {
     io.File.write_at never failed and io.File.sync never failed
   }
 
-  claim if succeeds { header.publish returned _ }
+  claim if succeeds { header.Copies.publish returned _ }
   claim if succeeds { io.File.sync never failed }
-  claim before io.File.write_at(_, _, _) { not header.publish returned _ }
+  claim before io.File.write_at(_, _, _) { not header.Copies.publish returned _ }
 
   // A sound file grows only if each of its pages is still reached, or has just been written.
-  claim before header.publish(_, next) {
+  claim before header.Copies.publish(_, _, next) {
     every contents: List<u8> {
       if io.holds(@file.name, contents) and @is_sound(contents) and next.page_count > @page_count {
         every number in first_chain_page..next.page_count {
@@ -438,7 +438,7 @@ fn Store.commit(take self, name: Name, shape: read Outline?) {
 
   // The new header leads to a catalog in which the name has the new shape, or is gone, and every
   // other name has the chain that it had.
-  claim before header.publish(_, next) {
+  claim before header.Copies.publish(_, _, next) {
     every changed: List<u8> {
       if has_written_pages(changed) {
         any catalog: Catalog {
@@ -457,7 +457,7 @@ fn Store.commit(take self, name: Name, shape: read Outline?) {
   }
 
   // Those chains still hold the same shapes, and the new page count covers them.
-  claim before header.publish(_, next) {
+  claim before header.Copies.publish(_, _, next) {
     every contents: List<u8> {
       every changed: List<u8> {
         if io.holds(@file.name, contents)
@@ -469,7 +469,7 @@ fn Store.commit(take self, name: Name, shape: read Outline?) {
   }
 
   // The count drops no page, and adds only those that the file now has.
-  claim before header.publish(_, next) {
+  claim before header.Copies.publish(_, _, next) {
     next.page_count >= @page_count and every number in @page_count..next.page_count {
       write_page(number: number) called or blank_page(number: number) called
     }
@@ -519,7 +519,7 @@ fn Store.commit(take self, name: Name, shape: read Outline?) {
     }
   }
 
-  header.publish(@file, Header { page_count: space.page_count(), catalog: root })
+  @copies.publish(@file, Header { page_count: space.page_count(), catalog: root })
 }
 
 fn write_chain(file: io.File, edit space: Space, payload: [u8]) -> Chain {

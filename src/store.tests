@@ -192,7 +192,7 @@ test "a sound chain that holds the wrong kind of thing is refused" {
   store.catalog.chains["arch"] = current.catalog else panic("there's a catalog")
   expect store.fetch("arch") fails Damaged.outline("arch", :wrong_contents)
 
-  header.publish(store.file, Header { ..current, catalog: store.catalog.chains["gable"] })
+  store.copies.publish(store.file, Header { ..current, catalog: store.catalog.chains["gable"] })
   store.file.unlock()
   expect open("shop") fails Damaged.catalog(:wrong_contents)
 }
