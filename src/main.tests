@@ -346,14 +346,20 @@ test "whatever fails as a long catalog grows or shrinks, the state is old or new
 
 type Break = loops | corrupt | strays | cut | cut_in_a_page
 
-// Makes a file of 9 pages, with gable in 2, arch in 3, 6 and 7, and the catalog in 5. Then it
-// breaks arch after page 6.
-fn with_damaged_arch(damage: Break, scene: fn()) {
+// Makes a file of 9 pages, with gable in 2, arch in 3, 6 and 7, and the catalog in 5.
+fn with_arch_after_catalog(scene: fn()) {
   with_shop(() => {
     succeed("save shop gable", triangle)
     succeed("save shop oval", triangle)
     succeed("save shop arch", curve(1200))
     succeed("delete shop oval")
+    scene()
+  })
+}
+
+// Breaks arch after page 6.
+fn with_damaged_arch(damage: Break, scene: fn()) {
+  with_arch_after_catalog(() => {
     match damage {
       :loops => redirect(6, 3)
       :corrupt => flip_bit(7 * page.size + 30)
@@ -399,6 +405,14 @@ test "a damaged outline stays refused as the file grows, and can be deleted" wit
     expect_output("fetch shop arch", curve(2000))
     expect_output("fetch shop gable", triangle)
     expect_output("fetch shop oval", oval)
+  })
+}
+
+test "an outline that lost only padding to a cut survives a change to another" with scenarios {
+  with_arch_after_catalog(() => {
+    write_file("shop", shop_bytes()[..8 * page.size - 1])
+    succeed("replace shop gable", curve(3))
+    expect_output("fetch shop arch", curve(1200))
   })
 }
 
