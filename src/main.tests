@@ -416,6 +416,19 @@ test "an outline that lost only padding to a cut survives a change to another" w
   })
 }
 
+type BytesLeft = Int where 0 <= it <= 2 * page.size
+
+test "wherever a cut falls, a change keeps all that's left of the outline" (left: BytesLeft)
+    with scenarios {
+  command = each("save shop oval", "replace shop gable", "delete shop gable")
+  with_arch_after_catalog(() => {
+    write_file("shop", shop_bytes()[..6 * page.size + left])
+    remains = copy shop_bytes()[6 * page.size..]
+    succeed(command, curve(700, 1))
+    expect shop_bytes()[6 * page.size..].starts_with(remains)
+  })
+}
+
 test "an outline that was cut off doesn't come back as one that's saved later" with scenarios {
   // A chain's size and checksum can't tell these two apart.
   (lost, twin) = ("0 0\n600 880\n701 612\n", "0 0\n868 917\n943 809\n")

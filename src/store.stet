@@ -187,6 +187,14 @@ fn load(take file: io.File) -> Store {
     }
   }
 
+  // A change discards what lies past the store's pages, so no byte that the header counts is there.
+  claim every contents: List<u8> {
+    if succeeds and io.holds(old file.name, contents) {
+      offset_of(result.page_count)
+        >= min(offset_of(result.copies.current().page_count), contents.size)
+    }
+  }
+
   // It never refuses a sound header and catalog.
   claim every contents: List<u8> {
     every current: Header {
