@@ -29,6 +29,8 @@
 - If one copy of the header is corrupt, everything still works. `check` reports it, and the next
   change repairs it.
 - `check` reports a file that was cut short until the next change records its size, which an
-  unfinished one may do too. An outline that lost pages is reported until it's replaced or deleted.
+  unfinished one may do too. An outline that lost data is reported until it's replaced or deleted.
+- A change fills out a page that was cut in the middle with zeros. So an outline that lost nothing
+  but padding is refused until then, and whole again afterward.
 - There's one catalog. If it's damaged, every command refuses the file and leaves it as it is.
 - `check` changes nothing, and doesn't look inside free pages.

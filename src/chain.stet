@@ -280,7 +280,7 @@ pub proof fn reaches_all_its_pages(contents: [u8], first: u32, pages: [u32]) {
   prove every steps in 0..pages.size { page_after(contents, first, steps) == pages[steps] }
 }
 
-// A chain depends only on the pages that it reaches.
+// A chain depends only on the sound pages that it reaches.
 pub proof fn stays_stored(
   contents: [u8],
   page_count: u32,
@@ -294,7 +294,9 @@ pub proof fn stays_stored(
 
   require is_stored(contents, page_count, chain, stored) and new_page_count >= page_count
   require every number: u32 {
-    if first_chain_page <= number < page_count and reaches(contents, chain.first, number) {
+    if first_chain_page <= number < page_count
+        and reaches(contents, chain.first, number)
+        and page_in(contents, number) is not none {
       page_in(changed, number) == page_in(contents, number)
     }
   }

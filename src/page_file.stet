@@ -71,10 +71,12 @@ pub spec fn has_written_pages(contents: [u8]) -> Bool {
   }
 }
 
-// Whether `changed` has each of the first `page_count` pages as it was, unless it's been written.
+// Whether `changed` has each sound page below `page_count` as it was, unless it's been written.
 pub spec fn keeps_unwritten_pages(contents: [u8], changed: [u8], page_count: u32) -> Bool {
   every number: u32 {
-    if number < page_count and write_page(number: number) never called {
+    if number < page_count
+        and page_in(contents, number) is not none
+        and write_page(number: number) never called {
       page_in(changed, number) == page_in(contents, number)
     }
   }

@@ -110,7 +110,7 @@ pub fn Store.check(self) -> Report {
 
   var problems = List<Damaged>()
   if not @copies.are_both_sound() { problems.push(:header_copy) }
-  if @page_count < @copies.current().page_count { problems.push(:cut_short) }
+  if @file.size() < offset_of(@copies.current().page_count) { problems.push(:cut_short) }
   for name in @names() {
     _ = @fetch(name) catch Damaged(problem) { problems.push(problem) }
   }
@@ -175,7 +175,8 @@ fn load(take file: io.File) -> Store {
   // What it returns is what the file holds, even if that was cut short.
   claim every contents: List<u8> {
     if succeeds and io.holds(old file.name, contents) {
-      result.page_count == min(Int(result.copies.current().page_count), contents.size / page.size)
+      result.page_count
+          == min(Int(result.copies.current().page_count), contents.size.ceil_div(page.size))
         and if result.copies.current().catalog is some(root) {
           any found: Contents {
             chain.is_stored(contents, result.page_count, root, found)
@@ -216,10 +217,11 @@ fn load(take file: io.File) -> Store {
   copies = header.read(file) else fail Damaged.header
   current = copies.current()
 
-  // A file that was cut short has fewer pages than its header says.
-  whole_pages = file.size() / page.size
-  if whole_pages < first_chain_page { fail Damaged.header }
-  page_count = u32(min(Int(current.page_count), whole_pages))
+  // A file that was cut short may have fewer pages than its header says. One that's only partly
+  // there still counts, since it may be an outline's.
+  size = file.size()
+  if size < offset_of(first_chain_page) { fail Damaged.header }
+  page_count = u32(min(Int(current.page_count), size.ceil_div(page.size)))
 
   root = current.catalog else return Store { file, copies, page_count, catalog: Catalog {} }
   contents = chain.read(file, page_count, root) catch Damage(damage) {
@@ -284,7 +286,9 @@ proof fn outlines_need_only_reached_pages(
 ) {
   require page_count >= store.page_count
   require every number: u32 {
-    if first_chain_page <= number < store.page_count and store.reaches(contents, number) {
+    if first_chain_page <= number < store.page_count
+        and store.reaches(contents, number)
+        and page_in(contents, number) is not none {
       page_in(changed, number) == page_in(contents, number)
     }
   }
@@ -396,7 +400,7 @@ fn Store.commit(take self, name: Name, shape: read Outline?) {
   claim before io.File.read_exact(_, _, _) { write_page never called }
   claim before io.File.size(_) { write_page never called }
 
-  // It changes the file in no other way, except to cut off or blank what lies past its pages.
+  // It changes the file in no other way, except to end it with its last page, or blank one past it.
   claim never uses files except [files.read, write_page, blank_page, io.File.sync, io.File.resize]
   claim before io.File.resize(_, size) { size == Int(@page_count) * page.size }
   claim before blank_page(_, number) { number >= @page_count }
@@ -485,12 +489,13 @@ fn Store.commit(take self, name: Name, shape: read Outline?) {
 
   surveyed = @survey()
   var space = copy surveyed, catalog = copy @catalog
-  has_stranded_pages = @file.size() > offset_of(@page_count)
+  needs_resize = @file.size() != offset_of(@page_count)
   @copies.settle(@file, @page_count)
 
   // Pages that a crash stranded past the end are cut off rather than overwritten. If their sync
-  // failed, some file systems never save what's written there again.
-  if has_stranded_pages { @file.resize(offset_of(@page_count)) }
+  // failed, some file systems never save what's written there again. A page that was cut in the
+  // middle is filled out with zeros.
+  if needs_resize { @file.resize(offset_of(@page_count)) }
 
   if shape is some(new_shape) {
     catalog.chains[name] = write_chain(@file, edit space, new_shape.encode())

@@ -148,9 +148,9 @@ test "a catalog reads back wherever the end of a page splits an entry" {
   expect stored_arch() == version(0)
 }
 
-fn cut_shop_to(page_count: u32) {
+fn cut_shop_to(page_count: u32, extra_bytes: Size = 0) {
   file = io.open_to_write("shop")
-  file.resize(offset_of(page_count))
+  file.resize(offset_of(page_count) + extra_bytes)
   file.sync()
 }
 
@@ -158,7 +158,7 @@ test "a change to a file that was cut short lasts, even if an earlier one's sync
   set_up()
   replace("shop", "arch", version(1))
   replace("shop", "arch", version(0))
-  cut_shop_to(8)
+  cut_shop_to(u32(each(8, 9)), extra_bytes: each(0, 100))
   expect open("shop").check() == :damaged([:cut_short])
 
   _ = interrupt_replace(1, each(0..=max_disk_changes))
