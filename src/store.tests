@@ -1,4 +1,5 @@
 // These tests put one fault after another, which the tests of whole commands only sample.
+import file_details
 import system { FakeDisk }
 import ./outline { Coordinate, Point }
 
@@ -87,13 +88,19 @@ test "the tests' range of faults covers a whole replacement" {
 }
 
 test "a save lasts even if the run that created the file didn't sync its name" {
-  file = io.create_new("shop", replacing: none)
+  io.make_folders("jobs")
+  file = io.create_new("jobs/shop", replacing: none)
   file.add(header.new_file())
   file.sync()
 
-  save("shop", "arch", version(0))
+  io.make_folders("links")
+  file_details.make_symlink("../jobs/shop", "links/shop")
+  file_details.make_symlink("links/shop", "shop")
+
+  path: Path = each("jobs/shop", "links/shop", "shop")
+  save(path, "arch", version(0))
   Disk.restart(0)
-  expect open("shop").fetch("arch") == version(0)
+  expect open("jobs/shop").fetch("arch") == version(0)
 }
 
 fn dot(seed: Int) -> Outline {
