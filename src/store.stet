@@ -3,6 +3,7 @@
 // Nothing that the header reaches is ever overwritten. A change writes new chains to other pages,
 // syncs them, and only then replaces the header.
 import bytes { Bytes }
+import file_details
 import io
 import ./chain { Chain, Contents, Damage }
 import ./header { Header }
@@ -164,8 +165,9 @@ fn open_to_change(path: Path) -> Store {
   file = io.open_to_write(path, create: false)
   file.lock()
 
-  // The run that created the file may have been killed before its name was safe.
-  io.sync_parent(path)
+  // The run that created the file may have been killed before its name was safe. If the path is a
+  // link, that name is in another folder.
+  io.sync_parent(file_details.resolve_link(path))
   load(file)
 }
 
