@@ -57,7 +57,11 @@ pub type Report = sound(Usage) | damaged(List<Damaged>)
 pub data Usage { outlines: Size, pages_in_use: Size, free_pages: Int }
 
 // Makes a file with no outlines, unless the path is taken.
-pub fn create(path: Path) { io.save_new(path, header.new_file()) }
+pub fn create(path: Path) {
+  claim never uses files except [io.save_new]
+
+  io.save_new(path, header.new_file())
+}
 
 pub fn open(path: Path) -> Store {
   file = io.open(path)
