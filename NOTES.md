@@ -1,10 +1,23 @@
 # Notes
 
 ## Open questions
+- **Should there be a second catalog?** There's one, so if it's damaged, every command refuses the
+  file and leaves it as it is. One flipped bit there, or one byte cut from a file that ends with it,
+  puts every outline out of reach. A second copy would mean a new file format.
+- **Should input have to mark its end?** If the program that's piping points in dies, `save` and
+  `replace` store the points that came, and exit with 0. The last may be half a number, as `10` for
+  `1000.5`. An end mark or a count would catch that, but a plain list of points would be refused.
+- **Is a page that the disk can't read damaged?** Here it's a failed file operation, since it may
+  read next time. So while one outline has a bad sector, every change fails, even deleting it, and a
+  bad sector in either header copy stops every command. Counting it as damage would get around it.
+- **Should `delete` work on a full disk?** It needs room for a new catalog, so it fails if the file
+  has too few free pages, or a damaged outline. Keeping pages in reserve would avoid that.
 - **Which pages does a damaged outline reach?** Nobody can tell past the break. So while the file
   has a damaged outline, no page counts as free, and changes go to the end of the file. Reuse starts
   again once every damaged outline has been replaced or deleted. If a damaged chain points past the
   end, the file grows around that page and leaves it blank, so the chain never joins a new one.
+  Changes don't warn of this, so the file can grow without limit until someone runs `check`. The
+  alternative is to refuse other changes until the damage is dealt with.
 - **What is a point?** The spec doesn't say. Here it's two decimal numbers with up to six places,
   which is enough for 1/64 inch, in whatever unit the shop uses. A number with more places is
   refused, not rounded. Whether the points make a shape that can be cut isn't checked.
@@ -20,17 +33,18 @@
 6. Commands that run at the same time act as if one ran after the other.
 
 ## Other rules
-- A name is any text without control characters, and isn't empty. Names are compared exactly, so
-  `Arch` and `arch` differ, and `list` sorts them by their bytes.
+- A name is any text without control characters or marks that change its direction, and isn't empty.
+  Names are compared exactly, so `Arch` and `arch` differ, and `list` sorts them by their bytes. Put
+  `--` before a name that starts with a dash.
 - An outline needs at least one point, so empty input can't wipe one out. Blank lines are skipped.
 - `fetch` prints numbers without padding zeros, so `100.50` comes back as `100.5`.
 - Only `create` makes a file, so a mistyped path can't start a second one.
-- A command waits for as long as another is changing the file.
+- A command waits for as long as another is changing the file. A change also waits for readers, and
+  there's no queue, so reads that keep overlapping can hold it up for as long as they go on.
 - If one copy of the header is corrupt, everything still works. `check` reports it, and the next
   change repairs it.
 - `check` reports a file that was cut short until the next change records its size, which an
   unfinished one may do too. An outline that lost data is reported until it's replaced or deleted.
 - A change fills out a page that was cut in the middle with zeros. So an outline that lost nothing
   but padding is refused until then, and whole again afterward.
-- There's one catalog. If it's damaged, every command refuses the file and leaves it as it is.
 - `check` changes nothing, and doesn't look inside free pages.

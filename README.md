@@ -70,7 +70,10 @@ Changing:
 - A kill, a power cut or a failing disk at any file operation leaves the old outline or the new one.
   The order of writes that this rests on is proved, but no proof has a crash in it. It's tried with a
   catalog of several pages, with a damaged outline, with a file that was cut short, and with one fault
-  after another. The built program is also killed for real, in a file of 300 outlines.
+  after another. The header is tried with every two faults in a row, with either copy corrupt to
+  begin with, and with longer series at random. The built program is also killed for real, in a file
+  of 300 outlines.
+- A change makes a new file's name durable, even through a symbolic link.
 - Two commands at once act as if one ran after the other.
 - Points are parsed and printed exactly, and the command line reaches the right change. Whole commands
   are compared with a map, which also covers `list`, and that a valid change is accepted.
