@@ -55,8 +55,8 @@ Changing:
 - A change never puts data in a data page that a stored outline or the catalog reaches, even through
   a damaged chain, even past the end of the file, and even if that outline is the one being replaced.
   It cuts off only what lies past the pages that the header counts, so it keeps what's left of a page
-  that was cut in the middle. If a damaged chain points out there, that page is filled with zeros
-  when the file grows past it.
+  that was cut in the middle. If a damaged chain points past the counted pages, the page that it
+  points to is filled with zeros when the file grows past it.
 - While no chain is damaged, every data page that nothing reaches is free, however it was left
   behind, and the file grows only once they've all been used.
 - A copy of the header is written only after all earlier writes have been synced, including the other
