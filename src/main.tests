@@ -73,6 +73,23 @@ test "a mistake is refused, and changes nothing" with scenarios {
   })
 }
 
+const cut_off_message = "the input may have been cut off: it needs a final newline"
+
+test "half a number neither replaces an outline nor makes a new one" with scenarios {
+  with_shop(() => {
+    succeed("save shop gable", "0 0\r\n600 0\r\n300 450.250\r\n\r\n")
+    saved = shop_bytes()
+    expect_failure("replace shop gable", 1, cut_off_message, "0 0\n620 0\n310 10")
+    expect_output("fetch shop gable", "0 0\n600 0\n300 450.25\n")
+    expect_failure("save shop arch", 1, cut_off_message, "0 0\n500 0\n25")
+    expect_output("list shop", "gable\n")
+    expect shop_bytes() == saved
+
+    succeed("replace shop gable", "0 0\n620 0\n310 1000.5\n")
+    expect_output("fetch shop gable", "0 0\n620 0\n310 1000.5\n")
+  })
+}
+
 test "a file of another kind is left alone" with scenarios {
   with_shop(() => {
     text = curve(each(0, 2000))
