@@ -39,6 +39,11 @@ claim before store.Store.commit(_, _, _) {
 
 claim never uses io.File.unlock
 
+// No command stores a shape unless its input ended with a whole line.
+claim before store.Store.commit(_, _, shape) {
+  shape is none or any io.read_stdin(_) returned input { input.ends_with("\n") }
+}
+
 // Input is read before the file is locked, and output is printed after it's unlocked, so that a
 // slow pipe holds up nobody else.
 fn run(command: Command) -> u8 {

@@ -16,3 +16,9 @@ test "a line that isn't a point is refused, and nothing is rounded" {
 }
 
 test "an outline needs a point" { expect parse(each("", " \n\n")) fails ParseError.no_points }
+
+test "text that's cut anywhere but between lines is refused" (outline: Outline, position: u16) {
+  text = (each("", "\u{feff}", " \n") + printed(outline)).replace("\n", each("\n", "\r\n"))
+  size = 1 + Int(position) % text.size
+  if text[size - 1] != '\n' { expect parse(text.bytes[..size]) fails ParseError(_) }
+}
