@@ -4,9 +4,6 @@
 - **Should there be a second catalog?** There's one, so if it's damaged, every command refuses the
   file and leaves it as it is. One flipped bit there, or one byte cut from a file that ends with it,
   puts every outline out of reach. A second copy would mean a new file format.
-- **Should input have to mark its end?** If the program that's piping points in dies, `save` and
-  `replace` store the points that came, and exit with 0. The last may be half a number, as `10` for
-  `1000.5`. An end mark or a count would catch that, but a plain list of points would be refused.
 - **Is a page that the disk can't read damaged?** Here it's a failed file operation, since it may
   read next time. So while one outline has a bad sector, every change fails, even deleting it, and a
   bad sector in either header copy stops every command. Counting it as damage would get around it.
@@ -31,6 +28,7 @@
 4. A page that a stored outline reaches is never treated as free.
 5. Pages that a replacement, a deletion or a crash left behind are used again before the file grows.
 6. Commands that run at the same time act as if one ran after the other.
+7. Input that stops in the middle of a line is never stored.
 
 ## Other rules
 - A name is any text without control characters or marks that change its direction, and isn't empty.

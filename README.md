@@ -16,10 +16,13 @@ Build it with `stet build -o tmp/panes`, and put that on your PATH. Then:
 An outline has one point on each line, as two numbers with up to six decimal places. `save` needs a
 new name, and `replace` an existing one. A damaged outline can be replaced or deleted.
 
+The input must end with a newline, or it's refused, since it may have been cut off. There's no end
+mark or count, so input that's cut exactly between lines can't be noticed.
+
 | Exit code | Meaning |
 |-|-|
 | 0 | Done |
-| 1 | The points can't be read, or the name is taken or unknown |
+| 1 | The points can't be read or lack a final newline, or the name is taken or unknown |
 | 2 | The command line is wrong |
 | 3 | The file is damaged |
 | 4 | A file operation failed. A change may or may not have been stored, but never in part |
@@ -50,6 +53,7 @@ Reading:
 - `check` passes a file only if every outline can be fetched.
 
 Changing:
+- No shape is stored unless the input ended with a newline. (src/main.stet)
 - After a change, the name leads to the new shape, or is gone. Every other name keeps its chain, and
   its shape if that was sound. The header's page count covers those shapes and the catalog.
 - A change never puts data in a data page that a stored outline or the catalog reaches, even through

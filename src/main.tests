@@ -62,7 +62,7 @@ test "a mistake is refused, and changes nothing" with scenarios {
       "replace shop gable",
       1,
       "line 2: expected two numbers, below 9 trillion and with at most 6 decimal places",
-      "0 0\n1",
+      "0 0\n1\n",
     )
     expect_failure("create shop", 4, "\"shop\": it already exists")
     expect_failure("save shpo arch", 4, "\"shpo\": no such file or folder", triangle)

@@ -10,11 +10,12 @@ pub data Outline { points: List<Point> } where points.size > 0
 
 pub Outline is Bytes { is_saved = true }
 
-pub type ParseError = bad_point(line_number: Int) | no_points
+pub type ParseError = cut_off | bad_point(line_number: Int) | no_points
 
 pub ParseError is Shown {
   fn text(self) -> LogLine {
     match self {
+      :cut_off => "the input may have been cut off: it needs a final newline"
       :bad_point(line_number) => "line {line_number}: expected two numbers, below 9 trillion and with at most 6 decimal places"
       :no_points => "the outline has no points"
     }
@@ -22,6 +23,11 @@ pub ParseError is Shown {
 }
 
 pub fn parse(text: [u8]) -> Outline {
+  claim (fails ParseError.cut_off) == (text.last() is some(byte) and byte != '\n')
+
+  // A pipe ends the same way if its writer dies, and half a number is still a number.
+  if not text.is_empty() and not text.ends_with("\n") { fail ParseError.cut_off }
+
   var points = List<Point>()
   for index, line in (text.strip_prefix(byte_order_mark) else text).split('\n') {
     if line.trim().is_empty() { continue }
