@@ -478,3 +478,23 @@ test "a file that the first release wrote can be read and changed" with scenario
     expect_output("fetch shop gable", triangle)
   })
 }
+
+const peak = "0 0\n600 0\n300 450\n"
+
+// Puts arch in page 2, and ends the file with a page of the catalog.
+fn with_two_peaks(scene: fn()) {
+  with_shop(() => {
+    succeed("save shop arch", peak)
+    succeed("save shop gable", peak)
+    scene()
+  })
+}
+
+test "a flipped bit or a lost byte in the catalog costs no outline" with scenarios {
+  with_two_peaks(() => {
+    last = shop_bytes().size - 1
+    if each(true, false) { flip_bit(last) } else { write_file("shop", shop_bytes()[..last]) }
+    expect_output("fetch shop arch", peak)
+    expect_output("fetch shop gable", peak)
+  })
+}
