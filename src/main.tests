@@ -134,25 +134,37 @@ type Steps = List<Step> where it.size <= 12
 
 fn curve_of(pages: Pages, seed: Int) -> Text { curve([3, 700, 1200][pages - 1], seed) }
 
-test "any series of changes matches a map from names to outlines" (steps: Steps) with scenarios {
-  with_shop(() => {
-    var model = Map<Text, Text>()
-    for seed, step in steps {
-      (verb, name, input) = match step {
-        :save(pane, pages) => ("save", pane.name, curve_of(pages, seed))
-        :replace(pane, pages) => ("replace", pane.name, curve_of(pages, seed))
-        :delete(pane) => ("delete", pane.name, "")
-      }
-
-      is_allowed = model.has(name) != (step is :save(_, _))
-      result = run_command("{verb} shop {name}", input: input)
-      expect result.exit_code == if is_allowed { 0 } else { 1 }
-      if not is_allowed { continue }
-      if step is :delete(_) { _ = model.swap_remove(name) } else { model[name] = input }
+// Runs the steps on the file and on a map from names to outlines, and returns the map.
+fn run_steps(steps: [Step]) -> Map<Text, Text> {
+  var model = Map<Text, Text>()
+  for seed, step in steps {
+    (verb, name, input) = match step {
+      :save(pane, pages) => ("save", pane.name, curve_of(pages, seed))
+      :replace(pane, pages) => ("replace", pane.name, curve_of(pages, seed))
+      :delete(pane) => ("delete", pane.name, "")
     }
 
-    expect_output("list shop", model.keys().sorted().map(name => "{name}\n").join(""))
-    for name, text in model { expect_output("fetch shop {name}", text) }
+    is_allowed = model.has(name) != (step is :save(_, _))
+    result = run_command("{verb} shop {name}", input: input)
+    expect result.exit_code == if is_allowed { 0 } else { 1 }
+    if not is_allowed { continue }
+    if step is :delete(_) { _ = model.swap_remove(name) } else { model[name] = input }
+  }
+
+  model
+}
+
+// The file must list all of the map's names, and give back each outline but the one that's lost.
+fn expect_outlines(model: Map<Text, Text>, lost: Text? = none) {
+  expect_output("list shop", model.keys().sorted().map(name => "{name}\n").join(""))
+  for name, text in model {
+    if lost != name { expect_output("fetch shop {name}", text) }
+  }
+}
+
+test "any series of changes matches a map from names to outlines" (steps: Steps) with scenarios {
+  with_shop(() => {
+    expect_outlines(run_steps(steps))
     expect run_command("check shop").exit_code == 0
   })
 }
@@ -497,4 +509,60 @@ test "a flipped bit or a lost byte in the catalog costs no outline" with scenari
     expect_output("fetch shop arch", peak)
     expect_output("fetch shop gable", peak)
   })
+}
+
+type PageOffset = Int where 0 <= it < page.size
+type Harm = flipped(PageOffset) | filled(u8) | loops | leaves(distance: u8) | cut(PageOffset)
+
+// A cut takes all that follows, so it's only for the last page.
+fn harm_page(number: Int, harm: Harm) {
+  (start, contents) = (number * page.size, shop_bytes())
+  match harm {
+    :flipped(at) => flip_bit(start + at)
+    :filled(byte) => {
+      filling = List.filled(page.size, byte)
+      write_file("shop", concat([contents[..start], filling, contents[start + page.size..]]))
+    }
+    :loops => redirect(u32(number), u32(number))
+    :leaves(distance) => redirect(u32(number), u32(pages_in_shop() + distance))
+    :cut(left) => write_file("shop", contents[..start + left])
+  }
+}
+
+// The outline whose points are on this page. It goes by the bytes, and doesn't ask the catalog.
+fn owner_of(number: Int, model: Map<Text, Text>) -> Text? {
+  raw = copy shop_bytes()[number * page.size..(number + 1) * page.size]
+  found = page.decode(u32(number), raw) else panic("the page is sound")
+  for name, text in model {
+    payload = outline.parse(text).encode()
+    if payload.chunks(page.capacity).any(part => part == found.payload) { return name }
+  }
+
+  none
+}
+
+// Tries the harm on each page in turn. One change has to put everything right again.
+fn expect_only_owners_lost(model: Map<Text, Text>, harm: Harm) {
+  (sound, page_count) = (shop_bytes(), pages_in_shop())
+  first = if harm is :cut(_) { page_count - 1 } else { 0 }
+  for number in first..page_count {
+    lost = owner_of(number, model)
+    harm_page(number, harm)
+    expect_outlines(model, lost)
+
+    succeed(if lost is some(name) { "replace shop {name}" } else { "save shop round" }, triangle)
+    var mended = copy model
+    mended[lost else "round"] = triangle
+    expect_outlines(mended)
+    expect run_command("check shop").exit_code == 0
+    write_file("shop", sound)
+  }
+}
+
+test "after any changes, damage to one page costs only the outline that's on it" (
+  steps: Steps,
+  harm: Harm,
+) with scenarios {
+  set_time_limit(120s)
+  with_shop(() => expect_only_owners_lost(run_steps([Step.save(:arch, 1)] + steps), harm))
 }
