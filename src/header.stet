@@ -15,7 +15,11 @@ const magic = "pane templates 1\n"
 
 // Whatever lies past `page_count` pages was stranded by a change that didn't finish. A new file has
 // no catalog.
-pub data Header { page_count: u32, catalog: Chain? } where page_count >= first_chain_page
+pub data Header { page_count: u32, catalog: Chain?, spare: Spare = :absent }
+  where page_count >= first_chain_page
+
+// The catalog's second copy. It's absent from a new file, and from one that an older build wrote.
+pub type Spare = absent | stored(Chain)
 
 pub Header is Bytes { is_saved = true }
 

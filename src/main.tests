@@ -106,8 +106,8 @@ test "replacing an outline over and over needs room for just two versions" with 
     for seed in 1..=10 {
       succeed("replace shop arch", curve(1200, seed))
 
-      // There are two headers, and each version has three pages and a catalog.
-      expect pages_in_shop() == 10
+      // There are two headers, and each version has three pages and two copies of the catalog.
+      expect pages_in_shop() == 12
       expect_output("fetch shop arch", curve(1200, seed))
     }
   })
@@ -118,10 +118,10 @@ test "a deleted outline's pages go to the next ones" with scenarios {
     succeed("save shop arch", curve(1200))
     succeed("save shop gable", triangle)
     succeed("delete shop arch")
-    expect pages_in_shop() == 8
+    expect pages_in_shop() == 10
 
     succeed("save shop oval", curve(1200, 1))
-    expect pages_in_shop() == 8
+    expect pages_in_shop() == 10
     expect_output("fetch shop oval", curve(1200, 1))
     expect_output("fetch shop gable", triangle)
   })
@@ -173,13 +173,13 @@ test "check counts the pages of a sound file" with scenarios {
   with_shop(() => {
     expect_output("check shop", "ok: 0 outlines, 2 pages in use, 0 free\n")
     succeed("save shop arch", curve(1200))
-    expect_output("check shop", "ok: 1 outline, 6 pages in use, 0 free\n")
+    expect_output("check shop", "ok: 1 outline, 7 pages in use, 0 free\n")
     succeed("replace shop arch", triangle)
-    expect_output("check shop", "ok: 1 outline, 4 pages in use, 4 free\n")
+    expect_output("check shop", "ok: 1 outline, 5 pages in use, 5 free\n")
   })
 }
 
-// Puts arch in pages 2 to 4, gable in 6 and the catalog in 7. Page 5 is free.
+// Puts arch in pages 2 to 4, gable in 7, the catalog in 8 and its spare in 9. 5 and 6 are free.
 fn with_two_outlines(scene: fn()) {
   with_shop(() => {
     succeed("save shop arch", curve(1200))
@@ -207,9 +207,9 @@ test "a broken chain is refused, and the other outlines can still be fetched" wi
   (next, reason) = each(
     (2, "its chain loops back to page 2"),
     (3, "its chain loops back to page 3"),
-    (8, "its chain points to page 8, outside the file's data pages"),
+    (10, "its chain points to page 10, outside the file's data pages"),
     (0, "its chain doesn't hold what was saved"),
-    (6, "its chain doesn't hold what was saved"),
+    (7, "its chain doesn't hold what was saved"),
   )
   with_two_outlines(() => {
     redirect(3, u32(next))
@@ -236,10 +236,10 @@ test "no page is reused until the damaged outline is replaced or deleted" with s
 
 test "a damaged catalog stops every command" with scenarios {
   with_two_outlines(() => {
-    redirect(7, 7)
+    redirect(8, 8)
     damaged = shop_bytes()
     for command in ["check shop", "list shop", "fetch shop arch", "save shop oval"] {
-      expect_failure(command, 3, "the catalog is damaged: its chain loops back to page 7", triangle)
+      expect_failure(command, 3, "the catalog is damaged: its chain loops back to page 8", triangle)
     }
 
     expect shop_bytes() == damaged
@@ -250,25 +250,25 @@ test "check reports every problem, and a change repairs the header" with scenari
   with_two_outlines(() => {
     flip_bit(each(0, 1) * page.size + 30)
     flip_bit(4 * page.size + 30)
-    flip_bit(6 * page.size + 30)
+    flip_bit(7 * page.size + 30)
     expect run_command("check shop").stderr.lines() == [
       "panes: one copy of the header is corrupt, which the next change will repair",
       "panes: the outline arch is damaged: page 4 is corrupt",
-      "panes: the outline gable is damaged: page 6 is corrupt",
+      "panes: the outline gable is damaged: page 7 is corrupt",
     ]
 
     succeed("delete shop arch")
-    expect_failure("check shop", 3, "the outline gable is damaged: page 6 is corrupt")
+    expect_failure("check shop", 3, "the outline gable is damaged: page 7 is corrupt")
   })
 }
 
 test "a file that lost only free pages from its end is reported, and still works" with scenarios {
   with_two_outlines(() => {
     succeed("delete shop gable")
-    write_file("shop", shop_bytes()[..6 * page.size + 100])
+    write_file("shop", shop_bytes()[..7 * page.size + 100])
     expect_failure("check shop", 3, "the file has been cut short")
     succeed("save shop oval", triangle)
-    expect_output("check shop", "ok: 2 outlines, 7 pages in use, 1 free\n")
+    expect_output("check shop", "ok: 2 outlines, 8 pages in use, 2 free\n")
   })
 }
 
@@ -281,20 +281,20 @@ test "after any flipped bit or cut, fetch prints all of a shape or nothing" (
     if is_cut { write_file("shop", shop_bytes()[..at]) } else { flip_bit(at) }
 
     fetched = run_command("fetch shop arch")
-    if is_cut or at / page.size is 2..=4 | 7 {
+    if is_cut or at / page.size is 2..=4 | 8 {
       expect fetched.exit_code == 3 and fetched.stdout == ""
     } else {
       expect fetched == CommandResult { stdout: curve(1200) }
     }
 
-    is_harmless = not is_cut and at / page.size == 5
+    is_harmless = not is_cut and at / page.size is 5 | 6
     expect run_command("check shop").exit_code == if is_harmless { 0 } else { 3 }
   })
 }
 
 const reads: List<Text> = ["list shop", "fetch shop arch", "fetch shop gable", "fetch shop oval"]
 
-// The file has a free page, so a long outline both reuses a page and makes the file grow.
+// The file has two free pages, so a long outline both reuses pages and makes the file grow.
 test "whatever fails during a change, the state is the old one or the new one" with scenarios {
   set_time_limit(120s)
   command = each("replace shop arch", "save shop oval", "delete shop arch")
@@ -329,8 +329,8 @@ test "two commands at once act as if one ran after the other" with scenarios {
 // Two of these names fit in a page of the catalog.
 fn long_name(index: Int) -> Text { "{index}".repeat(1900) }
 
-// Adds five long names to `with_two_outlines`, which puts the catalog in pages 11, 14 and 15. Pages
-// 12 and 13 are free, and still hold the previous catalog.
+// Adds five long names to `with_two_outlines`, which puts the catalog in pages 12 to 14, and its
+// spare in 18 to 20. Pages 11 and 15 to 17 are free, and still hold the previous catalog.
 fn with_long_catalog(scene: fn()) {
   with_two_outlines(() => {
     for index in 0..5 { succeed("save shop {long_name(index)}", curve(3, index)) }
@@ -340,13 +340,13 @@ fn with_long_catalog(scene: fn()) {
 
 test "damage to any page of a long catalog stops every command" with scenarios {
   (number, next, reason) = each(
-    (11, none, "page 11 is corrupt"),
+    (12, none, "page 12 is corrupt"),
+    (13, none, "page 13 is corrupt"),
     (14, none, "page 14 is corrupt"),
-    (15, none, "page 15 is corrupt"),
-    (15, some(11), "its chain loops back to page 11"),
-    (14, some(16), "its chain points to page 16, outside the file's data pages"),
-    (14, some(0), "its chain doesn't hold what was saved"),
-    (11, some(13), "its chain doesn't hold what was saved"),
+    (14, some(12), "its chain loops back to page 12"),
+    (13, some(21), "its chain points to page 21, outside the file's data pages"),
+    (13, some(0), "its chain doesn't hold what was saved"),
+    (12, some(15), "its chain doesn't hold what was saved"),
   )
   with_long_catalog(() => {
     if next is some(target) {
@@ -375,26 +375,26 @@ test "whatever fails as a long catalog grows or shrinks, the state is old or new
 
 type Break = loops | corrupt | strays | cut | cut_in_a_page
 
-// Makes a file of 9 pages, with gable in 2, arch in 3, 6 and 7, and the catalog in 5.
+// Makes a file of 12 pages, with gable in 2, arch in 3, 4, 8 and 9, and the catalog in 6 and 7.
 fn with_arch_after_catalog(scene: fn()) {
   with_shop(() => {
     succeed("save shop gable", triangle)
     succeed("save shop oval", triangle)
-    succeed("save shop arch", curve(1200))
+    succeed("save shop arch", curve(1500))
     succeed("delete shop oval")
     scene()
   })
 }
 
-// Breaks arch after page 6.
+// Breaks arch after page 8.
 fn with_damaged_arch(damage: Break, scene: fn()) {
   with_arch_after_catalog(() => {
     match damage {
-      :loops => redirect(6, 3)
-      :corrupt => flip_bit(7 * page.size + 30)
-      :strays => redirect(6, 10)
-      :cut => write_file("shop", shop_bytes()[..7 * page.size])
-      :cut_in_a_page => write_file("shop", shop_bytes()[..7 * page.size + 100])
+      :loops => redirect(8, 3)
+      :corrupt => flip_bit(9 * page.size + 30)
+      :strays => redirect(8, 13)
+      :cut => write_file("shop", shop_bytes()[..9 * page.size])
+      :cut_in_a_page => write_file("shop", shop_bytes()[..9 * page.size + 100])
     }
 
     expect run_command("fetch shop arch").exit_code == 3
@@ -413,12 +413,12 @@ test "whatever fails during a change to a damaged file, the state is old or new"
 
 test "a damaged outline stays refused as the file grows, and can be deleted" with scenarios {
   (damage, reason) = each(
-    (Break.cut, "page 7 is corrupt"),
-    (Break.cut_in_a_page, "page 7 is corrupt"),
-    (Break.strays, "page 10 is corrupt"),
+    (Break.cut, "page 9 is corrupt"),
+    (Break.cut_in_a_page, "page 9 is corrupt"),
+    (Break.strays, "page 13 is corrupt"),
   )
 
-  // With a short outline, it's the catalog that would have gone in page 10.
+  // With a short outline, it's the catalog that would have gone in page 13.
   oval = each(triangle, curve(1200))
   with_damaged_arch(damage, () => {
     succeed("save shop oval", oval)
@@ -439,9 +439,9 @@ test "a damaged outline stays refused as the file grows, and can be deleted" wit
 
 test "an outline that lost only padding to a cut survives a change to another" with scenarios {
   with_arch_after_catalog(() => {
-    write_file("shop", shop_bytes()[..8 * page.size - 1])
+    write_file("shop", shop_bytes()[..10 * page.size - 1])
     succeed("replace shop gable", curve(3))
-    expect_output("fetch shop arch", curve(1200))
+    expect_output("fetch shop arch", curve(1500))
   })
 }
 
@@ -451,10 +451,10 @@ test "wherever a cut falls, a change keeps all that's left of the outline" (left
     with scenarios {
   command = each("save shop oval", "replace shop gable", "delete shop gable")
   with_arch_after_catalog(() => {
-    write_file("shop", shop_bytes()[..6 * page.size + left])
-    remains = copy shop_bytes()[6 * page.size..]
+    write_file("shop", shop_bytes()[..8 * page.size + left])
+    remains = copy shop_bytes()[8 * page.size..]
     succeed(command, curve(700, 1))
-    expect shop_bytes()[6 * page.size..].starts_with(remains)
+    expect shop_bytes()[8 * page.size..].starts_with(remains)
   })
 }
 
@@ -469,10 +469,10 @@ test "an outline that was cut off doesn't come back as one that's saved later" w
     succeed("save shop gable", triangle)
     succeed("save shop arch", lost)
     succeed("delete shop gable")
-    write_file("shop", shop_bytes()[..4 * page.size])
+    write_file("shop", shop_bytes()[..5 * page.size])
 
     succeed("save shop oval", twin)
-    expect_failure("fetch shop arch", 3, "the outline arch is damaged: page 4 is corrupt")
+    expect_failure("fetch shop arch", 3, "the outline arch is damaged: page 5 is corrupt")
     expect_output("fetch shop oval", twin)
   })
 }

@@ -6,7 +6,7 @@ import bytes { Bytes }
 import file_details
 import io
 import ./chain { Chain, Contents, Damage }
-import ./header { Header }
+import ./header { Header, Spare }
 import ./outline { Outline }
 import ./page
 import ./page_file {
@@ -338,6 +338,7 @@ fn Store.survey(self) -> Space {
 
   var chains = @catalog.chains.values()
   if @copies.current().catalog is some(root) { chains.push(root) }
+  if @copies.current().spare is :stored(spare) { chains.push(spare) }
 
   var space = Space.new(@page_count)
   for index, stored in chains {
@@ -516,7 +517,9 @@ fn Store.commit(take self, name: Name, shape: read Outline?) {
     }
   }
 
-  root = write_chain(@file, edit space, bytes.encode(catalog))
+  encoded = bytes.encode(catalog)
+  root = write_chain(@file, edit space, encoded)
+  spare = Spare.stored(write_chain(@file, edit space, encoded))
   blank_skipped_pages(@file, surveyed, space.page_count())
   @file.sync()
 
@@ -538,7 +541,7 @@ fn Store.commit(take self, name: Name, shape: read Outline?) {
     }
   }
 
-  @copies.publish(@file, Header { page_count: space.page_count(), catalog: root })
+  @copies.publish(@file, Header { page_count: space.page_count(), catalog: root, spare })
 }
 
 fn write_chain(file: io.File, edit space: Space, payload: [u8]) -> Chain {

@@ -63,13 +63,13 @@ test "pages stranded by any number of crashes are recovered" {
   set_up()
   after_changes = each(0..=max_disk_changes)
   for seed in 1..=5 { _ = interrupt_replace(seed, after_changes) }
-  expect open("shop").check() is :sound(Usage { pages_in_use: 7, .. })
+  expect open("shop").check() is :sound(Usage { pages_in_use: 8, .. })
 
   // The file has only the room that it needs for a second version of arch and of the catalog.
   expect try_replace(6) and try_replace(7)
   Disk.restart(0)
   expect stored_arch() == version(7)
-  expect open("shop").check() == :sound(Usage { outlines: 2, pages_in_use: 7, free_pages: 3 })
+  expect open("shop").check() == :sound(Usage { outlines: 2, pages_in_use: 8, free_pages: 4 })
 }
 
 test "a full disk keeps the old outline, which can still be deleted" {
@@ -123,17 +123,17 @@ test "hundreds of outlines keep their names, and their pages are used again" {
   for job in 0..200 { save("shop", job_name(job), dot(job)) }
   replace("shop", job_name(0), dot(0))
 
-  // There's room for the headers, the outlines, and a second version of one and of the catalog.
+  // There's room for the headers, the outlines, and a second version of one and of both catalogs.
   expect catalog_pages().size == 3
-  expect pages_in_shop() == 2 + 200 + 1 + 2 * 3
+  expect pages_in_shop() == 2 + 200 + 1 + 2 * 2 * 3
 
   for job in 0..200 by 5 { delete("shop", job_name(job)) }
-  expect open("shop").check() == :sound(Usage { outlines: 160, pages_in_use: 164, free_pages: 45 })
+  expect open("shop").check() == :sound(Usage { outlines: 160, pages_in_use: 166, free_pages: 49 })
 
   for job in 0..200 by 5 { save("shop", job_name(job), dot(-job)) }
   Disk.restart(0)
   store = open("shop")
-  expect store.check() == :sound(Usage { outlines: 200, pages_in_use: 205, free_pages: 4 })
+  expect store.check() == :sound(Usage { outlines: 200, pages_in_use: 208, free_pages: 7 })
   expect store.names() == List.filled_by(200, job => job_name(job))
   for job in 0..200 {
     expect store.fetch(job_name(job)) == dot(if job % 5 == 0 { -job } else { job })
@@ -165,13 +165,14 @@ test "a change to a file that was cut short lasts, even if an earlier one's sync
   set_up()
   replace("shop", "arch", version(1))
   replace("shop", "arch", version(0))
-  cut_shop_to(u32(each(8, 9)), extra_bytes: each(0, 100))
+  cut_shop_to(u32(each(10, 11)), extra_bytes: each(0, 100))
   expect open("shop").check() == :damaged([:cut_short])
 
   _ = interrupt_replace(1, each(0..=max_disk_changes))
   expect try_replace(2)
   Disk.restart(0)
   expect stored_arch() == version(2)
+  expect open("shop").check() is :sound(_)
 }
 
 test "a page that the file grew past is safe to reuse, even after a failed sync" {
@@ -179,9 +180,9 @@ test "a page that the file grew past is safe to reuse, even after a failed sync"
   save("shop", "oval", dot(0))
   save("shop", "lost", dot(1))
   delete("shop", "oval")
-  cut_shop_to(4)
+  cut_shop_to(5)
 
-  // These skip page 4, where lost was, and then leave it as the third free page.
+  // These skip page 5, where lost was, and then leave it as the fourth free page.
   save("shop", "gable", version(9))
   save("shop", "arch", version(0))
   delete("shop", "lost")
@@ -190,6 +191,7 @@ test "a page that the file grew past is safe to reuse, even after a failed sync"
   expect try_replace(2)
   Disk.restart(0)
   expect stored_arch() == version(2)
+  expect open("shop").check() is :sound(_)
 }
 
 test "a sound chain that holds the wrong kind of thing is refused" {

@@ -21,6 +21,6 @@ size=$(wc -c < shop)
 [ "$("$PROGRAM" list shop)" = arch ]
 
 "$PROGRAM" delete shop arch
-"$PROGRAM" check shop | grep -q '^ok: 0 outlines, 3 pages in use'
+"$PROGRAM" check shop | grep -q '^ok: 0 outlines, 4 pages in use'
 "$PROGRAM" save shop oval < old
 [ "$(wc -c < shop)" -eq "$size" ]
