@@ -1,9 +1,6 @@
 # Notes
 
 ## Open questions
-- **Should there be a second catalog?** There's one, so if it's damaged, every command refuses the
-  file and leaves it as it is. One flipped bit there, or one byte cut from a file that ends with it,
-  puts every outline out of reach. A second copy would mean a new file format.
 - **Is a page that the disk can't read damaged?** Here it's a failed file operation, since it may
   read next time. So while one outline has a bad sector, every change fails, even deleting it, and a
   bad sector in either header copy stops every command. Counting it as damage would get around it.
@@ -29,6 +26,10 @@
 5. Pages that a replacement, a deletion or a crash left behind are used again before the file grows.
 6. Commands that run at the same time act as if one ran after the other.
 7. Input that stops in the middle of a line is never stored.
+8. One damaged page never costs me an outline whose points weren't on it.
+9. Getting around damage never undoes a finished change. A kill or a power cut during a repair, or
+   during an old file's first change, loses nothing that I could fetch before, except by completing
+   that change.
 
 ## Other rules
 - A name is any text without control characters or marks that change its direction, and isn't empty.
@@ -41,6 +42,10 @@
   there's no queue, so reads that keep overlapping can hold it up for as long as they go on.
 - If one copy of the header is corrupt, everything still works. `check` reports it, and the next
   change repairs it.
+- `check` reports a damaged copy of the catalog until a change is stored. One that's refused repairs
+  nothing.
+- `check` passes an old file that still has just one catalog.
+- A file that's cut inside its two header pages is refused, even a new one with no outlines yet.
 - `check` reports a file that was cut short until the next change records its size, which an
   unfinished one may do too. An outline that lost data is reported until it's replaced or deleted.
 - A change fills out a page that was cut in the middle with zeros. So an outline that lost nothing

@@ -10,7 +10,7 @@ Build it with `stet build -o tmp/panes`, and put that on your PATH. Then:
     printf '0 0\n620 0\n310 465.5\n' | panes replace shop.panes gable
     panes fetch shop.panes gable
     panes list shop.panes
-    panes check shop.panes     # ok: 1 outline, 4 pages in use, 2 free
+    panes check shop.panes     # ok: 1 outline, 5 pages in use, 3 free
     panes delete shop.panes gable
 
 An outline has one point on each line, as two numbers with up to six decimal places. `save` needs a
@@ -27,10 +27,19 @@ mark or count, so input that's cut exactly between lines can't be noticed.
 | 3 | The file is damaged |
 | 4 | A file operation failed. A change may or may not have been stored, but never in part |
 
+## Damage
+After a finished change, damage to one page costs at most the outline whose points are on it. If the
+page was the header's or the catalog's, the other commands still work, `check` exits with 3, and the
+next change repairs it. If neither copy of the catalog is whole, the file is refused and left alone.
+
+A file from an older build has one catalog, and gains the second at its next change. Older builds
+can't read it after that.
+
 ## How it works
-Pages 0 and 1 are two copies of a header, which points to the catalog, which points to each
-outline's chain. Every page has a checksum, and so does every chain as a whole. A change writes its
-outline and a new catalog to free pages, syncs them, and then replaces the header one copy at a time.
+Pages 0 and 1 are two copies of a header, which points to two copies of the catalog, which points to
+each outline's chain. Every page has a checksum, and so does every chain as a whole. A change writes
+its outline and both copies of a new catalog to free pages, syncs them, and then replaces the header
+one copy at a time.
 
 No free list is saved. Each change follows every chain, and takes the pages that none reaches, which
 also recovers what a crash stranded. So a change reads the whole file: about 20 ms for 2,000 outlines

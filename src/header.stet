@@ -19,7 +19,8 @@ pub data Header { page_count: u32, catalog: Chain?, spare: Spare = :absent }
   where page_count >= first_chain_page
 
 // The catalog's second copy. It's absent from a new file, and from one that an older build wrote.
-pub type Spare = absent | stored(Chain)
+// It's lost if either copy was found damaged, and then `catalog` is the one that's left.
+pub type Spare = absent | lost | stored(Chain)
 
 pub Header is Bytes { is_saved = true }
 
@@ -73,20 +74,18 @@ fn Copies.repairs(self) -> u32 { @primary?.repairs else (@in_force().repairs +% 
 // page is written. An earlier run may have been killed or had a sync fail, and left an older header
 // on the disk that we can't see. A power cut could bring it back, pointing at reused pages.
 //
-// If the file was cut short, `page_count` is what's left of it. Recording that now keeps the pages
-// that an unfinished change adds outside the count, where the next change will cut them off.
-pub fn Copies.settle(self, file: io.File, page_count: u32) {
-  require page_count >= first_chain_page
+// `header` is the current one, less anything that damage has taken from it.
+pub fn Copies.settle(self, file: io.File, header: Header) {
   claim before write_page(_, number, _) { number < first_chain_page }
 
   // A copy is written only if the other has just been, or is sound and isn't an unfinished repair.
   claim before write_page(_, _, _) { io.File.sync returned _ and is_all_synced() }
   claim before write_page(_, number, _) {
     if number == primary_page {
-      was_written(backup_page, Header { ..@current(), page_count })
+      was_written(backup_page, header)
         or (@backup is some(backup) and @primary?.repairs != backup.repairs)
     } else {
-      was_written(primary_page, Header { ..@current(), page_count })
+      was_written(primary_page, header)
         or (@primary is some(primary) and (@backup is none or @backup?.repairs == primary.repairs))
     }
   }
@@ -95,17 +94,13 @@ pub fn Copies.settle(self, file: io.File, page_count: u32) {
     if write_page(number: number) called { number < first_chain_page }
   }
 
-  claim if succeeds {
-    is_published(Header { ..@current(), page_count }) and io.File.sync never failed
-  }
+  claim if succeeds { is_published(header) and io.File.sync never failed }
 
   // The copy that can be relied on is flushed first and written last, so a cut can't lose what
   // readers saw. It's written all the same, because no later sync saves a page whose sync failed.
   file.sync()
   order = if @needs_repair() { [primary_page, backup_page] } else { [backup_page, primary_page] }
-  for number in order {
-    write_copy(file, number, Header { ..@current(), page_count }, @repairs())
-  }
+  for number in order { write_copy(file, number, header, @repairs()) }
 }
 
 // Commits a change. The copies must have been settled, and all that the header reaches synced.

@@ -19,7 +19,7 @@ fn scratch(number: u32) { open().write_at(page_file.offset_of(number) + 20, "scr
 fn change_to(header: Header) {
   file = open()
   found = copies()
-  found.settle(file, found.current().page_count)
+  found.settle(file, found.current())
   found.publish(file, header)
 }
 
@@ -39,7 +39,7 @@ test "one corrupt copy loses nothing, and settling repairs it" {
   scratch(number)
   expect copies().current() == numbered(9)
 
-  copies().settle(open(), 9)
+  copies().settle(open(), numbered(9))
   expect copies() == both(numbered(9), u32(repairs))
 }
 
@@ -74,7 +74,7 @@ test "a header that a failed sync lost is written again by settling" {
   expect copies().publish(open(), numbered(3)) fails io.Error { .. }
   Disk.syncs_before_failure = none
 
-  copies().settle(open(), 3)
+  copies().settle(open(), numbered(3))
   Disk.restart(0)
   expect copies() == both(numbered(3))
 }

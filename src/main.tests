@@ -234,9 +234,10 @@ test "no page is reused until the damaged outline is replaced or deleted" with s
   })
 }
 
-test "a damaged catalog stops every command" with scenarios {
+test "damage to both copies of the catalog stops every command" with scenarios {
   with_two_outlines(() => {
     redirect(8, 8)
+    redirect(9, 9)
     damaged = shop_bytes()
     for command in ["check shop", "list shop", "fetch shop arch", "save shop oval"] {
       expect_failure(command, 3, "the catalog is damaged: its chain loops back to page 8", triangle)
@@ -281,7 +282,8 @@ test "after any flipped bit or cut, fetch prints all of a shape or nothing" (
     if is_cut { write_file("shop", shop_bytes()[..at]) } else { flip_bit(at) }
 
     fetched = run_command("fetch shop arch")
-    if is_cut or at / page.size is 2..=4 | 8 {
+    is_lost = if is_cut { at / page.size < 9 } else { at / page.size is 2..=4 }
+    if is_lost {
       expect fetched.exit_code == 3 and fetched.stdout == ""
     } else {
       expect fetched == CommandResult { stdout: curve(1200) }
@@ -338,7 +340,8 @@ fn with_long_catalog(scene: fn()) {
   })
 }
 
-test "damage to any page of a long catalog stops every command" with scenarios {
+test "with no sound spare, damage to any page of a long catalog stops every command"
+    with scenarios {
   (number, next, reason) = each(
     (12, none, "page 12 is corrupt"),
     (13, none, "page 13 is corrupt"),
@@ -349,6 +352,7 @@ test "damage to any page of a long catalog stops every command" with scenarios {
     (12, some(15), "its chain doesn't hold what was saved"),
   )
   with_long_catalog(() => {
+    flip_bit(19 * page.size + 30)
     if next is some(target) {
       redirect(u32(number), u32(target))
     } else {
@@ -565,4 +569,48 @@ test "after any changes, damage to one page costs only the outline that's on it"
 ) with scenarios {
   set_time_limit(120s)
   with_shop(() => expect_only_owners_lost(run_steps([Step.save(:arch, 1)] + steps), harm))
+}
+
+const catalog_copy_message =
+  "one copy of the catalog is damaged, but the next change will repair the catalog"
+
+test "check reports a damaged copy of the catalog, and any change repairs it" with scenarios {
+  number = each(12, 13, 14, 18, 19, 20)
+  harm = each(Harm.flipped(30), Harm.flipped(page.next_offset), Harm.loops, Harm.leaves(0))
+
+  // The damaged copy's pages are used again at once, so the file keeps its 21 pages.
+  (command, usage) = each(
+    ("replace shop gable", "7 outlines, 17 pages in use, 4 free"),
+    ("save shop oval", "8 outlines, 18 pages in use, 3 free"),
+    ("delete shop gable", "6 outlines, 16 pages in use, 5 free"),
+  )
+  with_long_catalog(() => {
+    harm_page(number, harm)
+    damaged = shop_bytes()
+    expect_failure("check shop", 3, catalog_copy_message)
+    expect_output("fetch shop {long_name(4)}", curve(3, 4))
+    expect shop_bytes() == damaged
+
+    succeed(command, triangle)
+    expect_output("check shop", "ok: {usage}\n")
+  })
+}
+
+test "check reports a copy of the catalog that was cut off" with scenarios {
+  with_two_peaks(() => {
+    harm_page(7, :cut(each(0, 10, page.size - 1)))
+    expect_failure("check shop", 3, "the file has been cut short\npanes: {catalog_copy_message}")
+    succeed("replace shop gable", triangle)
+    expect_output("check shop", "ok: 2 outlines, 6 pages in use, 2 free\n")
+  })
+}
+
+test "a copy of the catalog that strays into the other counts as damaged" with scenarios {
+  (number, next) = each((12, 19), (19, 14))
+  with_long_catalog(() => {
+    redirect(u32(number), u32(next))
+    expect_failure("check shop", 3, catalog_copy_message)
+    succeed("replace shop gable", triangle)
+    expect_output("check shop", "ok: 7 outlines, 17 pages in use, 4 free\n")
+  })
 }

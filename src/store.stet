@@ -1,4 +1,5 @@
 // The storage engine. The header points to the catalog, which points to each outline's chain.
+// The catalog is kept twice, so that no one page holds the only way to an outline.
 //
 // Nothing that the header reaches is ever overwritten. A change writes new chains to other pages,
 // syncs them, and only then replaces the header.
@@ -35,7 +36,13 @@ pub Refusal is Shown {
   }
 }
 
-pub type Damaged = header | header_copy | cut_short | catalog(Damage) | outline(Name, Damage)
+pub type Damaged =
+  | header
+  | header_copy
+  | cut_short
+  | catalog(Damage)
+  | catalog_copy
+  | outline(Name, Damage)
 
 pub Damaged is Shown {
   fn text(self) -> LogLine {
@@ -44,14 +51,22 @@ pub Damaged is Shown {
       :header_copy => "one copy of the header is corrupt, which the next change will repair"
       :cut_short => "the file has been cut short"
       :catalog(damage) => "the catalog is damaged: {damage}"
+      :catalog_copy =>
+        "one copy of the catalog is damaged, but the next change will repair the catalog"
       :outline(name, damage) => "the outline {name} is damaged: {damage}"
     }
   }
 }
 
 // A template file as of its last commit. It holds a lock until it's dropped, so that stays true.
-pub type Store { file: io.File, copies: header.Copies, page_count: u32, catalog: Catalog }
-  where page_count >= first_chain_page
+pub type Store {
+  file: io.File,
+  copies: header.Copies,
+  page_count: u32,
+  root: Chain?,  // the copy of the catalog that was read
+  spare: Spare,  // the other, which is `stored` only if it's sound too
+  catalog: Catalog,
+} where page_count >= first_chain_page
 
 pub type Report = sound(Usage) | damaged(List<Damaged>)
 pub data Usage { outlines: Size, pages_in_use: Size, free_pages: Int }
@@ -116,6 +131,7 @@ pub fn Store.check(self) -> Report {
   var problems = List<Damaged>()
   if not @copies.are_both_sound() { problems.push(:header_copy) }
   if @file.size() < offset_of(@copies.current().page_count) { problems.push(:cut_short) }
+  if @spare is :lost { problems.push(:catalog_copy) }
   for name in @names() {
     _ = @fetch(name) catch Damaged(problem) { problems.push(problem) }
   }
@@ -229,14 +245,34 @@ fn load(take file: io.File) -> Store {
   if size < offset_of(first_chain_page) { fail Damaged.header }
   page_count = u32(min(Int(current.page_count), size.ceil_div(page.size)))
 
-  root = current.catalog else return Store { file, copies, page_count, catalog: Catalog {} }
-  contents = chain.read(file, page_count, root) catch Damage(damage) {
-    fail Damaged.catalog(damage)
-  }
+  first = current.catalog
+    else return Store { file, copies, page_count, root: none, spare: :absent, catalog: Catalog {} }
 
+  (root, spare, contents) = read_catalog(file, page_count, first, current.spare)
   catalog = bytes.try_decode<Catalog>(contents.payload) else fail Damaged.catalog(:wrong_contents)
 
-  Store { file, copies, page_count, catalog }
+  Store { file, copies, page_count, root, spare, catalog }
+}
+
+// Returns a sound copy of the catalog, what's become of the other, and what the sound one holds.
+fn read_catalog(
+  file: io.File,
+  page_count: u32,
+  first: Chain,
+  spare: Spare,
+) -> (Chain, Spare, Contents) {
+  contents = chain.read(file, page_count, first) catch Damage(damage) {
+    :stored(second) = spare else fail Damaged.catalog(damage)
+    rescued = chain.read(file, page_count, second) catch Damage(_) { fail Damaged.catalog(damage) }
+    return (second, :lost, rescued)
+  }
+
+  :stored(second) = spare else return (first, spare, contents)
+  other = chain.read(file, page_count, second) catch Damage(_) { return (first, :lost, contents) }
+
+  // The copies hold the same bytes, so no checksum shows that one has strayed into the other.
+  have_merged = other.pages.last() == contents.pages.last()
+  (first, if have_merged { :lost } else { spare }, contents)
 }
 
 // Whether this header leads to this catalog, in a file with these contents.
@@ -337,8 +373,8 @@ fn Store.survey(self) -> Space {
   }
 
   var chains = @catalog.chains.values()
-  if @copies.current().catalog is some(root) { chains.push(root) }
-  if @copies.current().spare is :stored(spare) { chains.push(spare) }
+  if @root is some(root) { chains.push(root) }
+  if @spare is :stored(spare) { chains.push(spare) }
 
   var space = Space.new(@page_count)
   for index, stored in chains {
@@ -418,8 +454,9 @@ fn Store.commit(take self, name: Name, shape: read Outline?) {
     after write_page(_, _, _) returned _ { io.File.sync returned _ }
   }
 
-  claim before header.Copies.settle(copies, _, page_count) {
-    copies == @copies and page_count == @page_count
+  claim before header.Copies.settle(copies, _, settled) {
+    copies == @copies
+      and settled == Header { page_count: @page_count, catalog: @root, spare: @spare }
   }
 
   // A copy of the header is written only when all else is on the disk, including the other copy.
@@ -497,7 +534,11 @@ fn Store.commit(take self, name: Name, shape: read Outline?) {
   surveyed = @survey()
   var space = copy surveyed, catalog = copy @catalog
   needs_resize = @file.size() != offset_of(@page_count)
-  @copies.settle(@file, @page_count)
+
+  // This records what damage has left. A damaged copy of the catalog is dropped before its pages
+  // are reused, so it can't lead to what an unfinished change put there. And after a cut, the pages
+  // that such a change adds stay outside the count, where the next change will cut them off.
+  @copies.settle(@file, Header { page_count: @page_count, catalog: @root, spare: @spare })
 
   // Pages that a crash stranded past the end are cut off rather than overwritten. If their sync
   // failed, some file systems never save what's written there again. A page that was cut in the
