@@ -614,3 +614,46 @@ test "a copy of the catalog that strays into the other counts as damaged" with s
     expect_output("check shop", "ok: 7 outlines, 17 pages in use, 4 free\n")
   })
 }
+
+test "whatever fails during a repair of the catalog, the state is old or new" with scenarios {
+  set_time_limit(120s)
+  (number, harm) =
+    each((8, Harm.flipped(30)), (9, Harm.loops), (9, Harm.cut(0)), (9, Harm.cut(100)))
+  command = each("replace shop arch", "delete shop arch")
+  with_two_outlines(() => {
+    harm_page(number, harm)
+    check_all_or_nothing(command, input: curve(700, 1), reads: reads)
+  })
+}
+
+test "whatever fails during an old file's first change, the state is old or new" with scenarios {
+  set_time_limit(120s)
+  command = each("replace shop arch", "save shop oval", "delete shop arch")
+  with_shop(() => {
+    write_file("shop", first_release)
+    check_all_or_nothing(command, input: curve(700, 1), reads: reads)
+  })
+}
+
+test "an old file's first change protects it from damage to any page" with scenarios {
+  harm =
+    each(Harm.flipped(30), Harm.filled(0), Harm.loops, Harm.leaves(0), Harm.cut(0), Harm.cut(9))
+  with_shop(() => {
+    write_file("shop", first_release)
+    succeed("replace shop gable", peak)
+    expect_only_owners_lost(Map.of_pairs([("arch", curve(700)), ("gable", peak)]), harm)
+  })
+}
+
+test "an old file whose only catalog is damaged is left alone" with scenarios {
+  with_shop(() => {
+    write_file("shop", first_release)
+    flip_bit(6 * page.size + 30)
+    damaged = shop_bytes()
+    for command in Concurrent.all {
+      expect_failure(command.arguments, 3, "the catalog is damaged: page 6 is corrupt", triangle)
+    }
+
+    expect shop_bytes() == damaged
+  })
+}

@@ -44,9 +44,7 @@ fn stored_arch() -> Outline {
   store.fetch("arch")
 }
 
-test "an interrupted replacement and then a power cut in the next leave a whole outline" {
-  set_time_limit(120s)
-  set_up()
+fn expect_two_faults_leave_an_outline() {
   is_first_done = interrupt_replace(1, each(0..=max_disk_changes))
 
   Disk.garbles_torn_writes = true
@@ -57,6 +55,12 @@ test "an interrupted replacement and then a power cut in the next leave a whole 
   oldest_allowed = if is_second_done { 2 } else if is_first_done { 1 } else { 0 }
   arch = stored_arch()
   expect [0, 1, 2].any(seed => seed >= oldest_allowed and arch == version(seed))
+}
+
+test "an interrupted replacement and then a power cut in the next leave a whole outline" {
+  set_time_limit(120s)
+  set_up()
+  expect_two_faults_leave_an_outline()
 }
 
 test "pages stranded by any number of crashes are recovered" {
@@ -226,4 +230,32 @@ test "a power cut after a failed repair of the header leaves the outlines readab
   expect not try_replace(2)
   Disk.restart(each(0..4))
   expect stored_arch() == version(0)
+}
+
+// Damages the catalog in page 8, or its spare in page 9, which is the last.
+fn set_up_with_one_catalog() {
+  set_up()
+  match each(0..4) {
+    0 => scratch_page(8)
+    1 => scratch_page(9)
+    2 => cut_shop_to(9)
+    else => cut_shop_to(9, extra_bytes: 100)
+  }
+}
+
+test "an interrupted repair of the catalog and then a power cut in the next lose nothing" {
+  set_time_limit(120s)
+  set_up_with_one_catalog()
+  expect_two_faults_leave_an_outline()
+}
+
+test "check reports the catalog until a repair is stored, and then the repair lasts" {
+  set_up_with_one_catalog()
+  _ = interrupt_replace(1, each(0..=max_disk_changes))
+  is_reported = open("shop").check() is :damaged(problems) and problems.has(:catalog_copy)
+  expect stored_arch() == version(if is_reported { 0 } else { 1 })
+
+  expect try_replace(2)
+  Disk.restart(0)
+  expect open("shop").check() is :sound(Usage { pages_in_use: 8, .. })
 }
