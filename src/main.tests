@@ -657,3 +657,22 @@ test "an old file whose only catalog is damaged is left alone" with scenarios {
     expect shop_bytes() == damaged
   })
 }
+
+const damage_warning = "panes: an outline is damaged, so space isn't being reused: run check\n"
+
+fn succeed_with_warning(arguments: Str, input: Str = "") {
+  expect run_command(arguments, input: input) == CommandResult { stderr: damage_warning }
+}
+
+test "each change says so while a damaged outline makes the file grow" with scenarios {
+  with_two_peaks(() => {
+    flip_bit(2 * page.size + 30)
+    for _ in 0..100 { succeed_with_warning("replace shop gable", peak) }
+    expect_failure("save shop gable", 1, "there's already an outline named gable", peak)
+
+    succeed("replace shop arch", peak)
+    pages = pages_in_shop()
+    succeed("replace shop gable", peak)
+    expect pages_in_shop() == pages
+  })
+}
