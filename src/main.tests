@@ -676,3 +676,30 @@ test "each change says so while a damaged outline makes the file grow" with scen
     expect pages_in_shop() == pages
   })
 }
+
+test "a change warns exactly when an outline other than its own is damaged" with scenarios {
+  (verb, target) = each(
+    ("save", "round"),
+    ("replace", "arch"),
+    ("replace", "oval"),
+    ("delete", "arch"),
+    ("delete", "gable"),
+  )
+  harm = each(Harm.flipped(30), Harm.loops, Harm.leaves(0))
+  with_shop(() => {
+    model = run_steps(Pane.all.map(pane => Step.save(pane, 1)))
+    var has_other_damage = false
+    for number in 0..pages_in_shop() {
+      if owner_of(number, model) is some(name) and each(false, true) {
+        harm_page(number, harm)
+        if name != target { has_other_damage = true }
+      }
+    }
+
+    // Damage to a copy of the header or of the catalog doesn't stop reuse.
+    if each(none, some(0), some(8)) is some(number) { flip_bit(number * page.size + 30) }
+
+    expect run_command("{verb} shop {target}", input: triangle)
+      == CommandResult { stderr: if has_other_damage { damage_warning } else { "" } }
+  })
+}
