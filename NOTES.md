@@ -6,12 +6,6 @@
   bad sector in either header copy stops every command. Counting it as damage would get around it.
 - **Should `delete` work on a full disk?** It needs room for a new catalog, so it fails if the file
   has too few free pages, or a damaged outline. Keeping pages in reserve would avoid that.
-- **Which pages does a damaged outline reach?** Nobody can tell past the break. So while the file
-  has a damaged outline, no page counts as free, and changes go to the end of the file. Reuse starts
-  again once every damaged outline has been replaced or deleted. If a damaged chain points past the
-  end, the file grows around that page and leaves it blank, so the chain never joins a new one.
-  Changes don't warn of this, so the file can grow without limit until someone runs `check`. The
-  alternative is to refuse other changes until the damage is dealt with.
 - **What is a point?** The spec doesn't say. Here it's two decimal numbers with up to six places,
   which is enough for 1/64 inch, in whatever unit the shop uses. A number with more places is
   refused, not rounded. Whether the points make a shape that can be cut isn't checked.
@@ -50,4 +44,7 @@
   unfinished one may do too. An outline that lost data is reported until it's replaced or deleted.
 - A change fills out a page that was cut in the middle with zeros. So an outline that lost nothing
   but padding is refused until then, and whole again afterward.
+  That change still warns of it, since it was damaged when the change began.
+- If a damaged outline points past the end of the file, the file grows around that page and leaves it
+  blank, so the chain never joins a new one.
 - `check` changes nothing, and doesn't look inside free pages.

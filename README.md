@@ -32,6 +32,10 @@ After a finished change, damage to one page costs at most the outline whose poin
 page was the header's or the catalog's, the other commands still work, `check` exits with 3, and the
 next change repairs it. If neither copy of the catalog is whole, the file is refused and left alone.
 
+Nobody can tell which pages a damaged outline had past the break. So no space is reused, and the file
+grows, until every damaged outline has been replaced or deleted. A change that finds one, other than
+the one that it replaces or deletes, says so in a line on standard error, and still exits with 0.
+
 A file from an older build has one catalog, and gains the second at its next change. Older builds
 can't read it after that.
 

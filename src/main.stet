@@ -56,9 +56,9 @@ fn run(command: Command) -> u8 {
 
   match command {
     :create(file) => store.create(file.path())
-    :save(file, name) => store.save(file.path(), name, outline.parse(io.read_stdin()))
-    :replace(file, name) => store.replace(file.path(), name, outline.parse(io.read_stdin()))
-    :delete(file, name) => store.delete(file.path(), name)
+    :save(file, name) => warn_of_damage(store.save(file.path(), name, read_outline()))
+    :replace(file, name) => warn_of_damage(store.replace(file.path(), name, read_outline()))
+    :delete(file, name) => warn_of_damage(store.delete(file.path(), name))
     :fetch(file, name) => {
       shape = store.open(file.path()).fetch(name)
       print_points(shape.points)
@@ -74,6 +74,14 @@ fn run(command: Command) -> u8 {
   }
 
   0
+}
+
+fn read_outline() -> outline.Outline { outline.parse(io.read_stdin()) }
+
+fn warn_of_damage(outcome: store.Outcome) {
+  if outcome.found_other_damage {
+    io.print_error("panes: an outline is damaged, so space isn't being reused: run check")
+  }
 }
 
 fn print_points(points: [outline.Point]) {

@@ -18,6 +18,12 @@ fn succeed(arguments: Str, input: Str = "") {
   expect run_command(arguments, input: input) == CommandResult {}
 }
 
+const damage_warning = "panes: an outline is damaged, so space isn't being reused: run check\n"
+
+fn succeed_with_warning(arguments: Str, input: Str = "") {
+  expect run_command(arguments, input: input) == CommandResult { stderr: damage_warning }
+}
+
 fn expect_output(arguments: Str, stdout: Str) {
   expect run_command(arguments) == CommandResult { stdout }
 }
@@ -223,7 +229,7 @@ test "no page is reused until the damaged outline is replaced or deleted" with s
   with_two_outlines(() => {
     redirect(2, 2)
     damaged_pages = copy shop_bytes()[2 * page.size..]
-    succeed("save shop oval", curve(1200, 1))
+    succeed_with_warning("save shop oval", curve(1200, 1))
     succeed(each("replace shop arch", "delete shop arch"), triangle)
     expect shop_bytes()[2 * page.size..].starts_with(damaged_pages)
     expect run_command("check shop").exit_code == 0
@@ -258,7 +264,7 @@ test "check reports every problem, and a change repairs the header" with scenari
       "panes: the outline gable is damaged: page 7 is corrupt",
     ]
 
-    succeed("delete shop arch")
+    succeed_with_warning("delete shop arch")
     expect_failure("check shop", 3, "the outline gable is damaged: page 7 is corrupt")
   })
 }
@@ -425,7 +431,7 @@ test "a damaged outline stays refused as the file grows, and can be deleted" wit
   // With a short outline, it's the catalog that would have gone in page 13.
   oval = each(triangle, curve(1200))
   with_damaged_arch(damage, () => {
-    succeed("save shop oval", oval)
+    succeed_with_warning("save shop oval", oval)
     expect_failure("fetch shop arch", 3, "the outline arch is damaged: {reason}")
     expect_failure("check shop", 3, "the outline arch is damaged: {reason}")
     expect_output("fetch shop oval", oval)
@@ -444,7 +450,7 @@ test "a damaged outline stays refused as the file grows, and can be deleted" wit
 test "an outline that lost only padding to a cut survives a change to another" with scenarios {
   with_arch_after_catalog(() => {
     write_file("shop", shop_bytes()[..10 * page.size - 1])
-    succeed("replace shop gable", curve(3))
+    succeed_with_warning("replace shop gable", curve(3))
     expect_output("fetch shop arch", curve(1500))
   })
 }
@@ -457,7 +463,8 @@ test "wherever a cut falls, a change keeps all that's left of the outline" (left
   with_arch_after_catalog(() => {
     write_file("shop", shop_bytes()[..8 * page.size + left])
     remains = copy shop_bytes()[8 * page.size..]
-    succeed(command, curve(700, 1))
+    stderr = if left < 2 * page.size { damage_warning } else { "" }
+    expect run_command(command, input: curve(700, 1)) == CommandResult { stderr }
     expect shop_bytes()[8 * page.size..].starts_with(remains)
   })
 }
@@ -475,7 +482,7 @@ test "an outline that was cut off doesn't come back as one that's saved later" w
     succeed("delete shop gable")
     write_file("shop", shop_bytes()[..5 * page.size])
 
-    succeed("save shop oval", twin)
+    succeed_with_warning("save shop oval", twin)
     expect_failure("fetch shop arch", 3, "the outline arch is damaged: page 5 is corrupt")
     expect_output("fetch shop oval", twin)
   })
@@ -656,12 +663,6 @@ test "an old file whose only catalog is damaged is left alone" with scenarios {
 
     expect shop_bytes() == damaged
   })
-}
-
-const damage_warning = "panes: an outline is damaged, so space isn't being reused: run check\n"
-
-fn succeed_with_warning(arguments: Str, input: Str = "") {
-  expect run_command(arguments, input: input) == CommandResult { stderr: damage_warning }
 }
 
 test "each change says so while a damaged outline makes the file grow" with scenarios {

@@ -71,6 +71,11 @@ pub type Store {
 pub type Report = sound(Usage) | damaged(List<Damaged>)
 pub data Usage { outlines: Size, pages_in_use: Size, free_pages: Int }
 
+// Whether a change found a damaged outline other than its own, which goes on stopping all reuse.
+pub data Outcome { found_other_damage: Bool }
+
+data Survey { space: Space, damaged: Set<Chain> }
+
 // Makes a file with no outlines, unless the path is taken.
 pub fn create(path: Path) {
   claim never uses files except [io.save_new]
@@ -138,13 +143,13 @@ pub fn Store.check(self) -> Report {
 
   if not problems.is_empty() { return :damaged(problems) }
 
-  pages_in_use = @survey().count_in_use()
+  pages_in_use = @survey().space.count_in_use()
   free_pages = @file.size().ceil_div(page.size) - pages_in_use
   :sound(Usage { outlines: @catalog.chains.size, pages_in_use, free_pages })
 }
 
 // Stores an outline under a name that isn't in use.
-pub fn save(path: Path, name: Name, shape: Outline) {
+pub fn save(path: Path, name: Name, shape: Outline) -> Outcome {
   claim before Store.commit(opened, changed, given) {
     changed == name and given == shape and not opened.catalog.chains.has(name)
   }
@@ -157,7 +162,7 @@ pub fn save(path: Path, name: Name, shape: Outline) {
 }
 
 // Stores an outline in place of the one with this name, even if that one is damaged.
-pub fn replace(path: Path, name: Name, shape: Outline) {
+pub fn replace(path: Path, name: Name, shape: Outline) -> Outcome {
   claim before Store.commit(opened, changed, given) {
     changed == name and given == shape and opened.catalog.chains.has(name)
   }
@@ -169,7 +174,7 @@ pub fn replace(path: Path, name: Name, shape: Outline) {
   store.commit(name, shape)
 }
 
-pub fn delete(path: Path, name: Name) {
+pub fn delete(path: Path, name: Name) -> Outcome {
   claim before Store.commit(opened, changed, given) {
     changed == name and given is none and opened.catalog.chains.has(name)
   }
@@ -345,29 +350,31 @@ spec fn is_marked(space: Space, contents: [u8], stored: Chain) -> Bool {
   }
 }
 
-// Finds the pages in use by following every chain.
-fn Store.survey(self) -> Space {
+// Finds the pages in use, and the chains that are damaged, by following every one.
+fn Store.survey(self) -> Survey {
   claim never uses files except [files.read]
   claim if succeeds {
     every number: u32 {
-      if number < first_chain_page { result.is_in_use(number) }
+      if number < first_chain_page { result.space.is_in_use(number) }
     }
   }
 
   claim every contents: List<u8> {
     if succeeds and io.holds(@file.name, contents) {
       every number: u32 {
-        if @reaches(contents, number) { result.is_in_use(number) }
+        if @reaches(contents, number) { result.space.is_in_use(number) }
       }
     }
   }
 
   // In a sound file, every other page is free, whatever it holds and however it was left behind.
-  claim if succeeds { result.page_count() == @page_count }
+  claim if succeeds { result.space.page_count() == @page_count }
   claim every contents: List<u8> {
     if succeeds and io.holds(@file.name, contents) and @is_sound(contents) {
       every number: u32 {
-        if result.is_in_use(number) { number < first_chain_page or @reaches(contents, number) }
+        if result.space.is_in_use(number) {
+          number < first_chain_page or @reaches(contents, number)
+        }
       }
     }
   }
@@ -376,7 +383,7 @@ fn Store.survey(self) -> Space {
   if @root is some(root) { chains.push(root) }
   if @spare is :stored(spare) { chains.push(spare) }
 
-  var space = Space.new(@page_count)
+  var space = Space.new(@page_count), damaged = Set<Chain>()
   for index, stored in chains {
     invariant every contents: List<u8> {
       if io.holds(@file.name, contents) {
@@ -392,9 +399,9 @@ fn Store.survey(self) -> Space {
       }
     }
 
-    // Any page might be the rest of a damaged chain.
     found = chain.read(@file, @page_count, stored) catch Damage(_) {
-      return Space.full(@page_count, chain.pages_reached(@file, chains))
+      damaged.add(stored)
+      continue
     }
 
     spec earlier = space
@@ -424,12 +431,17 @@ fn Store.survey(self) -> Space {
     }
   }
 
-  space
+  // Any page might be the rest of a damaged chain.
+  if not damaged.is_empty() {
+    space = Space.full(@page_count, chain.pages_reached(@file, chains))
+  }
+
+  Survey { space, damaged }
 }
 
 // Gives the name this outline, or deletes it if there's none. It takes the store because that's out
 // of date afterward, even if the change fails.
-fn Store.commit(take self, name: Name, shape: read Outline?) {
+fn Store.commit(take self, name: Name, shape: read Outline?) -> Outcome {
   // It never writes to a page that the catalog or a stored outline reaches, and that includes the
   // outline that it's replacing. All of its reads come before its first write.
   claim before write_page(_, number, _) {
@@ -531,7 +543,8 @@ fn Store.commit(take self, name: Name, shape: read Outline?) {
     }
   }
 
-  surveyed = @survey()
+  Survey { space: surveyed, damaged } = @survey()
+  found_other_damage = @catalog.chains.any((other, stored) => other != name and damaged.has(stored))
   var space = copy surveyed, catalog = copy @catalog
   needs_resize = @file.size() != offset_of(@page_count)
 
@@ -583,6 +596,7 @@ fn Store.commit(take self, name: Name, shape: read Outline?) {
   }
 
   @copies.publish(@file, Header { page_count: space.page_count(), catalog: root, spare })
+  Outcome { found_other_damage }
 }
 
 fn write_chain(file: io.File, edit space: Space, payload: [u8]) -> Chain {

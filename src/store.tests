@@ -20,12 +20,12 @@ const max_disk_changes = 20
 
 fn set_up() {
   create("shop")
-  save("shop", "gable", version(9))
-  save("shop", "arch", version(0))
+  _ = save("shop", "gable", version(9))
+  _ = save("shop", "arch", version(0))
 }
 
 fn try_replace(seed: Int) -> Bool {
-  replace("shop", "arch", version(seed)) catch io.Error { .. } { return false }
+  _ = replace("shop", "arch", version(seed)) catch io.Error { .. } { return false }
   true
 }
 
@@ -82,7 +82,7 @@ test "a full disk keeps the old outline, which can still be deleted" {
   expect replace("shop", "arch", version(1)) fails io.Error { reason: :full, .. }
   expect stored_arch() == version(0)
 
-  delete("shop", "arch")
+  _ = delete("shop", "arch")
   expect open("shop").names() == ["gable"]
 }
 
@@ -102,7 +102,7 @@ test "a save lasts even if the run that created the file didn't sync its name" {
   file_details.make_symlink("links/shop", "shop")
 
   path: Path = each("jobs/shop", "links/shop", "shop")
-  save(path, "arch", version(0))
+  _ = save(path, "arch", version(0))
   Disk.restart(0)
   expect open("jobs/shop").fetch("arch") == version(0)
 }
@@ -124,17 +124,17 @@ fn job_name(job: Int) -> Text { "St Mary's, north aisle, window {job.zero_pad(3)
 test "hundreds of outlines keep their names, and their pages are used again" {
   set_time_limit(120s)
   create("shop")
-  for job in 0..200 { save("shop", job_name(job), dot(job)) }
-  replace("shop", job_name(0), dot(0))
+  for job in 0..200 { _ = save("shop", job_name(job), dot(job)) }
+  _ = replace("shop", job_name(0), dot(0))
 
   // There's room for the headers, the outlines, and a second version of one and of both catalogs.
   expect catalog_pages().size == 3
   expect pages_in_shop() == 2 + 200 + 1 + 2 * 2 * 3
 
-  for job in 0..200 by 5 { delete("shop", job_name(job)) }
+  for job in 0..200 by 5 { _ = delete("shop", job_name(job)) }
   expect open("shop").check() == :sound(Usage { outlines: 160, pages_in_use: 166, free_pages: 49 })
 
-  for job in 0..200 by 5 { save("shop", job_name(job), dot(-job)) }
+  for job in 0..200 by 5 { _ = save("shop", job_name(job), dot(-job)) }
   Disk.restart(0)
   store = open("shop")
   expect store.check() == :sound(Usage { outlines: 200, pages_in_use: 208, free_pages: 7 })
@@ -149,10 +149,10 @@ test "a catalog reads back wherever the end of a page splits an entry" {
   var page_counts = Set<Int>()
   for size in page.capacity - 80..page.capacity {
     name = "n".repeat(size)
-    save("shop", name, dot(size))
+    _ = save("shop", name, dot(size))
     page_counts.add(catalog_pages().size)
     expect open("shop").fetch(name) == dot(size)
-    delete("shop", name)
+    _ = delete("shop", name)
   }
 
   expect page_counts.keys() == [1, 2]
@@ -167,8 +167,8 @@ fn cut_shop_to(page_count: u32, extra_bytes: Size = 0) {
 
 test "a change to a file that was cut short lasts, even if an earlier one's sync failed" {
   set_up()
-  replace("shop", "arch", version(1))
-  replace("shop", "arch", version(0))
+  _ = replace("shop", "arch", version(1))
+  _ = replace("shop", "arch", version(0))
   cut_shop_to(u32(each(10, 11)), extra_bytes: each(0, 100))
   expect open("shop").check() == :damaged([:cut_short])
 
@@ -181,15 +181,15 @@ test "a change to a file that was cut short lasts, even if an earlier one's sync
 
 test "a page that the file grew past is safe to reuse, even after a failed sync" {
   create("shop")
-  save("shop", "oval", dot(0))
-  save("shop", "lost", dot(1))
-  delete("shop", "oval")
+  _ = save("shop", "oval", dot(0))
+  _ = save("shop", "lost", dot(1))
+  _ = delete("shop", "oval")
   cut_shop_to(5)
 
   // These skip page 5, where lost was, and then leave it as the fourth free page.
-  save("shop", "gable", version(9))
-  save("shop", "arch", version(0))
-  delete("shop", "lost")
+  _ = save("shop", "gable", version(9))
+  _ = save("shop", "arch", version(0))
+  _ = delete("shop", "lost")
 
   _ = interrupt_replace(1, each(0..=max_disk_changes))
   expect try_replace(2)
