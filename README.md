@@ -59,8 +59,9 @@ Reading:
   or leaving the file, and what they hold has the recorded size and checksum. However it's damaged,
   fetching it reads no more pages than the file has. (src/chain.stet)
 - Unless a file operation fails, a sound file opens with the catalog that its header points to, and
-  `fetch` finds the shape that the name leads to. If the first copy of the header is corrupt, the
-  second is used. A new file, which has no catalog yet, is only tested.
+  `fetch` finds the shape that the name leads to. If the first copy of the header or of the catalog is
+  damaged, the second is used, even in a file that was cut short. A new file, which has no catalog
+  yet, is only tested.
 - `fetch` prints points only once it has the whole shape, and then a line for each. How a line is
   spelled is only tested. (src/main.stet)
 - `check` passes a file only if every outline can be fetched.
@@ -69,13 +70,17 @@ Changing:
 - No shape is stored unless the input ended with a newline. (src/main.stet)
 - After a change, the name leads to the new shape, or is gone. Every other name keeps its chain, and
   its shape if that was sound. The header's page count covers those shapes and the catalog.
-- A change never puts data in a data page that a stored outline or the catalog reaches, even through
-  a damaged chain, even past the end of the file, and even if that outline is the one being replaced.
+- A change leaves two sound copies of the same catalog, with no page in common.
+- A change never puts data in a data page that a stored outline reaches, even through a damaged chain,
+  even past the end of the file, and even if that outline is the one being replaced. Nor does it touch
+  the copy of the catalog that it read, or the other one unless it has dropped that from the header.
   It cuts off only what lies past the pages that the header counts, so it keeps what's left of a page
   that was cut in the middle. If a damaged chain points past the counted pages, the page that it
   points to is filled with zeros when the file grows past it.
-- While no chain is damaged, every data page that nothing reaches is free, however it was left
-  behind, and the file grows only once they've all been used.
+- While no outline is damaged, every other data page is free, however it was left behind, and the file
+  grows only once they've all been used.
+- A change reports damage exactly when another outline's chain is damaged. That the command then
+  prints its warning is only tested.
 - A copy of the header is written only after all earlier writes have been synced, including the other
   copy. A change stops at the first write or sync that fails, and succeeds only when both copies hold
   the new header and are synced. (also src/header.stet)
@@ -86,18 +91,20 @@ Changing:
 ## What's only tested
 - A kill, a power cut or a failing disk at any file operation leaves the old outline or the new one.
   The order of writes that this rests on is proved, but no proof has a crash in it. It's tried with a
-  catalog of several pages, with a damaged outline, with a file that was cut short, and with one fault
-  after another. The header is tried with every two faults in a row, with either copy corrupt to
-  begin with, and with longer series at random. The built program is also killed for real, in a file
-  of 300 outlines.
+  catalog of several pages, with a damaged outline or copy of the catalog, with a file that was cut
+  short, with an old file's first change, and with one fault after another. The header is tried with
+  every two faults in a row, with either copy corrupt to begin with, and with longer series at random.
+  The built program is also killed for real, in a file of 300 outlines.
+- Damage to one page costs only the outline that's on it, and one change puts the file right. It's
+  tried on every page, after changes that are drawn at random.
 - A change makes a new file's name durable, even through a symbolic link.
 - Two commands at once act as if one ran after the other.
 - Points are parsed and printed exactly, and the command line reaches the right change. Whole commands
   are compared with a map, which also covers `list`, and that a valid change is accepted.
-- A page's checksum catches a changed byte, and `check` reports flipped bits, cut files and the right
-  counts.
+- A page's checksum catches a changed byte, and `check` reports flipped bits, cut files, a damaged
+  copy of the catalog and the right counts.
 - A change to a file with a looping chain comes to an end.
-- A file that the first release wrote still reads.
+- A file that the first release wrote still reads, and its first change protects it too.
 
 ## What's checked as it runs
 Each page's checksum and each chain's are checked whenever a chain is read. They're 32 bits, and catch

@@ -204,13 +204,15 @@ fn load(take file: io.File) -> Store {
     if succeeds and io.holds(old file.name, contents) {
       result.page_count
           == min(Int(result.copies.current().page_count), contents.size.ceil_div(page.size))
-        and if result.copies.current().catalog is some(root) {
-          any found: Contents {
-            chain.is_stored(contents, result.page_count, root, found)
-              and bytes.try_decode<Catalog>(found.payload) == result.catalog
-          }
+        and if result.root is some(root) {
+          (result.copies.current().catalog == root
+              or result.copies.current().spare == :stored(root))
+            and any found: Contents {
+              chain.is_stored(contents, result.page_count, root, found)
+                and bytes.try_decode<Catalog>(found.payload) == result.catalog
+            }
         } else {
-          result.catalog.chains.is_empty()
+          result.copies.current().catalog is none and result.catalog.chains.is_empty()
         }
     }
   }
@@ -223,20 +225,36 @@ fn load(take file: io.File) -> Store {
     }
   }
 
-  // It never refuses a sound header and catalog.
+  // It never refuses a sound header and one sound copy of the catalog, even after a cut.
   claim every contents: List<u8> {
     every current: Header {
       every catalog: Catalog {
         if io.holds(old file.name, contents)
             and header.is_current(contents, current)
-            and offset_of(current.page_count) <= contents.size
+            and offset_of(first_chain_page) <= contents.size
             and has_catalog(contents, current, catalog) {
           fails io.Error
-            or (succeeds
-              and result.copies.current() == current
-              and result.page_count == current.page_count
-              and result.catalog == catalog)
+            or (succeeds and result.copies.current() == current and result.catalog == catalog)
         }
+      }
+    }
+  }
+
+  // It counts on no spare that's damaged, and gives up neither of two separate, sound copies.
+  claim every contents: List<u8> {
+    if succeeds and io.holds(old file.name, contents) and result.spare is :stored(spare) {
+      chain.is_sound(contents, result.page_count, spare)
+    }
+  }
+
+  claim every contents: List<u8> {
+    every catalog: Catalog {
+      if succeeds
+          and io.holds(old file.name, contents)
+          and offset_of(result.copies.current().page_count) <= contents.size
+          and has_two_copies(contents, result.copies.current(), catalog) {
+        result.root == result.copies.current().catalog
+          and result.spare == result.copies.current().spare
       }
     }
   }
@@ -280,11 +298,35 @@ fn read_catalog(
   (first, if have_merged { :lost } else { spare }, contents)
 }
 
-// Whether this header leads to this catalog, in a file with these contents.
+// Whether this header leads to this catalog in what's left of the file, by its first copy or, if
+// that's damaged, by its spare.
 spec fn has_catalog(contents: [u8], current: Header, catalog: Catalog) -> Bool {
-  current.catalog is some(root) and any found: Contents {
-    chain.is_stored(contents, current.page_count, root, found)
-      and bytes.spells(found.payload, catalog)
+  pages_left = u32(min(Int(current.page_count), contents.size.ceil_div(page.size)))
+  current.catalog is some(root)
+    and if chain.is_sound(contents, pages_left, root) {
+      catalog.is_in(contents, pages_left, root)
+    } else {
+      current.spare is :stored(spare) and catalog.is_in(contents, pages_left, spare)
+    }
+}
+
+spec fn Catalog.is_in(self, contents: [u8], page_count: u32, stored: Chain) -> Bool {
+  any found: Contents {
+    chain.is_stored(contents, page_count, stored, found) and bytes.spells(found.payload, self)
+  }
+}
+
+// Whether this header leads to two sound copies of this catalog that have no page in common.
+spec fn has_two_copies(contents: [u8], current: Header, catalog: Catalog) -> Bool {
+  opaque
+  current.catalog is some(root) and current.spare is :stored(spare) and any first: Contents {
+    any second: Contents {
+      chain.is_stored(contents, current.page_count, root, first)
+        and chain.is_stored(contents, current.page_count, spare, second)
+        and bytes.spells(first.payload, catalog)
+        and second.payload == first.payload
+        and every number in first.pages { not second.pages.has(number) }
+    }
   }
 }
 
@@ -301,15 +343,18 @@ spec fn Catalog.leads_to(
   }
 }
 
-// Whether following the pointers in the file leads to this page from the catalog or an outline.
+// Whether following the pointers in the file leads to this page from an outline, or from a copy of
+// the catalog that's being kept.
 spec fn Store.reaches(self, contents: [u8], number: u32) -> Bool {
-  (@copies.current().catalog is some(root) and chain.reaches(contents, root.first, number))
+  (@root is some(root) and chain.reaches(contents, root.first, number))
+    or (@spare is :stored(spare) and chain.reaches(contents, spare.first, number))
     or any _, stored in @catalog.chains { chain.reaches(contents, stored.first, number) }
 }
 
-// Whether the catalog's chain and every outline's are sound.
+// Whether all of those chains are sound.
 spec fn Store.is_sound(self, contents: [u8]) -> Bool {
-  (if @copies.current().catalog is some(root) { chain.is_sound(contents, @page_count, root) })
+  (if @root is some(root) { chain.is_sound(contents, @page_count, root) })
+    and (if @spare is :stored(spare) { chain.is_sound(contents, @page_count, spare) })
     and every _, stored in @catalog.chains { chain.is_sound(contents, @page_count, stored) }
 }
 
@@ -379,6 +424,14 @@ fn Store.survey(self) -> Survey {
     }
   }
 
+  claim every contents: List<u8> {
+    if succeeds and io.holds(@file.name, contents) {
+      every _, stored in @catalog.chains {
+        result.damaged.has(stored) == not chain.is_sound(contents, @page_count, stored)
+      }
+    }
+  }
+
   var chains = @catalog.chains.values()
   if @root is some(root) { chains.push(root) }
   if @spare is :stored(spare) { chains.push(spare) }
@@ -387,7 +440,19 @@ fn Store.survey(self) -> Survey {
   for index, stored in chains {
     invariant every contents: List<u8> {
       if io.holds(@file.name, contents) {
-        every done in 0..index { is_marked(space, contents, chains[done]) }
+        every done in 0..index {
+          damaged.has(chains[done])
+            or (chain.is_sound(contents, @page_count, chains[done])
+              and is_marked(space, contents, chains[done]))
+        }
+      }
+    }
+
+    invariant every contents: List<u8> {
+      every other: Chain {
+        if io.holds(@file.name, contents) and damaged.has(other) {
+          not chain.is_sound(contents, @page_count, other)
+        }
       }
     }
 
@@ -397,6 +462,10 @@ fn Store.survey(self) -> Survey {
           if space.is_in_use(number) { number < first_chain_page or @reaches(contents, number) }
         }
       }
+    }
+
+    invariant every contents: List<u8> {
+      if io.holds(@file.name, contents) and @is_sound(contents) { damaged.is_empty() }
     }
 
     found = chain.read(@file, @page_count, stored) catch Damage(_) {
@@ -504,13 +573,13 @@ fn Store.commit(take self, name: Name, shape: read Outline?) -> Outcome {
   claim before blank_page(_, number) { write_page(number: number) never called }
   claim before io.File.resize(_, _) { chain.write never called }
 
-  // The new header leads to a catalog in which the name has the new shape, or is gone, and every
-  // other name has the chain that it had.
+  // The new header leads to two copies of a catalog in which the name has the new shape, or is
+  // gone, and every other name has the chain that it had.
   claim before header.Copies.publish(_, _, next) {
     every changed: List<u8> {
       if has_written_pages(changed) {
         any catalog: Catalog {
-          has_catalog(changed, next, catalog)
+          has_two_copies(changed, next, catalog)
             and (if shape is some(new_shape) {
               catalog.leads_to(changed, next.page_count, name, new_shape)
             } else {
@@ -543,6 +612,15 @@ fn Store.commit(take self, name: Name, shape: read Outline?) -> Outcome {
     }
   }
 
+  // It reports damage exactly when there is some in another outline.
+  claim every contents: List<u8> {
+    if succeeds and io.holds(old @file.name, contents) {
+      result.found_other_damage == any other, stored in old @catalog.chains {
+        other != name and not chain.is_sound(contents, old @page_count, stored)
+      }
+    }
+  }
+
   Survey { space: surveyed, damaged } = @survey()
   found_other_damage = @catalog.chains.any((other, stored) => other != name and damaged.has(stored))
   var space = copy surveyed, catalog = copy @catalog
@@ -571,9 +649,7 @@ fn Store.commit(take self, name: Name, shape: read Outline?) -> Outcome {
     }
   }
 
-  encoded = bytes.encode(catalog)
-  root = write_chain(@file, edit space, encoded)
-  spare = Spare.stored(write_chain(@file, edit space, encoded))
+  new_header = write_catalog(@file, edit space, catalog)
   blank_skipped_pages(@file, surveyed, space.page_count())
   @file.sync()
 
@@ -595,8 +671,31 @@ fn Store.commit(take self, name: Name, shape: read Outline?) -> Outcome {
     }
   }
 
-  @copies.publish(@file, Header { page_count: space.page_count(), catalog: root, spare })
+  @copies.publish(@file, new_header)
   Outcome { found_other_damage }
+}
+
+// Writes both copies of the catalog, and returns the header that points to them.
+fn write_catalog(file: io.File, edit space: Space, catalog: Catalog) -> Header {
+  claim before write_page(_, number, _) {
+    not (old space).is_in_use(number) and write_page(number: number) never called
+  }
+
+  claim if succeeds {
+    every number: u32 {
+      space.is_in_use(number)
+        == ((old space).is_in_use(number) or write_page(number: number) called)
+    }
+  }
+
+  claim every contents: List<u8> {
+    if succeeds and has_written_pages(contents) { has_two_copies(contents, result, catalog) }
+  }
+
+  encoded = bytes.encode(catalog)
+  root = write_chain(file, edit space, encoded)
+  spare = write_chain(file, edit space, encoded)
+  Header { page_count: space.page_count(), catalog: root, spare: :stored(spare) }
 }
 
 fn write_chain(file: io.File, edit space: Space, payload: [u8]) -> Chain {
@@ -615,7 +714,11 @@ fn write_chain(file: io.File, edit space: Space, payload: [u8]) -> Chain {
     every page_count: u32 {
       if succeeds and has_written_pages(contents) and page_count >= space.page_count() {
         any found: Contents {
-          chain.is_stored(contents, page_count, result, found) and found.payload == payload
+          chain.is_stored(contents, page_count, result, found)
+            and found.payload == payload
+            and every number in found.pages {
+              space.is_in_use(number) and not (old space).is_in_use(number)
+            }
         }
       }
     }
