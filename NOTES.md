@@ -1,14 +1,7 @@
 # Notes
 
 ## Open questions
-- **Is a page that the disk can't read damaged?** Here it's a failed file operation, since it may
-  read next time. So while one outline has a bad sector, every change fails, even deleting it, and a
-  bad sector in either header copy stops every command. Counting it as damage would get around it.
-- **Should `delete` work on a full disk?** It needs room for a new catalog, so it fails if the file
-  has too few free pages, or a damaged outline. Keeping pages in reserve would avoid that.
-- **What is a point?** The spec doesn't say. Here it's two decimal numbers with up to six places,
-  which is enough for 1/64 inch, in whatever unit the shop uses. A number with more places is
-  refused, not rounded. Whether the points make a shape that can be cut isn't checked.
+None.
 
 ## Rules that must always hold
 1. I get back exactly the points that I saved, and changing one outline never changes another.
@@ -32,10 +25,7 @@
 - An outline needs at least one point, so empty input can't wipe one out. Blank lines are skipped.
 - `fetch` prints numbers without padding zeros, so `100.50` comes back as `100.5`.
 - Only `create` makes a file, so a mistyped path can't start a second one.
-- A command waits for as long as another is changing the file. A change also waits for readers, and
-  there's no queue, so reads that keep overlapping can hold it up for as long as they go on.
-- If one copy of the header is corrupt, everything still works. `check` reports it, and the next
-  change repairs it.
+- A command waits for as long as another is changing the file.
 - `check` reports a damaged copy of the catalog until a change is stored. One that's refused repairs
   nothing.
 - `check` passes an old file that still has just one catalog.

@@ -39,6 +39,16 @@ the one that it replaces or deletes, says so in a line on standard error, and st
 A file from an older build has one catalog, and gains the second at its next change. Older builds
 can't read it after that.
 
+## Limits
+- A point is two exact decimals of up to six places, in whatever unit the shop uses. A number with
+  more is refused, not rounded. Whether the points make a shape that can be cut isn't checked.
+- A page that the disk can't read is a failed operation, with exit code 4, and not damage. In an
+  outline, it stops every change, even deleting that outline. In either copy of the header or of the
+  catalog, it stops every command.
+- `delete` may fail on a full disk, since it needs room for both copies of a new catalog.
+- A change waits for readers, and there's no queue, so reads that keep overlapping may hold it up for
+  as long as they go on.
+
 ## How it works
 Pages 0 and 1 are two copies of a header, which points to two copies of the catalog, which points to
 each outline's chain. Every page has a checksum, and so does every chain as a whole. A change writes
