@@ -33,8 +33,8 @@ None.
 - `check` reports a file that was cut short until the next change records its size, which an
   unfinished one may do too. An outline that lost data is reported until it's replaced or deleted.
 - A change fills out a page that was cut in the middle with zeros. So an outline that lost nothing
-  but padding is refused until then, and whole again afterward.
-  That change still warns of it, since it was damaged when the change began.
+  but padding is refused until then, and whole again afterward. That change still warns of it,
+  since it was damaged when the change began.
 - If a damaged outline points past the end of the file, the file grows around that page and leaves it
   blank, so the chain never joins a new one.
 - `check` changes nothing, and doesn't look inside free pages.
