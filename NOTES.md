@@ -5,18 +5,24 @@ None.
 
 ## Rules that must always hold
 1. I get back exactly the points that I saved, and changing one outline never changes another.
-2. If the program is killed or the power fails during a change, I have the old outline or the whole
-   new one. Once a command has said that it's done, the change stays.
-3. A damaged outline, such as one whose chain loops or points outside the file, is refused. The
+2. If the program is killed or the power fails during a change, I have all of it or none of it. That
+   includes `restore`, `forget` and setting the limit. Once a command has said that it's done, the
+   change stays.
+3. A damaged version, such as one whose chain loops or points outside the file, is refused. The
    program doesn't hang, and I never get part of a shape.
-4. A page that a stored outline reaches is never treated as free.
-5. Pages that a replacement, a deletion or a crash left behind are used again before the file grows.
+4. A page that a stored version reaches, current or earlier, is never treated as free.
+5. Pages that a dropped version or a crash left behind are used again before the file grows.
 6. Commands that run at the same time act as if one ran after the other.
 7. Input that stops in the middle of a line is never stored.
-8. One damaged page never costs me an outline whose points weren't on it.
+8. One damaged page never costs me a version whose points weren't on it, so it costs at most one, even
+   after a restore.
 9. Getting around damage never undoes a finished change. A kill or a power cut during a repair, or
    during an old file's first change, loses nothing that I could fetch before, except by completing
    that change.
+10. Once a change has finished, its version number gives me exactly those points or an error, never
+    another shape, whatever is deleted, forgotten or saved later.
+11. A sound version goes only when I forget it, or it's beyond the limit.
+12. An older build may refuse a file that this one has changed, but never loses its versions.
 
 ## Other rules
 - A name is any text without control characters or marks that change its direction, and isn't empty.
@@ -31,10 +37,18 @@ None.
 - `check` passes an old file that still has just one catalog.
 - A file that's cut inside its two header pages is refused, even a new one with no outlines yet.
 - `check` reports a file that was cut short until the next change records its size, which an
-  unfinished one may do too. An outline that lost data is reported until it's replaced or deleted.
-- A change fills out a page that was cut in the middle with zeros. So an outline that lost nothing
-  but padding is refused until then, and whole again afterward. That change still warns of it,
-  since it was damaged when the change began.
-- If a damaged outline points past the end of the file, the file grows around that page and leaves it
+  unfinished one may do too. A version that lost data is reported until it's dropped.
+- A change fills out a page that was cut in the middle with zeros. So a version that lost nothing
+  but padding is refused until then, and whole again afterward. It was damaged when that change began,
+  so the change still warns of it, or drops it if it's the current version being replaced or deleted.
+- If a damaged version points past the end of the file, the file grows around that page and leaves it
   blank, so the chain never joins a new one.
 - `check` changes nothing, and doesn't look inside free pages.
+- `check` gives the number of any damaged version, including a current one.
+- `history` says what's wrong with each damaged version on standard error, as `check` does.
+- A damaged earlier version counts toward the limit, and is dropped in its turn like any other.
+- Restoring the current version is allowed, and makes a new one with the same points.
+- Setting the limit to what it already is still counts as a change, so it repairs the file.
+- A V that's too large ever to be a version's number is refused with 1, before the file is opened.
+- An old file's numbers are recorded by its first change. Until then, an older build that adds or
+  deletes a name shifts them.
