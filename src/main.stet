@@ -1,8 +1,10 @@
 // The `panes` command, which drives the storage engine in store.stet.
+import big
 import cli
 import io
+import ./catalog { Name, VersionNumber }
 import ./outline
-import ./store { Name }
+import ./store
 
 const exit_refused: u8 = 1
 const exit_damaged: u8 = 3
@@ -10,15 +12,23 @@ const exit_io_error: u8 = 4
 
 // Keeps cutting templates for glass panes. An outline has one point on each line, as "X Y".
 type Command =
-  | create(file: cli.File)               // make a file with no outlines
-  | save(file: cli.File, name: Name)     // store a new outline, read from standard input
-  | replace(file: cli.File, name: Name)  // replace an outline, from standard input
-  | delete(file: cli.File, name: Name)   // delete an outline
-  | fetch(file: cli.File, name: Name)    // print an outline
-  | list(file: cli.File)                 // print the outlines' names
-  | check(file: cli.File)                // look for damage
+  | create(file: cli.File)                    // make a file with no outlines
+  | save(file: cli.File, name: Name)          // store a new outline, read from standard input
+  | replace(file: cli.File, name: Name)       // replace an outline, from standard input
+  | delete(file: cli.File, name: Name)        // delete an outline
+  | fetch(file: cli.File, name: Name, Fetch)  // print an outline
+  | list(file: cli.File)                      // print the outlines' names
+  | check(file: cli.File)                     // look for damage
+
+data Fetch {
+  version: Positive?,  // print this version, and not the current one
+}
+
+// A number of any size is a valid argument, even if it's too large for a version to have.
+type Positive = big.Integer where it.sign() > 0, "has to be a positive whole number"
 
 Command is cli.Cli
+Fetch is cli.Cli { version as "--version V" }
 
 // Once a file has been created, every command changes it through `commit`, and so keeps its claims.
 claim never uses files except [
@@ -49,7 +59,7 @@ claim before store.Store.commit(_, _, shape) {
 fn run(command: Command) -> u8 {
   // Points are printed only once the whole of the named shape has been fetched.
   claim before print_points(points) {
-    command is :fetch(_, name) and any store.Store.fetch(_, asked) returned shape {
+    command is :fetch(_, name, _) and any store.Store.fetch(_, asked, _) returned shape {
       asked == name and points == shape.points
     }
   }
@@ -59,8 +69,9 @@ fn run(command: Command) -> u8 {
     :save(file, name) => warn_of_damage(store.save(file.path(), name, read_outline()))
     :replace(file, name) => warn_of_damage(store.replace(file.path(), name, read_outline()))
     :delete(file, name) => warn_of_damage(store.delete(file.path(), name))
-    :fetch(file, name) => {
-      shape = store.open(file.path()).fetch(name)
+    :fetch(file, name, options) => {
+      number = options.version.map(given => version_number(name, given))
+      shape = store.open(file.path()).fetch(name, number)
       print_points(shape.points)
     }
     :list(file) => {
@@ -74,6 +85,10 @@ fn run(command: Command) -> u8 {
   }
 
   0
+}
+
+fn version_number(name: Name, given: Positive) -> VersionNumber {
+  given.to_int() else fail store.Refusal.missing_version(name)
 }
 
 fn read_outline() -> outline.Outline { outline.parse(io.read_stdin()) }

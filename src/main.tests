@@ -220,7 +220,7 @@ test "a broken chain is refused, and the other outlines can still be fetched" wi
   with_two_outlines(() => {
     redirect(3, u32(next))
     expect_failure("fetch shop arch", 3, "the outline arch is damaged: {reason}")
-    expect_failure("check shop", 3, "the outline arch is damaged: {reason}")
+    expect_failure("check shop", 3, "version 1 of the outline arch is damaged: {reason}")
     expect_output("fetch shop gable", triangle)
   })
 }
@@ -260,12 +260,12 @@ test "check reports every problem, and a change repairs the header" with scenari
     flip_bit(7 * page.size + 30)
     expect run_command("check shop").stderr.lines() == [
       "panes: one copy of the header is corrupt, which the next change will repair",
-      "panes: the outline arch is damaged: page 4 is corrupt",
-      "panes: the outline gable is damaged: page 7 is corrupt",
+      "panes: version 1 of the outline arch is damaged: page 4 is corrupt",
+      "panes: version 2 of the outline gable is damaged: page 7 is corrupt",
     ]
 
     succeed_with_warning("delete shop arch")
-    expect_failure("check shop", 3, "the outline gable is damaged: page 7 is corrupt")
+    expect_failure("check shop", 3, "version 2 of the outline gable is damaged: page 7 is corrupt")
   })
 }
 
@@ -433,7 +433,7 @@ test "a damaged outline stays refused as the file grows, and can be deleted" wit
   with_damaged_arch(damage, () => {
     succeed_with_warning("save shop oval", oval)
     expect_failure("fetch shop arch", 3, "the outline arch is damaged: {reason}")
-    expect_failure("check shop", 3, "the outline arch is damaged: {reason}")
+    expect_failure("check shop", 3, "version 3 of the outline arch is damaged: {reason}")
     expect_output("fetch shop oval", oval)
 
     succeed("delete shop arch")
@@ -702,5 +702,41 @@ test "a change warns exactly when an outline other than its own is damaged" with
 
     expect run_command("{verb} shop {target}", input: triangle)
       == CommandResult { stderr: if has_other_damage { damage_warning } else { "" } }
+  })
+}
+
+fn no_version(name: Str) -> Text { "there's no such version of an outline named {name}" }
+
+test "versions take their numbers from one count, and none is used twice" with scenarios {
+  with_two_peaks(() => {
+    succeed("delete shop gable")
+    expect_failure("save shop arch", 1, "there's already an outline named arch", triangle)
+    succeed("save shop gable", triangle)
+    expect_output("fetch shop arch --version 1", peak)
+    expect_output("fetch shop gable --version 3", triangle)
+    for number in ["1", "2", "4", "9223372036854775808", "99999999999999999999999"] {
+      expect_failure("fetch shop gable --version {number}", 1, no_version("gable"))
+    }
+
+    for number in ["0", "-1", "1.5", "x", "''", ""] {
+      expect run_command("fetch shop gable --version {number}").exit_code == 2
+    }
+  })
+}
+
+// The last build without versions saved oval, gable and arch in this, in that order.
+const second_release: [u8] = embed "golden/second_release.panes"
+
+test "an old file's outlines are numbered in list order, and keep their numbers" with scenarios {
+  with_shop(() => {
+    write_file("shop", second_release)
+    expect_output("fetch shop arch --version 1", curve(3))
+    expect_output("fetch shop oval --version 3", peak)
+
+    succeed("delete shop arch")
+    succeed("save shop bay", curve(5))
+    expect_output("fetch shop gable --version 2", triangle)
+    expect_output("fetch shop oval --version 3", peak)
+    expect_output("fetch shop bay --version 4", curve(5))
   })
 }

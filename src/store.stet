@@ -1,11 +1,12 @@
-// The storage engine. The header points to the catalog, which points to each outline's chain.
+// The storage engine. The header points to the catalog, which points to each version's chain.
 // The catalog is kept twice, so that no one page holds the only way to an outline.
 //
 // Nothing that the header reaches is ever overwritten. A change writes new chains to other pages,
 // syncs them, and only then replaces the header.
-import bytes { Bytes }
+import bytes
 import file_details
 import io
+import ./catalog { Catalog, Name, Version, VersionNumber }
 import ./chain { Chain, Contents, Damage }
 import ./header { Header, Spare }
 import ./outline { Outline }
@@ -16,22 +17,15 @@ import ./page_file {
 }
 import ./space { Space }
 
-pub type Name = Text
-  where not it.is_empty() and not it.chars.any(c => c.is_unsafe_to_print()),
-    "can't be empty or have control characters"
-
-data Catalog { chains: Map<Name, Chain> = Map() }
-
-Catalog is Bytes { is_saved = true }
-
 // Why a sound file can't do what was asked.
-pub type Refusal = missing(Name) | exists(Name)
+pub type Refusal = missing(Name) | exists(Name) | missing_version(Name)
 
 pub Refusal is Shown {
   fn text(self) -> LogLine {
     match self {
       :missing(name) => "there's no outline named {name}"
       :exists(name) => "there's already an outline named {name}"
+      :missing_version(name) => "there's no such version of an outline named {name}"
     }
   }
 }
@@ -42,7 +36,7 @@ pub type Damaged =
   | cut_short
   | catalog(Damage)
   | catalog_copy
-  | outline(Name, Damage)
+  | outline(Name, VersionNumber?, Damage)
 
 pub Damaged is Shown {
   fn text(self) -> LogLine {
@@ -53,7 +47,9 @@ pub Damaged is Shown {
       :catalog(damage) => "the catalog is damaged: {damage}"
       :catalog_copy =>
         "one copy of the catalog is damaged, but the next change will repair the catalog"
-      :outline(name, damage) => "the outline {name} is damaged: {damage}"
+      :outline(name, none, damage) => "the outline {name} is damaged: {damage}"
+      :outline(name, some(number), damage) =>
+        "version {number} of the outline {name} is damaged: {damage}"
     }
   }
 }
@@ -89,26 +85,29 @@ pub fn open(path: Path) -> Store {
   load(file)
 }
 
-pub fn Store.names(self) -> List<Name> { @catalog.chains.keys().sorted() }
+pub fn Store.names(self) -> List<Name> { @catalog.histories.keys().sorted() }
 
-pub fn Store.fetch(self, name: Name) -> Outline {
+// Returns the name's version with this number, or its current one if no number is given.
+pub fn Store.fetch(self, name: Name, number: VersionNumber? = none) -> Outline {
   claim never uses files except [files.read]
-  claim (fails Refusal) == not @catalog.chains.has(name)
+  claim (fails Refusal) == (@catalog.find(name, number) is none)
 
-  // It returns a shape only if this name's chain is sound, and then it's all that the chain holds.
+  // It returns a shape only if that version's chain is sound, and then it's all the chain holds.
   claim every contents: List<u8> {
     if succeeds and io.holds(@file.name, contents) {
-      any found: Contents {
-        chain.is_stored(contents, @page_count, @catalog.chains[name], found)
+      @catalog.find(name, number) is some(version) and any found: Contents {
+        chain.is_stored(contents, @page_count, version.chain, found)
           and outline.decode(found.payload) == result
       }
     }
   }
 
-  // If the file has a shape under this name, only a failing disk keeps it from being returned.
+  // If the file has a shape for that version, only a failing disk keeps it from being returned.
   claim every contents: List<u8> {
     every shape: Outline {
-      if io.holds(@file.name, contents) and @catalog.leads_to(contents, @page_count, name, shape) {
+      if io.holds(@file.name, contents)
+          and @catalog.find(name, number) is some(version)
+          and holds_shape(contents, @page_count, version.chain, shape) {
         fails io.Error or (succeeds and result == shape)
       }
     }
@@ -116,73 +115,85 @@ pub fn Store.fetch(self, name: Name) -> Outline {
 
   claim page_file.read_page.calls.size <= @page_count
 
-  stored = @catalog.chains.get(name) else fail Refusal.missing(name)
-  contents = chain.read(@file, @page_count, stored) catch Damage(damage) {
-    fail Damaged.outline(name, damage)
+  version = @catalog.find(name, number) else {
+    if number is none { fail Refusal.missing(name) }
+    fail Refusal.missing_version(name)
   }
 
-  outline.decode(contents.payload) else fail Damaged.outline(name, :wrong_contents)
+  contents = chain.read(@file, @page_count, version.chain) catch Damage(damage) {
+    fail Damaged.outline(name, number, damage)
+  }
+
+  outline.decode(contents.payload) else fail Damaged.outline(name, number, :wrong_contents)
 }
 
-// Reads every outline. Pages that a crash stranded aren't damage, and count as free.
+// Reads every version. Pages that a crash stranded aren't damage, and count as free.
 pub fn Store.check(self) -> Report {
   claim never uses files except [files.read]
 
-  // It passes a file only if every outline could be fetched.
+  // It passes a file only if every version could be fetched.
   claim if succeeds and result is :sound(_) {
-    every name, _ in @catalog.chains { Store.fetch(name: name) returned _ }
+    every name, history in @catalog.histories {
+      every version: Version {
+        if history.has(version) {
+          Store.fetch(name: name, number: some(version.number)) returned _
+        }
+      }
+    }
   }
 
   var problems = List<Damaged>()
   if not @copies.are_both_sound() { problems.push(:header_copy) }
   if @file.size() < offset_of(@copies.current().page_count) { problems.push(:cut_short) }
   if @spare is :lost { problems.push(:catalog_copy) }
-  for name in @names() {
-    _ = @fetch(name) catch Damaged(problem) { problems.push(problem) }
+  for name in @catalog.histories.keys().sorted() {
+    for version in @catalog.histories[name].versions() {
+      _ = @fetch(name, version.number) catch Damaged(problem) { problems.push(problem) }
+    }
   }
 
   if not problems.is_empty() { return :damaged(problems) }
 
   pages_in_use = @survey().space.count_in_use()
   free_pages = @file.size().ceil_div(page.size) - pages_in_use
-  :sound(Usage { outlines: @catalog.chains.size, pages_in_use, free_pages })
+  :sound(Usage { outlines: @names().size, pages_in_use, free_pages })
 }
 
 // Stores an outline under a name that isn't in use.
 pub fn save(path: Path, name: Name, shape: Outline) -> Outcome {
   claim before Store.commit(opened, changed, given) {
-    changed == name and given == shape and not opened.catalog.chains.has(name)
+    changed == name and given == shape and opened.catalog.current(name) is none
   }
 
   claim if succeeds { Store.commit returned _ }
 
   store = open_to_change(path)
-  if store.catalog.chains.has(name) { fail Refusal.exists(name) }
+  if store.catalog.current(name) is not none { fail Refusal.exists(name) }
   store.commit(name, shape)
 }
 
 // Stores an outline in place of the one with this name, even if that one is damaged.
 pub fn replace(path: Path, name: Name, shape: Outline) -> Outcome {
   claim before Store.commit(opened, changed, given) {
-    changed == name and given == shape and opened.catalog.chains.has(name)
+    changed == name and given == shape and opened.catalog.current(name) is not none
   }
 
   claim if succeeds { Store.commit returned _ }
 
   store = open_to_change(path)
-  if not store.catalog.chains.has(name) { fail Refusal.missing(name) }
+  if store.catalog.current(name) is none { fail Refusal.missing(name) }
   store.commit(name, shape)
 }
 
 pub fn delete(path: Path, name: Name) -> Outcome {
   claim before Store.commit(opened, changed, given) {
-    changed == name and given is none and opened.catalog.chains.has(name)
+    changed == name and given is none and opened.catalog.current(name) is not none
   }
 
   claim if succeeds { Store.commit returned _ }
 
   store = open_to_change(path)
-  if not store.catalog.chains.has(name) { fail Refusal.missing(name) }
+  if store.catalog.current(name) is none { fail Refusal.missing(name) }
   store.commit(name, none)
 }
 
@@ -212,7 +223,7 @@ fn load(take file: io.File) -> Store {
                 and bytes.try_decode<Catalog>(found.payload) == result.catalog
             }
         } else {
-          result.copies.current().catalog is none and result.catalog.chains.is_empty()
+          result.copies.current().catalog is none and result.catalog == Catalog.new()
         }
     }
   }
@@ -268,8 +279,14 @@ fn load(take file: io.File) -> Store {
   if size < offset_of(first_chain_page) { fail Damaged.header }
   page_count = u32(min(Int(current.page_count), size.ceil_div(page.size)))
 
-  first = current.catalog
-    else return Store { file, copies, page_count, root: none, spare: :absent, catalog: Catalog {} }
+  first = current.catalog else return Store {
+    file,
+    copies,
+    page_count,
+    root: none,
+    spare: :absent,
+    catalog: Catalog.new(),
+  }
 
   (root, spare, contents) = read_catalog(file, page_count, first, current.spare)
   catalog = bytes.try_decode<Catalog>(contents.payload) else fail Damaged.catalog(:wrong_contents)
@@ -304,15 +321,15 @@ spec fn has_catalog(contents: [u8], current: Header, catalog: Catalog) -> Bool {
   pages_left = u32(min(Int(current.page_count), contents.size.ceil_div(page.size)))
   current.catalog is some(root)
     and if chain.is_sound(contents, pages_left, root) {
-      catalog.is_in(contents, pages_left, root)
+      holds_catalog(contents, pages_left, root, catalog)
     } else {
-      current.spare is :stored(spare) and catalog.is_in(contents, pages_left, spare)
+      current.spare is :stored(spare) and holds_catalog(contents, pages_left, spare, catalog)
     }
 }
 
-spec fn Catalog.is_in(self, contents: [u8], page_count: u32, stored: Chain) -> Bool {
+spec fn holds_catalog(contents: [u8], page_count: u32, stored: Chain, catalog: Catalog) -> Bool {
   any found: Contents {
-    chain.is_stored(contents, page_count, stored, found) and bytes.spells(found.payload, self)
+    chain.is_stored(contents, page_count, stored, found) and bytes.spells(found.payload, catalog)
   }
 }
 
@@ -330,41 +347,39 @@ spec fn has_two_copies(contents: [u8], current: Header, catalog: Catalog) -> Boo
   }
 }
 
-// Whether this name leads to a sound chain that holds this shape.
-spec fn Catalog.leads_to(
-  self,
-  contents: [u8],
-  page_count: u32,
-  name: Name,
-  shape: Outline,
-) -> Bool {
-  @chains.get(name) is some(stored) and any found: Contents {
+// Whether this chain is sound, and holds this shape.
+spec fn holds_shape(contents: [u8], page_count: u32, stored: Chain, shape: Outline) -> Bool {
+  any found: Contents {
     chain.is_stored(contents, page_count, stored, found) and bytes.spells(found.payload, shape)
   }
 }
 
-// Whether following the pointers in the file leads to this page from an outline, or from a copy of
+// Whether following the pointers in the file leads to this page from a version, or from a copy of
 // the catalog that's being kept.
 spec fn Store.reaches(self, contents: [u8], number: u32) -> Bool {
   (@root is some(root) and chain.reaches(contents, root.first, number))
     or (@spare is :stored(spare) and chain.reaches(contents, spare.first, number))
-    or any _, stored in @catalog.chains { chain.reaches(contents, stored.first, number) }
+    or any stored: Chain {
+      @catalog.has_chain(stored) and chain.reaches(contents, stored.first, number)
+    }
 }
 
 // Whether all of those chains are sound.
 spec fn Store.is_sound(self, contents: [u8]) -> Bool {
   (if @root is some(root) { chain.is_sound(contents, @page_count, root) })
     and (if @spare is :stored(spare) { chain.is_sound(contents, @page_count, spare) })
-    and every _, stored in @catalog.chains { chain.is_sound(contents, @page_count, stored) }
+    and every stored: Chain {
+      if @catalog.has_chain(stored) { chain.is_sound(contents, @page_count, stored) }
+    }
 }
 
-// Whether each sound outline has the same shape in `changed`, within its first `page_count` pages.
+// Whether each sound version has the same shape in `changed`, within its first `page_count` pages.
 spec fn Store.keeps_outlines(self, contents: [u8], changed: [u8], page_count: u32) -> Bool {
   opaque
-  every name: Name {
+  every stored: Chain {
     every shape: Outline {
-      if @catalog.leads_to(contents, @page_count, name, shape) {
-        @catalog.leads_to(changed, page_count, name, shape)
+      if @catalog.has_chain(stored) and holds_shape(contents, @page_count, stored, shape) {
+        holds_shape(changed, page_count, stored, shape)
       }
     }
   }
@@ -426,13 +441,15 @@ fn Store.survey(self) -> Survey {
 
   claim every contents: List<u8> {
     if succeeds and io.holds(@file.name, contents) {
-      every _, stored in @catalog.chains {
-        result.damaged.has(stored) == not chain.is_sound(contents, @page_count, stored)
+      every stored: Chain {
+        if @catalog.has_chain(stored) {
+          result.damaged.has(stored) == not chain.is_sound(contents, @page_count, stored)
+        }
       }
     }
   }
 
-  var chains = @catalog.chains.values()
+  var chains = @catalog.chains()
   if @root is some(root) { chains.push(root) }
   if @spare is :stored(spare) { chains.push(spare) }
 
@@ -581,12 +598,14 @@ fn Store.commit(take self, name: Name, shape: read Outline?) -> Outcome {
         any catalog: Catalog {
           has_two_copies(changed, next, catalog)
             and (if shape is some(new_shape) {
-              catalog.leads_to(changed, next.page_count, name, new_shape)
+              catalog.current(name) is some(added)
+                and added.number == @catalog.last_number + 1
+                and holds_shape(changed, next.page_count, added.chain, new_shape)
             } else {
-              not catalog.chains.has(name)
+              catalog.current(name) is none
             })
             and every other: Name {
-              other == name or catalog.chains.get(other) == @catalog.chains.get(other)
+              other == name or catalog.histories.get(other) == @catalog.histories.get(other)
             }
         }
       }
@@ -615,15 +634,18 @@ fn Store.commit(take self, name: Name, shape: read Outline?) -> Outcome {
   // It reports damage exactly when there is some in another outline.
   claim every contents: List<u8> {
     if succeeds and io.holds(old @file.name, contents) {
-      result.found_other_damage == any other, stored in old @catalog.chains {
-        other != name and not chain.is_sound(contents, old @page_count, stored)
+      result.found_other_damage == any other, history in old @catalog.histories {
+        other != name and any version: Version {
+          history.has(version) and not chain.is_sound(contents, old @page_count, version.chain)
+        }
       }
     }
   }
 
   Survey { space: surveyed, damaged } = @survey()
-  found_other_damage = @catalog.chains.any((other, stored) => other != name and damaged.has(stored))
   var space = copy surveyed, catalog = copy @catalog
+  catalog.retire(name)
+  found_other_damage = catalog.chains().any(stored => damaged.has(stored))
   needs_resize = @file.size() != offset_of(@page_count)
 
   // This records what damage has left. A damaged copy of the catalog is dropped before its pages
@@ -637,9 +659,7 @@ fn Store.commit(take self, name: Name, shape: read Outline?) -> Outcome {
   if needs_resize { @file.resize(offset_of(@page_count)) }
 
   if shape is some(new_shape) {
-    catalog.chains[name] = write_chain(@file, edit space, new_shape.encode())
-  } else {
-    _ = catalog.chains.swap_remove(name)
+    catalog.add(name, write_chain(@file, edit space, new_shape.encode()))
   }
 
   prove every number: u32 {

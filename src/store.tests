@@ -128,16 +128,16 @@ test "hundreds of outlines keep their names, and their pages are used again" {
   _ = replace("shop", job_name(0), dot(0))
 
   // There's room for the headers, the outlines, and a second version of one and of both catalogs.
-  expect catalog_pages().size == 3
-  expect pages_in_shop() == 2 + 200 + 1 + 2 * 2 * 3
+  expect catalog_pages().size == 4
+  expect pages_in_shop() == 2 + 200 + 1 + 2 * 2 * 4
 
   for job in 0..200 by 5 { _ = delete("shop", job_name(job)) }
-  expect open("shop").check() == :sound(Usage { outlines: 160, pages_in_use: 166, free_pages: 49 })
+  expect open("shop").check() == :sound(Usage { outlines: 160, pages_in_use: 168, free_pages: 51 })
 
   for job in 0..200 by 5 { _ = save("shop", job_name(job), dot(-job)) }
   Disk.restart(0)
   store = open("shop")
-  expect store.check() == :sound(Usage { outlines: 200, pages_in_use: 208, free_pages: 7 })
+  expect store.check() == :sound(Usage { outlines: 200, pages_in_use: 210, free_pages: 9 })
   expect store.names() == List.filled_by(200, job => job_name(job))
   for job in 0..200 {
     expect store.fetch(job_name(job)) == dot(if job % 5 == 0 { -job } else { job })
@@ -147,7 +147,7 @@ test "hundreds of outlines keep their names, and their pages are used again" {
 test "a catalog reads back wherever the end of a page splits an entry" {
   set_up()
   var page_counts = Set<Int>()
-  for size in page.capacity - 80..page.capacity {
+  for size in page.capacity - 140..page.capacity {
     name = "n".repeat(size)
     _ = save("shop", name, dot(size))
     page_counts.add(catalog_pages().size)
@@ -202,10 +202,15 @@ test "a sound chain that holds the wrong kind of thing is refused" {
   set_up()
   var store = open_to_change("shop")
   current = store.copies.current()
-  store.catalog.chains["arch"] = current.catalog else panic("there's a catalog")
-  expect store.fetch("arch") fails Damaged.outline("arch", :wrong_contents)
+  store.catalog.retire("arch")
+  store.catalog.add("arch", current.catalog else panic("there's a catalog"))
+  expect store.fetch("arch") fails Damaged.outline("arch", none, :wrong_contents)
 
-  store.copies.publish(store.file, Header { ..current, catalog: store.catalog.chains["gable"] })
+  store.copies.publish(store.file, Header {
+    ..current,
+    catalog: store.catalog.current("gable")?.chain,
+  })
+
   store.file.unlock()
   expect open("shop") fails Damaged.catalog(:wrong_contents)
 }
