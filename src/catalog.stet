@@ -104,5 +104,30 @@ pub fn Catalog.add(edit self, name: Name, chain: Chain) {
   history.current = Version { number: @last_number, chain }
 }
 
-// Leaves the name without a current version.
-pub fn Catalog.retire(edit self, name: Name) { _ = @histories.swap_remove(name) }
+// Makes the name's current version an earlier one, or drops it if its chain is damaged.
+pub fn Catalog.retire(edit self, name: Name, damaged: Set<Chain>) {
+  current = @current(name) else return
+  var earlier = copy @histories[name].earlier
+  if not damaged.has(current.chain) { earlier.insert(0, current) }
+  earlier.truncate(@limit)
+  @set_history(name, History { current: none, earlier })
+}
+
+// Sets the limit, and drops each name's oldest versions beyond it.
+pub fn Catalog.keep(edit self, limit: Limit) {
+  @limit = limit
+  for name in @histories.keys() {
+    var history = copy @histories[name]
+    history.earlier.truncate(limit)
+    @set_history(name, history)
+  }
+}
+
+// A name with no versions is left out of the catalog.
+fn Catalog.set_history(edit self, name: Name, take history: History) {
+  if history.current is none and history.earlier.is_empty() {
+    _ = @histories.swap_remove(name)
+  } else {
+    @histories[name] = history
+  }
+}

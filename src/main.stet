@@ -2,7 +2,7 @@
 import big
 import cli
 import io
-import ./catalog { Name, VersionNumber }
+import ./catalog { Limit, Name, VersionNumber }
 import ./outline
 import ./store
 
@@ -12,16 +12,21 @@ const exit_io_error: u8 = 4
 
 // Keeps cutting templates for glass panes. An outline has one point on each line, as "X Y".
 type Command =
-  | create(file: cli.File)                    // make a file with no outlines
-  | save(file: cli.File, name: Name)          // store a new outline, read from standard input
-  | replace(file: cli.File, name: Name)       // replace an outline, from standard input
-  | delete(file: cli.File, name: Name)        // delete an outline
+  | create(file: cli.File)  // make a file with no outlines
+  | save(file: cli.File, name: Name)  // store a new outline, read from standard input
+  | replace(file: cli.File, name: Name)  // replace an outline, from standard input
+  | delete(file: cli.File, name: Name)  // delete an outline
   | fetch(file: cli.File, name: Name, Fetch)  // print an outline
-  | list(file: cli.File)                      // print the outlines' names
-  | check(file: cli.File)                     // look for damage
+  | list(file: cli.File, Listing)  // print the outlines' names
+  | keep(file: cli.File, n: Limit?)  // set or print how many earlier versions each name keeps
+  | check(file: cli.File)  // look for damage
 
 data Fetch {
   version: Positive?,  // print this version, and not the current one
+}
+
+data Listing {
+  deleted: Bool,  // print only the deleted names that still have versions
 }
 
 // A number of any size is a valid argument, even if it's too large for a version to have.
@@ -43,15 +48,15 @@ claim never uses files except [
 // A file is locked before it's read, and a change has that lock to itself.
 claim before store.load(_) { io.File.lock returned _ }
 
-claim before store.Store.commit(_, _, _) {
+claim before store.Store.commit(_, _) {
   every io.File.lock(shared: is_shared) returned _ { not is_shared }
 }
 
 claim never uses io.File.unlock
 
 // No command stores a shape unless its input ended with a whole line.
-claim before store.Store.commit(_, _, shape) {
-  shape is none or any io.read_stdin(_) returned input { input.ends_with("\n") }
+claim before store.Store.commit(_, change) {
+  change is not :put(_, _) or any io.read_stdin(_) returned input { input.ends_with("\n") }
 }
 
 // Input is read before the file is locked, and output is printed after it's unlocked, so that a
@@ -74,9 +79,14 @@ fn run(command: Command) -> u8 {
       shape = store.open(file.path()).fetch(name, number)
       print_points(shape.points)
     }
-    :list(file) => {
-      names = store.open(file.path()).names()
+    :list(file, options) => {
+      names = store.open(file.path()).names(options.deleted)
       io.with_stdout(add => for name in names { add("{name}\n") })
+    }
+    :keep(file, some(limit)) => warn_of_damage(store.keep(file.path(), limit))
+    :keep(file, none) => {
+      limit = store.open(file.path()).limit()
+      io.write_stdout("{limit}\n")
     }
     :check(file) => {
       report = store.open(file.path()).check()

@@ -740,3 +740,116 @@ test "an old file's outlines are numbered in list order, and keep their numbers"
     expect_output("fetch shop bay --version 4", curve(5))
   })
 }
+
+test "the limit starts at 0, and can be set from 0 to 100" with scenarios {
+  with_shop(() => {
+    if each(false, true) { write_file("shop", each(first_release, second_release)) }
+    expect_output("keep shop", "0\n")
+    succeed("keep shop 100")
+    for limit in ["101", "-1", "1.5", "x", "99999999999999999999"] {
+      expect run_command("keep shop {limit}").exit_code == 2
+    }
+
+    expect_output("keep shop", "100\n")
+  })
+}
+
+// Gives arch versions 1 to 3, of which 3 is current, and gable version 4. Each has one page, which
+// holds `curve(3, number)`. The limit is 2.
+fn with_versions(scene: fn()) {
+  with_shop(() => {
+    succeed("keep shop 2")
+    succeed("save shop arch", curve(3, 1))
+    for number in 2..=3 { succeed("replace shop arch", curve(3, number)) }
+    succeed("save shop gable", curve(3, 4))
+    scene()
+  })
+}
+
+fn expect_arch_versions(numbers: [Int]) {
+  for number in 1..=6 {
+    command = "fetch shop arch --version {number}"
+    if numbers.has(number) {
+      expect_output(command, curve(3, number))
+    } else {
+      expect_failure(command, 1, no_version("arch"))
+    }
+  }
+}
+
+test "a name keeps its newest versions, and the pages of the rest are used again" with scenarios {
+  with_versions(() => {
+    expect_arch_versions([1, 2, 3])
+    expect_output("check shop", "ok: 2 outlines, 8 pages in use, 2 free\n")
+    succeed("replace shop arch", curve(3, 5))
+    expect_arch_versions([2, 3, 5])
+
+    succeed("replace shop gable", peak)
+    succeed("keep shop 1")
+    expect_arch_versions([3, 5])
+    succeed("keep shop 0")
+    expect_arch_versions([5])
+    expect_output("check shop", "ok: 2 outlines, 6 pages in use, 5 free\n")
+
+    succeed("keep shop 2")
+    for _ in 0..10 { succeed("replace shop arch", peak) }
+    expect_output("check shop", "ok: 2 outlines, 8 pages in use, 3 free\n")
+  })
+}
+
+test "a deleted name is unknown, but keeps its versions for when it's saved again" with scenarios {
+  with_versions(() => {
+    succeed("delete shop arch")
+    for verb in ["fetch", "replace", "delete"] {
+      expect_failure("{verb} shop arch", 1, "there's no outline named arch", peak)
+    }
+
+    expect_output("list shop", "gable\n")
+    expect_output("list shop --deleted", "arch\n")
+    expect_output("check shop", "ok: 1 outline, 7 pages in use, 3 free\n")
+    expect_arch_versions([2, 3])
+
+    succeed("save shop arch", curve(3, 5))
+    expect_output("list shop --deleted", "")
+    expect_arch_versions([2, 3, 5])
+  })
+}
+
+// Flips a bit in one of the versions from `with_versions`, and returns its page.
+fn damage_version(number: Int) -> Int {
+  at = shop_bytes().find_bytes(outline.parse(curve(3, number)).encode()) else panic("it's stored")
+  flip_bit(at)
+  at / page.size
+}
+
+test "a damaged current version is dropped, and pushes out no earlier one" with scenarios {
+  with_versions(() => {
+    _ = damage_version(3)
+    if each(true, false) {
+      succeed("replace shop arch", curve(3, 5))
+      expect_arch_versions([1, 2, 5])
+    } else {
+      succeed("delete shop arch")
+      expect_arch_versions([1, 2])
+    }
+
+    expect run_command("check shop").exit_code == 0
+  })
+}
+
+test "a damaged earlier version is reported, and stops reuse until it's dropped" with scenarios {
+  with_versions(() => {
+    message = "version 2 of the outline arch is damaged: page {damage_version(2)} is corrupt"
+    damaged_pages = copy shop_bytes()[2 * page.size..]
+    succeed_with_warning("keep shop 2")
+    succeed_with_warning(each("replace shop arch", "delete shop arch"), peak)
+    expect_failure("check shop", 3, message)
+    expect_failure("fetch shop arch --version 2", 3, message)
+
+    succeed("keep shop 1")
+    expect shop_bytes()[2 * page.size..].starts_with(damaged_pages)
+    pages = pages_in_shop()
+    succeed("replace shop gable", curve(1200))
+    expect pages_in_shop() == pages and run_command("check shop").exit_code == 0
+  })
+}

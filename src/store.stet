@@ -6,7 +6,7 @@
 import bytes
 import file_details
 import io
-import ./catalog { Catalog, Name, Version, VersionNumber }
+import ./catalog { Catalog, Limit, Name, Version, VersionNumber }
 import ./chain { Chain, Contents, Damage }
 import ./header { Header, Spare }
 import ./outline { Outline }
@@ -67,8 +67,10 @@ pub type Store {
 pub type Report = sound(Usage) | damaged(List<Damaged>)
 pub data Usage { outlines: Size, pages_in_use: Size, free_pages: Int }
 
-// Whether a change found a damaged outline other than its own, which goes on stopping all reuse.
+// Whether a change found a damaged version that it didn't drop, which goes on stopping all reuse.
 pub data Outcome { found_other_damage: Bool }
+
+pub type Change = put(Name, read Outline) | delete(Name) | keep(Limit)
 
 data Survey { space: Space, damaged: Set<Chain> }
 
@@ -85,7 +87,12 @@ pub fn open(path: Path) -> Store {
   load(file)
 }
 
-pub fn Store.names(self) -> List<Name> { @catalog.histories.keys().sorted() }
+// Returns the names that have a current version, or else the deleted ones that have earlier ones.
+pub fn Store.names(self, deleted: Bool = false) -> List<Name> {
+  @catalog.histories.keys().filter(name => (@catalog.current(name) is none) == deleted).sorted()
+}
+
+pub fn Store.limit(self) -> Limit { @catalog.limit }
 
 // Returns the name's version with this number, or its current one if no number is given.
 pub fn Store.fetch(self, name: Name, number: VersionNumber? = none) -> Outline {
@@ -161,40 +168,54 @@ pub fn Store.check(self) -> Report {
 
 // Stores an outline under a name that isn't in use.
 pub fn save(path: Path, name: Name, shape: Outline) -> Outcome {
-  claim before Store.commit(opened, changed, given) {
-    changed == name and given == shape and opened.catalog.current(name) is none
+  claim before Store.commit(opened, change) {
+    change is :put(changed, given)
+      and changed == name
+      and given == shape
+      and opened.catalog.current(name) is none
   }
 
   claim if succeeds { Store.commit returned _ }
 
   store = open_to_change(path)
   if store.catalog.current(name) is not none { fail Refusal.exists(name) }
-  store.commit(name, shape)
+  store.commit(:put(name, shape))
 }
 
 // Stores an outline in place of the one with this name, even if that one is damaged.
 pub fn replace(path: Path, name: Name, shape: Outline) -> Outcome {
-  claim before Store.commit(opened, changed, given) {
-    changed == name and given == shape and opened.catalog.current(name) is not none
+  claim before Store.commit(opened, change) {
+    change is :put(changed, given)
+      and changed == name
+      and given == shape
+      and opened.catalog.current(name) is not none
   }
 
   claim if succeeds { Store.commit returned _ }
 
   store = open_to_change(path)
   if store.catalog.current(name) is none { fail Refusal.missing(name) }
-  store.commit(name, shape)
+  store.commit(:put(name, shape))
 }
 
 pub fn delete(path: Path, name: Name) -> Outcome {
-  claim before Store.commit(opened, changed, given) {
-    changed == name and given is none and opened.catalog.current(name) is not none
+  claim before Store.commit(opened, change) {
+    change is :delete(changed) and changed == name and opened.catalog.current(name) is not none
   }
 
   claim if succeeds { Store.commit returned _ }
 
   store = open_to_change(path)
   if store.catalog.current(name) is none { fail Refusal.missing(name) }
-  store.commit(name, none)
+  store.commit(:delete(name))
+}
+
+// Sets how many earlier versions each name keeps.
+pub fn keep(path: Path, limit: Limit) -> Outcome {
+  claim before Store.commit(_, change) { change is :keep(given) and given == limit }
+  claim if succeeds { Store.commit returned _ }
+
+  open_to_change(path).commit(:keep(limit))
 }
 
 fn open_to_change(path: Path) -> Store {
@@ -525,11 +546,11 @@ fn Store.survey(self) -> Survey {
   Survey { space, damaged }
 }
 
-// Gives the name this outline, or deletes it if there's none. It takes the store because that's out
-// of date afterward, even if the change fails.
-fn Store.commit(take self, name: Name, shape: read Outline?) -> Outcome {
-  // It never writes to a page that the catalog or a stored outline reaches, and that includes the
-  // outline that it's replacing. All of its reads come before its first write.
+// Stores a change. It takes the store because that's out of date afterward, even if the change
+// fails.
+fn Store.commit(take self, change: Change) -> Outcome {
+  // It never writes to a page that the catalog or a stored version reaches, and that includes the
+  // versions that it's dropping. All of its reads come before its first write.
   claim before write_page(_, number, _) {
     every contents: List<u8> {
       if io.holds(@file.name, contents) and number >= first_chain_page {
@@ -590,29 +611,33 @@ fn Store.commit(take self, name: Name, shape: read Outline?) -> Outcome {
   claim before blank_page(_, number) { write_page(number: number) never called }
   claim before io.File.resize(_, _) { chain.write never called }
 
-  // The new header leads to two copies of a catalog in which the name has the new shape, or is
-  // gone, and every other name has the chain that it had.
+  // The new header leads to two copies of the catalog that the change calls for.
   claim before header.Copies.publish(_, _, next) {
-    every changed: List<u8> {
-      if has_written_pages(changed) {
-        any catalog: Catalog {
+    any write_catalog(_, _, catalog) returned _ {
+      every changed: List<u8> {
+        if has_written_pages(changed) {
           has_two_copies(changed, next, catalog)
-            and (if shape is some(new_shape) {
+            and if change is :put(name, shape) {
               catalog.current(name) is some(added)
                 and added.number == @catalog.last_number + 1
-                and holds_shape(changed, next.page_count, added.chain, new_shape)
-            } else {
-              catalog.current(name) is none
-            })
-            and every other: Name {
-              other == name or catalog.histories.get(other) == @catalog.histories.get(other)
+                and holds_shape(changed, next.page_count, added.chain, shape)
             }
         }
       }
     }
   }
 
-  // Those chains still hold the same shapes, and the new page count covers them.
+  // Every other name has the versions that it had, and a deleted name has no current one.
+  claim before write_catalog(_, _, catalog) {
+    (if change is :delete(name) { catalog.current(name) is none })
+      and if change is :put(name, _) | :delete(name) {
+        every other: Name {
+          other == name or catalog.histories.get(other) == @catalog.histories.get(other)
+        }
+      }
+  }
+
+  // The stored chains still hold the same shapes, and the new page count covers them.
   claim before header.Copies.publish(_, _, next) {
     every contents: List<u8> {
       every changed: List<u8> {
@@ -631,12 +656,16 @@ fn Store.commit(take self, name: Name, shape: read Outline?) -> Outcome {
     }
   }
 
-  // It reports damage exactly when there is some in another outline.
+  // It reports damage exactly when there is some in a version that it keeps.
   claim every contents: List<u8> {
     if succeeds and io.holds(old @file.name, contents) {
-      result.found_other_damage == any other, history in old @catalog.histories {
-        other != name and any version: Version {
-          history.has(version) and not chain.is_sound(contents, old @page_count, version.chain)
+      any write_catalog(_, _, catalog) returned _ {
+        result.found_other_damage == any name: Name {
+          any version: Version {
+            catalog.has(name, version)
+              and version.number <= old @catalog.last_number
+              and not chain.is_sound(contents, old @page_count, version.chain)
+          }
         }
       }
     }
@@ -644,7 +673,11 @@ fn Store.commit(take self, name: Name, shape: read Outline?) -> Outcome {
 
   Survey { space: surveyed, damaged } = @survey()
   var space = copy surveyed, catalog = copy @catalog
-  catalog.retire(name)
+  match change {
+    :put(name, _) | :delete(name) => catalog.retire(name, damaged)
+    :keep(limit) => catalog.keep(limit)
+  }
+
   found_other_damage = catalog.chains().any(stored => damaged.has(stored))
   needs_resize = @file.size() != offset_of(@page_count)
 
@@ -658,8 +691,8 @@ fn Store.commit(take self, name: Name, shape: read Outline?) -> Outcome {
   // middle is filled out with zeros.
   if needs_resize { @file.resize(offset_of(@page_count)) }
 
-  if shape is some(new_shape) {
-    catalog.add(name, write_chain(@file, edit space, new_shape.encode()))
+  if change is :put(name, shape) {
+    catalog.add(name, write_chain(@file, edit space, shape.encode()))
   }
 
   prove every number: u32 {

@@ -202,7 +202,7 @@ test "a sound chain that holds the wrong kind of thing is refused" {
   set_up()
   var store = open_to_change("shop")
   current = store.copies.current()
-  store.catalog.retire("arch")
+  store.catalog.retire("arch", Set())
   store.catalog.add("arch", current.catalog else panic("there's a catalog"))
   expect store.fetch("arch") fails Damaged.outline("arch", none, :wrong_contents)
 
