@@ -18,6 +18,7 @@ type Command =
   | delete(file: cli.File, name: Name)  // delete an outline
   | fetch(file: cli.File, name: Name, Fetch)  // print an outline
   | list(file: cli.File, Listing)  // print the outlines' names
+  | history(file: cli.File, name: Name)  // describe an outline's versions
   | keep(file: cli.File, n: Limit?)  // set or print how many earlier versions each name keeps
   | check(file: cli.File)  // look for damage
 
@@ -83,6 +84,10 @@ fn run(command: Command) -> u8 {
       names = store.open(file.path()).names(options.deleted)
       io.with_stdout(add => for name in names { add("{name}\n") })
     }
+    :history(file, name) => {
+      entries = store.open(file.path()).history(name)
+      return print_history(entries)
+    }
     :keep(file, some(limit)) => warn_of_damage(store.keep(file.path(), limit))
     :keep(file, none) => {
       limit = store.open(file.path()).limit()
@@ -113,6 +118,23 @@ fn print_points(points: [outline.Point]) {
   claim if succeeds { io.printed() == points.flat_map(point => point.line().bytes) }
 
   io.with_stdout(add => for point in points { add(point.line()) })
+}
+
+fn print_history(entries: [store.HistoryEntry]) -> u8 {
+  var exit_code: u8 = 0
+  for entry in entries {
+    role = if entry.is_current { "current" } else { "earlier" }
+    match entry.state {
+      :sound(summary) => io.write_stdout("{entry.number} {role} {summary.text()}\n")
+      :damaged(problem) => {
+        io.write_stdout("{entry.number} {role} damaged\n")
+        io.print_error("panes: {problem}")
+        exit_code = exit_damaged
+      }
+    }
+  }
+
+  exit_code
 }
 
 fn print_report(report: store.Report) -> u8 {

@@ -853,3 +853,33 @@ test "a damaged earlier version is reported, and stops reuse until it's dropped"
     expect pages_in_shop() == pages and run_command("check shop").exit_code == 0
   })
 }
+
+test "history describes each version, newest first" with scenarios {
+  with_versions(() => {
+    succeed("replace shop gable", triangle)
+    succeed("replace shop gable", curve(1200))
+    earlier = "5 earlier points=3 width=600 height=450.25\n4 earlier points=3 width=2 height=0\n"
+    expect_output("history shop gable", "6 current points=1200 width=1199 height=0\n{earlier}")
+
+    succeed("keep shop 3")
+    succeed("delete shop gable")
+    expect_output("history shop gable", "6 earlier points=1200 width=1199 height=0\n{earlier}")
+
+    succeed("keep shop 0")
+    expect_failure("history shop gable", 1, "there's no outline named gable")
+  })
+}
+
+test "history marks damaged versions, and still describes the rest" with scenarios {
+  with_versions(() => {
+    problems = [3, 2].map(number => {
+      "panes: version {number} of the outline arch is damaged: page {damage_version(number)} is corrupt\n"
+    })
+
+    expect run_command("history shop arch") == CommandResult {
+      exit_code: 3,
+      stdout: "3 current damaged\n2 earlier damaged\n1 earlier points=3 width=2 height=0\n",
+      stderr: problems.join(""),
+    }
+  })
+}

@@ -2,6 +2,7 @@
 import bytes { Bytes }
 
 const byte_order_mark = "\u{feff}"
+const million = 1_000_000
 
 // Decimals are exact, so a point comes back just as it was measured.
 pub type Coordinate = Decimal(6)
@@ -9,6 +10,9 @@ pub data Point { x: Coordinate, y: Coordinate }
 pub data Outline { points: List<Point> } where points.size > 0
 
 pub Outline is Bytes { is_saved = true }
+
+// The width and the height are in millionths, since they can be too large for a Coordinate.
+pub data Summary { points: Size, width: i128, height: i128 }
 
 pub type ParseError = cut_off | bad_point(line_number: Int) | no_points
 
@@ -45,6 +49,43 @@ fn parse_point(line: [u8]) -> Point? {
 
 pub fn Point.line(self) -> Text {
   "{@x.text().without_trailing_zeros()} {@y.text().without_trailing_zeros()}\n"
+}
+
+pub fn Outline.summary(self) -> Summary {
+  // The width is the greatest distance between two points along X, and the height along Y.
+  claim every a in @points {
+    every b in @points {
+      a.x.units - b.x.units <= result.width and a.y.units - b.y.units <= result.height
+    }
+  }
+
+  claim any a in @points {
+    any b in @points { a.x.units - b.x.units == result.width }
+  }
+
+  claim any a in @points {
+    any b in @points { a.y.units - b.y.units == result.height }
+  }
+
+  var least = @points[0], greatest = @points[0]
+  for point in @points {
+    least = Point { x: min(least.x, point.x), y: min(least.y, point.y) }
+    greatest = Point { x: max(greatest.x, point.x), y: max(greatest.y, point.y) }
+  }
+
+  Summary {
+    points: @points.size,
+    width: i128(greatest.x.units) - least.x.units,
+    height: i128(greatest.y.units) - least.y.units,
+  }
+}
+
+pub fn Summary.text(self) -> Text {
+  "points={@points} width={length_text(@width)} height={length_text(@height)}"
+}
+
+fn length_text(millionths: i128) -> Text {
+  "{millionths / million}.{Int(millionths % million).zero_pad(6)}".without_trailing_zeros()
 }
 
 pub fn Outline.encode(self) -> List<u8> {

@@ -22,3 +22,14 @@ test "text that's cut anywhere but between lines is refused" (outline: Outline, 
   size = 1 + Int(position) % text.size
   if text[size - 1] != '\n' { expect parse(text.bytes[..size]) fails ParseError.cut_off }
 }
+
+test "a summary is exact, even between the farthest coordinates" {
+  expect parse("9223372036854.775807 0.000001\n-9223372036854.775808 0\n").summary().text()
+    == "points=2 width=18446744073709.551615 height=0.000001"
+  expect parse("-5 -7\n").summary().text() == "points=1 width=0 height=0"
+}
+
+test "a length is spelled as a coordinate is" (units: Size) {
+  point = Point { x: Coordinate.units(units), y: Coordinate.units(0) }
+  expect point.line() == "{length_text(units)} 0\n"
+}

@@ -9,7 +9,7 @@ import io
 import ./catalog { Catalog, Limit, Name, Version, VersionNumber }
 import ./chain { Chain, Contents, Damage }
 import ./header { Header, Spare }
-import ./outline { Outline }
+import ./outline { Outline, Summary }
 import ./page
 import ./page_file {
   blank_page, first_chain_page, has_written_pages, is_all_synced, keeps_unwritten_pages, offset_of,
@@ -66,6 +66,9 @@ pub type Store {
 
 pub type Report = sound(Usage) | damaged(List<Damaged>)
 pub data Usage { outlines: Size, pages_in_use: Size, free_pages: Int }
+
+pub data HistoryEntry { number: VersionNumber, is_current: Bool, state: VersionState }
+pub type VersionState = sound(Summary) | damaged(Damaged)
 
 // Whether a change found a damaged version that it didn't drop, which goes on stopping all reuse.
 pub data Outcome { found_other_damage: Bool }
@@ -132,6 +135,20 @@ pub fn Store.fetch(self, name: Name, number: VersionNumber? = none) -> Outline {
   }
 
   outline.decode(contents.payload) else fail Damaged.outline(name, number, :wrong_contents)
+}
+
+// Describes each of the name's versions, newest first. Only one is held in memory at a time.
+pub fn Store.history(self, name: Name) -> List<HistoryEntry> {
+  claim never uses files except [files.read]
+
+  history = @catalog.histories.get(name) else fail Refusal.missing(name)
+  history.versions().map(version => {
+    state = VersionState.sound(@fetch(name, version.number).summary()) catch Damaged(problem) {
+      VersionState.damaged(problem)
+    }
+
+    HistoryEntry { number: version.number, is_current: history.current == version, state }
+  })
 }
 
 // Reads every version. Pages that a crash stranded aren't damage, and count as free.
