@@ -19,11 +19,16 @@ type Command =
   | fetch(file: cli.File, name: Name, Fetch)  // print an outline
   | list(file: cli.File, Listing)  // print the outlines' names
   | history(file: cli.File, name: Name)  // describe an outline's versions
+  | restore(file: cli.File, name: Name, Restore)  // store a version's points as a new version
   | keep(file: cli.File, n: Limit?)  // set or print how many earlier versions each name keeps
   | check(file: cli.File)  // look for damage
 
 data Fetch {
   version: Positive?,  // print this version, and not the current one
+}
+
+data Restore {
+  version: Positive,  // the version to bring back
 }
 
 data Listing {
@@ -35,6 +40,7 @@ type Positive = big.Integer where it.sign() > 0, "has to be a positive whole num
 
 Command is cli.Cli
 Fetch is cli.Cli { version as "--version V" }
+Restore is cli.Cli { version as "--version V" }
 
 // Once a file has been created, every command changes it through `commit`, and so keeps its claims.
 claim never uses files except [
@@ -55,9 +61,12 @@ claim before store.Store.commit(_, _) {
 
 claim never uses io.File.unlock
 
-// No command stores a shape unless its input ended with a whole line.
+// No command stores a shape unless its input ended with a whole line, or the name had it already.
 claim before store.Store.commit(_, change) {
-  change is not :put(_, _) or any io.read_stdin(_) returned input { input.ends_with("\n") }
+  if change is :put(name, shape) {
+    (any io.read_stdin(_) returned input { input.ends_with("\n") })
+      or any store.Store.fetch(_, asked, _) returned stored { asked == name and shape == stored }
+  }
 }
 
 // Input is read before the file is locked, and output is printed after it's unlocked, so that a
@@ -88,6 +97,8 @@ fn run(command: Command) -> u8 {
       entries = store.open(file.path()).history(name)
       return print_history(entries)
     }
+    :restore(file, name, options) =>
+      warn_of_damage(store.restore(file.path(), name, version_number(name, options.version)))
     :keep(file, some(limit)) => warn_of_damage(store.keep(file.path(), limit))
     :keep(file, none) => {
       limit = store.open(file.path()).limit()

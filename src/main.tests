@@ -883,3 +883,44 @@ test "history marks damaged versions, and still describes the rest" with scenari
     }
   })
 }
+
+test "a mistaken replacement can be undone" with scenarios {
+  with_shop(() => {
+    succeed("keep shop 1")
+    succeed("save shop gable", "-300 0\n300 0\n0 450.250\n")
+    succeed("replace shop gable", "10 5\n630.5 5\n")
+    succeed("restore shop gable --version 1")
+    expect_output(
+      "history shop gable",
+      "3 current points=3 width=600 height=450.25\n2 earlier points=2 width=620.5 height=0\n",
+    )
+    expect_output("fetch shop gable --version 2", "10 5\n630.5 5\n")
+    expect_failure("fetch shop gable --version 1", 1, no_version("gable"))
+  })
+}
+
+test "restore brings back a deleted name, or mends a damaged one" with scenarios {
+  with_versions(() => {
+    _ = damage_version(3)
+    if each(true, false) { succeed("delete shop arch") }
+    succeed("restore shop arch --version 2")
+    expect_output("fetch shop arch", curve(3, 2))
+    expect_output("fetch shop arch --version 5", curve(3, 2))
+    expect_output("fetch shop arch --version 1", curve(3, 1))
+    expect run_command("check shop").stdout.starts_with("ok: 2 outlines, 8 pages in use")
+  })
+}
+
+test "restoring a missing or damaged version changes nothing" with scenarios {
+  with_versions(() => {
+    message = "version 2 of the outline arch is damaged: page {damage_version(2)} is corrupt"
+    flip_bit(30)
+    damaged = shop_bytes()
+    expect_failure("restore shop arch --version 2", 3, message)
+    expect_failure("restore shop arch --version 4", 1, no_version("arch"))
+    expect_failure("restore shop oval --version 1", 1, no_version("oval"))
+    expect run_command("restore shop arch").exit_code == 2
+    expect run_command("restore shop arch --version 0").exit_code == 2
+    expect shop_bytes() == damaged
+  })
+}

@@ -227,6 +227,24 @@ pub fn delete(path: Path, name: Name) -> Outcome {
   store.commit(:delete(name))
 }
 
+// Stores a version's points as a new version. They're written afresh, so that the two share no
+// page.
+pub fn restore(path: Path, name: Name, number: VersionNumber) -> Outcome {
+  claim before Store.commit(_, change) {
+    change is :put(changed, given)
+      and changed == name
+      and any Store.fetch(_, asked, wanted) returned shape {
+        asked == name and wanted == number and given == shape
+      }
+  }
+
+  claim if succeeds { Store.commit returned _ }
+
+  store = open_to_change(path)
+  shape = store.fetch(name, number)
+  store.commit(:put(name, shape))
+}
+
 // Sets how many earlier versions each name keeps.
 pub fn keep(path: Path, limit: Limit) -> Outcome {
   claim before Store.commit(_, change) { change is :keep(given) and given == limit }
