@@ -113,6 +113,13 @@ pub fn Catalog.retire(edit self, name: Name, damaged: Set<Chain>) {
   @set_history(name, History { current: none, earlier })
 }
 
+// Drops the name's earlier version with this number, or all of them if no number is given.
+pub fn Catalog.forget(edit self, name: Name, number: VersionNumber?) {
+  var history = copy (@histories.get(name) else return)
+  history.earlier.retain(version => number is some(unwanted) and version.number != unwanted)
+  @set_history(name, history)
+}
+
 // Sets the limit, and drops each name's oldest versions beyond it.
 pub fn Catalog.keep(edit self, limit: Limit) {
   @limit = limit

@@ -20,6 +20,7 @@ type Command =
   | list(file: cli.File, Listing)  // print the outlines' names
   | history(file: cli.File, name: Name)  // describe an outline's versions
   | restore(file: cli.File, name: Name, Restore)  // store a version's points as a new version
+  | forget(file: cli.File, name: Name, Forget)  // drop an outline's earlier versions
   | keep(file: cli.File, n: Limit?)  // set or print how many earlier versions each name keeps
   | check(file: cli.File)  // look for damage
 
@@ -29,6 +30,10 @@ data Fetch {
 
 data Restore {
   version: Positive,  // the version to bring back
+}
+
+data Forget {
+  version: Positive?,  // drop just this one
 }
 
 data Listing {
@@ -41,6 +46,7 @@ type Positive = big.Integer where it.sign() > 0, "has to be a positive whole num
 Command is cli.Cli
 Fetch is cli.Cli { version as "--version V" }
 Restore is cli.Cli { version as "--version V" }
+Forget is cli.Cli { version as "--version V" }
 
 // Once a file has been created, every command changes it through `commit`, and so keeps its claims.
 claim never uses files except [
@@ -99,6 +105,10 @@ fn run(command: Command) -> u8 {
     }
     :restore(file, name, options) =>
       warn_of_damage(store.restore(file.path(), name, version_number(name, options.version)))
+    :forget(file, name, options) => {
+      number = options.version.map(given => version_number(name, given))
+      warn_of_damage(store.forget(file.path(), name, number))
+    }
     :keep(file, some(limit)) => warn_of_damage(store.keep(file.path(), limit))
     :keep(file, none) => {
       limit = store.open(file.path()).limit()

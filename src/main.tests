@@ -924,3 +924,46 @@ test "restoring a missing or damaged version changes nothing" with scenarios {
     expect shop_bytes() == damaged
   })
 }
+
+test "forget drops one earlier version, or all of them" with scenarios {
+  with_versions(() => {
+    succeed("forget shop arch --version 2")
+    expect_arch_versions([1, 3])
+    succeed("replace shop arch", curve(3, 5))
+    expect_arch_versions([1, 3, 5])
+    succeed("forget shop arch")
+    expect_arch_versions([5])
+
+    succeed("delete shop arch")
+    succeed(each("forget shop arch", "forget shop arch --version 5"))
+    expect_output("list shop --deleted", "")
+    succeed("save shop arch", curve(3, 6))
+    expect_arch_versions([6])
+  })
+}
+
+test "forget refuses whatever isn't an earlier version, and changes nothing" with scenarios {
+  with_versions(() => {
+    saved = shop_bytes()
+    expect_failure(
+      "forget shop arch --version 3",
+      1,
+      "the current version of arch can't be forgotten",
+    )
+    expect_failure("forget shop gable --version 1", 1, no_version("gable"))
+    expect_failure("forget shop gable", 1, "the outline gable has no earlier versions")
+    expect_failure("forget shop oval", 1, "there's no outline named oval")
+    expect run_command("forget shop arch --version 0").exit_code == 2
+    expect run_command("forget shop arch --version").exit_code == 2
+    expect shop_bytes() == saved
+  })
+}
+
+test "forget warns of a damaged version unless it drops it" with scenarios {
+  with_versions(() => {
+    _ = damage_version(2)
+    succeed_with_warning("forget shop arch --version 1")
+    succeed(each("forget shop arch", "forget shop arch --version 2"))
+    expect run_command("check shop").exit_code == 0
+  })
+}

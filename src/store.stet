@@ -18,7 +18,12 @@ import ./page_file {
 import ./space { Space }
 
 // Why a sound file can't do what was asked.
-pub type Refusal = missing(Name) | exists(Name) | missing_version(Name)
+pub type Refusal =
+  | missing(Name)
+  | exists(Name)
+  | missing_version(Name)
+  | current_version(Name)
+  | no_earlier_versions(Name)
 
 pub Refusal is Shown {
   fn text(self) -> LogLine {
@@ -26,6 +31,8 @@ pub Refusal is Shown {
       :missing(name) => "there's no outline named {name}"
       :exists(name) => "there's already an outline named {name}"
       :missing_version(name) => "there's no such version of an outline named {name}"
+      :current_version(name) => "the current version of {name} can't be forgotten"
+      :no_earlier_versions(name) => "the outline {name} has no earlier versions"
     }
   }
 }
@@ -73,7 +80,11 @@ pub type VersionState = sound(Summary) | damaged(Damaged)
 // Whether a change found a damaged version that it didn't drop, which goes on stopping all reuse.
 pub data Outcome { found_other_damage: Bool }
 
-pub type Change = put(Name, read Outline) | delete(Name) | keep(Limit)
+pub type Change =
+  | put(Name, read Outline)
+  | delete(Name)
+  | forget(Name, VersionNumber?)
+  | keep(Limit)
 
 data Survey { space: Space, damaged: Set<Chain> }
 
@@ -243,6 +254,26 @@ pub fn restore(path: Path, name: Name, number: VersionNumber) -> Outcome {
   store = open_to_change(path)
   shape = store.fetch(name, number)
   store.commit(:put(name, shape))
+}
+
+// Drops the name's earlier version with this number, or all of them if no number is given.
+pub fn forget(path: Path, name: Name, number: VersionNumber?) -> Outcome {
+  claim before Store.commit(_, change) {
+    change is :forget(changed, given) and changed == name and given == number
+  }
+
+  claim if succeeds { Store.commit returned _ }
+
+  store = open_to_change(path)
+  if number is none {
+    history = store.catalog.histories.get(name) else fail Refusal.missing(name)
+    if history.earlier.is_empty() { fail Refusal.no_earlier_versions(name) }
+  } else {
+    version = store.catalog.find(name, number) else fail Refusal.missing_version(name)
+    if store.catalog.current(name) == version { fail Refusal.current_version(name) }
+  }
+
+  store.commit(:forget(name, number))
 }
 
 // Sets how many earlier versions each name keeps.
@@ -710,6 +741,7 @@ fn Store.commit(take self, change: Change) -> Outcome {
   var space = copy surveyed, catalog = copy @catalog
   match change {
     :put(name, _) | :delete(name) => catalog.retire(name, damaged)
+    :forget(name, number) => catalog.forget(name, number)
     :keep(limit) => catalog.keep(limit)
   }
 
