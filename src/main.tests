@@ -967,3 +967,235 @@ test "forget warns of a damaged version unless it drops it" with scenarios {
     expect run_command("check shop").exit_code == 0
   })
 }
+
+// A plain model of the rules for versions. It lists every name's versions together, newest first.
+data Model { versions: List<ModelVersion> = [], limit: Int = 0, count: Int = 0 }
+
+data ModelVersion {
+  name: Text,
+  number: Int,
+  text: Text,
+  is_current: Bool = true,
+  is_damaged: Bool = false,
+}
+
+type SmallLimit = Int where 0 <= it <= 3
+
+// A `choice` picks one of the versions that are stored at the time.
+type Action =
+  | store(Pane)
+  | delete(Pane)
+  | restore(choice: u8)
+  | forget(choice: u8)
+  | forget_all(Pane)
+  | keep(SmallLimit)
+  | damage(choice: u8)
+
+type Actions = List<Action> where it.size <= 20
+
+fn Model.has(self, name: Str, is_current: Bool) -> Bool {
+  @versions.any(version => version.name == name and version.is_current == is_current)
+}
+
+fn Model.pick(self, choice: u8) -> ModelVersion? {
+  if @versions.is_empty() { none } else { @versions[Int(choice) % @versions.size] }
+}
+
+fn Model.drop_beyond_limit(edit self) {
+  earlier = @versions.filter(version => not version.is_current)
+  limit = @limit
+  @versions.retain(
+    version => version.is_current
+      or earlier.count(other => other.name == version.name and other.number > version.number)
+        < limit
+  )
+}
+
+fn Model.delete(edit self, name: Str) {
+  @versions.retain(
+    version => not (version.name == name and version.is_current and version.is_damaged)
+  )
+  for edit version in @versions {
+    if version.name == name { version.is_current = false }
+  }
+
+  @drop_beyond_limit()
+}
+
+fn Model.store(edit self, name: Str, text: Str) {
+  @delete(name)
+  @count += 1
+  @versions.insert(0, ModelVersion { name, number: @count, text })
+}
+
+// Runs a change that the model has just made.
+fn Model.expect_change(self, arguments: Str, input: Str = "") {
+  stderr = if @versions.any(version => version.is_damaged) { damage_warning } else { "" }
+  expect run_command(arguments, input: input) == CommandResult { stderr }
+}
+
+fn expect_refusal(arguments: Str, exit_code: Int = 1) {
+  saved = shop_bytes()
+  expect run_command(arguments).exit_code == exit_code and shop_bytes() == saved
+}
+
+// A restored version has the same bytes as its source, so this tries each page that has them.
+fn damage_page_of(version: ModelVersion) {
+  (sound, payload) = (shop_bytes(), outline.parse(version.text).encode())
+  for start in 0..sound.size by page.size {
+    at = sound[start..start + page.size].find_bytes(payload) else continue
+    flip_bit(start + at)
+    if run_command("fetch shop {version.name} --version {version.number}").exit_code == 3 { return }
+    write_file("shop", sound)
+  }
+
+  panic("a sound version is on some page")
+}
+
+// Does the same to the model and to the file.
+fn Model.act(edit self, action: Action) {
+  match action {
+    :store(pane) => {
+      verb = if @has(pane.name, is_current: true) { "replace" } else { "save" }
+      text = curve(@count + 1, @count)
+      @store(pane.name, text)
+      @expect_change("{verb} shop {pane.name}", text)
+    }
+    :delete(pane) => {
+      command = "delete shop {pane.name}"
+      if not @has(pane.name, is_current: true) { return expect_refusal(command) }
+      @delete(pane.name)
+      @expect_change(command)
+    }
+    :restore(choice) => {
+      chosen = @pick(choice) else return
+      command = "restore shop {chosen.name} --version {chosen.number}"
+      if chosen.is_damaged { return expect_refusal(command, exit_code: 3) }
+      @store(chosen.name, chosen.text)
+      @expect_change(command)
+    }
+    :forget(choice) => {
+      chosen = @pick(choice) else return
+      command = "forget shop {chosen.name} --version {chosen.number}"
+      if chosen.is_current { return expect_refusal(command) }
+      @versions.retain(version => version != chosen)
+      @expect_change(command)
+    }
+    :forget_all(pane) => {
+      command = "forget shop {pane.name}"
+      if not @has(pane.name, is_current: false) { return expect_refusal(command) }
+      @versions.retain(version => version.is_current or version.name != pane.name)
+      @expect_change(command)
+    }
+    :keep(limit) => {
+      @limit = limit
+      @drop_beyond_limit()
+      @expect_change("keep shop {limit}")
+    }
+    :damage(choice) => {
+      chosen = @pick(choice) else return
+      if not chosen.is_damaged { damage_page_of(chosen) }
+      for edit version in @versions {
+        if version == chosen { version.is_damaged = true }
+      }
+    }
+  }
+}
+
+fn ModelVersion.history_line(self) -> Text {
+  (role, points) = (if @is_current { "current" } else { "earlier" }, @text.count("\n"))
+  if @is_damaged { return "{@number} {role} damaged\n" }
+  "{@number} {role} points={points} width={points - 1} height=0\n"
+}
+
+fn Model.expect_same_as_file(self) {
+  var listed = "", deleted = ""
+  for pane in Pane.all {
+    own = @versions.filter(version => version.name == pane.name)
+    history = run_command("history shop {pane.name}")
+    expect history.stdout == own.map(version => version.history_line()).join("")
+    expect history.exit_code
+      == if own.is_empty() { 1 } else if own.any(version => version.is_damaged) { 3 } else { 0 }
+    if @has(pane.name, is_current: true) {
+      listed.add("{pane.name}\n")
+    } else if not own.is_empty() {
+      deleted.add("{pane.name}\n")
+    }
+  }
+
+  expect_output("list shop", listed)
+  expect_output("list shop --deleted", deleted)
+  expect_output("keep shop", "{@limit}\n")
+  for version in @versions {
+    command = "fetch shop {version.name} --version {version.number}"
+    if version.is_damaged {
+      expect_refusal(command, exit_code: 3)
+    } else {
+      expect_output(command, version.text)
+    }
+  }
+
+  checked = run_command("check shop")
+  expect checked.stderr.count("\n") == @versions.count(version => version.is_damaged)
+  if checked.stderr.is_empty() {
+    expect checked.stdout.contains(", {4 + @versions.size} pages in use")
+  }
+}
+
+test "any series of changes and damage matches a plain list of versions" (actions: Actions)
+    with scenarios {
+  set_time_limit(120s)
+  with_shop(() => {
+    var model = Model {}
+    for action in [Action.keep(2), Action.store(:arch), Action.store(:arch)] { model.act(action) }
+    for action in actions {
+      model.act(action)
+      model.expect_same_as_file()
+    }
+  })
+}
+
+const version_reads: List<Text> = [
+  "keep shop",
+  "history shop arch",
+  "fetch shop arch",
+  "fetch shop arch --version 1",
+  "fetch shop gable",
+]
+
+table VersionChange | arguments: Str {
+  restore           | "restore shop arch --version 1"
+  forget            | "forget shop arch --version 1"
+  keep              | "keep shop 0"
+  replace           | "replace shop arch"
+  delete            | "delete shop arch"
+}
+
+test "whatever fails during a change to the versions, the state is old or new" with scenarios {
+  set_time_limit(120s)
+  command = each(VersionChange.all).arguments
+  with_versions(() => check_all_or_nothing(command, input: curve(700), reads: version_reads))
+}
+
+test "a change to the versions and another command act as if one ran after the other"
+    with scenarios {
+  set_time_limit(120s)
+  change = each(VersionChange.all).arguments
+  paused =
+    each("restore shop arch --version 1", "forget shop arch", "keep shop 1", "history shop arch")
+  with_versions(() => check_concurrent(paused, change, reads: version_reads, second_input: peak))
+}
+
+test "each change to the versions repairs the header and the catalog" with scenarios {
+  with_versions(() => {
+    flip_bit(each(0, 1) * page.size + 30)
+    flip_bit(each(7, 9) * page.size + 30)
+    expect run_command("check shop").stderr.lines() == [
+      "panes: one copy of the header is corrupt, which the next change will repair",
+      "panes: {catalog_copy_message}",
+    ]
+
+    succeed(each(VersionChange.all).arguments, peak)
+    expect run_command("check shop").exit_code == 0
+  })
+}
