@@ -14,10 +14,22 @@ pub type Limit = Int where 0 <= it <= 100
 pub data Version { number: VersionNumber, chain: Chain }
 
 // A deleted name has no current version. The earlier ones are listed newest first.
-pub data History { current: Version?, earlier: List<Version> }
+pub type History { pub readonly current: Version?, pub readonly earlier: List<Version> }
+  // allow(slow-guard): no build writes more than 100 earlier versions
+  claim every i, version in @earlier {
+    (if @current is some(current) { current.number > version.number })
+      and every newer in 0..i { @earlier[newer].number > version.number }
+  }
+
+pub History is Bytes
 
 // `last_number` is kept even when its version is dropped, so that no number is used twice.
-pub data Catalog { histories: Map<Name, History>, last_number: Size, limit: Limit }
+pub type Catalog {
+  pub readonly histories: Map<Name, History>,
+  pub readonly last_number: Size,
+  pub readonly limit: Limit,
+}
+  claim every _, history in @histories { history.is_within(@limit, @last_number) }
 
 pub Catalog is Bytes {
   is_saved = true
@@ -48,8 +60,26 @@ pub fn History.versions(self) -> List<Version> {
   versions + @earlier
 }
 
+fn History.chains(self) -> List<Chain> {
+  claim every stored in result {
+    any version: Version { @has(version) and version.chain == stored }
+  }
+
+  claim every version: Version {
+    if @has(version) { result.has(version.chain) }
+  }
+
+  @versions().map(version => version.chain)
+}
+
 pub spec fn History.has(self, version: Version) -> Bool {
   @current == version or @earlier.has(version)
+}
+
+spec fn History.is_within(self, limit: Limit, last_number: Size) -> Bool {
+  @earlier.size <= limit
+    and (if @current is some(current) { current.number <= last_number })
+    and every version in @earlier { version.number <= last_number }
 }
 
 pub fn Catalog.new() -> Catalog { Catalog { histories: Map(), last_number: 0, limit: 0 } }
@@ -59,9 +89,14 @@ pub spec fn Catalog.has(self, name: Name, version: Version) -> Bool {
 }
 
 pub spec fn Catalog.has_chain(self, stored: Chain) -> Bool {
+  opaque
   any name: Name {
     any version: Version { @has(name, version) and version.chain == stored }
   }
+}
+
+pub spec fn Catalog.earlier(self, name: Name) -> [Version] {
+  if @histories.get(name) is some(history) { history.earlier } else { [] }
 }
 
 pub fn Catalog.current(self, name: Name) -> Version? { (try @histories.get(name)).current }
@@ -69,14 +104,11 @@ pub fn Catalog.current(self, name: Name) -> Version? { (try @histories.get(name)
 // Returns the name's version with this number, or its current one if no number is given.
 pub fn Catalog.find(self, name: Name, number: VersionNumber?) -> Version? {
   claim if result is some(version) { @has(name, version) }
-  claim if number is some(wanted) {
-    if result is some(found) {
-      found.number == wanted
-    } else {
-      every version: Version { not @has(name, version) or version.number != wanted }
+  claim if number is none { result == @current(name) }
+  claim every version: Version {
+    if number is some(wanted) {
+      (result == version) == (@has(name, version) and version.number == wanted)
     }
-  } else {
-    result == @current(name)
   }
 
   wanted = number else return @current(name)
@@ -89,7 +121,14 @@ pub fn Catalog.chains(self) -> List<Chain> {
 
   var chains = List<Chain>()
   for _, history in @histories {
-    for version in history.versions() { chains.push(version.chain) }
+    invariant every stored in chains { @has_chain(stored) }
+    invariant every name: Name {
+      every version: Version {
+        if @has(name, version) and not _rest.has(name) { chains.has(version.chain) }
+      }
+    }
+
+    chains += history.chains()
   }
 
   chains
@@ -98,6 +137,12 @@ pub fn Catalog.chains(self) -> List<Chain> {
 // Gives the name a current version, with the next number.
 pub fn Catalog.add(edit self, name: Name, chain: Chain) {
   require @current(name) is none
+  claim @last_number == old @last_number + 1 and @limit == old @limit
+  claim @current(name) is some(added) and added.number == @last_number and added.chain == chain
+  claim @earlier(name) == (old self).earlier(name)
+  claim every other: Name {
+    other == name or @histories.get(other) == (old @histories).get(other)
+  }
 
   @last_number += 1
   edit history = @histories.get_or_insert(name, History { current: none, earlier: [] })
@@ -106,6 +151,10 @@ pub fn Catalog.add(edit self, name: Name, chain: Chain) {
 
 // Makes the name's current version an earlier one, or drops it if its chain is damaged.
 pub fn Catalog.retire(edit self, name: Name, damaged: Set<Chain>) {
+  claim if (old self).current(name) is some(retired) and damaged.has(retired.chain) {
+    @earlier(name) == (old self).earlier(name)
+  }
+
   current = @current(name) else return
   var earlier = copy @histories[name].earlier
   if not damaged.has(current.chain) { earlier.insert(0, current) }
@@ -122,16 +171,36 @@ pub fn Catalog.forget(edit self, name: Name, number: VersionNumber?) {
 
 // Sets the limit, and drops each name's oldest versions beyond it.
 pub fn Catalog.keep(edit self, limit: Limit) {
-  @limit = limit
-  for name in @histories.keys() {
+  claim @limit == limit and @last_number == old @last_number
+  claim every name: Name {
+    @current(name) == (old self).current(name)
+      and @earlier(name) == (old self).earlier(name).first_items(limit)
+  }
+
+  names = @histories.keys()
+  for index, name in names {
+    invariant @limit == old @limit and @last_number == old @last_number
+    invariant every other: Name {
+      if names[..index].has(other) {
+        @current(other) == (old self).current(other)
+          and @earlier(other) == (old self).earlier(other).first_items(limit)
+      } else {
+        @histories.get(other) == (old @histories).get(other)
+      }
+    }
+
     var history = copy @histories[name]
     history.earlier.truncate(limit)
     @set_history(name, history)
   }
+
+  @limit = limit
 }
 
 // A name with no versions is left out of the catalog.
 fn Catalog.set_history(edit self, name: Name, take history: History) {
+  proved require history.is_within(@limit, @last_number)
+
   if history.current is none and history.earlier.is_empty() {
     _ = @histories.swap_remove(name)
   } else {

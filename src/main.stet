@@ -130,7 +130,7 @@ fn version_number(name: Name, given: Positive) -> VersionNumber {
 fn read_outline() -> outline.Outline { outline.parse(io.read_stdin()) }
 
 fn warn_of_damage(outcome: store.Outcome) {
-  if outcome.found_other_damage {
+  if outcome.has_damage_left {
     io.print_error("panes: an outline is damaged, so space isn't being reused: run check")
   }
 }

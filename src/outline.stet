@@ -68,7 +68,14 @@ pub fn Outline.summary(self) -> Summary {
   }
 
   var least = @points[0], greatest = @points[0]
-  for point in @points {
+  for index, point in @points {
+    invariant every done in @points[..index] {
+      least.x <= done.x <= greatest.x and least.y <= done.y <= greatest.y
+    }
+
+    invariant (any a in @points { a.x == greatest.x }) and any b in @points { b.x == least.x }
+    invariant (any a in @points { a.y == greatest.y }) and any b in @points { b.y == least.y }
+
     least = Point { x: min(least.x, point.x), y: min(least.y, point.y) }
     greatest = Point { x: max(greatest.x, point.x), y: max(greatest.y, point.y) }
   }

@@ -78,7 +78,7 @@ pub data HistoryEntry { number: VersionNumber, is_current: Bool, state: VersionS
 pub type VersionState = sound(Summary) | damaged(Damaged)
 
 // Whether a change found a damaged version that it didn't drop, which goes on stopping all reuse.
-pub data Outcome { found_other_damage: Bool }
+pub data Outcome { has_damage_left: Bool }
 
 pub type Change =
   | put(Name, read Outline)
@@ -168,23 +168,20 @@ pub fn Store.check(self) -> Report {
 
   // It passes a file only if every version could be fetched.
   claim if succeeds and result is :sound(_) {
-    every name, history in @catalog.histories {
-      every version: Version {
-        if history.has(version) {
-          Store.fetch(name: name, number: some(version.number)) returned _
-        }
-      }
-    }
+    every name, _ in @catalog.histories { @has_fetched_all(name) }
   }
 
   var problems = List<Damaged>()
   if not @copies.are_both_sound() { problems.push(:header_copy) }
   if @file.size() < offset_of(@copies.current().page_count) { problems.push(:cut_short) }
   if @spare is :lost { problems.push(:catalog_copy) }
-  for name in @catalog.histories.keys().sorted() {
-    for version in @catalog.histories[name].versions() {
-      _ = @fetch(name, version.number) catch Damaged(problem) { problems.push(problem) }
+  names = @catalog.histories.keys().sorted()
+  for index, name in names {
+    invariant if problems.is_empty() {
+      every done in names[..index] { @has_fetched_all(done) }
     }
+
+    problems += @damage_to(name)
   }
 
   if not problems.is_empty() { return :damaged(problems) }
@@ -192,6 +189,33 @@ pub fn Store.check(self) -> Report {
   pages_in_use = @survey().space.count_in_use()
   free_pages = @file.size().ceil_div(page.size) - pages_in_use
   :sound(Usage { outlines: @names().size, pages_in_use, free_pages })
+}
+
+// Returns what's wrong with each of the name's damaged versions.
+fn Store.damage_to(self, name: Name) -> List<Damaged> {
+  claim if succeeds and result.is_empty() { @has_fetched_all(name) }
+
+  var problems = List<Damaged>()
+  versions = @catalog.histories[name].versions()
+  for index, version in versions {
+    invariant if problems.is_empty() {
+      every done in versions[..index] {
+        Store.fetch(name: name, number: some(done.number)) returned _
+      }
+    }
+
+    _ = @fetch(name, version.number) catch Damaged(problem) { problems.push(problem) }
+  }
+
+  problems
+}
+
+spec fn Store.has_fetched_all(self, name: Name) -> Bool {
+  every version: Version {
+    if @catalog.has(name, version) {
+      Store.fetch(name: name, number: some(version.number)) returned _
+    }
+  }
 }
 
 // Stores an outline under a name that isn't in use.
@@ -497,6 +521,15 @@ spec fn is_marked(space: Space, contents: [u8], stored: Chain) -> Bool {
   }
 }
 
+spec fn Store.has_just_this_damage(self, contents: [u8], damaged: Set<Chain>) -> Bool {
+  opaque
+  every stored: Chain {
+    if @catalog.has_chain(stored) {
+      damaged.has(stored) == not chain.is_sound(contents, @page_count, stored)
+    }
+  }
+}
+
 // Finds the pages in use, and the chains that are damaged, by following every one.
 fn Store.survey(self) -> Survey {
   claim never uses files except [files.read]
@@ -528,11 +561,7 @@ fn Store.survey(self) -> Survey {
 
   claim every contents: List<u8> {
     if succeeds and io.holds(@file.name, contents) {
-      every stored: Chain {
-        if @catalog.has_chain(stored) {
-          result.damaged.has(stored) == not chain.is_sound(contents, @page_count, stored)
-        }
-      }
+      @has_just_this_damage(contents, result.damaged)
     }
   }
 
@@ -612,6 +641,117 @@ fn Store.survey(self) -> Survey {
   Survey { space, damaged }
 }
 
+// Whether `next` has the change, and differs from `previous` in nothing that the change isn't
+// about.
+spec fn is_made(change: Change, previous: Catalog, next: Catalog) -> Bool {
+  opaque
+  next.limit == (if change is :keep(limit) { limit } else { previous.limit })
+    and next.last_number == previous.last_number + (if change is :put(_, _) { 1 } else { 0 })
+    and every name: Name {
+      match change {
+        :put(changed, _) if changed == name => next.current(name) is not none
+        :delete(changed) if changed == name => next.current(name) is none
+        :forget(changed, _) if changed == name => next.current(name) == previous.current(name)
+          and every version in next.earlier(name) { not forgets(change, name, version) }
+        :keep(_) => next.current(name) == previous.current(name)
+        else => next.histories.get(name) == previous.histories.get(name)
+      }
+    }
+}
+
+// Whether each number that had been used still has the same name and chain, or is gone.
+spec fn keeps_numbers(previous: Catalog, next: Catalog) -> Bool {
+  opaque
+  every name: Name {
+    every version: Version {
+      if next.has(name, version) and version.number <= previous.last_number {
+        previous.has(name, version)
+      }
+    }
+  }
+}
+
+// Whether the change's shape, if it has one, is the name's current version, with the last number.
+spec fn holds_new_shape(contents: [u8], page_count: u32, change: Change, next: Catalog) -> Bool {
+  opaque
+  if change is :put(name, shape) {
+    next.current(name) is some(added)
+      and added.number == next.last_number
+      and holds_shape(contents, page_count, added.chain, shape)
+  } else {
+    true
+  }
+}
+
+spec fn forgets(change: Change, name: Name, version: Version) -> Bool {
+  change is :forget(changed, number)
+    and changed == name
+    and (number is none or number == version.number)
+}
+
+// Whether the version was forgotten, or the name has as many newer earlier ones as it may keep.
+spec fn may_drop(change: Change, next: Catalog, name: Name, version: Version) -> Bool {
+  forgets(change, name, version)
+    or (next.earlier(name).size == next.limit
+      and every kept in next.earlier(name) { kept.number > version.number })
+}
+
+spec fn Store.keeps_sound_versions(self, contents: [u8], change: Change, next: Catalog) -> Bool {
+  opaque
+  every name: Name {
+    every version: Version {
+      if @catalog.has(name, version) and chain.is_sound(contents, @page_count, version.chain) {
+        next.has(name, version) or may_drop(change, next, name, version)
+      }
+    }
+  }
+}
+
+// Whether `next` still has one of the store's damaged versions.
+spec fn Store.keeps_damage(self, contents: [u8], next: Catalog) -> Bool {
+  opaque
+  any name: Name {
+    any version: Version {
+      @catalog.has(name, version)
+        and next.has(name, version)
+        and not chain.is_sound(contents, @page_count, version.chain)
+    }
+  }
+}
+
+// Returns the catalog as the change leaves it, except for any new version.
+fn remaining_versions(previous: Catalog, change: Change, damaged: Set<Chain>) -> Catalog {
+  claim result.last_number == previous.last_number
+  claim every name: Name {
+    every version: Version {
+      if result.has(name, version) { previous.has(name, version) }
+    }
+  }
+
+  claim every name: Name {
+    every version: Version {
+      if previous.has(name, version) and not damaged.has(version.chain) {
+        result.has(name, version) or may_drop(change, result, name, version)
+      }
+    }
+  }
+
+  claim if change is :put(name, _) {
+    is_made(:delete(name), previous, result)
+  } else {
+    is_made(change, previous, result)
+  }
+
+  var catalog = copy previous
+  match change {
+    :put(name, _) | :delete(name) => catalog.retire(name, damaged)
+    :forget(name, number) => catalog.forget(name, number)
+    :keep(limit) => catalog.keep(limit)
+  }
+
+  catalog
+}
+
 // Stores a change. It takes the store because that's out of date afterward, even if the change
 // fails.
 fn Store.commit(take self, change: Change) -> Outcome {
@@ -683,24 +823,21 @@ fn Store.commit(take self, change: Change) -> Outcome {
       every changed: List<u8> {
         if has_written_pages(changed) {
           has_two_copies(changed, next, catalog)
-            and if change is :put(name, shape) {
-              catalog.current(name) is some(added)
-                and added.number == @catalog.last_number + 1
-                and holds_shape(changed, next.page_count, added.chain, shape)
-            }
+            and holds_new_shape(changed, next.page_count, change, catalog)
         }
       }
     }
   }
 
-  // Every other name has the versions that it had, and a deleted name has no current one.
   claim before write_catalog(_, _, catalog) {
-    (if change is :delete(name) { catalog.current(name) is none })
-      and if change is :put(name, _) | :delete(name) {
-        every other: Name {
-          other == name or catalog.histories.get(other) == @catalog.histories.get(other)
-        }
-      }
+    is_made(change, @catalog, catalog) and keeps_numbers(@catalog, catalog)
+  }
+
+  // A sound version goes only if it's forgotten, or beyond the limit.
+  claim before write_catalog(_, _, catalog) {
+    every contents: List<u8> {
+      if io.holds(@file.name, contents) { @keeps_sound_versions(contents, change, catalog) }
+    }
   }
 
   // The stored chains still hold the same shapes, and the new page count covers them.
@@ -726,26 +863,13 @@ fn Store.commit(take self, change: Change) -> Outcome {
   claim every contents: List<u8> {
     if succeeds and io.holds(old @file.name, contents) {
       any write_catalog(_, _, catalog) returned _ {
-        result.found_other_damage == any name: Name {
-          any version: Version {
-            catalog.has(name, version)
-              and version.number <= old @catalog.last_number
-              and not chain.is_sound(contents, old @page_count, version.chain)
-          }
-        }
+        result.has_damage_left == (old self).keeps_damage(contents, catalog)
       }
     }
   }
 
   Survey { space: surveyed, damaged } = @survey()
-  var space = copy surveyed, catalog = copy @catalog
-  match change {
-    :put(name, _) | :delete(name) => catalog.retire(name, damaged)
-    :forget(name, number) => catalog.forget(name, number)
-    :keep(limit) => catalog.keep(limit)
-  }
-
-  found_other_damage = catalog.chains().any(stored => damaged.has(stored))
+  var space = copy surveyed
   needs_resize = @file.size() != offset_of(@page_count)
 
   // This records what damage has left. A damaged copy of the catalog is dropped before its pages
@@ -758,8 +882,13 @@ fn Store.commit(take self, change: Change) -> Outcome {
   // middle is filled out with zeros.
   if needs_resize { @file.resize(offset_of(@page_count)) }
 
-  if change is :put(name, shape) {
-    catalog.add(name, write_chain(@file, edit space, shape.encode()))
+  prove every number: u32 {
+    number < first_chain_page or write_page(number: number) never called
+  }
+
+  (catalog, outcome) = @write_versions(edit space, change, damaged)
+  prove every number: u32 {
+    if surveyed.is_in_use(number) { space.is_in_use(number) }
   }
 
   prove every number: u32 {
@@ -770,6 +899,20 @@ fn Store.commit(take self, change: Change) -> Outcome {
   }
 
   new_header = write_catalog(@file, edit space, catalog)
+  prove every changed: List<u8> {
+    if has_written_pages(changed) { has_two_copies(changed, new_header, catalog) }
+  }
+
+  prove every changed: List<u8> {
+    if has_written_pages(changed) {
+      holds_new_shape(changed, new_header.page_count, change, catalog)
+    }
+  }
+
+  prove every number in @page_count..space.page_count() {
+    surveyed.is_in_use(number) or write_page(number: number) called
+  }
+
   blank_skipped_pages(@file, surveyed, space.page_count())
   @file.sync()
 
@@ -792,7 +935,60 @@ fn Store.commit(take self, change: Change) -> Outcome {
   }
 
   @copies.publish(@file, new_header)
-  Outcome { found_other_damage }
+  outcome
+}
+
+// Whether `space` is `earlier` with just the written pages added, each of which was free. It has
+// grown only if it's full.
+spec fn took_written_pages(earlier: Space, space: Space) -> Bool {
+  space.page_count() >= earlier.page_count() and every number: u32 {
+    space.is_in_use(number) == (earlier.is_in_use(number) or write_page(number: number) called)
+      and not (earlier.is_in_use(number) and write_page(number: number) called)
+      and if space.page_count() > earlier.page_count() and number < space.page_count() {
+        space.is_in_use(number)
+      }
+  }
+}
+
+// Writes the change's new version, if it has one, and returns the catalog that should be stored.
+fn Store.write_versions(
+  self,
+  edit space: Space,
+  change: Change,
+  damaged: Set<Chain>,
+) -> (Catalog, Outcome) {
+  claim before write_page(_, number, _) {
+    not (old space).is_in_use(number) and write_page(number: number) never called
+  }
+
+  claim if succeeds { took_written_pages(old space, space) }
+
+  claim if succeeds {
+    is_made(change, @catalog, result.0) and keeps_numbers(@catalog, result.0)
+  }
+
+  claim every contents: List<u8> {
+    if succeeds and @has_just_this_damage(contents, damaged) {
+      @keeps_sound_versions(contents, change, result.0)
+        and result.1.has_damage_left == @keeps_damage(contents, result.0)
+    }
+  }
+
+  claim every contents: List<u8> {
+    every page_count: u32 {
+      if succeeds and has_written_pages(contents) and page_count >= space.page_count() {
+        holds_new_shape(contents, page_count, change, result.0)
+      }
+    }
+  }
+
+  var catalog = remaining_versions(@catalog, change, damaged)
+  has_damage_left = catalog.chains().any(stored => damaged.has(stored))
+  if change is :put(name, shape) {
+    catalog.add(name, write_chain(@file, edit space, shape.encode()))
+  }
+
+  (catalog, Outcome { has_damage_left })
 }
 
 // Writes both copies of the catalog, and returns the header that points to them.
@@ -801,16 +997,13 @@ fn write_catalog(file: io.File, edit space: Space, catalog: Catalog) -> Header {
     not (old space).is_in_use(number) and write_page(number: number) never called
   }
 
-  claim if succeeds {
-    every number: u32 {
-      space.is_in_use(number)
-        == ((old space).is_in_use(number) or write_page(number: number) called)
-    }
-  }
+  claim if succeeds { took_written_pages(old space, space) }
 
   claim every contents: List<u8> {
     if succeeds and has_written_pages(contents) { has_two_copies(contents, result, catalog) }
   }
+
+  claim if succeeds { result.page_count == space.page_count() }
 
   encoded = bytes.encode(catalog)
   root = write_chain(file, edit space, encoded)
@@ -823,12 +1016,7 @@ fn write_chain(file: io.File, edit space: Space, payload: [u8]) -> Chain {
     not (old space).is_in_use(number) and write_page(number: number) never called
   }
 
-  claim if succeeds {
-    every number: u32 {
-      space.is_in_use(number)
-        == ((old space).is_in_use(number) or write_page(number: number) called)
-    }
-  }
+  claim if succeeds { took_written_pages(old space, space) }
 
   claim every contents: List<u8> {
     every page_count: u32 {
