@@ -22,43 +22,65 @@ mark or count, so input that's cut exactly between lines can't be noticed.
 | Exit code | Meaning |
 |-|-|
 | 0 | Done |
-| 1 | The points can't be read or lack a final newline, or the name is taken or unknown |
+| 1 | The points can't be read or lack a final newline, the name is taken or unknown, or the version is unknown or can't be forgotten |
 | 2 | The command line is wrong |
 | 3 | The file is damaged |
 | 4 | A file operation failed. A change may or may not have been stored, but never in part |
 
+## Versions
+Each `save`, `replace` or `restore` makes a version, with the next number from one count for the whole
+file. A file keeps no earlier versions until you set its limit, so do that before you need them.
+
+    panes keep shop.panes 5                      # each name keeps 5 earlier versions; 0 to 100
+    panes keep shop.panes                        # 5
+    panes history shop.panes gable               # 3 current points=3 width=600 height=450.25
+    panes fetch shop.panes gable --version 2
+    panes restore shop.panes gable --version 2   # stores its points as a new version
+    panes list shop.panes --deleted              # the deleted names that still have versions
+    panes forget shop.panes gable --version 2    # or every earlier version, without the option
+
+Replacing, restoring over or deleting an outline makes its current version an earlier one, and drops
+the name's oldest beyond the limit. Lowering the limit drops them for every name at once. Saving a
+deleted name again carries on its history.
+
 ## Damage
-After a finished change, damage to one page costs at most the outline whose points are on it. If the
+After a finished change, damage to one page costs at most the version whose points are on it. If the
 page was the header's or the catalog's, the other commands still work, `check` exits with 3, and the
 next change repairs it. If neither copy of the catalog is whole, the file is refused and left alone.
 
-Nobody can tell which pages a damaged outline had past the break. So no space is reused, and the file
-grows, until every damaged outline has been replaced or deleted. A change that finds one, other than
-the one that it replaces or deletes, says so in a line on standard error, and still exits with 0.
+`check` and `history` report each damaged version, and exit with 3. A damaged current version is
+dropped when it's replaced, deleted or restored over, and an earlier one can be forgotten.
 
-A file from an older build has one catalog, and gains the second at its next change. Older builds
-can't read it after that.
+Nobody can tell which pages a damaged version had past the break. So no space is reused, and the file
+grows, until every damaged version has been dropped. A change that finds one and doesn't drop it says
+so in a line on standard error, and still exits with 0.
+
+## Older files
+A file from any older build opens with a limit of 0, and its outlines numbered from 1 in `list` order.
+Its next change records those numbers, and adds the second catalog if it has only one. Older builds
+refuse it after that. They call it damaged, but leave it alone.
 
 ## Limits
 - A point is two exact decimals of up to six places, in whatever unit the shop uses. A number with
   more is refused, not rounded. Whether the points make a shape that can be cut isn't checked.
-- A page that the disk can't read is a failed operation, with exit code 4, and not damage. In an
-  outline, it stops every change, even deleting that outline. In either copy of the header or of the
+- A page that the disk can't read is a failed operation, with exit code 4, and not damage. In a
+  version, it stops every change, even dropping that version. In either copy of the header or of the
   catalog, it stops every command.
-- `delete` may fail on a full disk, since it needs room for both copies of a new catalog.
+- `delete`, `forget` and setting the limit may fail on a full disk, since they need room for both
+  copies of a new catalog.
 - A change waits for readers, and there's no queue, so reads that keep overlapping may hold it up for
   as long as they go on.
 
 ## How it works
 Pages 0 and 1 are two copies of a header, which points to two copies of the catalog, which points to
-each outline's chain. Every page has a checksum, and so does every chain as a whole. A change writes
+each version's chain. Every page has a checksum, and so does every chain as a whole. A change writes
 its outline and both copies of a new catalog to free pages, syncs them, and then replaces the header
-one copy at a time.
+one copy at a time. `restore` writes a fresh copy of the points, so no two versions share a page.
 
 No free list is saved. Each change follows every chain, and takes the pages that none reaches, which
 also recovers what a crash stranded. So a change reads the whole file: about 20 ms for 2,000 outlines
-in 40 MB. An outline is held in memory whole, and one of 20 million points takes about 2 s and
-700 MB to save. The file keeps its size when outlines are deleted.
+in 40 MB, and earlier versions add to that. An outline is held in memory whole, and one of 20 million
+points takes about 2 s and 700 MB to save. The file keeps its size when versions are dropped.
 
 ## What's proved
 Each proof is about one command. They take for granted that no other program writes the file while
@@ -69,28 +91,39 @@ Reading:
   or leaving the file, and what they hold has the recorded size and checksum. However it's damaged,
   fetching it reads no more pages than the file has. (src/chain.stet)
 - Unless a file operation fails, a sound file opens with the catalog that its header points to, and
-  `fetch` finds the shape that the name leads to. If the first copy of the header or of the catalog is
-  damaged, the second is used, even in a file that was cut short. A new file, which has no catalog
-  yet, is only tested.
+  `fetch` finds the shape that the name and number lead to. If the first copy of the header or of the
+  catalog is damaged, the second is used, even in a file that was cut short. A new file, which has no
+  catalog yet, and an older build's file are only tested.
 - `fetch` prints points only once it has the whole shape, and then a line for each. How a line is
   spelled is only tested. (src/main.stet)
-- `check` passes a file only if every outline can be fetched.
+- `check` passes a file only if every version, current or earlier, can be fetched.
+- A shape's width and height are exactly its greatest distances along X and Y. How `history` prints
+  them is only tested. (src/outline.stet)
 
 Changing:
-- No shape is stored unless the input ended with a newline. (src/main.stet)
-- After a change, the name leads to the new shape, or is gone. Every other name keeps its chain, and
-  its shape if that was sound. The header's page count covers those shapes and the catalog.
+- No shape is stored unless the input ended with a newline, or it was just fetched from the same name.
+  (src/main.stet) `restore` stores the shape of the version that it was asked for.
+- After `save`, `replace` or `restore`, the name's current version is the new shape, with the next
+  number. No other change moves the count. After `delete` the name has no current version, and after
+  `forget` it has none of the earlier ones that were named. Every other name keeps its versions.
+  Neither `forget` nor setting the limit changes a current version.
+- A number that's been used keeps its name and its chain, or is gone. A sound chain keeps its shape.
+  The header's page count covers those shapes and the catalog.
+- A sound version goes only if it's forgotten, or its name is left with as many newer earlier versions
+  as the limit allows. Only `keep` changes the limit.
+- No name has more earlier versions than the limit, or a number above the count. A damaged current
+  version never becomes an earlier one, and pushes none out. (src/catalog.stet)
 - A change leaves two sound copies of the same catalog, with no page in common.
-- A change never puts data in a data page that a stored outline reaches, even through a damaged chain,
-  even past the end of the file, and even if that outline is the one being replaced. Nor does it touch
+- A change never puts data in a data page that a stored version reaches, even through a damaged chain,
+  even past the end of the file, and even if that version is one that it drops. Nor does it touch
   the copy of the catalog that it read, or the other one unless it has dropped that from the header.
   It cuts off only what lies past the pages that the header counts, so it keeps what's left of a page
   that was cut in the middle. If a damaged chain points past the counted pages, the page that it
   points to is filled with zeros when the file grows past it.
-- While no outline is damaged, every other data page is free, however it was left behind, and the file
+- While no version is damaged, every other data page is free, however it was left behind, and the file
   grows only once they've all been used.
-- A change reports damage exactly when another outline's chain is damaged. That the command then
-  prints its warning is only tested.
+- A change reports damage exactly when it keeps a version whose chain is damaged. That the command
+  then prints its warning is only tested.
 - A copy of the header is written only after all earlier writes have been synced, including the other
   copy. A change stops at the first write or sync that fails, and succeeds only when both copies hold
   the new header and are synced. (also src/header.stet)
@@ -104,9 +137,12 @@ Changing:
   catalog of several pages, with a damaged outline or copy of the catalog, with a file that was cut
   short, with an old file's first change, and with one fault after another. The header is tried with
   every two faults in a row, with either copy corrupt to begin with, and with longer series at random.
+  `restore`, `forget`, setting the limit and changes that drop versions are tried on a sound file.
   The built program is also killed for real, in a file of 300 outlines.
 - Damage to one page costs only the outline that's on it, and one change puts the file right. It's
   tried on every page, after changes that are drawn at random.
+- `history`, `list --deleted`, refusals and warnings match a plain list of versions, after changes and
+  damage that are drawn at random. That includes damage to a restored version or its source.
 - A change makes a new file's name durable, even through a symbolic link.
 - Two commands at once act as if one ran after the other.
 - Points are parsed and printed exactly, and the command line reaches the right change. Whole commands
@@ -114,7 +150,8 @@ Changing:
 - A page's checksum catches a changed byte, and `check` reports flipped bits, cut files, a damaged
   copy of the catalog and the right counts.
 - A change to a file with a looping chain comes to an end.
-- A file that the first release wrote still reads, and its first change protects it too.
+- Files from both earlier builds still read and keep their numbers, and a first change protects one
+  that had a single catalog. An older build's reader can't read the new catalog.
 
 ## What's checked as it runs
 Each page's checksum and each chain's are checked whenever a chain is read. They're 32 bits, and catch
