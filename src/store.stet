@@ -961,7 +961,10 @@ fn Store.write_versions(
     not (old space).is_in_use(number) and write_page(number: number) never called
   }
 
-  claim if succeeds { took_written_pages(old space, space) }
+  claim before io.File.write_at(_, _, _) { io.File.write_at never failed }
+  claim if succeeds {
+    took_written_pages(old space, space) and io.File.write_at never failed
+  }
 
   claim if succeeds {
     is_made(change, @catalog, result.0) and keeps_numbers(@catalog, result.0)
@@ -997,7 +1000,10 @@ fn write_catalog(file: io.File, edit space: Space, catalog: Catalog) -> Header {
     not (old space).is_in_use(number) and write_page(number: number) never called
   }
 
-  claim if succeeds { took_written_pages(old space, space) }
+  claim before io.File.write_at(_, _, _) { io.File.write_at never failed }
+  claim if succeeds {
+    took_written_pages(old space, space) and io.File.write_at never failed
+  }
 
   claim every contents: List<u8> {
     if succeeds and has_written_pages(contents) { has_two_copies(contents, result, catalog) }
@@ -1016,7 +1022,10 @@ fn write_chain(file: io.File, edit space: Space, payload: [u8]) -> Chain {
     not (old space).is_in_use(number) and write_page(number: number) never called
   }
 
-  claim if succeeds { took_written_pages(old space, space) }
+  claim before io.File.write_at(_, _, _) { io.File.write_at never failed }
+  claim if succeeds {
+    took_written_pages(old space, space) and io.File.write_at never failed
+  }
 
   claim every contents: List<u8> {
     every page_count: u32 {
