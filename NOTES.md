@@ -1,13 +1,16 @@
 # Notes
 
 ## Open questions
-None.
+- What should `rename` do when NEW is a deleted name that still has versions? The ticket doesn't list
+  that as a refusal, but NEW can have just OLD's history only if its own versions go, which rule 11
+  forbids while one is sound. So it's refused with 1 until they're forgotten. If all of them are
+  damaged, rule 11 doesn't apply, and the rename drops them.
 
 ## Rules that must always hold
 1. I get back exactly the points that I saved, and changing one outline never changes another.
 2. If the program is killed or the power fails during a change, I have all of it or none of it. That
-   includes `restore`, `forget` and setting the limit. Once a command has said that it's done, the
-   change stays.
+   includes `restore`, `forget`, `rename` and setting the limit. Once a command has said that it's
+   done, the change stays.
 3. A damaged version, such as one whose chain loops or points outside the file, is refused. The
    program doesn't hang, and I never get part of a shape.
 4. A page that a stored version reaches, current or earlier, is never treated as free.
@@ -23,6 +26,10 @@ None.
     another shape, whatever is deleted, forgotten or saved later.
 11. A sound version goes only when I forget it, or it's beyond the limit.
 12. An older build may refuse a file that this one has changed, but never loses its versions.
+13. After a rename, each version number that gave me points under OLD gives me exactly those points
+    under NEW.
+14. After a kill or a power cut during a rename, the outline and its history are under one of the two
+    names, never both or neither.
 
 ## Other rules
 - A name is any text without control characters or marks that change its direction, and isn't empty.
@@ -41,6 +48,7 @@ None.
 - A change fills out a page that was cut in the middle with zeros. So a version that lost nothing
   but padding is refused until then, and whole again afterward. It was damaged when that change began,
   so the change still warns of it, or drops it if it's the current version being replaced or deleted.
+  A rename mends such a version too, though it leaves any other damaged.
 - If a damaged version points past the end of the file, the file grows around that page and leaves it
   blank, so the chain never joins a new one.
 - `check` changes nothing, and doesn't look inside free pages.
