@@ -115,6 +115,12 @@ pub fn Catalog.find(self, name: Name, number: VersionNumber?) -> Version? {
   (try @histories.get(name)).versions().first_where(version => version.number == wanted)
 }
 
+// Whether the name has a version, current or earlier, whose chain isn't damaged.
+pub fn Catalog.has_sound_version(self, name: Name, damaged: Set<Chain>) -> Bool {
+  history = @histories.get(name) else return false
+  history.versions().any(version => not damaged.has(version.chain))
+}
+
 // Returns every version's chain.
 pub fn Catalog.chains(self) -> List<Chain> {
   claim every stored: Chain { result.has(stored) == @has_chain(stored) }
@@ -167,6 +173,12 @@ pub fn Catalog.forget(edit self, name: Name, number: VersionNumber?) {
   var history = copy (@histories.get(name) else return)
   history.earlier.retain(version => number is some(unwanted) and version.number != unwanted)
   @set_history(name, history)
+}
+
+// Moves all of one name's versions to another, in place of any that it had.
+pub fn Catalog.rename(edit self, from: Name, to: Name) {
+  history = @histories.swap_remove(from) else panic("only a name that has versions is renamed")
+  @histories[to] = history
 }
 
 // Sets the limit, and drops each name's oldest versions beyond it.

@@ -16,6 +16,7 @@ type Command =
   | save(file: cli.File, name: Name)  // store a new outline, read from standard input
   | replace(file: cli.File, name: Name)  // replace an outline, from standard input
   | delete(file: cli.File, name: Name)  // delete an outline
+  | rename(file: cli.File, old: Name, new: Name)  // give an outline and its versions a new name
   | fetch(file: cli.File, name: Name, Fetch)  // print an outline
   | list(file: cli.File, Listing)  // print the outlines' names
   | history(file: cli.File, name: Name)  // describe an outline's versions
@@ -90,6 +91,7 @@ fn run(command: Command) -> u8 {
     :save(file, name) => warn_of_damage(store.save(file.path(), name, read_outline()))
     :replace(file, name) => warn_of_damage(store.replace(file.path(), name, read_outline()))
     :delete(file, name) => warn_of_damage(store.delete(file.path(), name))
+    :rename(file, from, to) => warn_of_damage(store.rename(file.path(), from, to))
     :fetch(file, name, options) => {
       number = options.version.map(given => version_number(name, given))
       shape = store.open(file.path()).fetch(name, number)

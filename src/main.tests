@@ -1199,3 +1199,116 @@ test "each change to the versions repairs the header and the catalog" with scena
     expect run_command("check shop").exit_code == 0
   })
 }
+
+test "a quote's template takes the job's name, and keeps its history" with scenarios {
+  with_shop(() => {
+    succeed("keep shop 2")
+    succeed("save shop quote-14", "0 0\n600 0\n300 450.25\n")
+    succeed("replace shop quote-14", "0 0\n620 0\n620 300\n0 465.5\n")
+    succeed("rename shop quote-14 porch")
+    expect_failure("rename shop porch porch", 1, "there's already an outline named porch")
+    expect_output(
+      "history shop porch",
+      "2 current points=4 width=620 height=465.5\n1 earlier points=3 width=600 height=450.25\n",
+    )
+    expect_failure("fetch shop quote-14 --version 1", 1, no_version("quote-14"))
+  })
+}
+
+test "a rename uses no number, and leaves the old name unknown" with scenarios {
+  with_versions(() => {
+    succeed("rename shop arch Arch")
+    expect_output("list shop", "Arch\ngable\n")
+    expect_output("list shop --deleted", "")
+    for verb in ["fetch", "replace", "delete", "history", "forget"] {
+      expect_failure("{verb} shop arch", 1, "there's no outline named arch", peak)
+    }
+
+    for verb in ["fetch", "restore", "forget"] {
+      expect_failure("{verb} shop arch --version 2", 1, no_version("arch"))
+    }
+
+    succeed("save shop arch", curve(3, 5))
+    expect_arch_versions([5])
+    for number in 1..=3 {
+      expect_output("fetch shop Arch --version {number}", curve(3, number))
+    }
+  })
+}
+
+test "a rename that's refused leaves the file untouched, even if it needs repair" with scenarios {
+  with_versions(() => {
+    succeed("save shop oval", peak)
+    succeed("delete shop oval")
+    flip_bit(30)
+    damaged = shop_bytes()
+    expect_failure("rename shop bay porch", 1, "there's no outline named bay")
+    expect_failure("rename shop oval porch", 1, "there's no outline named oval")
+    expect_failure("rename shop arch gable", 1, "there's already an outline named gable")
+    expect_failure("rename shop arch arch", 1, "there's already an outline named arch")
+    expect_failure("rename shop arch oval", 1, still_has_versions("oval"))
+    for names in ["", "arch", "arch ''", "'' porch", "arch 'a\nb'", "'a\nb' porch", "arch -x"] {
+      expect run_command("rename shop {names}").exit_code == 2
+    }
+
+    expect shop_bytes() == damaged
+  })
+}
+
+fn still_has_versions(name: Str) -> Text {
+  "the deleted outline {name} still has versions: forget them, or choose another name"
+}
+
+test "a rename takes a deleted name only once it has no sound version" with scenarios {
+  with_versions(() => {
+    succeed("delete shop arch")
+    (first, second) = each((2, 3), (3, 2))
+    var stderr = ""
+    for number in [first, second] {
+      expect_failure("rename shop gable arch", 1, still_has_versions("arch"))
+      expect_output("fetch shop arch --version {number}", curve(3, number))
+      if each(true, false) {
+        expect run_command("forget shop arch --version {number}") == CommandResult { stderr }
+      } else {
+        _ = damage_version(number)
+        stderr = damage_warning
+      }
+    }
+
+    succeed("rename shop gable arch")
+    expect_arch_versions([4])
+    expect run_command("check shop").stdout.starts_with("ok: 1 outline, 5 pages in use")
+  })
+}
+
+test "a damaged version stays damaged under its new name" with scenarios {
+  number = each(2, 3)
+  with_versions(() => {
+    reason = "page {damage_version(number)} is corrupt"
+    succeed_with_warning("rename shop arch porch")
+    for command in ["check shop", "fetch shop porch --version {number}"] {
+      expect_failure(command, 3, "version {number} of the outline porch is damaged: {reason}")
+    }
+
+    expect_output("fetch shop porch --version 1", curve(3, 1))
+  })
+}
+
+test "a rename mends an outline that lost only padding, as other changes do" with scenarios {
+  with_arch_after_catalog(() => {
+    write_file("shop", shop_bytes()[..10 * page.size - 1])
+    succeed_with_warning("rename shop arch porch")
+    expect_output("fetch shop porch", curve(1500))
+  })
+}
+
+test "an old file's outlines keep their numbers when a rename reorders them" with scenarios {
+  with_shop(() => {
+    is_first = each(true, false)
+    write_file("shop", if is_first { first_release } else { second_release })
+    succeed("rename shop arch porch")
+    expect_output("fetch shop porch --version 1", curve(if is_first { 700 } else { 3 }))
+    expect_output("fetch shop gable --version 2", triangle)
+    expect run_command("check shop").exit_code == 0
+  })
+}

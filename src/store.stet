@@ -24,6 +24,7 @@ pub type Refusal =
   | missing_version(Name)
   | current_version(Name)
   | no_earlier_versions(Name)
+  | deleted_with_versions(Name)
 
 pub Refusal is Shown {
   fn text(self) -> LogLine {
@@ -33,6 +34,8 @@ pub Refusal is Shown {
       :missing_version(name) => "there's no such version of an outline named {name}"
       :current_version(name) => "the current version of {name} can't be forgotten"
       :no_earlier_versions(name) => "the outline {name} has no earlier versions"
+      :deleted_with_versions(name) =>
+        "the deleted outline {name} still has versions: forget them, or choose another name"
     }
   }
 }
@@ -83,6 +86,7 @@ pub data Outcome { has_damage_left: Bool }
 pub type Change =
   | put(Name, read Outline)
   | delete(Name)
+  | rename(from: Name, to: Name)
   | forget(Name, VersionNumber?)
   | keep(Limit)
 
@@ -260,6 +264,14 @@ pub fn delete(path: Path, name: Name) -> Outcome {
   store = open_to_change(path)
   if store.catalog.current(name) is none { fail Refusal.missing(name) }
   store.commit(:delete(name))
+}
+
+// Gives an outline and its earlier versions a name that isn't in use.
+pub fn rename(path: Path, from: Name, to: Name) -> Outcome {
+  store = open_to_change(path)
+  if store.catalog.current(from) is none { fail Refusal.missing(from) }
+  if store.catalog.current(to) is not none { fail Refusal.exists(to) }
+  store.commit(:rename(from, to))
 }
 
 // Stores a version's points as a new version. They're written afresh, so that the two share no
@@ -745,6 +757,7 @@ fn remaining_versions(previous: Catalog, change: Change, damaged: Set<Chain>) ->
   var catalog = copy previous
   match change {
     :put(name, _) | :delete(name) => catalog.retire(name, damaged)
+    :rename(from, to) => catalog.rename(from, to)
     :forget(name, number) => catalog.forget(name, number)
     :keep(limit) => catalog.keep(limit)
   }
@@ -869,6 +882,12 @@ fn Store.commit(take self, change: Change) -> Outcome {
   }
 
   Survey { space: surveyed, damaged } = @survey()
+
+  // A rename drops what's left of a deleted name, and it takes the survey to tell if that's sound.
+  if change is :rename(_, to) and @catalog.has_sound_version(to, damaged) {
+    fail Refusal.deleted_with_versions(to)
+  }
+
   var space = copy surveyed
   needs_resize = @file.size() != offset_of(@page_count)
 
