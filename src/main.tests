@@ -378,7 +378,12 @@ test "with no sound spare, damage to any page of a long catalog stops every comm
 test "whatever fails as a long catalog grows or shrinks, the state is old or new" with scenarios {
   set_time_limit(120s)
   page_long_name = "n".repeat(page.size)
-  command = each("replace shop arch", "save shop {page_long_name}", "delete shop {long_name(0)}")
+  command = each(
+    "replace shop arch",
+    "save shop {page_long_name}",
+    "delete shop {long_name(0)}",
+    "rename shop arch {page_long_name}",
+  )
   fetches = [page_long_name, long_name(0), long_name(4)].map(name => "fetch shop {name}")
   with_long_catalog(() => check_all_or_nothing(command, input: triangle, reads: reads + fetches))
 }
@@ -414,7 +419,8 @@ fn with_damaged_arch(damage: Break, scene: fn()) {
 
 test "whatever fails during a change to a damaged file, the state is old or new" with scenarios {
   set_time_limit(120s)
-  command = each("replace shop arch", "replace shop gable", "delete shop arch")
+  command =
+    each("replace shop arch", "replace shop gable", "delete shop arch", "rename shop arch oval")
   with_damaged_arch(
     each(Break.all),
     () => check_all_or_nothing(command, input: curve(700, 1), reads: reads),
@@ -590,6 +596,7 @@ test "check reports a damaged copy of the catalog, and any change repairs it" wi
     ("replace shop gable", "7 outlines, 17 pages in use, 4 free"),
     ("save shop oval", "8 outlines, 18 pages in use, 3 free"),
     ("delete shop gable", "6 outlines, 16 pages in use, 5 free"),
+    ("rename shop gable oval", "7 outlines, 17 pages in use, 4 free"),
   )
   with_long_catalog(() => {
     harm_page(number, harm)
@@ -626,7 +633,7 @@ test "whatever fails during a repair of the catalog, the state is old or new" wi
   set_time_limit(120s)
   (number, harm) =
     each((8, Harm.flipped(30)), (9, Harm.loops), (9, Harm.cut(0)), (9, Harm.cut(100)))
-  command = each("replace shop arch", "delete shop arch")
+  command = each("replace shop arch", "delete shop arch", "rename shop arch oval")
   with_two_outlines(() => {
     harm_page(number, harm)
     check_all_or_nothing(command, input: curve(700, 1), reads: reads)
@@ -635,7 +642,7 @@ test "whatever fails during a repair of the catalog, the state is old or new" wi
 
 test "whatever fails during an old file's first change, the state is old or new" with scenarios {
   set_time_limit(120s)
-  command = each("replace shop arch", "save shop oval", "delete shop arch")
+  command = each("replace shop arch", "save shop oval", "delete shop arch", "rename shop arch oval")
   with_shop(() => {
     write_file("shop", first_release)
     check_all_or_nothing(command, input: curve(700, 1), reads: reads)
@@ -985,6 +992,7 @@ type SmallLimit = Int where 0 <= it <= 3
 type Action =
   | store(Pane)
   | delete(Pane)
+  | rename(Pane, Pane)
   | restore(choice: u8)
   | forget(choice: u8)
   | forget_all(Pane)
@@ -1065,6 +1073,18 @@ fn Model.act(edit self, action: Action) {
       command = "delete shop {pane.name}"
       if not @has(pane.name, is_current: true) { return expect_refusal(command) }
       @delete(pane.name)
+      @expect_change(command)
+    }
+    :rename(from, to) => {
+      command = "rename shop {from.name} {to.name}"
+      is_taken = @has(to.name, is_current: true)
+        or @versions.any(version => version.name == to.name and not version.is_damaged)
+      if is_taken or not @has(from.name, is_current: true) { return expect_refusal(command) }
+      @versions.retain(version => version.name != to.name)
+      for edit version in @versions {
+        if version.name == from.name { version.name = to.name }
+      }
+
       @expect_change(command)
     }
     :restore(choice) => {
@@ -1161,6 +1181,8 @@ const version_reads: List<Text> = [
   "fetch shop arch",
   "fetch shop arch --version 1",
   "fetch shop gable",
+  "history shop porch",
+  "fetch shop porch --version 1",
 ]
 
 table VersionChange | arguments: Str {
@@ -1169,6 +1191,7 @@ table VersionChange | arguments: Str {
   keep              | "keep shop 0"
   replace           | "replace shop arch"
   delete            | "delete shop arch"
+  rename            | "rename shop arch porch"
 }
 
 test "whatever fails during a change to the versions, the state is old or new" with scenarios {
@@ -1311,4 +1334,27 @@ test "an old file's outlines keep their numbers when a rename reorders them" wit
     expect_output("fetch shop gable --version 2", triangle)
     expect run_command("check shop").exit_code == 0
   })
+}
+
+test "a rename and a command on either name act as if one ran after the other" with scenarios {
+  set_time_limit(120s)
+  other = each(
+    "rename shop arch oval",
+    "rename shop gable porch",
+    "rename shop gable arch",
+    "save shop porch",
+    "replace shop arch",
+    "delete shop arch",
+    "list shop",
+  )
+  (first, second) = each(("rename shop arch porch", other), (other, "rename shop arch porch"))
+  with_versions(
+    () => check_concurrent(
+      first,
+      second,
+      reads: version_reads + ["list shop"],
+      first_input: peak,
+      second_input: peak,
+    )
+  )
 }
