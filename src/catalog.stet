@@ -117,6 +117,8 @@ pub fn Catalog.find(self, name: Name, number: VersionNumber?) -> Version? {
 
 // Whether the name has a version, current or earlier, whose chain isn't damaged.
 pub fn Catalog.has_sound_version(self, name: Name, damaged: Set<Chain>) -> Bool {
+  claim result == any version: Version { @has(name, version) and not damaged.has(version.chain) }
+
   history = @histories.get(name) else return false
   history.versions().any(version => not damaged.has(version.chain))
 }

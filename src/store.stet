@@ -268,6 +268,16 @@ pub fn delete(path: Path, name: Name) -> Outcome {
 
 // Gives an outline and its earlier versions a name that isn't in use.
 pub fn rename(path: Path, from: Name, to: Name) -> Outcome {
+  claim before Store.commit(opened, change) {
+    change is :rename(changed, given)
+      and changed == from
+      and given == to
+      and opened.catalog.current(from) is not none
+      and opened.catalog.current(to) is none
+  }
+
+  claim if succeeds { Store.commit returned _ }
+
   store = open_to_change(path)
   if store.catalog.current(from) is none { fail Refusal.missing(from) }
   if store.catalog.current(to) is not none { fail Refusal.exists(to) }
@@ -663,6 +673,8 @@ spec fn is_made(change: Change, previous: Catalog, next: Catalog) -> Bool {
       match change {
         :put(changed, _) if changed == name => next.current(name) is not none
         :delete(changed) if changed == name => next.current(name) is none
+        :rename(from, to) if to == name => next.histories.get(name) == previous.histories.get(from)
+        :rename(from, _) if from == name => not next.histories.has(name)
         :forget(changed, _) if changed == name => next.current(name) == previous.current(name)
           and every version in next.earlier(name) { not forgets(change, name, version) }
         :keep(_) => next.current(name) == previous.current(name)
@@ -671,13 +683,23 @@ spec fn is_made(change: Change, previous: Catalog, next: Catalog) -> Bool {
     }
 }
 
-// Whether each number that had been used still has the same name and chain, or is gone.
-spec fn keeps_numbers(previous: Catalog, next: Catalog) -> Bool {
+// The name that this one's versions have after the change.
+spec fn name_after(change: Change, name: Name) -> Name {
+  if change is :rename(from, to) and from == name { to } else { name }
+}
+
+// The name that this one's versions had before the change.
+spec fn name_before(change: Change, name: Name) -> Name {
+  if change is :rename(from, to) and to == name { from } else { name }
+}
+
+// Whether each number that had been used still has the same outline and chain, or is gone.
+spec fn keeps_numbers(change: Change, previous: Catalog, next: Catalog) -> Bool {
   opaque
   every name: Name {
     every version: Version {
       if next.has(name, version) and version.number <= previous.last_number {
-        previous.has(name, version)
+        previous.has(name_before(change, name), version)
       }
     }
   }
@@ -702,7 +724,9 @@ spec fn forgets(change: Change, name: Name, version: Version) -> Bool {
 }
 
 // Whether the version was forgotten, or the name has as many newer earlier ones as it may keep.
+// Versions that a rename brings to the name don't push out its own.
 spec fn may_drop(change: Change, next: Catalog, name: Name, version: Version) -> Bool {
+  if change is :rename(_, _) { return false }
   forgets(change, name, version)
     or (next.earlier(name).size == next.limit
       and every kept in next.earlier(name) { kept.number > version.number })
@@ -713,19 +737,19 @@ spec fn Store.keeps_sound_versions(self, contents: [u8], change: Change, next: C
   every name: Name {
     every version: Version {
       if @catalog.has(name, version) and chain.is_sound(contents, @page_count, version.chain) {
-        next.has(name, version) or may_drop(change, next, name, version)
+        next.has(name_after(change, name), version) or may_drop(change, next, name, version)
       }
     }
   }
 }
 
 // Whether `next` still has one of the store's damaged versions.
-spec fn Store.keeps_damage(self, contents: [u8], next: Catalog) -> Bool {
+spec fn Store.keeps_damage(self, contents: [u8], change: Change, next: Catalog) -> Bool {
   opaque
   any name: Name {
     any version: Version {
       @catalog.has(name, version)
-        and next.has(name, version)
+        and next.has(name_after(change, name), version)
         and not chain.is_sound(contents, @page_count, version.chain)
     }
   }
@@ -733,17 +757,18 @@ spec fn Store.keeps_damage(self, contents: [u8], next: Catalog) -> Bool {
 
 // Returns the catalog as the change leaves it, except for any new version.
 fn remaining_versions(previous: Catalog, change: Change, damaged: Set<Chain>) -> Catalog {
+  proved require if change is :rename(_, to) { not previous.has_sound_version(to, damaged) }
   claim result.last_number == previous.last_number
   claim every name: Name {
     every version: Version {
-      if result.has(name, version) { previous.has(name, version) }
+      if result.has(name, version) { previous.has(name_before(change, name), version) }
     }
   }
 
   claim every name: Name {
     every version: Version {
       if previous.has(name, version) and not damaged.has(version.chain) {
-        result.has(name, version) or may_drop(change, result, name, version)
+        result.has(name_after(change, name), version) or may_drop(change, result, name, version)
       }
     }
   }
@@ -843,7 +868,7 @@ fn Store.commit(take self, change: Change) -> Outcome {
   }
 
   claim before write_catalog(_, _, catalog) {
-    is_made(change, @catalog, catalog) and keeps_numbers(@catalog, catalog)
+    is_made(change, @catalog, catalog) and keeps_numbers(change, @catalog, catalog)
   }
 
   // A sound version goes only if it's forgotten, or beyond the limit.
@@ -876,9 +901,22 @@ fn Store.commit(take self, change: Change) -> Outcome {
   claim every contents: List<u8> {
     if succeeds and io.holds(old @file.name, contents) {
       any write_catalog(_, _, catalog) returned _ {
-        result.has_damage_left == (old self).keeps_damage(contents, catalog)
+        result.has_damage_left == (old self).keeps_damage(contents, change, catalog)
       }
     }
+  }
+
+  // It refuses only a rename to a name that has a sound version, and then leaves the file alone.
+  claim every contents: List<u8> {
+    if fails Refusal and io.holds(old @file.name, contents) {
+      change is :rename(_, to) and any version: Version {
+        (old @catalog).has(to, version) and chain.is_sound(contents, old @page_count, version.chain)
+      }
+    }
+  }
+
+  claim if fails Refusal(_) {
+    io.File.write_at never called and io.File.resize never called
   }
 
   Survey { space: surveyed, damaged } = @survey()
@@ -976,6 +1014,7 @@ fn Store.write_versions(
   change: Change,
   damaged: Set<Chain>,
 ) -> (Catalog, Outcome) {
+  proved require if change is :rename(_, to) { not @catalog.has_sound_version(to, damaged) }
   claim before write_page(_, number, _) {
     not (old space).is_in_use(number) and write_page(number: number) never called
   }
@@ -986,13 +1025,13 @@ fn Store.write_versions(
   }
 
   claim if succeeds {
-    is_made(change, @catalog, result.0) and keeps_numbers(@catalog, result.0)
+    is_made(change, @catalog, result.0) and keeps_numbers(change, @catalog, result.0)
   }
 
   claim every contents: List<u8> {
     if succeeds and @has_just_this_damage(contents, damaged) {
       @keeps_sound_versions(contents, change, result.0)
-        and result.1.has_damage_left == @keeps_damage(contents, result.0)
+        and result.1.has_damage_left == @keeps_damage(contents, change, result.0)
     }
   }
 
@@ -1006,6 +1045,12 @@ fn Store.write_versions(
 
   var catalog = remaining_versions(@catalog, change, damaged)
   has_damage_left = catalog.chains().any(stored => damaged.has(stored))
+  prove every name: Name {
+    every version: Version {
+      if catalog.has(name, version) { name_after(change, name_before(change, name)) == name }
+    }
+  }
+
   if change is :put(name, shape) {
     catalog.add(name, write_chain(@file, edit space, shape.encode()))
   }
