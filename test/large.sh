@@ -33,6 +33,11 @@ size=$(wc -c < shop)
 [ "$("$PROGRAM" history shop oval)" = "6 current points=2000000 width=1999999 height=976
 5 earlier points=2000000 width=1999999 height=976" ]
 
+"$PROGRAM" rename shop oval porch
+"$PROGRAM" fetch shop porch | cmp - old
+"$PROGRAM" fetch shop porch --version 5 | cmp - new
+"$PROGRAM" rename shop porch oval
+
 "$PROGRAM" delete shop oval
 [ "$("$PROGRAM" list shop --deleted)" = oval ]
 "$PROGRAM" forget shop oval
@@ -47,4 +52,8 @@ for number in $(seq 2 1001); do echo "$number 0" | "$PROGRAM" replace many arch;
 [ "$(wc -l < history)" -eq 101 ]
 [ "$(head -n 1 history)" = "1001 current points=1 width=0 height=0" ]
 [ "$("$PROGRAM" fetch many arch --version 901)" = "901 0" ]
+[ "$("$PROGRAM" check many)" = "ok: 1 outline, 105 pages in use, 3 free" ]
+
+"$PROGRAM" rename many arch porch
+"$PROGRAM" history many porch | cmp - history
 [ "$("$PROGRAM" check many)" = "ok: 1 outline, 105 pages in use, 3 free" ]
