@@ -48,7 +48,7 @@
 - A change fills out a page that was cut in the middle with zeros. So a version that lost nothing
   but padding is refused until then, and whole again afterward. It was damaged when that change began,
   so the change still warns of it, or drops it if it's the current version being replaced or deleted.
-  A rename mends such a version too, though it leaves any other damaged.
+  A rename mends it too, unless it belongs to the deleted name being taken, and so is dropped.
 - If a damaged version points past the end of the file, the file grows around that page and leaves it
   blank, so the chain never joins a new one.
 - `check` changes nothing, and doesn't look inside free pages.

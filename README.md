@@ -43,6 +43,16 @@ Replacing, restoring over or deleting an outline makes its current version an ea
 the name's oldest beyond the limit. Lowering the limit drops them for every name at once. Saving a
 deleted name again carries on its history.
 
+## Renaming
+    panes rename shop.panes quote-14 porch
+
+The outline takes its earlier versions with it, even damaged ones, and they all keep their numbers. The
+old name is unknown afterward, so saving it again starts a new history.
+
+`list` has to show the old name, and not the new one. A deleted name is refused too while it has a sound
+version, since that would be lost. To take such a name, first run `panes forget shop.panes porch`. If
+it has only damaged versions, the rename drops them.
+
 ## Damage
 After a finished change, damage to one page costs at most the version whose points are on it. If the
 page was the header's or the catalog's, the other commands still work, `check` exits with 3, and the
@@ -56,9 +66,9 @@ grows, until every damaged version has been dropped. A change that finds one and
 so in a line on standard error, and still exits with 0.
 
 ## Older files
-A file from any older build opens with a limit of 0, and its outlines numbered from 1 in `list` order.
-Its next change records those numbers, and adds the second catalog if it has only one. Older builds
-refuse it after that. They call it damaged, but leave it alone.
+A file from a build without versions opens with a limit of 0, and its outlines numbered from 1 in `list`
+order. Its next change records those numbers, and adds the second catalog if it has only one. Those
+builds refuse it after that. They call it damaged, but leave it alone.
 
 ## Limits
 - A point is two exact decimals of up to six places, in whatever unit the shop uses. A number with
@@ -66,8 +76,8 @@ refuse it after that. They call it damaged, but leave it alone.
 - A page that the disk can't read is a failed operation, with exit code 4, and not damage. In a
   version, it stops every change, even dropping that version. In either copy of the header or of the
   catalog, it stops every command.
-- `delete`, `forget` and setting the limit may fail on a full disk, since they need room for both
-  copies of a new catalog.
+- `delete`, `rename`, `forget` and setting the limit may fail on a full disk, since they need room for
+  both copies of a new catalog.
 - A change waits for readers, and there's no queue, so reads that keep overlapping may hold it up for
   as long as they go on.
 
@@ -107,8 +117,11 @@ Changing:
   number. No other change moves the count. After `delete` the name has no current version, and after
   `forget` it has none of the earlier ones that were named. Every other name keeps its versions.
   Neither `forget` nor setting the limit changes a current version.
-- A number that's been used keeps its name and its chain, or is gone. A sound chain keeps its shape.
-  The header's page count covers those shapes and the catalog.
+- After `rename`, the new name has exactly the versions that the old one had, the old name is gone, and
+  every other name keeps its versions. It goes ahead only if the old name has a current version and the
+  new one has none, and it drops no sound version. That a valid rename is accepted is only tested.
+- A number that's been used keeps its chain, and its name unless that's renamed, or else is gone. A
+  sound chain keeps its shape. The header's page count covers those shapes and the catalog.
 - A sound version goes only if it's forgotten, or its name is left with as many newer earlier versions
   as the limit allows. Only `keep` changes the limit.
 - No name has more earlier versions than the limit, or a number above the count. A damaged current
@@ -138,11 +151,14 @@ Changing:
   short, with an old file's first change, and with one fault after another. The header is tried with
   every two faults in a row, with either copy corrupt to begin with, and with longer series at random.
   `restore`, `forget`, setting the limit and changes that drop versions are tried on a sound file.
+  `rename` leaves the history under just one of the two names, and is also tried on damaged and old
+  files.
   The built program is also killed for real, in a file of 300 outlines.
 - Damage to one page costs only the outline that's on it, and one change puts the file right. It's
   tried on every page, after changes that are drawn at random.
 - `history`, `list --deleted`, refusals and warnings match a plain list of versions, after changes and
-  damage that are drawn at random. That includes damage to a restored version or its source.
+  damage that are drawn at random. That includes renames, and damage to a restored version or its
+  source.
 - A change makes a new file's name durable, even through a symbolic link.
 - Two commands at once act as if one ran after the other.
 - Points are parsed and printed exactly, and the command line reaches the right change. Whole commands
@@ -150,8 +166,8 @@ Changing:
 - A page's checksum catches a changed byte, and `check` reports flipped bits, cut files, a damaged
   copy of the catalog and the right counts.
 - A change to a file with a looping chain comes to an end.
-- Files from both earlier builds still read and keep their numbers, and a first change protects one
-  that had a single catalog. An older build's reader can't read the new catalog.
+- Files from both builds without versions still read and keep their numbers, even through a rename, and
+  a first change protects one that had a single catalog. Those builds can't read the new catalog.
 
 ## What's checked as it runs
 Each page's checksum and each chain's are checked whenever a chain is read. They're 32 bits, and catch
