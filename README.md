@@ -96,53 +96,59 @@ points takes about 2 s and 700 MB to save. The file keeps its size when versions
 Each proof is about one command. They take for granted that no other program writes the file while
 it's locked, and that the disk keeps what's written. They're in src/store.stet unless a file is named.
 
+For all of these rules, three things are only tested: that the command line, including `--version`,
+reaches the engine as you typed it; that a valid change is accepted; and that the engine's answer
+becomes the right text, warning and exit code.
+
 Reading:
 - A chain is accepted exactly when its pages are sound, their pointers lead to an end without looping
   or leaving the file, and what they hold has the recorded size and checksum. However it's damaged,
   fetching it reads no more pages than the file has. (src/chain.stet)
 - Unless a file operation fails, a sound file opens with the catalog that its header points to, and
-  `fetch` finds the shape that the name and number lead to. If the first copy of the header or of the
-  catalog is damaged, the second is used, even in a file that was cut short. A new file, which has no
-  catalog yet, and an older build's file are only tested.
-- `fetch` prints points only once it has the whole shape, and then a line for each. How a line is
-  spelled is only tested. (src/main.stet)
+  `fetch` finds the shape that the name and number lead to. A new file, which has no catalog yet, and
+  an older build's file are only tested.
+- If the header's first copy fails its checksum, or the catalog's first copy is damaged, the second is
+  used, even in a file that was cut short after its header. A header that's intact but out of date
+  isn't covered, and REVIEWS.md shows what that can cost.
+- `fetch` prints points only once it has the whole shape, and then a line for each. (src/main.stet)
 - `check` passes a file only if every version, current or earlier, can be fetched.
-- A shape's width and height are exactly its greatest distances along X and Y. How `history` prints
-  them is only tested. (src/outline.stet)
+- A shape's width and height are exactly its greatest distances along X and Y. (src/outline.stet)
+- A page and an outline each decode to what was encoded. (src/page.stet, src/outline.stet)
 
-Changing:
-- No shape is stored unless the input ended with a newline, or it was just fetched from the same name.
-  (src/main.stet) `restore` stores the shape of the version that it was asked for.
+Versions:
+- No shape is stored unless the input ended with a newline, or it's a copy of one of that name's
+  versions. (src/main.stet) `restore` stores the shape of the version that it was asked for.
 - After `save`, `replace` or `restore`, the name's current version is the new shape, with the next
-  number. No other change moves the count. After `delete` the name has no current version, and after
-  `forget` it has none of the earlier ones that were named. Every other name keeps its versions.
-  Neither `forget` nor setting the limit changes a current version.
-- After `rename`, the new name has exactly the versions that the old one had, the old name is gone, and
-  every other name keeps its versions. It goes ahead only if the old name has a current version and the
-  new one has none, and it drops no sound version. That a valid rename is accepted is only tested.
-- A number that's been used keeps its chain, and its name unless that's renamed, or else is gone. A
-  sound chain keeps its shape. The header's page count covers those shapes and the catalog.
-- A sound version goes only if it's forgotten, or its name is left with as many newer earlier versions
-  as the limit allows. Only `keep` changes the limit.
-- No name has more earlier versions than the limit, or a number above the count. A damaged current
-  version never becomes an earlier one, and pushes none out. (src/catalog.stet)
-- A change leaves two sound copies of the same catalog, with no page in common.
+  number. No other change uses a number.
+- After `delete` the name has no current version, and after `forget` it has none of the earlier ones
+  that were named. Neither `forget` nor setting the limit changes a current version.
+- After `rename`, the new name has exactly the versions that the old one had, and the old name is gone.
+  It goes ahead only if the old name has a current version and the new one has none, and it drops no
+  sound version.
+- Except for setting the limit, a change leaves the versions of every other name as they were.
+- A number that's been used stays with its version, or else is gone. Only `rename` moves a version to
+  another name, and a sound version keeps its shape.
+- A sound version goes only if it's forgotten, or it's beyond the limit. No name has more earlier
+  versions than the limit, and only `keep` changes the limit. (also src/catalog.stet)
+- A change finds exactly the versions whose chains are damaged, and reports damage exactly when it
+  keeps one of them.
+- A damaged current version never becomes an earlier one, and pushes none out. That's proved once the
+  catalog is told of the damage. That a change tells it is only tested. (src/catalog.stet)
+
+Pages and writes:
 - A change never puts data in a data page that a stored version reaches, even through a damaged chain,
-  even past the end of the file, and even if that version is one that it drops. Nor does it touch
-  the copy of the catalog that it read, or the other one unless it has dropped that from the header.
-  It cuts off only what lies past the pages that the header counts, so it keeps what's left of a page
-  that was cut in the middle. If a damaged chain points past the counted pages, the page that it
-  points to is filled with zeros when the file grows past it.
-- While no version is damaged, every other data page is free, however it was left behind, and the file
-  grows only once they've all been used.
-- A change reports damage exactly when it keeps a version whose chain is damaged. That the command
-  then prints its warning is only tested.
+  even past the end of the file, and even if that version is one that it drops.
+- A change leaves two sound copies of the new catalog, with no page in common. It never overwrites the
+  copy that it read, or the other one while the header still points to it.
+- A change cuts off only what lies past the pages that the header counts, so it keeps what's left of a
+  page that was cut in the middle. The new count covers every sound version and the catalog.
+- While no version is damaged, every data page that no version or catalog reaches is free, however it
+  was left behind, and the file grows only once they've all been used.
 - A copy of the header is written only after all earlier writes have been synced, including the other
   copy. A change stops at the first write or sync that fails, and succeeds only when both copies hold
   the new header and are synced. (also src/header.stet)
 - No command changes an existing file in any other way. Each takes a lock before it loads the file,
   and a change takes an exclusive one. (src/main.stet)
-- A page and an outline each decode to what was encoded. (src/page.stet, src/outline.stet)
 
 ## What's only tested
 - A kill, a power cut or a failing disk at any file operation leaves the old outline or the new one.
@@ -166,6 +172,8 @@ Changing:
 - A page's checksum catches a changed byte, and `check` reports flipped bits, cut files, a damaged
   copy of the catalog and the right counts.
 - A change to a file with a looping chain comes to an end.
+- If a damaged chain points past the end of the file, it stays refused when the file grows past that
+  page.
 - Files from both builds without versions still read and keep their numbers, even through a rename, and
   a first change protects one that had a single catalog. Those builds can't read the new catalog.
 
