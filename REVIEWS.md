@@ -73,3 +73,74 @@ from a small file put every outline out of reach, though adding back one zero by
   while a change waited for it. The last two exit with 4.
 
 Power cuts and pages that the disk can't read weren't tried.
+
+## 2027-01-06, second review, at aae3ccb
+The code is the same, so this looked where the first review didn't: power cuts, failing system calls,
+unreadable pages and very many names. One bug was found, which takes two rare faults in a row.
+
+Kills and failed calls were put into the built program with `strace`. What a power cut or a failed sync
+left on the disk was simulated from the traced writes, so no real disk lost power.
+
+### Bug: a failed sync of page 0, and a power cut in the next change, lock away every outline
+Each fault has to leave junk in the page that was being written. After the first, page 0 still reads
+back whole from memory. The `dd` stands for what the disk holds once the power is back.
+
+    panes create shop
+    echo '1 1' | panes save shop arch
+    # The sync after the write of page 0 fails, and this exits with 4.
+    echo '2 2' | strace -e inject=fsync:error=EIO:when=6 panes replace shop arch
+    panes check shop     # ok
+    # The retry has written only page 1, and is syncing it when the power goes.
+    echo '2 2' | strace -e inject=fsync:signal=KILL:when=3 panes replace shop arch
+    dd if=/dev/urandom of=shop bs=4096 count=2 conv=notrunc
+    panes fetch shop arch
+
+**The right answer** is `1 1` or `2 2`, by rule 2 in NOTES.md. README.md promises the old outline or the
+new one after a power cut or a failing disk, and says that the header is tried with every two faults in
+a row. A like loss, which took three faults, was treated as a bug in 2493694.
+
+**What it did:** `fetch`, `list`, `check` and `keep` all exited with 3: "this isn't a template file, or
+its header is beyond repair". The points and both catalogs were whole. It's the same with `when=4` in
+place of `when=6`, or with a second failed sync in place of the power cut. Random faults found it 3 times
+in 22,000 changes, and never when a failed sync left only old or new sectors.
+
+### For the owner to decide
+Each of these was seen. The documents allow for the first four, and the last is small.
+
+1. **After exit code 4, looking doesn't tell you whether the change was stored.** With its sixth sync
+   failing, `save shop gable` exited with 4. Then `list` showed `gable`, and saving it again was refused:
+   "there's already an outline named gable". Once the unsynced page 0 was lost, as at a restart, `gable`
+   was gone. A `replace` likewise passed `check` and was then undone, and its number went to another
+   shape. A kill at that sync and a later power cut do the same. This is the first review's point 1, but
+   it needs no damaged page.
+2. **One unreadable header page locks away every outline, though its copy is whole.** Exit code 4 for
+   such a page is settled. But a disk can leave a sector unreadable when it loses power in a write, and
+   every change writes both header pages twice, so one power cut could do this. Also, at any unreadable
+   page `check` says only "the system reported an error". It names no page or outline, and leaves out
+   the damage that it had already found.
+3. **On a full disk, a damaged outline can't be deleted, however much of the file is free.** With 1,226
+   free pages, one damaged outline and a file that couldn't grow, deleting that outline exited with 4.
+   And a `save` that runs out of room keeps all that it took until the next change: a 53 KB file stayed
+   at its size limit of 2 MB.
+4. **A waiting change follows a file that's moved aside.** While `replace` waited for the lock, the file
+   was moved to `shop.old` and copied back to `shop`. It exited with 0, and the new points were only in
+   `shop.old`.
+5. **A failed sync prints advice for a programmer** before the error: "A file failed to close as it was
+   dropped… To handle that, call Disk.close."
+
+### What else was tried, with nothing found
+- About 73,000 random changes of every kind against a separate model, on new files and those of two
+  earlier builds. They met about 25,000 power cuts that lost, tore or garbled unsynced writes, 15,000
+  failed syncs, 14,000 kills at a system call, and 14,000 flipped bits or cuts. The simulated disk saves
+  the file's size at each good sync. Without that, `check` sometimes said "cut short" after a finished
+  change.
+- Kills and failures during `create`. The file was whole or missing, and a retry left no stray file.
+- Failed and interrupted reads and writes, a disk without locks or syncs, signals while the input is
+  read, and a stalled `fetch` whose outline was replaced four times.
+- 40,000 odd spellings of numbers against exact fractions, through `fetch` and `history`. Also UTF-16,
+  decimal commas, stray carriage returns, and a template file as input.
+- Empty and odd values for `--version` and `keep`, names that look like options, and odd paths.
+- Files made by hand with 200,000 names, and with 2,000 names of 101 versions, and then with 10,000
+  damaged pages. The slowest command took about 1 s.
+- Three builds without versions, on an old file whose first change was killed between the header's
+  copies. Each refused it.
