@@ -264,3 +264,28 @@ test "check reports the catalog until a repair is stored, and then the repair la
   Disk.restart(0)
   expect open("shop").check() is :sound(Usage { pages_in_use: 8, .. })
 }
+
+fn last_written_page() -> u32 {
+  call = Disk.write_at.calls.last() else panic("a page has been written")
+  u32(call.args.at / page.size)
+}
+
+// Returns the page that the failed sync should have saved.
+fn fail_sync_of_replace(ordinal: Int) -> u32 {
+  Disk.syncs_before_failure = ordinal - 1
+  expect replace("shop", "arch", dot(2)) fails io.Error { .. }
+  Disk.syncs_before_failure = none
+  last_written_page()
+}
+
+test "a failed sync that leaves junk, and a fault at the retry's third sync, leave an outline" {
+  create("shop")
+  _ = keep("shop", 5)
+  _ = save("shop", "arch", dot(1))
+  junk = fail_sync_of_replace(each(3..=7))
+  garbled = fail_sync_of_replace(3)
+
+  Disk.restart(0)
+  for number in [junk, garbled] { scratch_page(number) }
+  expect [dot(1), dot(2)].has(open("shop").fetch("arch"))
+}
