@@ -14,7 +14,11 @@ fn both(header: Header, repairs: u32 = 0) -> Copies {
   Copies { primary: HeaderCopy { header, repairs }, backup: HeaderCopy { header, repairs } }
 }
 
-fn scratch(number: u32) { open().write_at(page_file.offset_of(number) + 20, "scratch") }
+fn scratch(number: u32) {
+  file = open()
+  file.write_at(page_file.offset_of(number) + 20, "scratch")
+  file.sync()
+}
 
 fn change_to(header: Header) {
   file = open()
@@ -83,7 +87,11 @@ test "a header that a failed sync lost is written again by settling" {
 const max_disk_changes = 9
 
 type DiskChanges = Int where 0 <= it <= max_disk_changes
-type Fault = failing_disk(DiskChanges) | power_cut(DiskChanges, seed: u8)
+type Fault = failing_disk(DiskChanges) | power_cut(DiskChanges, Loss)
+
+// What a power cut does to writes that no sync has saved. The fake disk leaves a page whose sync
+// failed as it was, where a real one may leave junk.
+type Loss = drawn(seed: u8) | junk
 type Faults = List<Fault> where it.size <= 12
 
 fn try_change_to(header: Header) -> Bool {
@@ -91,15 +99,31 @@ fn try_change_to(header: Header) -> Bool {
   true
 }
 
-fn change_with_fault(header: Header, fault: Fault) -> Bool {
+// Keeps `unsaved` up to date with the pages whose last write no sync has saved.
+fn change_with_fault(header: Header, fault: Fault, edit unsaved: Set<u32>) -> Bool {
   match fault {
     :failing_disk(after_changes) => Disk.failing_changes = [after_changes]
     :power_cut(after_changes, _) => Disk.power_loss_after = after_changes
   }
 
+  earlier_writes = Disk.write_at.calls.size
   is_done = try_change_to(header)
   Disk.failing_changes = []
-  if fault is :power_cut(_, seed) { Disk.restart(seed) }
+
+  // Each write is synced before the next, so only the last can be left unsaved.
+  written = Disk.write_at.calls[earlier_writes..].map(call => u32(call.args.at / page.size))
+  unsaved.retain(number => not written.has(number))
+  if not is_done and written.last() is some(number) { unsaved.add(number) }
+
+  if fault is :power_cut(_, loss) {
+    Disk.restart(if loss is :drawn(seed) { seed } else { 0 })
+    if loss is :junk {
+      for number in unsaved { scratch(number) }
+    }
+
+    unsaved = Set()
+  }
+
   is_done
 }
 
@@ -107,23 +131,21 @@ fn change_with_fault(header: Header, fault: Fault) -> Bool {
 // the last change that finished.
 fn expect_header_survives(faults: [Fault]) {
   create()
-  if each(none, some(primary_page), some(backup_page)) is some(number) {
-    scratch(number)
-    open().sync()
-  }
+  if each(none, some(primary_page), some(backup_page)) is some(number) { scratch(number) }
 
   Disk.garbles_torn_writes = true
-  var last_done = first_chain_page, version = first_chain_page
+  var last_done = first_chain_page, version = first_chain_page, unsaved = Set<u32>()
   for fault in faults {
     version += 1
-    if change_with_fault(numbered(version), fault) { last_done = version }
+    if change_with_fault(numbered(version), fault, edit unsaved) { last_done = version }
     expect read(open()) is some(found) and last_done <= found.current().page_count <= version
   }
 }
 
 fn each_fault() -> Fault {
   changes = each(0..=max_disk_changes)
-  each(Fault.failing_disk(changes), Fault.power_cut(changes, 1), Fault.power_cut(changes, 2))
+  if each(true, false) { return :failing_disk(changes) }
+  :power_cut(changes, each(Loss.drawn(1), Loss.drawn(2), Loss.junk))
 }
 
 test "no two faults in a row lose the header" {
