@@ -9,8 +9,8 @@
 ## Rules that must always hold
 1. I get back exactly the points that I saved, and changing one outline never changes another.
 2. If the program is killed or the power fails during a change, I have all of it or none of it. That
-   includes `restore`, `forget`, `rename` and setting the limit. Once a command has said that it's
-   done, the change stays.
+   includes `restore`, `forget`, `rename` and setting the limit, and a power cut that follows a failed
+   sync. Once a command has said that it's done, the change stays.
 3. A damaged version, such as one whose chain loops or points outside the file, is refused. The
    program doesn't hang, and I never get part of a shape.
 4. A page that a stored version reaches, current or earlier, is never treated as free.
@@ -21,7 +21,7 @@
    after a restore.
 9. Getting around damage never undoes a finished change. A kill or a power cut during a repair, or
    during an old file's first change, loses nothing that I could fetch before, except by completing
-   that change.
+   that change, or by undoing one that reached only page 0 of the header (see README.md's limits).
 10. Once a change has finished, its version number gives me exactly those points or an error, never
     another shape, whatever is deleted, forgotten or saved later.
 11. A sound version goes only when I forget it, or it's beyond the limit.

@@ -76,6 +76,9 @@ builds refuse it after that. They call it damaged, but leave it alone.
 - A page that the disk can't read is a failed operation, with exit code 4, and not damage. In a
   version, it stops every change, even dropping that version. In either copy of the header or of the
   catalog, it stops every command.
+- If the header's page 0 is one write ahead of page 1, the file can't show whether page 0 is safely on
+  the disk. The next change assumes that it isn't, and writes it first, which keeps the file readable.
+  A power cut in that write can undo the change that only page 0 had, even if you've seen its result.
 - `delete`, `rename`, `forget` and setting the limit may fail on a full disk, since they need room for
   both copies of a new catalog.
 - A change waits for readers, and there's no queue, so reads that keep overlapping may hold it up for
@@ -86,6 +89,9 @@ Pages 0 and 1 are two copies of a header, which points to two copies of the cata
 each version's chain. Every page has a checksum, and so does every chain as a whole. A change writes
 its outline and both copies of a new catalog to free pages, syncs them, and then replaces the header
 one copy at a time. `restore` writes a fresh copy of the points, so no two versions share a page.
+
+Each header goes to page 0 and then to page 1, with the next generation number, so the two show which
+was written last. A failed sync may have left junk there, so a change begins by writing that page again.
 
 No free list is saved. Each change follows every chain, and takes the pages that none reaches, which
 also recovers what a crash stranded. So a change reads the whole file: about 20 ms for 2,000 outlines

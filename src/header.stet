@@ -3,6 +3,9 @@
 // It's kept twice, and each copy is synced before the other is touched, so a crash can spoil only
 // one. Readers use the primary unless it's corrupt. Both hold the same header between changes, so
 // falling back to the backup never undoes a change that was finished.
+//
+// A page whose sync failed reads back whole, though the disk may have junk there. So the copies
+// always show which was written last, and a change writes that one again before it risks the other.
 import bytes { Bytes }
 import io
 import ./chain { Chain }
@@ -24,9 +27,10 @@ pub type Spare = absent | lost | stored(Chain)
 
 pub Header is Bytes { is_saved = true }
 
-// `repairs` counts the times that the primary was found corrupt. It's stored in the page's pointer,
-// which a header has no other use for.
-type HeaderCopy { header: Header, repairs: u32 }
+// Each header is written to the primary and then to the backup, with the next generation. That's
+// stored in the page's pointer, which a header has no other use for, and wraps around. Older builds
+// kept a count of repairs there.
+type HeaderCopy { header: Header, generation: u32 }
 
 // What the two pages held. A copy is none if it's corrupt.
 pub type Copies { primary: HeaderCopy?, backup: HeaderCopy? }
@@ -34,7 +38,8 @@ pub type Copies { primary: HeaderCopy?, backup: HeaderCopy? }
 
 // Returns the contents of a file with no outlines.
 pub fn new_file() -> List<u8> {
-  content = to_page(Header { page_count: first_chain_page, catalog: none }, repairs: 0)
+  header = Header { page_count: first_chain_page, catalog: none }
+  content = to_page(HeaderCopy { header, generation: 0 })
   page.encode(primary_page, content) + page.encode(backup_page, content)
 }
 
@@ -61,32 +66,26 @@ fn Copies.in_force(self) -> HeaderCopy { @primary else @backup else panic("one c
 
 pub fn Copies.are_both_sound(self) -> Bool { @primary is not none and @backup is not none }
 
-// A repair whose sync failed reads back as sound, though the disk still has the corrupt page. So a
-// repair isn't trusted until the backup, which is written once it's synced, has the same count.
-fn Copies.needs_repair(self) -> Bool {
-  @backup is some(backup) and @primary?.repairs != backup.repairs
+// The copy that's damaged, or else the one that was written last, which may not be on the disk.
+fn Copies.doubtful_page(self) -> u32 {
+  if @backup is none or @primary == @backup { backup_page } else { primary_page }
 }
-
-// The count to write in both copies.
-fn Copies.repairs(self) -> u32 { @primary?.repairs else (@in_force().repairs +% 1) }
 
 // Makes sure that both copies on the disk hold the current header. This has to come before any free
 // page is written. An earlier run may have been killed or had a sync fail, and left an older header
 // on the disk that we can't see. A power cut could bring it back, pointing at reused pages.
 //
 // `header` is the current one, less anything that damage has taken from it.
-pub fn Copies.settle(self, file: io.File, header: Header) {
+pub fn Copies.settle(edit self, file: io.File, header: Header) {
   claim before write_page(_, number, _) { number < first_chain_page }
 
-  // A copy is written only if the other has just been, or is sound and isn't an unfinished repair.
+  // A copy is written only if it's the doubtful one, or the other has just been written and synced.
   claim before write_page(_, _, _) { io.File.sync returned _ and is_all_synced() }
   claim before write_page(_, number, _) {
-    if number == primary_page {
-      was_written(backup_page, header)
-        or (@backup is some(backup) and @primary?.repairs != backup.repairs)
+    if write_page never called {
+      number == (old self).doubtful_page()
     } else {
-      was_written(primary_page, header)
-        or (@primary is some(primary) and (@backup is none or @backup?.repairs == primary.repairs))
+      last write_page(_, previous, _) returned _ and previous != number
     }
   }
 
@@ -94,22 +93,48 @@ pub fn Copies.settle(self, file: io.File, header: Header) {
     if write_page(number: number) called { number < first_chain_page }
   }
 
-  claim if succeeds { is_published(header) and io.File.sync never failed }
+  claim if succeeds {
+    is_published(header) and io.File.sync never failed and @primary == @backup
+  }
 
-  // The copy that can be relied on is flushed first and written last, so a cut can't lose what
-  // readers saw. It's written all the same, because no later sync saves a page whose sync failed.
+  // This saves what a killed run wrote, but no later sync saves a page whose own sync failed.
   file.sync()
-  order = if @needs_repair() { [primary_page, backup_page] } else { [backup_page, primary_page] }
-  for number in order { write_copy(file, number, header, @repairs()) }
+  if @doubtful_page() == backup_page { @write(file, backup_page, @in_force()) }
+  @write_both(file, header)
 }
 
 // Commits a change. The copies must have been settled, and all that the header reaches synced.
-pub fn Copies.publish(self, file: io.File, header: Header) {
+pub fn Copies.publish(edit self, file: io.File, header: Header) {
   claim before write_page(_, number, _) { number < first_chain_page and is_all_synced() }
-  claim if succeeds { is_published(header) and io.File.sync never failed }
+  claim if succeeds {
+    is_published(header) and io.File.sync never failed and @primary == @backup
+  }
 
-  write_copy(file, primary_page, header, @repairs())
-  write_copy(file, backup_page, header, @repairs())
+  @write_both(file, header)
+}
+
+fn Copies.write_both(edit self, file: io.File, header: Header) {
+  backup = @backup else panic("a damaged backup is repaired first")
+  next = HeaderCopy { header, generation: backup.generation +% 1 }
+  @write(file, primary_page, next)
+  @write(file, backup_page, next)
+}
+
+fn Copies.write(edit self, file: io.File, number: u32, written: HeaderCopy) {
+  // If this write or its sync fails, and the page reads back, the next change starts with it.
+  proved require @with_copy(number, written).doubtful_page() == number
+
+  write_page(file, number, to_page(written))
+  file.sync()
+  self = @with_copy(number, written)
+}
+
+fn Copies.with_copy(self, number: u32, written: HeaderCopy) -> Copies {
+  if number == primary_page {
+    Copies { ..self, primary: written }
+  } else {
+    Copies { ..self, backup: written }
+  }
 }
 
 // Whether this is the header in force in a file with these contents.
@@ -131,17 +156,12 @@ spec fn spells(content: Page, header: Header) -> Bool {
   content.payload.starts_with(magic) and bytes.spells(content.payload[magic.size..], header)
 }
 
-fn to_page(header: Header, repairs: u32) -> Page {
-  Page { next: repairs, payload: concat([magic, bytes.encode(header)]) }
+fn to_page(written: HeaderCopy) -> Page {
+  Page { next: written.generation, payload: concat([magic, bytes.encode(written.header)]) }
 }
 
 fn read_copy(file: io.File, number: u32) -> HeaderCopy? {
   found = try read_page(file, number)
   header = try bytes.try_decode<Header>(try found.payload.strip_prefix(magic))
-  HeaderCopy { header, repairs: found.next }
-}
-
-fn write_copy(file: io.File, number: u32, header: Header, repairs: u32) {
-  write_page(file, number, to_page(header, repairs))
-  file.sync()
+  HeaderCopy { header, generation: found.next }
 }

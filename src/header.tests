@@ -10,8 +10,8 @@ fn create() { io.save_new("pages", new_file()) }
 
 fn copies() -> Copies { read(open()) else panic("a copy is sound") }
 
-fn both(header: Header, repairs: u32 = 0) -> Copies {
-  Copies { primary: HeaderCopy { header, repairs }, backup: HeaderCopy { header, repairs } }
+fn both(header: Header, generation: u32) -> Copies {
+  Copies { primary: HeaderCopy { header, generation }, backup: HeaderCopy { header, generation } }
 }
 
 fn scratch(number: u32) {
@@ -22,29 +22,28 @@ fn scratch(number: u32) {
 
 fn change_to(header: Header) {
   file = open()
-  found = copies()
+  var found = copies()
   found.settle(file, found.current())
   found.publish(file, header)
 }
 
 test "both copies hold what was published" {
   create()
-  expect copies() == both(numbered(2))
+  expect copies() == both(numbered(2), generation: 0)
 
   header = Header { page_count: 9, catalog: Chain { first: 8, size: 70, checksum: 1 } }
   change_to(header)
-  expect copies() == both(header)
+  expect copies() == both(header, generation: 2)
 }
 
 test "one corrupt copy loses nothing, and settling repairs it" {
   create()
   change_to(numbered(9))
-  (number, repairs) = each((primary_page, 1), (backup_page, 0))
-  scratch(number)
+  scratch(each(primary_page, backup_page))
   expect copies().current() == numbered(9)
 
   copies().settle(open(), numbered(9))
-  expect copies() == both(numbered(9), u32(repairs))
+  expect copies() == both(numbered(9), generation: 3)
 }
 
 test "a file with no sound copy has no header" {
@@ -58,8 +57,8 @@ test "two power cuts that garble what they tear leave a header that was publishe
   create()
   Disk.garbles_torn_writes = true
   for next in [numbered(3), numbered(4)] {
-    previous = copies().current()
-    Disk.power_loss_after = each(0..11)
+    previous = copies()
+    Disk.power_loss_after = each(0..13)
     is_done = {
       change_to(next)
       true
@@ -68,23 +67,28 @@ test "two power cuts that garble what they tear leave a header that was publishe
     }
 
     Disk.restart(each(0..4))
-    expect copies().current() == next or (not is_done and copies().current() == previous)
+
+    // A header that reached only the primary was never finished, and may give way to the backup's.
+    current = copies().current()
+    expect current == next
+      or (not is_done and (current == previous.current() or current == previous.backup?.header))
   }
 }
 
 test "a header that a failed sync lost is written again by settling" {
   create()
-  Disk.syncs_before_failure = each(0, 1)
+  (good_syncs, generation) = each((0, 1), (1, 2))
+  Disk.syncs_before_failure = good_syncs
   expect copies().publish(open(), numbered(3)) fails io.Error { .. }
   Disk.syncs_before_failure = none
 
   copies().settle(open(), numbered(3))
   Disk.restart(0)
-  expect copies() == both(numbered(3))
+  expect copies() == both(numbered(3), u32(generation))
 }
 
 // The writes and syncs in a change, so a fault that comes after this many lets it finish.
-const max_disk_changes = 9
+const max_disk_changes = 11
 
 type DiskChanges = Int where 0 <= it <= max_disk_changes
 type Fault = failing_disk(DiskChanges) | power_cut(DiskChanges, Loss)

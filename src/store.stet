@@ -817,8 +817,8 @@ fn Store.commit(take self, change: Change) -> Outcome {
     after write_page(_, _, _) returned _ { io.File.sync returned _ }
   }
 
-  claim before header.Copies.settle(copies, _, settled) {
-    copies == @copies
+  claim before header.Copies.settle(found, _, settled) {
+    found == @copies
       and settled == Header { page_count: @page_count, catalog: @root, spare: @spare }
   }
 
@@ -926,13 +926,13 @@ fn Store.commit(take self, change: Change) -> Outcome {
     fail Refusal.deleted_with_versions(to)
   }
 
-  var space = copy surveyed
+  var space = copy surveyed, copies = copy @copies
   needs_resize = @file.size() != offset_of(@page_count)
 
   // This records what damage has left. A damaged copy of the catalog is dropped before its pages
   // are reused, so it can't lead to what an unfinished change put there. And after a cut, the pages
   // that such a change adds stay outside the count, where the next change will cut them off.
-  @copies.settle(@file, Header { page_count: @page_count, catalog: @root, spare: @spare })
+  copies.settle(@file, Header { page_count: @page_count, catalog: @root, spare: @spare })
 
   // Pages that a crash stranded past the end are cut off rather than overwritten. If their sync
   // failed, some file systems never save what's written there again. A page that was cut in the
@@ -991,7 +991,7 @@ fn Store.commit(take self, change: Change) -> Outcome {
     }
   }
 
-  @copies.publish(@file, new_header)
+  copies.publish(@file, new_header)
   outcome
 }
 

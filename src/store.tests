@@ -282,7 +282,7 @@ test "a failed sync that leaves junk, and a fault at the retry's third sync, lea
   create("shop")
   _ = keep("shop", 5)
   _ = save("shop", "arch", dot(1))
-  junk = fail_sync_of_replace(each(3..=7))
+  junk = fail_sync_of_replace(each(3..=8))
   garbled = fail_sync_of_replace(3)
 
   Disk.restart(0)
