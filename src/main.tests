@@ -1358,3 +1358,36 @@ test "a rename and a command on either name act as if one ran after the other" w
     )
   )
 }
+
+// Gives arch version 1, which is the point 1 1. The limit is 5.
+fn with_one_point(scene: fn()) {
+  with_shop(() => {
+    succeed("keep shop 5")
+    succeed("save shop arch", "1 1\n")
+    scene()
+  })
+}
+
+// Gives one page the bytes that it had in an earlier copy of the file.
+fn put_back(number: Int, earlier: [u8]) {
+  (start, end) = (number * page.size, (number + 1) * page.size)
+  write_file("shop", concat([shop_bytes()[..start], earlier[start..end], shop_bytes()[end..]]))
+}
+
+const out_of_date_message =
+  "one copy of the header is out of date, which the next change will repair"
+
+test "a header page that's one or two changes old undoes nothing" with scenarios {
+  with_one_point(() => {
+    earlier = shop_bytes()
+    succeed("replace shop arch", "2 2\n")
+    if each(false, true) { succeed("save shop gable", peak) }
+    put_back(each(0, 1), earlier)
+    expect_output("fetch shop arch", "2 2\n")
+    expect_failure("check shop", 3, out_of_date_message)
+
+    succeed("replace shop arch", "3 3\n")
+    expect_output("fetch shop arch --version 2", "2 2\n")
+    expect run_command("check shop").exit_code == 0
+  })
+}
