@@ -131,19 +131,22 @@ fn change_with_fault(header: Header, fault: Fault, edit unsaved: Set<u32>) -> Bo
   is_done
 }
 
-// Starts with either copy corrupt, or neither. The header must stay readable, and be no older than
-// the last change that finished.
-fn expect_header_survives(faults: [Fault]) {
-  create()
-  if each(none, some(primary_page), some(backup_page)) is some(number) { scratch(number) }
-
+// The header must stay readable, and be no older than the last change that finished.
+fn expect_changes_survive(faults: [Fault], take last_done: u32) {
   Disk.garbles_torn_writes = true
-  var last_done = first_chain_page, version = first_chain_page, unsaved = Set<u32>()
+  var version = copies().current().page_count, unsaved = Set<u32>()
   for fault in faults {
     version += 1
     if change_with_fault(numbered(version), fault, edit unsaved) { last_done = version }
     expect read(open()) is some(found) and last_done <= found.current().page_count <= version
   }
+}
+
+// Starts with either copy corrupt, or neither.
+fn expect_header_survives(faults: [Fault]) {
+  create()
+  if each(none, some(primary_page), some(backup_page)) is some(number) { scratch(number) }
+  expect_changes_survive(faults, last_done: first_chain_page)
 }
 
 fn each_fault() -> Fault {
@@ -164,4 +167,55 @@ test "the tests' range of faults covers a whole change" {
   create()
   Disk.failing_changes = [max_disk_changes]
   expect try_change_to(numbered(3))
+}
+
+// All that's been written to the page since the file was made, except what it holds now.
+fn earlier_contents(number: u32) -> List<List<u8>> {
+  at = page_file.offset_of(number)
+  writes = Disk.write_at.calls.filter(call => call.args.at == at).map(call => call.args.data)
+  ([copy new_file()[at..at + page.size]] + writes).filter(raw => raw != writes.last())
+}
+
+fn put_back(number: u32, raw: [u8]) {
+  file = open()
+  file.write_at(page_file.offset_of(number), raw)
+  file.sync()
+}
+
+test "a copy that goes back to anything it held is damaged, and undoes nothing" (faults: Faults) {
+  create()
+  expect_changes_survive(faults, last_done: first_chain_page)
+
+  // The header may be one that the file has had before.
+  latest = numbered(u32(each(2, 99)))
+  change_to(latest)
+  number = each(primary_page, backup_page)
+  for raw in earlier_contents(number) {
+    put_back(number, raw)
+    expect copies().current() == latest and not copies().are_both_sound()
+  }
+
+  change_to(numbered(100))
+  expect copies().current() == numbered(100) and copies().are_both_sound()
+}
+
+// Makes three changes, and puts either copy back. Returns the header that has to survive.
+fn outdate_a_copy() -> u32 {
+  create()
+  for version in 3..=5 { change_to(numbered(u32(version))) }
+  number = each(primary_page, backup_page)
+  earlier = earlier_contents(number)
+  raw = earlier[each(0..earlier.size)]
+  put_back(number, raw)
+
+  // A backup that lost only its last write looks like a failed sync of the primary.
+  if number == backup_page and raw == earlier.last() { 4 } else { 5 }
+}
+
+test "no fault in the repair of an out-of-date copy undoes a change" {
+  expect_changes_survive([each_fault()], last_done: outdate_a_copy())
+}
+
+test "no series of faults after an out-of-date copy undoes a change" (faults: Faults) {
+  expect_changes_survive(faults, last_done: outdate_a_copy())
 }

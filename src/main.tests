@@ -1128,7 +1128,7 @@ fn ModelVersion.history_line(self) -> Text {
   "{@number} {role} points={points} width={points - 1} height=0\n"
 }
 
-fn Model.expect_same_as_file(self) {
+fn Model.expect_same_as_file(self, bad_header_pages: Int = 0) {
   var listed = "", deleted = ""
   for pane in Pane.all {
     own = @versions.filter(version => version.name == pane.name)
@@ -1156,7 +1156,8 @@ fn Model.expect_same_as_file(self) {
   }
 
   checked = run_command("check shop")
-  expect checked.stderr.count("\n") == @versions.count(version => version.is_damaged)
+  expect checked.stderr.count("\n")
+    == bad_header_pages + @versions.count(version => version.is_damaged)
   if checked.stderr.is_empty() {
     expect checked.stdout.contains(", {4 + @versions.size} pages in use")
   }
@@ -1389,5 +1390,23 @@ test "a header page that's one or two changes old undoes nothing" with scenarios
     succeed("replace shop arch", "3 3\n")
     expect_output("fetch shop arch --version 2", "2 2\n")
     expect run_command("check shop").exit_code == 0
+  })
+}
+
+test "after any changes, a header page of any age costs nothing" (actions: Actions, age: u8)
+    with scenarios {
+  set_time_limit(120s)
+  with_shop(() => {
+    var model = Model {}, earlier = List<List<u8>>()
+    for action in [Action.keep(2), Action.store(:arch)] + actions {
+      previous = shop_bytes()
+      model.act(action)
+      if shop_bytes()[..2 * page.size] != previous[..2 * page.size] { earlier.push(previous) }
+    }
+
+    put_back(each(0, 1), earlier[earlier.size - 1 - Int(age) % earlier.size])
+    model.expect_same_as_file(bad_header_pages: 1)
+    model.act(:store(:arch))
+    model.expect_same_as_file()
   })
 }
