@@ -58,6 +58,9 @@ After a finished change, damage to one page costs at most the version whose poin
 page was the header's or the catalog's, the other commands still work, `check` exits with 3, and the
 next change repairs it. If neither copy of the catalog is whole, the file is refused and left alone.
 
+A header page is damaged if it's corrupt or out of date, as when the disk loses a write. A change that
+stops between the two pages leaves one out of date too, so `check` may exit with 3 after a kill.
+
 `check` and `history` report each damaged version, and exit with 3. A damaged current version is
 dropped when it's replaced, deleted or restored over, and an earlier one can be forgotten.
 
@@ -70,15 +73,21 @@ A file from a build without versions opens with a limit of 0, and its outlines n
 order. Its next change records those numbers, and adds the second catalog if it has only one. Those
 builds refuse it after that. They call it damaged, but leave it alone.
 
+Older builds don't number the headers that they write, or look for the newer one. So an out-of-date
+header page can still undo a change if one of them made it, or is the next to change the file.
+
 ## Limits
 - A point is two exact decimals of up to six places, in whatever unit the shop uses. A number with
   more is refused, not rounded. Whether the points make a shape that can be cut isn't checked.
 - A page that the disk can't read is a failed operation, with exit code 4, and not damage. In a
   version, it stops every change, even dropping that version. In either copy of the header or of the
   catalog, it stops every command.
-- If the header's page 0 is one write ahead of page 1, the file can't show whether page 0 is safely on
-  the disk. The next change assumes that it isn't, and writes it first, which keeps the file readable.
-  A power cut in that write can undo the change that only page 0 had, even if you've seen its result.
+- If the header's page 0 is just one write ahead of page 1, the file can't show why. Page 0's sync may
+  have failed, the change may have been killed, or the disk may have lost page 1's last write. The next
+  change always writes page 0 first, which keeps the file readable. A power cut that garbles that write
+  undoes the change that only page 0 had, even if you've seen its result. That can be a finished change
+  only if the disk lost that one write.
+- Generations wrap around, so a header page that's over a billion changes old may be taken for the newer.
 - `delete`, `rename`, `forget` and setting the limit may fail on a full disk, since they need room for
   both copies of a new catalog.
 - A change waits for readers, and there's no queue, so reads that keep overlapping may hold it up for
@@ -91,7 +100,8 @@ its outline and both copies of a new catalog to free pages, syncs them, and then
 one copy at a time. `restore` writes a fresh copy of the points, so no two versions share a page.
 
 Each header goes to page 0 and then to page 1, with the next generation number, so the two show which
-was written last. A failed sync may have left junk there, so a change begins by writing that page again.
+was written last, and readers use the newer. A change begins by writing the damaged page if there is
+one, and otherwise the one that was written last, where a failed sync may have left junk.
 
 No free list is saved. Each change follows every chain, and takes the pages that none reaches, which
 also recovers what a crash stranded. So a change reads the whole file: about 20 ms for 2,000 outlines
@@ -113,9 +123,9 @@ Reading:
 - Unless a file operation fails, a sound file opens with the catalog that its header points to, and
   `fetch` finds the shape that the name and number lead to. A new file, which has no catalog yet, and
   an older build's file are only tested.
-- If the header's first copy fails its checksum, or the catalog's first copy is damaged, the second is
-  used, even in a file that was cut short after its header. A header that's intact but out of date
-  isn't covered, and REVIEWS.md shows what that can cost.
+- The header with the later generation is used, or the only one that passes its checksum. If the
+  catalog's first copy is damaged, the second is used, even in a file that was cut short after its
+  header. That a finished change has a later generation than any before it is only tested.
 - `fetch` prints points only once it has the whole shape, and then a line for each. (src/main.stet)
 - `check` passes a file only if every version, current or earlier, can be fetched.
 - A shape's width and height are exactly its greatest distances along X and Y. (src/outline.stet)

@@ -1,8 +1,8 @@
 // The header says where the catalog is, so replacing it is what commits a change.
 //
 // It's kept twice, and each copy is synced before the other is touched, so a crash can spoil only
-// one. Readers use the primary unless it's corrupt. Both hold the same header between changes, so
-// falling back to the backup never undoes a change that was finished.
+// one. Readers use the newer of those that are sound. Both hold the same header between changes, so
+// falling back to either never undoes a change that was finished.
 //
 // A page whose sync failed reads back whole, though the disk may have junk there. So the copies
 // always show which was written last, and a change writes that one again before it risks the other.
@@ -36,6 +36,12 @@ type HeaderCopy { header: Header, generation: u32 }
 pub type Copies { primary: HeaderCopy?, backup: HeaderCopy? }
   where primary is not none or backup is not none
 
+// What's wrong with one of the copies.
+pub table Flaw | description: LogLine {
+  corrupt      | "corrupt"
+  out_of_date  | "out of date"
+}
+
 // Returns the contents of a file with no outlines.
 pub fn new_file() -> List<u8> {
   header = Header { page_count: first_chain_page, catalog: none }
@@ -62,13 +68,32 @@ pub fn read(file: io.File) -> Copies? {
 
 pub fn Copies.current(self) -> Header { @in_force().header }
 
-fn Copies.in_force(self) -> HeaderCopy { @primary else @backup else panic("one copy is sound") }
+fn Copies.in_force(self) -> HeaderCopy {
+  if @primary is some(primary) and @backup is some(backup) and primary.lead_over(backup) < 0 {
+    return backup
+  }
 
-pub fn Copies.are_both_sound(self) -> Bool { @primary is not none and @backup is not none }
+  @primary else @backup else panic("one copy is sound")
+}
+
+// How many generations newer this copy is than the other, which is negative if it's older.
+fn HeaderCopy.lead_over(self, other: HeaderCopy) -> i32 {
+  i32.wrap(@generation -% other.generation)
+}
+
+// A change that stopped between the two copies leaves one out of date too.
+pub fn Copies.flaw(self) -> Flaw? {
+  if @primary is none or @backup is none { return :corrupt }
+  if @primary != @backup { return :out_of_date }
+  none
+}
 
 // The copy that's damaged, or else the one that was written last, which may not be on the disk.
+// A backup that lost only its last write can't be told from one that's still waiting for it.
 fn Copies.doubtful_page(self) -> u32 {
-  if @backup is none or @primary == @backup { backup_page } else { primary_page }
+  primary = @primary else return primary_page
+  backup = @backup else return backup_page
+  if primary == backup or primary.lead_over(backup) > 1 { backup_page } else { primary_page }
 }
 
 // Makes sure that both copies on the disk hold the current header. This has to come before any free
@@ -139,8 +164,18 @@ fn Copies.with_copy(self, number: u32, written: HeaderCopy) -> Copies {
 
 // Whether this is the header in force in a file with these contents.
 pub spec fn is_current(contents: [u8], header: Header) -> Bool {
-  (page_in(contents, primary_page) else page_in(contents, backup_page)) is some(content)
+  newer_of(page_in(contents, primary_page), page_in(contents, backup_page)) is some(content)
     and spells(content, header)
+}
+
+spec fn newer_of(primary: Page?, backup: Page?) -> Page? {
+  first = primary else return backup
+  second = backup else return primary
+  if 1 <= (Int(second.next) - Int(first.next)).floor_mod(1 << 32) <= 1 << 31 {
+    backup
+  } else {
+    primary
+  }
 }
 
 // Whether this header has been written to both copies, and synced.

@@ -172,7 +172,9 @@ test "the tests' range of faults covers a whole change" {
 // All that's been written to the page since the file was made, except what it holds now.
 fn earlier_contents(number: u32) -> List<List<u8>> {
   at = page_file.offset_of(number)
-  writes = Disk.write_at.calls.filter(call => call.args.at == at).map(call => call.args.data)
+  writes = Disk.write_at.calls
+    .filter(call => call.args.at == at and call.args.data.size == page.size)
+    .map(call => call.args.data)
   ([copy new_file()[at..at + page.size]] + writes).filter(raw => raw != writes.last())
 }
 
@@ -192,11 +194,11 @@ test "a copy that goes back to anything it held is damaged, and undoes nothing" 
   number = each(primary_page, backup_page)
   for raw in earlier_contents(number) {
     put_back(number, raw)
-    expect copies().current() == latest and not copies().are_both_sound()
+    expect copies().current() == latest and copies().flaw() == :out_of_date
   }
 
   change_to(numbered(100))
-  expect copies().current() == numbered(100) and copies().are_both_sound()
+  expect copies().current() == numbered(100) and copies().flaw() is none
 }
 
 // Makes three changes, and puts either copy back. Returns the header that has to survive.
@@ -218,4 +220,22 @@ test "no fault in the repair of an out-of-date copy undoes a change" {
 
 test "no series of faults after an out-of-date copy undoes a change" (faults: Faults) {
   expect_changes_survive(faults, last_done: outdate_a_copy())
+}
+
+test "the newer copy is still found when the generation wraps around" {
+  create()
+  earlier =
+    to_page(HeaderCopy { header: numbered(2), generation: u32(each(0xffff_fffe, 0xffff_ffff)) })
+  for number in [primary_page, backup_page] { write_page(open(), number, earlier) }
+  change_to(numbered(3))
+
+  number = each(primary_page, backup_page)
+  write_page(open(), number, earlier)
+  expect copies().current() == numbered(3) and copies().doubtful_page() == number
+}
+
+test "if an older build stopped between the copies, the primary is used, and written first" {
+  create()
+  write_page(open(), primary_page, to_page(HeaderCopy { header: numbered(3), generation: 0 }))
+  expect copies().current() == numbered(3) and copies().doubtful_page() == primary_page
 }

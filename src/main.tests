@@ -1410,3 +1410,27 @@ test "after any changes, a header page of any age costs nothing" (actions: Actio
     model.expect_same_as_file()
   })
 }
+
+test "a header page from before an old file's first change undoes nothing" with scenarios {
+  with_shop(() => {
+    earlier = each(first_release, second_release)
+    write_file("shop", earlier)
+    succeed("replace shop arch", peak)
+    put_back(each(0, 1), earlier)
+    expect_output("fetch shop arch", peak)
+    expect_output("fetch shop gable --version 2", triangle)
+    expect_failure("check shop", 3, out_of_date_message)
+  })
+}
+
+test "whatever fails during the repair of an out-of-date page, the state is old or new"
+    with scenarios {
+  set_time_limit(120s)
+  with_one_point(() => {
+    earlier = shop_bytes()
+    succeed("replace shop arch", "2 2\n")
+    succeed("save shop gable", peak)
+    put_back(each(0, 1), earlier)
+    check_all_or_nothing("replace shop arch", input: triangle, reads: version_reads)
+  })
+}

@@ -42,7 +42,7 @@ pub Refusal is Shown {
 
 pub type Damaged =
   | header
-  | header_copy
+  | header_copy(header.Flaw)
   | cut_short
   | catalog(Damage)
   | catalog_copy
@@ -52,7 +52,8 @@ pub Damaged is Shown {
   fn text(self) -> LogLine {
     match self {
       :header => "this isn't a template file, or its header is beyond repair"
-      :header_copy => "one copy of the header is corrupt, which the next change will repair"
+      :header_copy(flaw) =>
+        "one copy of the header is {flaw.description}, which the next change will repair"
       :cut_short => "the file has been cut short"
       :catalog(damage) => "the catalog is damaged: {damage}"
       :catalog_copy =>
@@ -176,7 +177,7 @@ pub fn Store.check(self) -> Report {
   }
 
   var problems = List<Damaged>()
-  if not @copies.are_both_sound() { problems.push(:header_copy) }
+  if @copies.flaw() is some(flaw) { problems.push(:header_copy(flaw)) }
   if @file.size() < offset_of(@copies.current().page_count) { problems.push(:cut_short) }
   if @spare is :lost { problems.push(:catalog_copy) }
   names = @catalog.histories.keys().sorted()

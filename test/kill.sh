@@ -9,6 +9,10 @@ done
 
 job() { echo "St Mary's, north aisle, window $1"; }
 
+# The checksum is left out, since it covers the page's number.
+header_page() { od -An -j $(($1 * 4096 + 4)) -N 4092 shop; }
+out_of_date="panes: one copy of the header is out of date, which the next change will repair"
+
 # These names make the catalog overflow.
 "$PROGRAM" create shop
 for number in $(seq 1 300); do echo "$number 0" | "$PROGRAM" save shop "$(job "$number")"; done
@@ -31,7 +35,15 @@ for percent in $(seq 1 150); do
   "$PROGRAM" fetch shop arch > fetched
   if [ "$code" -eq 0 ] || ! cmp -s fetched "version$stored"; then stored=$next; fi
   cmp fetched "version$stored"
-  "$PROGRAM" check shop > /dev/null
+
+  # A kill between the header's two copies leaves one out of date, until a change repairs it.
+  if [ "$(header_page 0)" = "$(header_page 1)" ]; then
+    "$PROGRAM" check shop > /dev/null
+  else
+    [ "$code" -eq 137 ]
+    [ "$("$PROGRAM" check shop 2>&1 || echo $?)" = "$out_of_date
+3" ]
+  fi
 done
 
 # No kill has leaked a page.
