@@ -1434,3 +1434,15 @@ test "whatever fails during the repair of an out-of-date page, the state is old 
     check_all_or_nothing("replace shop arch", input: triangle, reads: version_reads)
   })
 }
+
+// Runs a command that can't read these pages of the header, which are the first two that it reads.
+fn run_unreadable(pages: [Int], arguments: Str, input: Str = "") -> CommandResult {
+  faults = pages.map(number => "error(Disk.read_at, {number + 1}, failed(other))").join(", ")
+  simulate(replay: faults, () => run_command(arguments, input: input))
+}
+
+test "one header page that can't be read locks nothing away" with scenarios {
+  with_one_point(() => {
+    expect run_unreadable([each(0, 1)], "fetch shop arch") == CommandResult { stdout: "1 1\n" }
+  })
+}
