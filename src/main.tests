@@ -1446,3 +1446,47 @@ test "one header page that can't be read locks nothing away" with scenarios {
     expect run_unreadable([each(0, 1)], "fetch shop arch") == CommandResult { stdout: "1 1\n" }
   })
 }
+
+type PageState = sound | corrupt | unreadable
+
+const other_commands: List<Text> = [
+  "list shop", "keep shop", "history shop arch", "fetch shop arch", "save shop oval",
+]
+
+// Leaves junk in each page of the header that isn't sound, and returns those that can't be read.
+fn spoil_header(states: [PageState]) -> List<Int> {
+  for number, state in states {
+    if state != :sound { flip_bit(number * page.size + 30) }
+  }
+
+  [0, 1].filter(number => states[number] == :unreadable)
+}
+
+test "every command works with one good header page, and leaves a file with none alone"
+    with scenarios {
+  set_time_limit(120s)
+  states = [each(PageState.all), each(PageState.all)]
+  command = each(other_commands + VersionChange.all.map(change => change.arguments))
+  with_versions(() => {
+    sound = shop_bytes()
+    expected = run_command(command, input: peak)
+    is_change = shop_bytes() != sound
+    expected_state = version_reads.map(read => run_command(read))
+
+    write_file("shop", sound)
+    unreadable = spoil_header(states)
+    damaged = shop_bytes()
+    result = run_unreadable(unreadable, command, peak)
+    if states.has(:sound) {
+      expect result == expected and version_reads.map(read => run_command(read)) == expected_state
+      expect if is_change {
+        run_command("check shop").exit_code == 0
+      } else {
+        shop_bytes() == damaged
+      }
+    } else {
+      expect result.exit_code == if unreadable.is_empty() { 3 } else { 4 }
+      expect result.stdout == "" and shop_bytes() == damaged
+    }
+  })
+}
