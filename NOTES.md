@@ -18,7 +18,7 @@
 6. Commands that run at the same time act as if one ran after the other.
 7. Input that stops in the middle of a line is never stored.
 8. One damaged page never costs me a version whose points weren't on it, so it costs at most one, even
-   after a restore. A header page counts as damaged if it's corrupt or out of date.
+   after a restore. A header page counts as damaged if it's corrupt, unreadable or out of date.
 9. Getting around damage never undoes a finished change. A kill or a power cut during a repair, or
    during an old file's first change, loses nothing that I could fetch before, except by completing
    that change, or by undoing one that reached only page 0 of the header (see README.md's limits).

@@ -58,8 +58,9 @@ After a finished change, damage to one page costs at most the version whose poin
 page was the header's or the catalog's, the other commands still work, `check` exits with 3, and the
 next change repairs it. If neither copy of the catalog is whole, the file is refused and left alone.
 
-A header page is damaged if it's corrupt or out of date, as when the disk loses a write. A change that
-stops between the two pages leaves one out of date too, so `check` may exit with 3 after a kill.
+A header page is damaged if it's corrupt, unreadable or out of date, as when the disk loses a write. A
+change that stops between the two pages leaves one out of date too, so `check` may exit with 3 after a
+kill. If neither page can be used, the file is left alone, and the exit code is 4 if one was unreadable.
 
 `check` and `history` report each damaged version, and exit with 3. A damaged current version is
 dropped when it's replaced, deleted or restored over, and an earlier one can be forgotten.
@@ -79,14 +80,16 @@ header page can still undo a change if one of them made it, or is the next to ch
 ## Limits
 - A point is two exact decimals of up to six places, in whatever unit the shop uses. A number with
   more is refused, not rounded. Whether the points make a shape that can be cut isn't checked.
-- A page that the disk can't read is a failed operation, with exit code 4, and not damage. In a
-  version, it stops every change, even dropping that version. In either copy of the header or of the
+- Outside the header, a page that the disk can't read is a failed operation, with exit code 4, and not
+  damage. In a version, it stops every change, even dropping that version. In either copy of the
   catalog, it stops every command.
 - If the header's page 0 is just one write ahead of page 1, the file can't show why. Page 0's sync may
   have failed, the change may have been killed, or the disk may have lost page 1's last write. The next
   change always writes page 0 first, which keeps the file readable. A power cut that garbles that write
   undoes the change that only page 0 had, even if you've seen its result. That can be a finished change
   only if the disk lost that one write.
+- If one header page is out of date and the other is corrupt or unreadable, nothing shows that the first
+  is old. You get the file as it was then, or it's refused as damaged.
 - Generations wrap around, so a header page that's over a billion changes old may be taken for the newer.
 - `delete`, `rename`, `forget` and setting the limit may fail on a full disk, since they need room for
   both copies of a new catalog.
@@ -123,9 +126,10 @@ Reading:
 - Unless a file operation fails, a sound file opens with the catalog that its header points to, and
   `fetch` finds the shape that the name and number lead to. A new file, which has no catalog yet, and
   an older build's file are only tested.
-- The header with the later generation is used, or the only one that passes its checksum. If the
-  catalog's first copy is damaged, the second is used, even in a file that was cut short after its
-  header. That a finished change has a later generation than any before it is only tested.
+- The header with the later generation is used, or the only one that can be read and passes its
+  checksum. That a finished change has a later generation than any before it is only tested.
+- If the catalog's first copy is damaged, the second is used, even in a file that was cut short after
+  its header.
 - `fetch` prints points only once it has the whole shape, and then a line for each. (src/main.stet)
 - `check` passes a file only if every version, current or earlier, can be fetched.
 - A shape's width and height are exactly its greatest distances along X and Y. (src/outline.stet)

@@ -77,6 +77,9 @@ pub fn read(file: io.File, page_count: u32, chain: Chain) -> Contents {
   // No damage keeps it going for longer than it takes to read the file once.
   claim read_page.calls.size <= page_count
 
+  // A page that the disk can't read is never taken for damage.
+  claim fails io.Error or read_page never failed
+
   // It succeeds only if the pointers in the file lead to an end without leaving the file.
   claim every contents: List<u8> {
     if succeeds and io.holds(file.name, contents) { is_whole(contents, chain.first, result.pages) }

@@ -32,13 +32,14 @@ pub Header is Bytes { is_saved = true }
 // kept a count of repairs there.
 type HeaderCopy { header: Header, generation: u32 }
 
-// What the two pages held. A copy is none if it's corrupt.
-pub type Copies { primary: HeaderCopy?, backup: HeaderCopy? }
+// What the two pages held. A copy is none if it's corrupt, or the disk failed to read it.
+pub type Copies { primary: HeaderCopy?, backup: HeaderCopy?, has_read_failed: Bool = false }
   where primary is not none or backup is not none
 
 // What's wrong with one of the copies.
 pub table Flaw | description: LogLine {
   corrupt      | "corrupt"
+  unreadable   | "unreadable"
   out_of_date  | "out of date"
 }
 
@@ -49,21 +50,36 @@ pub fn new_file() -> List<u8> {
   page.encode(primary_page, content) + page.encode(backup_page, content)
 }
 
-// Returns none if neither copy is sound.
+// Returns none if both copies are corrupt. A read that fails matters only if there's no sound copy.
 pub fn read(file: io.File) -> Copies? {
   claim never uses files except [files.read]
   claim every contents: List<u8> {
     every header: Header {
-      if succeeds and io.holds(file.name, contents) and is_current(contents, header) {
-        result is some(copies) and copies.current() == header
+      if io.holds(file.name, contents) and is_current(contents, header) {
+        succeeds and result is some(copies) and copies.current() == header
       }
     }
   }
 
-  primary = read_copy(file, primary_page)
-  backup = read_copy(file, backup_page)
-  if primary is none and backup is none { return none }
-  Copies { primary, backup }
+  claim if succeeds and result is none { read_page never failed }
+
+  var failure: io.Error? = none
+  primary = read_copy(file, primary_page) catch e {
+    failure = e
+    none
+  }
+
+  backup = read_copy(file, backup_page) catch e {
+    failure = e
+    none
+  }
+
+  if primary is none and backup is none {
+    if failure is some(e) { fail e }
+    return none
+  }
+
+  Copies { primary, backup, has_read_failed: failure is not none }
 }
 
 pub fn Copies.current(self) -> Header { @in_force().header }
@@ -83,7 +99,10 @@ fn HeaderCopy.lead_over(self, other: HeaderCopy) -> i32 {
 
 // A change that stopped between the two copies leaves one out of date too.
 pub fn Copies.flaw(self) -> Flaw? {
-  if @primary is none or @backup is none { return :corrupt }
+  if @primary is none or @backup is none {
+    return if @has_read_failed { :unreadable } else { :corrupt }
+  }
+
   if @primary != @backup { return :out_of_date }
   none
 }
@@ -162,10 +181,15 @@ fn Copies.with_copy(self, number: u32, written: HeaderCopy) -> Copies {
   }
 }
 
-// Whether this is the header in force in a file with these contents.
+// Whether this is the header in force in a file with these contents, going by the copies that could
+// be read.
 pub spec fn is_current(contents: [u8], header: Header) -> Bool {
-  newer_of(page_in(contents, primary_page), page_in(contents, backup_page)) is some(content)
+  newer_of(readable(contents, primary_page), readable(contents, backup_page)) is some(content)
     and spells(content, header)
+}
+
+spec fn readable(contents: [u8], number: u32) -> Page? {
+  if read_page(number: number) failed { none } else { page_in(contents, number) }
 }
 
 spec fn newer_of(primary: Page?, backup: Page?) -> Page? {

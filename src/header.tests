@@ -239,3 +239,12 @@ test "if an older build stopped between the copies, the primary is used, and wri
   write_page(open(), primary_page, to_page(HeaderCopy { header: numbered(3), generation: 0 }))
   expect copies().current() == numbered(3) and copies().doubtful_page() == primary_page
 }
+
+test "an unreadable copy is written before the one that's left" {
+  create()
+  (file, number) = (open(), each(primary_page, backup_page))
+  Disk.failing_calls = [Int(number)]
+  expect read(file) is some(found)
+    and found.flaw() == :unreadable
+    and found.doubtful_page() == number
+}

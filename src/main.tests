@@ -1437,13 +1437,19 @@ test "whatever fails during the repair of an out-of-date page, the state is old 
 
 // Runs a command that can't read these pages of the header, which are the first two that it reads.
 fn run_unreadable(pages: [Int], arguments: Str, input: Str = "") -> CommandResult {
+  if pages.is_empty() { return run_command(arguments, input: input) }
   faults = pages.map(number => "error(Disk.read_at, {number + 1}, failed(other))").join(", ")
   simulate(replay: faults, () => run_command(arguments, input: input))
 }
 
 test "one header page that can't be read locks nothing away" with scenarios {
   with_one_point(() => {
-    expect run_unreadable([each(0, 1)], "fetch shop arch") == CommandResult { stdout: "1 1\n" }
+    stderr = "panes: one copy of the header is unreadable, which the next change will repair\n"
+    (command, expected) = each(
+      ("fetch shop arch", CommandResult { stdout: "1 1\n" }),
+      ("check shop", CommandResult { exit_code: 3, stderr }),
+    )
+    expect run_unreadable([each(0, 1)], command) == expected
   })
 }
 
@@ -1488,5 +1494,16 @@ test "every command works with one good header page, and leaves a file with none
       expect result.exit_code == if unreadable.is_empty() { 3 } else { 4 }
       expect result.stdout == "" and shop_bytes() == damaged
     }
+  })
+}
+
+test "an unreadable page of the catalog or of a version still stops a change" with scenarios {
+  with_one_point(() => {
+    saved = shop_bytes()
+
+    // The header is followed by the two copies of the catalog, and then by arch.
+    fault = "error(Disk.read_at, {each(3, 4, 5)}, failed(other))"
+    expect simulate(replay: fault, () => run_command("delete shop arch")).exit_code == 4
+    expect shop_bytes() == saved
   })
 }
