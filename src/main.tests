@@ -1507,3 +1507,27 @@ test "an unreadable page of the catalog or of a version still stops a change" wi
     expect shop_bytes() == saved
   })
 }
+
+test "a version that lost only padding to a cut is fetched, and kept" with scenarios {
+  with_one_point(() => {
+    succeed("keep shop 5")
+    write_file("shop", shop_bytes()[..20_479])
+    expect_output("fetch shop arch", "1 1\n")
+    expect_failure("check shop", 3, "the file has been cut short")
+
+    succeed(each("replace shop arch", "delete shop arch"), "2 2\n")
+    expect_output("fetch shop arch --version 1", "1 1\n")
+    expect run_command("check shop").exit_code == 0
+  })
+}
+
+test "a last copy of the catalog that lost only padding to a cut is used" with scenarios {
+  with_one_point(() => {
+    write_file("shop", shop_bytes()[..shop_bytes().size - 4097])
+    expect_output("fetch shop arch", "1 1\n")
+    expect_failure("check shop", 3, "the file has been cut short\npanes: {catalog_copy_message}")
+
+    succeed("keep shop 5")
+    expect run_command("check shop").exit_code == 0
+  })
+}
