@@ -1455,9 +1455,12 @@ test "one header page that can't be read locks nothing away" with scenarios {
 
 type PageState = sound | corrupt | unreadable
 
-const other_commands: List<Text> = [
-  "list shop", "keep shop", "history shop arch", "fetch shop arch", "save shop oval",
-]
+fn reads_and_changes() -> List<Text> {
+  others: List<Text> = [
+    "list shop", "keep shop", "history shop arch", "fetch shop arch", "save shop oval",
+  ]
+  others + VersionChange.all.map(change => change.arguments)
+}
 
 // Leaves junk in each page of the header that isn't sound, and returns those that can't be read.
 fn spoil_header(states: [PageState]) -> List<Int> {
@@ -1472,7 +1475,7 @@ test "every command works with one good header page, and leaves a file with none
     with scenarios {
   set_time_limit(120s)
   states = [each(PageState.all), each(PageState.all)]
-  command = each(other_commands + VersionChange.all.map(change => change.arguments))
+  command = each(reads_and_changes())
   with_versions(() => {
     sound = shop_bytes()
     expected = run_command(command, input: peak)
@@ -1529,5 +1532,32 @@ test "a last copy of the catalog that lost only padding to a cut is used" with s
 
     succeed("keep shop 5")
     expect run_command("check shop").exit_code == 0
+  })
+}
+
+test "a cut that takes only a page's zeros is like one at its end, for every command" (
+  steps: Steps,
+  choice: u8,
+  zeros_left: PageOffset,
+) with scenarios {
+  set_time_limit(120s)
+  with_shop(() => {
+    succeed("keep shop 2")
+    _ = run_steps([Step.save(:arch, 1), Step.replace(:arch, 2)] + steps)
+    end = (pages_in_shop() - Int(choice) % (pages_in_shop() - 2)) * page.size
+    whole = copy shop_bytes()[..end]
+    zeros = whole.reversed().find_where(byte => byte != 0) else panic("a header isn't blank")
+    if zeros == 0 { return }
+
+    cut = copy whole[..end - zeros + zeros_left % zeros]
+    for command in reads_and_changes() {
+      write_file("shop", whole)
+      expected = run_command(command, input: peak)
+      expected_bytes = if shop_bytes() == whole { cut } else { shop_bytes() }
+
+      write_file("shop", cut)
+      expect run_command("check shop").exit_code == 3
+      expect run_command(command, input: peak) == expected and shop_bytes() == expected_bytes
+    }
   })
 }

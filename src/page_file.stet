@@ -84,7 +84,7 @@ pub spec fn keeps_unwritten_pages(contents: [u8], changed: [u8], page_count: u32
 
 // The pointer that a page has in a file with these contents, whether or not the page is sound.
 pub spec fn next_in(contents: [u8], number: u32) -> u32 {
-  contents.le32(Int(number) * page.size + page.next_offset) else page.end_of_chain
+  if raw_in(contents, number) is some(raw) { raw.le32(page.next_offset) else page.end_of_chain } else { page.end_of_chain }
 }
 
 // The page with this number in a file with these contents, if it's there and sound.
@@ -93,7 +93,13 @@ pub spec fn page_in(contents: [u8], number: u32) -> Page? {
 
   claim if result is some(found) { found.next == next_in(contents, number) }
 
+  page.decode(number, try raw_in(contents, number))
+}
+
+// A page's bytes. A chain's page that was cut in the middle has zeros in place of what it lost.
+spec fn raw_in(contents: [u8], number: u32) -> List<u8>? {
   start = Int(number) * page.size
-  if start + page.size > contents.size { return none }
-  page.decode(number, contents[start..start + page.size])
+  if start + page.size <= contents.size { return contents[start..start + page.size] }
+  if number < first_chain_page or start >= contents.size { return none }
+  contents[start..] + List.filled(start + page.size - contents.size, u8(0))
 }
