@@ -46,10 +46,7 @@
 - A file that's cut inside its two header pages is refused, even a new one with no outlines yet.
 - `check` reports a file that was cut short until the next change records its size, which an
   unfinished one may do too. A version that lost data is reported until it's dropped.
-- A change fills out a page that was cut in the middle with zeros. So a version that lost nothing
-  but padding is refused until then, and whole again afterward. It was damaged when that change began,
-  so the change still warns of it, or drops it if it's the current version being replaced or deleted.
-  A rename mends it too, unless it belongs to the deleted name being taken, and so is dropped.
+- A change fills out a page that was cut in the middle with zeros.
 - If a damaged version points past the end of the file, the file grows around that page and leaves it
   blank, so the chain never joins a new one.
 - `check` changes nothing, and doesn't look inside free pages.

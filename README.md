@@ -62,6 +62,9 @@ A header page is damaged if it's corrupt, unreadable or out of date, as when the
 change that stops between the two pages leaves one out of date too, so `check` may exit with 3 after a
 kill. If neither page can be used, the file is left alone, and the exit code is 4 if one was unreadable.
 
+If the file is cut short, a page of a version or the catalog that lost only zeros from its end is still
+sound. `check` reports the cut until the next change.
+
 `check` and `history` report each damaged version, and exit with 3. A damaged current version is
 dropped when it's replaced, deleted or restored over, and an earlier one can be forgotten.
 
@@ -123,6 +126,7 @@ Reading:
 - A chain is accepted exactly when its pages are sound, their pointers lead to an end without looping
   or leaving the file, and what they hold has the recorded size and checksum. However it's damaged,
   fetching it reads no more pages than the file has. (src/chain.stet)
+- A chain's page that was cut in the middle is read as if the rest were zeros. (src/page_file.stet)
 - Unless a file operation fails, a sound file opens with the catalog that its header points to, and
   `fetch` finds the shape that the name and number lead to. A new file, which has no catalog yet, and
   an older build's file are only tested.

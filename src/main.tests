@@ -279,16 +279,22 @@ test "a file that lost only free pages from its end is reported, and still works
   })
 }
 
+// Where in the file the zeros that end this page begin.
+fn start_of_zeros(number: Int) -> Int {
+  contents = copy shop_bytes()[..(number + 1) * page.size]
+  1 + (contents.find_last_where(byte => byte != 0) else panic("a header isn't blank"))
+}
+
 test "after any flipped bit or cut, fetch prints all of a shape or nothing" (
   position: u16,
   is_cut: Bool,
 ) with scenarios {
   with_two_outlines(() => {
     at = Int(position) % shop_bytes().size
+    is_lost = if is_cut { at < start_of_zeros(8) } else { at / page.size is 2..=4 }
     if is_cut { write_file("shop", shop_bytes()[..at]) } else { flip_bit(at) }
 
     fetched = run_command("fetch shop arch")
-    is_lost = if is_cut { at / page.size < 9 } else { at / page.size is 2..=4 }
     if is_lost {
       expect fetched.exit_code == 3 and fetched.stdout == ""
     } else {
@@ -456,7 +462,7 @@ test "a damaged outline stays refused as the file grows, and can be deleted" wit
 test "an outline that lost only padding to a cut survives a change to another" with scenarios {
   with_arch_after_catalog(() => {
     write_file("shop", shop_bytes()[..10 * page.size - 1])
-    succeed_with_warning("replace shop gable", curve(3))
+    succeed("replace shop gable", curve(3))
     expect_output("fetch shop arch", curve(1500))
   })
 }
@@ -467,9 +473,9 @@ test "wherever a cut falls, a change keeps all that's left of the outline" (left
     with scenarios {
   command = each("save shop oval", "replace shop gable", "delete shop gable")
   with_arch_after_catalog(() => {
+    stderr = if 8 * page.size + left < start_of_zeros(9) { damage_warning } else { "" }
     write_file("shop", shop_bytes()[..8 * page.size + left])
     remains = copy shop_bytes()[8 * page.size..]
-    stderr = if left < 2 * page.size { damage_warning } else { "" }
     expect run_command(command, input: curve(700, 1)) == CommandResult { stderr }
     expect shop_bytes()[8 * page.size..].starts_with(remains)
   })
@@ -612,7 +618,7 @@ test "check reports a damaged copy of the catalog, and any change repairs it" wi
 
 test "check reports a copy of the catalog that was cut off" with scenarios {
   with_two_peaks(() => {
-    harm_page(7, :cut(each(0, 10, page.size - 1)))
+    harm_page(7, :cut(each(0, 10, start_of_zeros(7) % page.size - 1)))
     expect_failure("check shop", 3, "the file has been cut short\npanes: {catalog_copy_message}")
     succeed("replace shop gable", triangle)
     expect_output("check shop", "ok: 2 outlines, 6 pages in use, 2 free\n")
@@ -631,8 +637,7 @@ test "a copy of the catalog that strays into the other counts as damaged" with s
 
 test "whatever fails during a repair of the catalog, the state is old or new" with scenarios {
   set_time_limit(120s)
-  (number, harm) =
-    each((8, Harm.flipped(30)), (9, Harm.loops), (9, Harm.cut(0)), (9, Harm.cut(100)))
+  (number, harm) = each((8, Harm.flipped(30)), (9, Harm.loops), (9, Harm.cut(0)), (9, Harm.cut(20)))
   command = each("replace shop arch", "delete shop arch", "rename shop arch oval")
   with_two_outlines(() => {
     harm_page(number, harm)
@@ -1318,10 +1323,10 @@ test "a damaged version stays damaged under its new name" with scenarios {
   })
 }
 
-test "a rename mends an outline that lost only padding, as other changes do" with scenarios {
+test "a rename keeps an outline that lost only padding, as other changes do" with scenarios {
   with_arch_after_catalog(() => {
     write_file("shop", shop_bytes()[..10 * page.size - 1])
-    succeed_with_warning("rename shop arch porch")
+    succeed("rename shop arch porch")
     expect_output("fetch shop porch", curve(1500))
   })
 }
@@ -1544,12 +1549,12 @@ test "a cut that takes only a page's zeros is like one at its end, for every com
   with_shop(() => {
     succeed("keep shop 2")
     _ = run_steps([Step.save(:arch, 1), Step.replace(:arch, 2)] + steps)
-    end = (pages_in_shop() - Int(choice) % (pages_in_shop() - 2)) * page.size
-    whole = copy shop_bytes()[..end]
-    zeros = whole.reversed().find_where(byte => byte != 0) else panic("a header isn't blank")
+    number = pages_in_shop() - 1 - Int(choice) % (pages_in_shop() - 2)
+    whole = copy shop_bytes()[..(number + 1) * page.size]
+    zeros = whole.size - start_of_zeros(number)
     if zeros == 0 { return }
 
-    cut = copy whole[..end - zeros + zeros_left % zeros]
+    cut = copy whole[..whole.size - zeros + zeros_left % zeros]
     for command in reads_and_changes() {
       write_file("shop", whole)
       expected = run_command(command, input: peak)
@@ -1559,5 +1564,35 @@ test "a cut that takes only a page's zeros is like one at its end, for every com
       expect run_command("check shop").exit_code == 3
       expect run_command(command, input: peak) == expected and shop_bytes() == expected_bytes
     }
+  })
+}
+
+test "a deleted name whose version lost only padding can't be taken by a rename" with scenarios {
+  with_arch_after_catalog(() => {
+    succeed("keep shop 1")
+    succeed("delete shop arch")
+    write_file("shop", shop_bytes()[..10 * page.size - 1])
+    expect_failure("rename shop gable arch", 1, still_has_versions("arch"))
+  })
+}
+
+test "a cut inside the header is refused, even if it took only zeros" with scenarios {
+  with_shop(() => {
+    write_file("shop", shop_bytes()[..each(page.size - 1, page.size, 2 * page.size - 1)])
+    for command in ["list shop", "check shop", "keep shop 1"] {
+      expect_refusal(command, exit_code: 3)
+    }
+  })
+}
+
+test "whatever fails during a change to a file that lost padding, the state is old or new"
+    with scenarios {
+  set_time_limit(120s)
+  with_one_point(() => {
+    // The file then ends in the catalog's spare, in its first copy, or in arch.
+    lost = each(1, 4097, 8193)
+    if lost > 2 * page.size { succeed("keep shop 5") }
+    write_file("shop", shop_bytes()[..shop_bytes().size - lost])
+    check_all_or_nothing("replace shop arch", input: triangle, reads: version_reads)
   })
 }

@@ -7,7 +7,7 @@ pub const first_chain_page: u32 = 2
 // The size of a file with this many pages, which is also where the page with this number starts.
 pub fn offset_of(number: u32) -> Size { Int(number) * page.size }
 
-// Returns none if the page is corrupt, or the file ends before it does.
+// Returns none if the page is corrupt or missing. One that lost only zeros to a cut is sound.
 pub fn read_page(file: io.File, number: u32) -> Page? {
   claim never uses files except [files.read]
   claim every contents: List<u8> {
@@ -20,7 +20,7 @@ pub fn read_page(file: io.File, number: u32) -> Page? {
     if succeeds and io.holds(file.name, contents) { result == page_in(contents, number) }
   }
 
-  page.decode(number, try file.read_exact(offset_of(number), page.size))
+  page.decode(number, try read_raw(file, number))
 }
 
 // Reads a page's pointer, whether or not the page is sound.
@@ -30,8 +30,22 @@ pub fn read_next(file: io.File, number: u32) -> u32 {
     if succeeds and io.holds(file.name, contents) { result == next_in(contents, number) }
   }
 
-  raw = file.read_exact(offset_of(number) + page.next_offset, 4) else return page.end_of_chain
-  raw.load_le32(0)
+  raw = read_raw(file, number) else return page.end_of_chain
+  raw.load_le32(page.next_offset)
+}
+
+// A chain's page that was cut in the middle is filled out with zeros, as the next change will do.
+fn read_raw(file: io.File, number: u32) -> List<u8>? {
+  claim every contents: List<u8> {
+    if succeeds and io.holds(file.name, contents) { result == raw_in(contents, number) }
+  }
+
+  start = offset_of(number)
+  if file.read_exact(start, page.size) is some(raw) { return raw }
+
+  left = file.size() - start
+  if number < first_chain_page or not (0 < left < page.size) { return none }
+  (try file.read_exact(start, left)) + List.filled(page.size - left, u8(0))
 }
 
 pub fn write_page(file: io.File, number: u32, content: Page) {
@@ -84,7 +98,11 @@ pub spec fn keeps_unwritten_pages(contents: [u8], changed: [u8], page_count: u32
 
 // The pointer that a page has in a file with these contents, whether or not the page is sound.
 pub spec fn next_in(contents: [u8], number: u32) -> u32 {
-  if raw_in(contents, number) is some(raw) { raw.le32(page.next_offset) else page.end_of_chain } else { page.end_of_chain }
+  if raw_in(contents, number) is some(raw) {
+    raw.le32(page.next_offset) else page.end_of_chain
+  } else {
+    page.end_of_chain
+  }
 }
 
 // The page with this number in a file with these contents, if it's there and sound.

@@ -249,7 +249,7 @@ fn set_up_with_one_catalog() {
     0 => scratch_page(8)
     1 => scratch_page(9)
     2 => cut_shop_to(9)
-    else => cut_shop_to(9, extra_bytes: 100)
+    else => cut_shop_to(9, extra_bytes: 20)
   }
 }
 
