@@ -1596,3 +1596,29 @@ test "whatever fails during a change to a file that lost padding, the state is o
     check_all_or_nothing("replace shop arch", input: triangle, reads: version_reads)
   })
 }
+
+test "an option that's given twice is refused by name, and changes nothing" with scenarios {
+  (command, option) = each(
+    ("forget shop arch --version 1 --version 2", "--version"),
+    ("forget shop --version=1 arch --version=1", "--version"),
+    ("restore shop arch --version 1 --version 1", "--version"),
+    ("fetch shop arch --version 1 --version 2", "--version"),
+    ("list shop --deleted --deleted", "--deleted"),
+  )
+  with_shop(() => {
+    succeed("keep shop 5")
+    succeed("save shop arch", "0 0\n600 450\n")
+    succeed("replace shop arch", "0 0\n610 455.5\n")
+    succeed("replace shop arch", "0 0\n620 0\n310 460\n")
+    saved = shop_bytes()
+
+    result = run_command(command)
+    expect result.exit_code == 2 and result.stdout == "" and shop_bytes() == saved
+    expect result.stderr.contains("{option} was given twice")
+    expect_output(
+      "history shop arch",
+      "3 current points=3 width=620 height=460\n2 earlier points=2 width=610 height=455.5\n"
+        + "1 earlier points=2 width=600 height=450\n",
+    )
+  })
+}
