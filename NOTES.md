@@ -55,6 +55,7 @@
 - A damaged earlier version counts toward the limit, and is dropped in its turn like any other.
 - Restoring the current version is allowed, and makes a new one with the same points.
 - Setting the limit to what it already is still counts as a change, so it repairs the file.
+- `--help` prints the help and exits with 0, even if it's given twice.
 - A V that's too large ever to be a version's number is refused with 1, before the file is opened.
 - An old file's numbers are recorded by its first change. Until then, an older build that adds or
   deletes a name shifts them.

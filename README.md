@@ -23,7 +23,7 @@ mark or count, so input that's cut exactly between lines can't be noticed.
 |-|-|
 | 0 | Done |
 | 1 | The points can't be read or lack a final newline, the name is taken or unknown, or the version is unknown or can't be forgotten |
-| 2 | The command line is wrong |
+| 2 | The command line is wrong, as when an option is given twice |
 | 3 | The file is damaged |
 | 4 | A file operation failed. A change may or may not have been stored, but never in part |
 

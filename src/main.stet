@@ -176,8 +176,21 @@ fn print_report(report: store.Report) -> u8 {
   }
 }
 
+fn read_command() -> Command {
+  command = cli.read<Command>("panes", reject_repeats: true)
+
+  // That covers only options with a value. Whatever follows `--` is an operand.
+  words = Env.args()
+  options = words[..words.find_where(word => word == "--") else words.size]
+  if options.count(word => word == "--deleted") > 1 {
+    fail cli.invalid("panes", "--deleted was given twice")
+  }
+
+  command
+}
+
 fn main() -> u8 {
-  command = cli.read<Command>("panes") catch e { return cli.report(e) }
+  command = read_command() catch e { return cli.report(e) }
   run(command) catch e {
     match e {
       outline.ParseError(problem) => io.report(exit_refused, "panes: {problem}")

@@ -1622,3 +1622,10 @@ test "an option that's given twice is refused by name, and changes nothing" with
     )
   })
 }
+
+test "an operand that's spelled like an option doesn't repeat it" with scenarios {
+  with_shop(() => {
+    succeed("create -- --deleted")
+    expect_output("list --deleted -- --deleted", "")
+  })
+}
