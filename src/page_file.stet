@@ -30,6 +30,12 @@ pub fn read_next(file: io.File, number: u32) -> u32 {
     if succeeds and io.holds(file.name, contents) { result == next_in(contents, number) }
   }
 
+  // It's quicker not to read the whole page.
+  if number >= first_chain_page
+      and file.read_exact(offset_of(number) + page.next_offset, 4) is some(pointer) {
+    return pointer.load_le32(0)
+  }
+
   raw = read_raw(file, number) else return page.end_of_chain
   raw.load_le32(page.next_offset)
 }
