@@ -1629,3 +1629,21 @@ test "an operand that's spelled like an option doesn't repeat it" with scenarios
     expect_output("list --deleted -- --deleted", "")
   })
 }
+
+// The last build without generations gave arch two versions in this, and repaired page 0 once.
+const third_release: [u8] = embed "golden/third_release.panes"
+
+test "a file from before generations keeps its versions, and gains their protection"
+    with scenarios {
+  with_shop(() => {
+    write_file("shop", third_release)
+    expect_output("check shop", "ok: 1 outline, 6 pages in use, 2 free\n")
+    succeed("replace shop arch", "3 3\n")
+    put_back(each(0, 1), third_release)
+    for number in 1..=3 {
+      expect_output("fetch shop arch --version {number}", "{number} {number}\n")
+    }
+
+    expect_failure("check shop", 3, out_of_date_message)
+  })
+}
