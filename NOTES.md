@@ -1,10 +1,10 @@
 # Notes
 
 ## Open questions
-- What should `rename` do when NEW is a deleted name that still has versions? The ticket doesn't list
-  that as a refusal, but NEW can have just OLD's history only if its own versions go, which rule 11
-  forbids while one is sound. So it's refused with 1 until they're forgotten. If all of them are
-  damaged, rule 11 doesn't apply, and the rename drops them.
+- Should the earlier builds with versions be made to refuse a file that this one has changed? They still
+  open it, so you can go back to one. But they take an out-of-date page 0 for the current header, and
+  then lose versions, against rule 12. Refusal wouldn't close that gap either, since a page from before
+  this build's first change would still be one that they accept.
 
 ## Rules that must always hold
 1. I get back exactly the points that I saved, and changing one outline never changes another.
@@ -25,7 +25,8 @@
 10. Once a change has finished, its version number gives me exactly those points or an error, never
     another shape, whatever is deleted, forgotten or saved later.
 11. A sound version goes only when I forget it, or it's beyond the limit.
-12. An older build may refuse a file that this one has changed, but never loses its versions.
+12. An older build may refuse a file that this one has changed, but never loses its versions. (See the
+    open question.)
 13. After a rename, each version number that gave me points under OLD gives me exactly those points
     under NEW.
 14. After a kill or a power cut during a rename, the outline and its history are under one of the two

@@ -78,7 +78,8 @@ order. Its next change records those numbers, and adds the second catalog if it 
 builds refuse it after that. They call it damaged, but leave it alone.
 
 Older builds don't number the headers that they write, or look for the newer one. So an out-of-date
-header page can still undo a change if one of them made it, or is the next to change the file.
+header page can still undo a change if one of them made it, or is the next to change the file. And if
+one's first sync of page 0 failed, nothing shows it, so a power cut in the next change can lose the header.
 
 ## Limits
 - A point is two exact decimals of up to six places, in whatever unit the shop uses. A number with
@@ -132,6 +133,8 @@ Reading:
   an older build's file are only tested.
 - The header with the later generation is used, or the only one that can be read and passes its
   checksum. That a finished change has a later generation than any before it is only tested.
+  (src/header.stet)
+- A chain's page that the disk can't read is never taken for damage. (src/chain.stet)
 - If the catalog's first copy is damaged, the second is used, even in a file that was cut short after
   its header.
 - `fetch` prints points only once it has the whole shape, and then a line for each. (src/main.stet)
@@ -171,6 +174,8 @@ Pages and writes:
 - A copy of the header is written only after all earlier writes have been synced, including the other
   copy. A change stops at the first write or sync that fails, and succeeds only when both copies hold
   the new header and are synced. (also src/header.stet)
+- If a write of the header fails, or its sync does, and the page reads back as written, the next change
+  writes that page first. That a damaged page goes first is only tested. (src/header.stet)
 - No command changes an existing file in any other way. Each takes a lock before it loads the file,
   and a change takes an exclusive one. (src/main.stet)
 
@@ -180,12 +185,16 @@ Pages and writes:
   catalog of several pages, with a damaged outline or copy of the catalog, with a file that was cut
   short, with an old file's first change, and with one fault after another. The header is tried with
   every two faults in a row, with either copy corrupt to begin with, and with longer series at random.
+  A power cut there may leave junk in any page whose sync failed, in that run or an earlier one.
   `restore`, `forget`, setting the limit and changes that drop versions are tried on a sound file.
   `rename` leaves the history under just one of the two names, and is also tried on damaged and old
   files.
   The built program is also killed for real, in a file of 300 outlines.
 - Damage to one page costs only the outline that's on it, and one change puts the file right. It's
   tried on every page, after changes that are drawn at random.
+- Either header page can go back to anything that it has held, or be unreadable, and no change is undone.
+  Faults are tried in the repair of an out-of-date page too.
+- A cut that takes only a page's zeros changes no command's answer but `check`'s.
 - `history`, `list --deleted`, refusals and warnings match a plain list of versions, after changes and
   damage that are drawn at random. That includes renames, and damage to a restored version or its
   source.
@@ -200,6 +209,7 @@ Pages and writes:
   page.
 - Files from both builds without versions still read and keep their numbers, even through a rename, and
   a first change protects one that had a single catalog. Those builds can't read the new catalog.
+  A file from the last build without generations keeps its versions.
 
 ## What's checked as it runs
 Each page's checksum and each chain's are checked whenever a chain is read. They're 32 bits, and catch
