@@ -174,8 +174,9 @@ Pages and writes:
 - A copy of the header is written only after all earlier writes have been synced, including the other
   copy. A change stops at the first write or sync that fails, and succeeds only when both copies hold
   the new header and are synced. (also src/header.stet)
-- If a write of the header fails, or its sync does, and the page reads back as written, the next change
-  writes that page first. That a damaged page goes first is only tested. (src/header.stet)
+- Each write of the header leaves the two copies marking that page as the one to write first, and a
+  change begins with the page that they mark. That the mark reaches the next command through the file,
+  and that a damaged page goes first, are only tested. (src/header.stet)
 - No command changes an existing file in any other way. Each takes a lock before it loads the file,
   and a change takes an exclusive one. (src/main.stet)
 
