@@ -23,7 +23,7 @@ mark or count, so input that's cut exactly between lines can't be noticed.
 |-|-|
 | 0 | Done |
 | 1 | The points can't be read or lack a final newline, the name is taken or unknown, or the version is unknown or can't be forgotten |
-| 2 | The command line is wrong, as when an option is given twice |
+| 2 | The command line is wrong, as when an option other than `--help` is given twice |
 | 3 | The file is damaged |
 | 4 | A file operation failed. A change may or may not have been stored, but never in part |
 
@@ -63,7 +63,8 @@ change that stops between the two pages leaves one out of date too, so `check` m
 kill. If neither page can be used, the file is left alone, and the exit code is 4 if one was unreadable.
 
 If the file is cut short, a page of a version or the catalog that lost only zeros from its end is still
-sound. `check` reports the cut until the next change.
+sound. `check` reports the cut until the next change. A file that's cut inside its two header pages is
+refused, even if it has no outlines yet.
 
 `check` and `history` report each damaged version, and exit with 3. A damaged current version is
 dropped when it's replaced, deleted or restored over, and an earlier one can be forgotten.
@@ -74,8 +75,8 @@ so in a line on standard error, and still exits with 0.
 
 ## Older files
 A file from a build without versions opens with a limit of 0, and its outlines numbered from 1 in `list`
-order. Its next change records those numbers, and adds the second catalog if it has only one. Those
-builds refuse it after that. They call it damaged, but leave it alone.
+order. `check` passes it even if it has only one catalog. Its next change records those numbers, and
+adds the second catalog. Those builds refuse it after that. They call it damaged, but leave it alone.
 
 Older builds don't number the headers that they write, or look for the newer one. So an out-of-date
 header page can still undo a change if one of them made it, or is the next to change the file. And if
@@ -94,6 +95,9 @@ one's first sync of page 0 failed, nothing shows it, so a power cut in the next 
   only if the disk lost that one write.
 - If one header page is out of date and the other is corrupt or unreadable, nothing shows that the first
   is old. You get the file as it was then, or it's refused as damaged.
+- Earlier builds with versions still open a file that this one has changed, so you can go back to one.
+  But they trust an out-of-date page 0, and can then lose versions.
+- Until an old file's first change, an older build that adds or deletes a name shifts its numbers.
 - Generations wrap around, so a header page that's over a billion changes old may be taken for the newer.
 - `delete`, `rename`, `forget` and setting the limit may fail on a full disk, since they need room for
   both copies of a new catalog.
