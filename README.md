@@ -87,7 +87,11 @@ one's first sync of page 0 failed, nothing shows it, so a power cut in the next 
   more is refused, not rounded. Whether the points make a shape that can be cut isn't checked.
 - Outside the header, a page that the disk can't read is a failed operation, with exit code 4, and not
   damage. In a version, it stops every change, even dropping that version. In either copy of the
-  catalog, it stops every command.
+  catalog, it stops every command. `check` then says only that the system reported an error, and names
+  no page.
+- A change that was killed or exited with 4 can be seen, and still be undone by a later power cut or
+  by damage to page 0. Its version number can then be used again for another shape, so rely on a number
+  only once its change has exited with 0.
 - If the header's page 0 is just one write ahead of page 1, the file can't show why. Page 0's sync may
   have failed, the change may have been killed, or the disk may have lost page 1's last write. The next
   change always writes page 0 first, which keeps the file readable. A power cut that garbles that write
@@ -97,12 +101,19 @@ one's first sync of page 0 failed, nothing shows it, so a power cut in the next 
   is old. You get the file as it was then, or it's refused as damaged.
 - Earlier builds with versions still open a file that this one has changed, so you can go back to one.
   But they trust an out-of-date page 0, and can then lose versions.
-- Until an old file's first change, an older build that adds or deletes a name shifts its numbers.
+- Until an old file's first change, an older build's `replace` changes what a number gives, and its
+  `save` or `delete` shifts the numbers.
 - Generations wrap around, so a header page that's over a billion changes old may be taken for the newer.
 - `delete`, `rename`, `forget` and setting the limit may fail on a full disk, since they need room for
-  both copies of a new catalog.
+  both copies of a new catalog. While any version is damaged, that room can't come from free pages. So
+  on a full disk a damaged outline can't be deleted, however much of the file is free.
 - A change waits for readers, and there's no queue, so reads that keep overlapping may hold it up for
   as long as they go on.
+- A waiting change follows a file that's moved aside, so it doesn't reach a copy that's put in its place.
+- A forged pointer, in a page whose checksum is made to match, can make a restored version share a page
+  with its source. `check` passes that file, and damage to the shared page then costs both versions.
+- A wait of about 10 s for the lock, or a failed sync, prints an extra message that's meant for
+  programmers. You can ignore it, and go by the exit code.
 
 ## How it works
 Pages 0 and 1 are two copies of a header, which points to two copies of the catalog, which points to
