@@ -40,10 +40,10 @@ pub fn write(file: io.File, pages: [u32], payload: [u8]) -> Chain {
   }
 
   // A file that keeps those pages has the chain that's returned, with this payload.
-  claim every contents: List<u8> {
+  claim every file_bytes: List<u8> {
     every page_count: u32 {
-      if succeeds and has_written_pages(contents) and are_distinct_data_pages(pages, page_count) {
-        is_stored(contents, page_count, result, Contents { pages, payload })
+      if succeeds and has_written_pages(file_bytes) and are_distinct_data_pages(pages, page_count) {
+        is_stored(file_bytes, page_count, result, Contents { pages, payload })
       }
     }
   }
@@ -53,11 +53,11 @@ pub fn write(file: io.File, pages: [u32], payload: [u8]) -> Chain {
       (write_page(number: done) called) == pages[..index].has(done)
     }
 
-    invariant every contents: List<u8> {
-      if has_written_pages(contents) and every each in pages { each >= first_chain_page } {
-        is_linked(contents, pages[..index], pages.get(index) else end_of_chain)
-          and are_sound(contents, pages[..index])
-          and payload_in(contents, pages[..index])
+    invariant every file_bytes: List<u8> {
+      if has_written_pages(file_bytes) and every each in pages { each >= first_chain_page } {
+        is_linked(file_bytes, pages[..index], pages.get(index) else end_of_chain)
+          and are_sound(file_bytes, pages[..index])
+          and payload_in(file_bytes, pages[..index])
             == payload[..min(index * page.capacity, payload.size)]
       }
     }
@@ -81,8 +81,10 @@ pub fn read(file: io.File, page_count: u32, chain: Chain) -> Contents {
   claim fails io.Error or read_page never failed
 
   // It succeeds only if the pointers in the file lead to an end without leaving the file.
-  claim every contents: List<u8> {
-    if succeeds and io.holds(file.name, contents) { is_whole(contents, chain.first, result.pages) }
+  claim every file_bytes: List<u8> {
+    if succeeds and io.holds(file.name, file_bytes) {
+      is_whole(file_bytes, chain.first, result.pages)
+    }
   }
 
   claim if succeeds {
@@ -94,14 +96,16 @@ pub fn read(file: io.File, page_count: u32, chain: Chain) -> Contents {
   }
 
   // It returns just what the chain's pages hold, and never calls a sound chain damaged.
-  claim every contents: List<u8> {
-    if succeeds and io.holds(file.name, contents) { is_stored(contents, page_count, chain, result) }
+  claim every file_bytes: List<u8> {
+    if succeeds and io.holds(file.name, file_bytes) {
+      is_stored(file_bytes, page_count, chain, result)
+    }
   }
 
-  claim every contents: List<u8> {
-    every stored: Contents {
-      if io.holds(file.name, contents) and is_stored(contents, page_count, chain, stored) {
-        fails io.Error or (succeeds and result == stored)
+  claim every file_bytes: List<u8> {
+    every contents: Contents {
+      if io.holds(file.name, file_bytes) and is_stored(file_bytes, page_count, chain, contents) {
+        fails io.Error or (succeeds and result == contents)
       }
     }
   }
@@ -112,20 +116,20 @@ pub fn read(file: io.File, page_count: u32, chain: Chain) -> Contents {
     invariant read_page.calls.size == pages.size and is_visited.keys() == pages
     invariant every visited in pages { first_chain_page <= visited < page_count }
     invariant if pages.is_empty() { number == chain.first } else { pages[0] == chain.first }
-    invariant every contents: List<u8> {
-      if io.holds(file.name, contents) { is_linked(contents, pages, number) }
+    invariant every file_bytes: List<u8> {
+      if io.holds(file.name, file_bytes) { is_linked(file_bytes, pages, number) }
     }
 
-    invariant every contents: List<u8> {
-      if io.holds(file.name, contents) {
-        are_sound(contents, pages) and payload == payload_in(contents, pages)
+    invariant every file_bytes: List<u8> {
+      if io.holds(file.name, file_bytes) {
+        are_sound(file_bytes, pages) and payload == payload_in(file_bytes, pages)
       }
     }
 
-    invariant every contents: List<u8> {
-      every stored: Contents {
-        if io.holds(file.name, contents) and is_stored(contents, page_count, chain, stored) {
-          pages.is_prefix_of(stored.pages) and stored.pages.get(pages.size) == number
+    invariant every file_bytes: List<u8> {
+      every contents: Contents {
+        if io.holds(file.name, file_bytes) and is_stored(file_bytes, page_count, chain, contents) {
+          pages.is_prefix_of(contents.pages) and contents.pages.get(pages.size) == number
         }
       }
     }
@@ -150,11 +154,11 @@ pub fn read(file: io.File, page_count: u32, chain: Chain) -> Contents {
 // Returns every page that these chains' pointers lead to, however they're damaged.
 pub fn pages_reached(file: io.File, chains: [Chain]) -> Set<u32> {
   claim never uses files except [files.read]
-  claim every contents: List<u8> {
-    if succeeds and io.holds(file.name, contents) {
+  claim every file_bytes: List<u8> {
+    if succeeds and io.holds(file.name, file_bytes) {
       every chain in chains {
         every number: u32 {
-          if reaches(contents, chain.first, number) { result.has(number) }
+          if reaches(file_bytes, chain.first, number) { result.has(number) }
         }
       }
     }
@@ -162,16 +166,16 @@ pub fn pages_reached(file: io.File, chains: [Chain]) -> Set<u32> {
 
   var reached = Set<u32>()
   for index, chain in chains {
-    invariant every contents: List<u8> {
-      if io.holds(file.name, contents) { is_closed(contents, reached, end_of_chain) }
+    invariant every file_bytes: List<u8> {
+      if io.holds(file.name, file_bytes) { is_closed(file_bytes, reached, end_of_chain) }
     }
 
     var number = chain.first
     while number != end_of_chain and not reached.has(number) {
       invariant every done in 0..index { is_covered(reached, chains[done].first) }
       invariant number == chain.first or reached.has(chain.first)
-      invariant every contents: List<u8> {
-        if io.holds(file.name, contents) { is_closed(contents, reached, number) }
+      invariant every file_bytes: List<u8> {
+        if io.holds(file.name, file_bytes) { is_closed(file_bytes, reached, number) }
       }
 
       reached.add(number)
@@ -187,38 +191,38 @@ spec fn is_covered(pages: Set<u32>, number: u32) -> Bool {
 }
 
 // Whether no pointer leads out of these pages, except to `pending`.
-spec fn is_closed(contents: [u8], pages: Set<u32>, pending: u32) -> Bool {
+spec fn is_closed(file_bytes: [u8], pages: Set<u32>, pending: u32) -> Bool {
   every number: u32 {
     if pages.has(number) {
-      next_in(contents, number) == pending or is_covered(pages, next_in(contents, number))
+      next_in(file_bytes, number) == pending or is_covered(pages, next_in(file_bytes, number))
     }
   }
 }
 
-proof fn stays_in_closed_pages(contents: [u8], pages: Set<u32>, first: u32, number: u32) {
-  about is_closed(contents, pages, end_of_chain), reaches(contents, first, number)
+proof fn stays_in_closed_pages(file_bytes: [u8], pages: Set<u32>, first: u32, number: u32) {
+  about is_closed(file_bytes, pages, end_of_chain), reaches(file_bytes, first, number)
 
-  require is_closed(contents, pages, end_of_chain) and is_covered(pages, first)
+  require is_closed(file_bytes, pages, end_of_chain) and is_covered(pages, first)
 
-  claim if reaches(contents, first, number) { pages.has(number) }
+  claim if reaches(file_bytes, first, number) { pages.has(number) }
 
-  prove every steps: Int { is_covered(pages, page_after(contents, first, steps)) }
+  prove every steps: Int { is_covered(pages, page_after(file_bytes, first, steps)) }
 }
 
-// Whether the chain is sound in a file with these contents, and has these pages and this payload.
-pub spec fn is_stored(contents: [u8], page_count: u32, chain: Chain, stored: Contents) -> Bool {
+// Whether the chain is sound in a file with these bytes, and has these pages and this payload.
+pub spec fn is_stored(file_bytes: [u8], page_count: u32, chain: Chain, contents: Contents) -> Bool {
   opaque
-  pages = stored.pages
-  is_whole(contents, chain.first, pages)
-    and are_sound(contents, pages)
+  pages = contents.pages
+  is_whole(file_bytes, chain.first, pages)
+    and are_sound(file_bytes, pages)
     and are_distinct_data_pages(pages, page_count)
-    and stored.payload == payload_in(contents, pages)
-    and stored.payload.size == chain.size
-    and crc.crc32c(0, stored.payload) == chain.checksum
+    and contents.payload == payload_in(file_bytes, pages)
+    and contents.payload.size == chain.size
+    and crc.crc32c(0, contents.payload) == chain.checksum
 }
 
-pub spec fn is_sound(contents: [u8], page_count: u32, chain: Chain) -> Bool {
-  any stored: Contents { is_stored(contents, page_count, chain, stored) }
+pub spec fn is_sound(file_bytes: [u8], page_count: u32, chain: Chain) -> Bool {
+  any contents: Contents { is_stored(file_bytes, page_count, chain, contents) }
 }
 
 pub spec fn are_distinct_data_pages(pages: [u32], page_count: u32) -> Bool {
@@ -227,87 +231,87 @@ pub spec fn are_distinct_data_pages(pages: [u32], page_count: u32) -> Bool {
   }
 }
 
-spec fn are_sound(contents: [u8], pages: [u32]) -> Bool {
-  every number in pages { page_in(contents, number) is not none }
+spec fn are_sound(file_bytes: [u8], pages: [u32]) -> Bool {
+  every number in pages { page_in(file_bytes, number) is not none }
 }
 
-spec fn payload_in(contents: [u8], pages: [u32]) -> [u8] {
-  pages.flat_map(number => payload_at(contents, number))
+spec fn payload_in(file_bytes: [u8], pages: [u32]) -> [u8] {
+  pages.flat_map(number => payload_at(file_bytes, number))
 }
 
-spec fn payload_at(contents: [u8], number: u32) -> [u8] {
-  if page_in(contents, number) is some(found) { found.payload } else { [] }
+spec fn payload_at(file_bytes: [u8], number: u32) -> [u8] {
+  if page_in(file_bytes, number) is some(found) { found.payload } else { [] }
 }
 
 // Whether `pages` starts at `first`, each points to the one after it, and the last ends the chain.
-pub spec fn is_whole(contents: [u8], first: u32, pages: [u32]) -> Bool {
-  pages.size > 0 and pages[0] == first and is_linked(contents, pages, end_of_chain)
+pub spec fn is_whole(file_bytes: [u8], first: u32, pages: [u32]) -> Bool {
+  pages.size > 0 and pages[0] == first and is_linked(file_bytes, pages, end_of_chain)
 }
 
-spec fn is_linked(contents: [u8], pages: [u32], after_last: u32) -> Bool {
+spec fn is_linked(file_bytes: [u8], pages: [u32], after_last: u32) -> Bool {
   every i in 0..pages.size {
-    next_in(contents, pages[i]) == if i + 1 < pages.size { pages[i + 1] } else { after_last }
+    next_in(file_bytes, pages[i]) == if i + 1 < pages.size { pages[i + 1] } else { after_last }
   }
 }
 
 // Where you are after following this many pointers from `first`. The end of a chain leads nowhere.
-pub spec fn page_after(contents: [u8], first: u32, steps: Int) -> u32 {
+pub spec fn page_after(file_bytes: [u8], first: u32, steps: Int) -> u32 {
   if steps <= 0 { return first }
-  previous = page_after(contents, first, steps - 1)
-  if previous == end_of_chain { end_of_chain } else { next_in(contents, previous) }
+  previous = page_after(file_bytes, first, steps - 1)
+  if previous == end_of_chain { end_of_chain } else { next_in(file_bytes, previous) }
 }
 
-pub spec fn reaches(contents: [u8], first: u32, number: u32) -> Bool {
+pub spec fn reaches(file_bytes: [u8], first: u32, number: u32) -> Bool {
   opaque
-  number != end_of_chain and any steps: Int { page_after(contents, first, steps) == number }
+  number != end_of_chain and any steps: Int { page_after(file_bytes, first, steps) == number }
 }
 
 // A chain that's whole reaches no other pages, however far it's followed.
-pub proof fn reaches_only_its_pages(contents: [u8], first: u32, pages: [u32]) {
-  require is_whole(contents, first, pages)
+pub proof fn reaches_only_its_pages(file_bytes: [u8], first: u32, pages: [u32]) {
+  require is_whole(file_bytes, first, pages)
   claim every number: u32 {
-    if reaches(contents, first, number) { pages.has(number) }
+    if reaches(file_bytes, first, number) { pages.has(number) }
   }
 
   prove every steps: Int {
-    page_after(contents, first, steps) == end_of_chain
-      or pages.has(page_after(contents, first, steps))
+    page_after(file_bytes, first, steps) == end_of_chain
+      or pages.has(page_after(file_bytes, first, steps))
   }
 }
 
-pub proof fn reaches_all_its_pages(contents: [u8], first: u32, pages: [u32]) {
-  require is_whole(contents, first, pages) and not pages.has(end_of_chain)
+pub proof fn reaches_all_its_pages(file_bytes: [u8], first: u32, pages: [u32]) {
+  require is_whole(file_bytes, first, pages) and not pages.has(end_of_chain)
   require pages.size <= Int.max_value()
-  claim every number in pages { reaches(contents, first, number) }
+  claim every number in pages { reaches(file_bytes, first, number) }
 
-  prove every steps in 0..pages.size { page_after(contents, first, steps) == pages[steps] }
+  prove every steps in 0..pages.size { page_after(file_bytes, first, steps) == pages[steps] }
 }
 
 // A chain depends only on the sound pages that it reaches.
 pub proof fn stays_stored(
-  contents: [u8],
+  file_bytes: [u8],
   page_count: u32,
-  changed: [u8],
+  new_bytes: [u8],
   new_page_count: u32,
   chain: Chain,
-  stored: Contents,
+  contents: Contents,
 ) {
-  about is_stored(contents, page_count, chain, stored),
-    is_stored(changed, new_page_count, chain, stored)
+  about is_stored(file_bytes, page_count, chain, contents),
+    is_stored(new_bytes, new_page_count, chain, contents)
 
-  require is_stored(contents, page_count, chain, stored) and new_page_count >= page_count
+  require is_stored(file_bytes, page_count, chain, contents) and new_page_count >= page_count
   require every number: u32 {
     if first_chain_page <= number < page_count
-        and reaches(contents, chain.first, number)
-        and page_in(contents, number) is not none {
-      page_in(changed, number) == page_in(contents, number)
+        and reaches(file_bytes, chain.first, number)
+        and page_in(file_bytes, number) is not none {
+      page_in(new_bytes, number) == page_in(file_bytes, number)
     }
   }
 
-  claim is_stored(changed, new_page_count, chain, stored)
+  claim is_stored(new_bytes, new_page_count, chain, contents)
 
-  reaches_all_its_pages(contents, chain.first, stored.pages)
-  prove every done in 0..=stored.pages.size {
-    payload_in(changed, stored.pages[..done]) == payload_in(contents, stored.pages[..done])
+  reaches_all_its_pages(file_bytes, chain.first, contents.pages)
+  prove every done in 0..=contents.pages.size {
+    payload_in(new_bytes, contents.pages[..done]) == payload_in(file_bytes, contents.pages[..done])
   }
 }

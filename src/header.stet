@@ -43,7 +43,7 @@ pub table Flaw | description: LogLine {
   out_of_date  | "out of date"
 }
 
-// Returns the contents of a file with no outlines.
+// Returns the bytes of a file with no outlines.
 pub fn new_file() -> List<u8> {
   header = Header { page_count: first_chain_page, catalog: none }
   content = to_page(HeaderCopy { header, generation: 0 })
@@ -53,9 +53,9 @@ pub fn new_file() -> List<u8> {
 // Returns none if both copies are corrupt. A read that fails matters only if there's no sound copy.
 pub fn read(file: io.File) -> Copies? {
   claim never uses files except [files.read]
-  claim every contents: List<u8> {
+  claim every file_bytes: List<u8> {
     every header: Header {
-      if io.holds(file.name, contents) and is_current(contents, header) {
+      if io.holds(file.name, file_bytes) and is_current(file_bytes, header) {
         succeeds and result is some(copies) and copies.current() == header
       }
     }
@@ -181,15 +181,15 @@ fn Copies.with_copy(self, number: u32, written: HeaderCopy) -> Copies {
   }
 }
 
-// Whether this is the header in force in a file with these contents, going by the copies that could
+// Whether this is the header in force in a file with these bytes, going by the copies that could
 // be read.
-pub spec fn is_current(contents: [u8], header: Header) -> Bool {
-  newer_of(readable(contents, primary_page), readable(contents, backup_page)) is some(content)
+pub spec fn is_current(file_bytes: [u8], header: Header) -> Bool {
+  newer_of(readable(file_bytes, primary_page), readable(file_bytes, backup_page)) is some(content)
     and spells(content, header)
 }
 
-spec fn readable(contents: [u8], number: u32) -> Page? {
-  if read_page(number: number) failed { none } else { page_in(contents, number) }
+spec fn readable(file_bytes: [u8], number: u32) -> Page? {
+  if read_page(number: number) failed { none } else { page_in(file_bytes, number) }
 }
 
 spec fn newer_of(primary: Page?, backup: Page?) -> Page? {

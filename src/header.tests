@@ -170,7 +170,7 @@ test "the tests' range of faults covers a whole change" {
 }
 
 // All that's been written to the page since the file was made, except what it holds now.
-fn earlier_contents(number: u32) -> List<List<u8>> {
+fn earlier_bytes(number: u32) -> List<List<u8>> {
   at = page_file.offset_of(number)
   writes = Disk.write_at.calls
     .filter(call => call.args.at == at and call.args.data.size == page.size)
@@ -192,7 +192,7 @@ test "a copy that goes back to anything it held is damaged, and undoes nothing" 
   latest = numbered(u32(each(2, 99)))
   change_to(latest)
   number = each(primary_page, backup_page)
-  for raw in earlier_contents(number) {
+  for raw in earlier_bytes(number) {
     put_back(number, raw)
     expect copies().current() == latest and copies().flaw() == :out_of_date
   }
@@ -206,7 +206,7 @@ fn outdate_a_copy() -> u32 {
   create()
   for version in 3..=5 { change_to(numbered(u32(version))) }
   number = each(primary_page, backup_page)
-  earlier = earlier_contents(number)
+  earlier = earlier_bytes(number)
   raw = earlier[each(0..earlier.size)]
   put_back(number, raw)
 

@@ -196,17 +196,17 @@ fn with_two_outlines(scene: fn()) {
 
 // Changes a page's pointer and keeps its checksum right.
 fn redirect(number: u32, next: u32) {
-  var contents = shop_bytes()
-  edit raw = contents[Int(number) * page.size..(Int(number) + 1) * page.size]
+  var file_bytes = shop_bytes()
+  edit raw = file_bytes[Int(number) * page.size..(Int(number) + 1) * page.size]
   found = page.decode(number, raw) else panic("the page was sound")
   raw.copy_from(page.encode(number, page.Page { ..found, next }))
-  write_file("shop", contents)
+  write_file("shop", file_bytes)
 }
 
 fn flip_bit(at: Int) {
-  var contents = shop_bytes()
-  contents[at] ^= 1
-  write_file("shop", contents)
+  var file_bytes = shop_bytes()
+  file_bytes[at] ^= 1
+  write_file("shop", file_bytes)
 }
 
 test "a broken chain is refused, and the other outlines can still be fetched" with scenarios {
@@ -281,8 +281,8 @@ test "a file that lost only free pages from its end is reported, and still works
 
 // Where in the file the zeros that end this page begin.
 fn start_of_zeros(number: Int) -> Int {
-  contents = copy shop_bytes()[..(number + 1) * page.size]
-  1 + (contents.find_last_where(byte => byte != 0) else panic("a header isn't blank"))
+  file_bytes = copy shop_bytes()[..(number + 1) * page.size]
+  1 + (file_bytes.find_last_where(byte => byte != 0) else panic("a header isn't blank"))
 }
 
 test "after any flipped bit or cut, fetch prints all of a shape or nothing" (
@@ -539,16 +539,16 @@ type Harm = flipped(PageOffset) | filled(u8) | loops | leaves(distance: u8) | cu
 
 // A cut takes all that follows, so it's only for the last page.
 fn harm_page(number: Int, harm: Harm) {
-  (start, contents) = (number * page.size, shop_bytes())
+  (start, file_bytes) = (number * page.size, shop_bytes())
   match harm {
     :flipped(at) => flip_bit(start + at)
     :filled(byte) => {
       filling = List.filled(page.size, byte)
-      write_file("shop", concat([contents[..start], filling, contents[start + page.size..]]))
+      write_file("shop", concat([file_bytes[..start], filling, file_bytes[start + page.size..]]))
     }
     :loops => redirect(u32(number), u32(number))
     :leaves(distance) => redirect(u32(number), u32(pages_in_shop() + distance))
-    :cut(left) => write_file("shop", contents[..start + left])
+    :cut(left) => write_file("shop", file_bytes[..start + left])
   }
 }
 

@@ -119,21 +119,21 @@ pub fn Store.fetch(self, name: Name, number: VersionNumber? = none) -> Outline {
   claim (fails Refusal) == (@catalog.find(name, number) is none)
 
   // It returns a shape only if that version's chain is sound, and then it's all the chain holds.
-  claim every contents: List<u8> {
-    if succeeds and io.holds(@file.name, contents) {
-      @catalog.find(name, number) is some(version) and any found: Contents {
-        chain.is_stored(contents, @page_count, version.chain, found)
-          and outline.decode(found.payload) == result
+  claim every file_bytes: List<u8> {
+    if succeeds and io.holds(@file.name, file_bytes) {
+      @catalog.find(name, number) is some(version) and any contents: Contents {
+        chain.is_stored(file_bytes, @page_count, version.chain, contents)
+          and outline.decode(contents.payload) == result
       }
     }
   }
 
   // If the file has a shape for that version, only a failing disk keeps it from being returned.
-  claim every contents: List<u8> {
+  claim every file_bytes: List<u8> {
     every shape: Outline {
-      if io.holds(@file.name, contents)
+      if io.holds(@file.name, file_bytes)
           and @catalog.find(name, number) is some(version)
-          and holds_shape(contents, @page_count, version.chain, shape) {
+          and holds_shape(file_bytes, @page_count, version.chain, shape) {
         fails io.Error or (succeeds and result == shape)
       }
     }
@@ -345,16 +345,16 @@ fn load(take file: io.File) -> Store {
   claim never uses files except [files.read]
 
   // What it returns is what the file holds, even if that was cut short.
-  claim every contents: List<u8> {
-    if succeeds and io.holds(old file.name, contents) {
+  claim every file_bytes: List<u8> {
+    if succeeds and io.holds(old file.name, file_bytes) {
       result.page_count
-          == min(Int(result.copies.current().page_count), contents.size.ceil_div(page.size))
+          == min(Int(result.copies.current().page_count), file_bytes.size.ceil_div(page.size))
         and if result.root is some(root) {
           (result.copies.current().catalog == root
               or result.copies.current().spare == :stored(root))
-            and any found: Contents {
-              chain.is_stored(contents, result.page_count, root, found)
-                and bytes.try_decode<Catalog>(found.payload) == result.catalog
+            and any contents: Contents {
+              chain.is_stored(file_bytes, result.page_count, root, contents)
+                and bytes.try_decode<Catalog>(contents.payload) == result.catalog
             }
         } else {
           result.copies.current().catalog is none and result.catalog == Catalog.new()
@@ -363,21 +363,21 @@ fn load(take file: io.File) -> Store {
   }
 
   // A change discards what lies past the store's pages, so no byte that the header counts is there.
-  claim every contents: List<u8> {
-    if succeeds and io.holds(old file.name, contents) {
+  claim every file_bytes: List<u8> {
+    if succeeds and io.holds(old file.name, file_bytes) {
       offset_of(result.page_count)
-        >= min(offset_of(result.copies.current().page_count), contents.size)
+        >= min(offset_of(result.copies.current().page_count), file_bytes.size)
     }
   }
 
   // It never refuses a sound header and one sound copy of the catalog, even after a cut.
-  claim every contents: List<u8> {
+  claim every file_bytes: List<u8> {
     every current: Header {
       every catalog: Catalog {
-        if io.holds(old file.name, contents)
-            and header.is_current(contents, current)
-            and offset_of(first_chain_page) <= contents.size
-            and has_catalog(contents, current, catalog) {
+        if io.holds(old file.name, file_bytes)
+            and header.is_current(file_bytes, current)
+            and offset_of(first_chain_page) <= file_bytes.size
+            and has_catalog(file_bytes, current, catalog) {
           fails io.Error
             or (succeeds and result.copies.current() == current and result.catalog == catalog)
         }
@@ -386,18 +386,18 @@ fn load(take file: io.File) -> Store {
   }
 
   // It counts on no spare that's damaged, and gives up neither of two separate, sound copies.
-  claim every contents: List<u8> {
-    if succeeds and io.holds(old file.name, contents) and result.spare is :stored(spare) {
-      chain.is_sound(contents, result.page_count, spare)
+  claim every file_bytes: List<u8> {
+    if succeeds and io.holds(old file.name, file_bytes) and result.spare is :stored(spare) {
+      chain.is_sound(file_bytes, result.page_count, spare)
     }
   }
 
-  claim every contents: List<u8> {
+  claim every file_bytes: List<u8> {
     every catalog: Catalog {
       if succeeds
-          and io.holds(old file.name, contents)
-          and offset_of(result.copies.current().page_count) <= contents.size
-          and has_two_copies(contents, result.copies.current(), catalog) {
+          and io.holds(old file.name, file_bytes)
+          and offset_of(result.copies.current().page_count) <= file_bytes.size
+          and has_two_copies(file_bytes, result.copies.current(), catalog) {
         result.root == result.copies.current().catalog
           and result.spare == result.copies.current().spare
       }
@@ -451,29 +451,30 @@ fn read_catalog(
 
 // Whether this header leads to this catalog in what's left of the file, by its first copy or, if
 // that's damaged, by its spare.
-spec fn has_catalog(contents: [u8], current: Header, catalog: Catalog) -> Bool {
-  pages_left = u32(min(Int(current.page_count), contents.size.ceil_div(page.size)))
+spec fn has_catalog(file_bytes: [u8], current: Header, catalog: Catalog) -> Bool {
+  pages_left = u32(min(Int(current.page_count), file_bytes.size.ceil_div(page.size)))
   current.catalog is some(root)
-    and if chain.is_sound(contents, pages_left, root) {
-      holds_catalog(contents, pages_left, root, catalog)
+    and if chain.is_sound(file_bytes, pages_left, root) {
+      holds_catalog(file_bytes, pages_left, root, catalog)
     } else {
-      current.spare is :stored(spare) and holds_catalog(contents, pages_left, spare, catalog)
+      current.spare is :stored(spare) and holds_catalog(file_bytes, pages_left, spare, catalog)
     }
 }
 
-spec fn holds_catalog(contents: [u8], page_count: u32, stored: Chain, catalog: Catalog) -> Bool {
-  any found: Contents {
-    chain.is_stored(contents, page_count, stored, found) and bytes.spells(found.payload, catalog)
+spec fn holds_catalog(file_bytes: [u8], page_count: u32, stored: Chain, catalog: Catalog) -> Bool {
+  any contents: Contents {
+    chain.is_stored(file_bytes, page_count, stored, contents)
+      and bytes.spells(contents.payload, catalog)
   }
 }
 
 // Whether this header leads to two sound copies of this catalog that have no page in common.
-spec fn has_two_copies(contents: [u8], current: Header, catalog: Catalog) -> Bool {
+spec fn has_two_copies(file_bytes: [u8], current: Header, catalog: Catalog) -> Bool {
   opaque
   current.catalog is some(root) and current.spare is :stored(spare) and any first: Contents {
     any second: Contents {
-      chain.is_stored(contents, current.page_count, root, first)
-        and chain.is_stored(contents, current.page_count, spare, second)
+      chain.is_stored(file_bytes, current.page_count, root, first)
+        and chain.is_stored(file_bytes, current.page_count, spare, second)
         and bytes.spells(first.payload, catalog)
         and second.payload == first.payload
         and every number in first.pages { not second.pages.has(number) }
@@ -482,38 +483,40 @@ spec fn has_two_copies(contents: [u8], current: Header, catalog: Catalog) -> Boo
 }
 
 // Whether this chain is sound, and holds this shape.
-spec fn holds_shape(contents: [u8], page_count: u32, stored: Chain, shape: Outline) -> Bool {
-  any found: Contents {
-    chain.is_stored(contents, page_count, stored, found) and bytes.spells(found.payload, shape)
+spec fn holds_shape(file_bytes: [u8], page_count: u32, stored: Chain, shape: Outline) -> Bool {
+  any contents: Contents {
+    chain.is_stored(file_bytes, page_count, stored, contents)
+      and bytes.spells(contents.payload, shape)
   }
 }
 
 // Whether following the pointers in the file leads to this page from a version, or from a copy of
 // the catalog that's being kept.
-spec fn Store.reaches(self, contents: [u8], number: u32) -> Bool {
-  (@root is some(root) and chain.reaches(contents, root.first, number))
-    or (@spare is :stored(spare) and chain.reaches(contents, spare.first, number))
+spec fn Store.reaches(self, file_bytes: [u8], number: u32) -> Bool {
+  (@root is some(root) and chain.reaches(file_bytes, root.first, number))
+    or (@spare is :stored(spare) and chain.reaches(file_bytes, spare.first, number))
     or any stored: Chain {
-      @catalog.has_chain(stored) and chain.reaches(contents, stored.first, number)
+      @catalog.has_chain(stored) and chain.reaches(file_bytes, stored.first, number)
     }
 }
 
 // Whether all of those chains are sound.
-spec fn Store.is_sound(self, contents: [u8]) -> Bool {
-  (if @root is some(root) { chain.is_sound(contents, @page_count, root) })
-    and (if @spare is :stored(spare) { chain.is_sound(contents, @page_count, spare) })
+spec fn Store.is_sound(self, file_bytes: [u8]) -> Bool {
+  (if @root is some(root) { chain.is_sound(file_bytes, @page_count, root) })
+    and (if @spare is :stored(spare) { chain.is_sound(file_bytes, @page_count, spare) })
     and every stored: Chain {
-      if @catalog.has_chain(stored) { chain.is_sound(contents, @page_count, stored) }
+      if @catalog.has_chain(stored) { chain.is_sound(file_bytes, @page_count, stored) }
     }
 }
 
-// Whether each sound version has the same shape in `changed`, within its first `page_count` pages.
-spec fn Store.keeps_outlines(self, contents: [u8], changed: [u8], page_count: u32) -> Bool {
+// Whether each sound version has the same shape in `new_bytes`, within its first `page_count`
+// pages.
+spec fn Store.keeps_outlines(self, file_bytes: [u8], new_bytes: [u8], page_count: u32) -> Bool {
   opaque
   every stored: Chain {
     every shape: Outline {
-      if @catalog.has_chain(stored) and holds_shape(contents, @page_count, stored, shape) {
-        holds_shape(changed, page_count, stored, shape)
+      if @catalog.has_chain(stored) and holds_shape(file_bytes, @page_count, stored, shape) {
+        holds_shape(new_bytes, page_count, stored, shape)
       }
     }
   }
@@ -521,34 +524,34 @@ spec fn Store.keeps_outlines(self, contents: [u8], changed: [u8], page_count: u3
 
 proof fn outlines_need_only_reached_pages(
   store: Store,
-  contents: [u8],
-  changed: [u8],
+  file_bytes: [u8],
+  new_bytes: [u8],
   page_count: u32,
 ) {
   require page_count >= store.page_count
   require every number: u32 {
     if first_chain_page <= number < store.page_count
-        and store.reaches(contents, number)
-        and page_in(contents, number) is not none {
-      page_in(changed, number) == page_in(contents, number)
+        and store.reaches(file_bytes, number)
+        and page_in(file_bytes, number) is not none {
+      page_in(new_bytes, number) == page_in(file_bytes, number)
     }
   }
 
-  claim store.keeps_outlines(contents, changed, page_count)
+  claim store.keeps_outlines(file_bytes, new_bytes, page_count)
 }
 
-spec fn is_marked(space: Space, contents: [u8], stored: Chain) -> Bool {
+spec fn is_marked(space: Space, file_bytes: [u8], stored: Chain) -> Bool {
   opaque
   every number: u32 {
-    if chain.reaches(contents, stored.first, number) { space.is_in_use(number) }
+    if chain.reaches(file_bytes, stored.first, number) { space.is_in_use(number) }
   }
 }
 
-spec fn Store.has_just_this_damage(self, contents: [u8], damaged: Set<Chain>) -> Bool {
+spec fn Store.has_just_this_damage(self, file_bytes: [u8], damaged: Set<Chain>) -> Bool {
   opaque
   every stored: Chain {
     if @catalog.has_chain(stored) {
-      damaged.has(stored) == not chain.is_sound(contents, @page_count, stored)
+      damaged.has(stored) == not chain.is_sound(file_bytes, @page_count, stored)
     }
   }
 }
@@ -562,29 +565,29 @@ fn Store.survey(self) -> Survey {
     }
   }
 
-  claim every contents: List<u8> {
-    if succeeds and io.holds(@file.name, contents) {
+  claim every file_bytes: List<u8> {
+    if succeeds and io.holds(@file.name, file_bytes) {
       every number: u32 {
-        if @reaches(contents, number) { result.space.is_in_use(number) }
+        if @reaches(file_bytes, number) { result.space.is_in_use(number) }
       }
     }
   }
 
   // In a sound file, every other page is free, whatever it holds and however it was left behind.
   claim if succeeds { result.space.page_count() == @page_count }
-  claim every contents: List<u8> {
-    if succeeds and io.holds(@file.name, contents) and @is_sound(contents) {
+  claim every file_bytes: List<u8> {
+    if succeeds and io.holds(@file.name, file_bytes) and @is_sound(file_bytes) {
       every number: u32 {
         if result.space.is_in_use(number) {
-          number < first_chain_page or @reaches(contents, number)
+          number < first_chain_page or @reaches(file_bytes, number)
         }
       }
     }
   }
 
-  claim every contents: List<u8> {
-    if succeeds and io.holds(@file.name, contents) {
-      @has_just_this_damage(contents, result.damaged)
+  claim every file_bytes: List<u8> {
+    if succeeds and io.holds(@file.name, file_bytes) {
+      @has_just_this_damage(file_bytes, result.damaged)
     }
   }
 
@@ -594,64 +597,64 @@ fn Store.survey(self) -> Survey {
 
   var space = Space.new(@page_count), damaged = Set<Chain>()
   for index, stored in chains {
-    invariant every contents: List<u8> {
-      if io.holds(@file.name, contents) {
+    invariant every file_bytes: List<u8> {
+      if io.holds(@file.name, file_bytes) {
         every done in 0..index {
           damaged.has(chains[done])
-            or (chain.is_sound(contents, @page_count, chains[done])
-              and is_marked(space, contents, chains[done]))
+            or (chain.is_sound(file_bytes, @page_count, chains[done])
+              and is_marked(space, file_bytes, chains[done]))
         }
       }
     }
 
-    invariant every contents: List<u8> {
+    invariant every file_bytes: List<u8> {
       every other: Chain {
-        if io.holds(@file.name, contents) and damaged.has(other) {
-          not chain.is_sound(contents, @page_count, other)
+        if io.holds(@file.name, file_bytes) and damaged.has(other) {
+          not chain.is_sound(file_bytes, @page_count, other)
         }
       }
     }
 
-    invariant every contents: List<u8> {
-      if io.holds(@file.name, contents) {
+    invariant every file_bytes: List<u8> {
+      if io.holds(@file.name, file_bytes) {
         every number: u32 {
-          if space.is_in_use(number) { number < first_chain_page or @reaches(contents, number) }
+          if space.is_in_use(number) { number < first_chain_page or @reaches(file_bytes, number) }
         }
       }
     }
 
-    invariant every contents: List<u8> {
-      if io.holds(@file.name, contents) and @is_sound(contents) { damaged.is_empty() }
+    invariant every file_bytes: List<u8> {
+      if io.holds(@file.name, file_bytes) and @is_sound(file_bytes) { damaged.is_empty() }
     }
 
-    found = chain.read(@file, @page_count, stored) catch Damage(_) {
+    contents = chain.read(@file, @page_count, stored) catch Damage(_) {
       damaged.add(stored)
       continue
     }
 
     spec earlier = space
-    space.mark(found.pages)
-    prove every contents: List<u8> {
-      if io.holds(@file.name, contents) { is_marked(space, contents, stored) }
+    space.mark(contents.pages)
+    prove every file_bytes: List<u8> {
+      if io.holds(@file.name, file_bytes) { is_marked(space, file_bytes, stored) }
     } by {
-      if io.holds(@file.name, contents) {
-        chain.reaches_only_its_pages(contents, stored.first, found.pages)
+      if io.holds(@file.name, file_bytes) {
+        chain.reaches_only_its_pages(file_bytes, stored.first, contents.pages)
       }
     }
 
-    prove every contents: List<u8> {
-      if io.holds(@file.name, contents) {
-        every number in found.pages { chain.reaches(contents, stored.first, number) }
+    prove every file_bytes: List<u8> {
+      if io.holds(@file.name, file_bytes) {
+        every number in contents.pages { chain.reaches(file_bytes, stored.first, number) }
       }
     } by {
-      if io.holds(@file.name, contents) {
-        chain.reaches_all_its_pages(contents, stored.first, found.pages)
+      if io.holds(@file.name, file_bytes) {
+        chain.reaches_all_its_pages(file_bytes, stored.first, contents.pages)
       }
     }
 
-    prove every contents: List<u8> {
+    prove every file_bytes: List<u8> {
       every other: Chain {
-        if is_marked(earlier, contents, other) { is_marked(space, contents, other) }
+        if is_marked(earlier, file_bytes, other) { is_marked(space, file_bytes, other) }
       }
     }
   }
@@ -707,12 +710,12 @@ spec fn keeps_numbers(change: Change, previous: Catalog, next: Catalog) -> Bool 
 }
 
 // Whether the change's shape, if it has one, is the name's current version, with the last number.
-spec fn holds_new_shape(contents: [u8], page_count: u32, change: Change, next: Catalog) -> Bool {
+spec fn holds_new_shape(file_bytes: [u8], page_count: u32, change: Change, next: Catalog) -> Bool {
   opaque
   if change is :put(name, shape) {
     next.current(name) is some(added)
       and added.number == next.last_number
-      and holds_shape(contents, page_count, added.chain, shape)
+      and holds_shape(file_bytes, page_count, added.chain, shape)
   } else {
     true
   }
@@ -733,11 +736,11 @@ spec fn may_drop(change: Change, next: Catalog, name: Name, version: Version) ->
       and every kept in next.earlier(name) { kept.number > version.number })
 }
 
-spec fn Store.keeps_sound_versions(self, contents: [u8], change: Change, next: Catalog) -> Bool {
+spec fn Store.keeps_sound_versions(self, file_bytes: [u8], change: Change, next: Catalog) -> Bool {
   opaque
   every name: Name {
     every version: Version {
-      if @catalog.has(name, version) and chain.is_sound(contents, @page_count, version.chain) {
+      if @catalog.has(name, version) and chain.is_sound(file_bytes, @page_count, version.chain) {
         next.has(name_after(change, name), version) or may_drop(change, next, name, version)
       }
     }
@@ -745,13 +748,13 @@ spec fn Store.keeps_sound_versions(self, contents: [u8], change: Change, next: C
 }
 
 // Whether `next` still has one of the store's damaged versions.
-spec fn Store.keeps_damage(self, contents: [u8], change: Change, next: Catalog) -> Bool {
+spec fn Store.keeps_damage(self, file_bytes: [u8], change: Change, next: Catalog) -> Bool {
   opaque
   any name: Name {
     any version: Version {
       @catalog.has(name, version)
         and next.has(name_after(change, name), version)
-        and not chain.is_sound(contents, @page_count, version.chain)
+        and not chain.is_sound(file_bytes, @page_count, version.chain)
     }
   }
 }
@@ -797,9 +800,9 @@ fn Store.commit(take self, change: Change) -> Outcome {
   // It never writes to a page that the catalog or a stored version reaches, and that includes the
   // versions that it's dropping. All of its reads come before its first write.
   claim before write_page(_, number, _) {
-    every contents: List<u8> {
-      if io.holds(@file.name, contents) and number >= first_chain_page {
-        not @reaches(contents, number)
+    every file_bytes: List<u8> {
+      if io.holds(@file.name, file_bytes) and number >= first_chain_page {
+        not @reaches(file_bytes, number)
       }
     }
   }
@@ -838,10 +841,12 @@ fn Store.commit(take self, change: Change) -> Outcome {
 
   // A sound file grows only if each of its pages is still reached, or has just been written.
   claim before header.Copies.publish(_, _, next) {
-    every contents: List<u8> {
-      if io.holds(@file.name, contents) and @is_sound(contents) and next.page_count > @page_count {
+    every file_bytes: List<u8> {
+      if io.holds(@file.name, file_bytes)
+          and @is_sound(file_bytes)
+          and next.page_count > @page_count {
         every number in first_chain_page..next.page_count {
-          @reaches(contents, number)
+          @reaches(file_bytes, number)
             or any chain.write(_, pages, _) returned _ { pages.has(number) }
         }
       }
@@ -859,10 +864,10 @@ fn Store.commit(take self, change: Change) -> Outcome {
   // The new header leads to two copies of the catalog that the change calls for.
   claim before header.Copies.publish(_, _, next) {
     any write_catalog(_, _, catalog) returned _ {
-      every changed: List<u8> {
-        if has_written_pages(changed) {
-          has_two_copies(changed, next, catalog)
-            and holds_new_shape(changed, next.page_count, change, catalog)
+      every new_bytes: List<u8> {
+        if has_written_pages(new_bytes) {
+          has_two_copies(new_bytes, next, catalog)
+            and holds_new_shape(new_bytes, next.page_count, change, catalog)
         }
       }
     }
@@ -874,18 +879,18 @@ fn Store.commit(take self, change: Change) -> Outcome {
 
   // A sound version goes only if it's forgotten, or beyond the limit.
   claim before write_catalog(_, _, catalog) {
-    every contents: List<u8> {
-      if io.holds(@file.name, contents) { @keeps_sound_versions(contents, change, catalog) }
+    every file_bytes: List<u8> {
+      if io.holds(@file.name, file_bytes) { @keeps_sound_versions(file_bytes, change, catalog) }
     }
   }
 
   // The stored chains still hold the same shapes, and the new page count covers them.
   claim before header.Copies.publish(_, _, next) {
-    every contents: List<u8> {
-      every changed: List<u8> {
-        if io.holds(@file.name, contents)
-            and keeps_unwritten_pages(contents, changed, @page_count) {
-          @keeps_outlines(contents, changed, next.page_count)
+    every file_bytes: List<u8> {
+      every new_bytes: List<u8> {
+        if io.holds(@file.name, file_bytes)
+            and keeps_unwritten_pages(file_bytes, new_bytes, @page_count) {
+          @keeps_outlines(file_bytes, new_bytes, next.page_count)
         }
       }
     }
@@ -899,19 +904,20 @@ fn Store.commit(take self, change: Change) -> Outcome {
   }
 
   // It reports damage exactly when there is some in a version that it keeps.
-  claim every contents: List<u8> {
-    if succeeds and io.holds(old @file.name, contents) {
+  claim every file_bytes: List<u8> {
+    if succeeds and io.holds(old @file.name, file_bytes) {
       any write_catalog(_, _, catalog) returned _ {
-        result.has_damage_left == (old self).keeps_damage(contents, change, catalog)
+        result.has_damage_left == (old self).keeps_damage(file_bytes, change, catalog)
       }
     }
   }
 
   // It refuses only a rename to a name that has a sound version, and then leaves the file alone.
-  claim every contents: List<u8> {
-    if fails Refusal and io.holds(old @file.name, contents) {
+  claim every file_bytes: List<u8> {
+    if fails Refusal and io.holds(old @file.name, file_bytes) {
       change is :rename(_, to) and any version: Version {
-        (old @catalog).has(to, version) and chain.is_sound(contents, old @page_count, version.chain)
+        (old @catalog).has(to, version)
+          and chain.is_sound(file_bytes, old @page_count, version.chain)
       }
     }
   }
@@ -957,13 +963,13 @@ fn Store.commit(take self, change: Change) -> Outcome {
   }
 
   new_header = write_catalog(@file, edit space, catalog)
-  prove every changed: List<u8> {
-    if has_written_pages(changed) { has_two_copies(changed, new_header, catalog) }
+  prove every new_bytes: List<u8> {
+    if has_written_pages(new_bytes) { has_two_copies(new_bytes, new_header, catalog) }
   }
 
-  prove every changed: List<u8> {
-    if has_written_pages(changed) {
-      holds_new_shape(changed, new_header.page_count, change, catalog)
+  prove every new_bytes: List<u8> {
+    if has_written_pages(new_bytes) {
+      holds_new_shape(new_bytes, new_header.page_count, change, catalog)
     }
   }
 
@@ -980,15 +986,17 @@ fn Store.commit(take self, change: Change) -> Outcome {
     }
   }
 
-  prove every contents: List<u8> {
-    every changed: List<u8> {
-      if io.holds(@file.name, contents) and keeps_unwritten_pages(contents, changed, @page_count) {
-        @keeps_outlines(contents, changed, space.page_count())
+  prove every file_bytes: List<u8> {
+    every new_bytes: List<u8> {
+      if io.holds(@file.name, file_bytes)
+          and keeps_unwritten_pages(file_bytes, new_bytes, @page_count) {
+        @keeps_outlines(file_bytes, new_bytes, space.page_count())
       }
     }
   } by {
-    if io.holds(@file.name, contents) and keeps_unwritten_pages(contents, changed, @page_count) {
-      outlines_need_only_reached_pages(self, contents, changed, space.page_count())
+    if io.holds(@file.name, file_bytes)
+        and keeps_unwritten_pages(file_bytes, new_bytes, @page_count) {
+      outlines_need_only_reached_pages(self, file_bytes, new_bytes, space.page_count())
     }
   }
 
@@ -1029,17 +1037,17 @@ fn Store.write_versions(
     is_made(change, @catalog, result.0) and keeps_numbers(change, @catalog, result.0)
   }
 
-  claim every contents: List<u8> {
-    if succeeds and @has_just_this_damage(contents, damaged) {
-      @keeps_sound_versions(contents, change, result.0)
-        and result.1.has_damage_left == @keeps_damage(contents, change, result.0)
+  claim every file_bytes: List<u8> {
+    if succeeds and @has_just_this_damage(file_bytes, damaged) {
+      @keeps_sound_versions(file_bytes, change, result.0)
+        and result.1.has_damage_left == @keeps_damage(file_bytes, change, result.0)
     }
   }
 
-  claim every contents: List<u8> {
+  claim every file_bytes: List<u8> {
     every page_count: u32 {
-      if succeeds and has_written_pages(contents) and page_count >= space.page_count() {
-        holds_new_shape(contents, page_count, change, result.0)
+      if succeeds and has_written_pages(file_bytes) and page_count >= space.page_count() {
+        holds_new_shape(file_bytes, page_count, change, result.0)
       }
     }
   }
@@ -1070,8 +1078,8 @@ fn write_catalog(file: io.File, edit space: Space, catalog: Catalog) -> Header {
     took_written_pages(old space, space) and io.File.write_at never failed
   }
 
-  claim every contents: List<u8> {
-    if succeeds and has_written_pages(contents) { has_two_copies(contents, result, catalog) }
+  claim every file_bytes: List<u8> {
+    if succeeds and has_written_pages(file_bytes) { has_two_copies(file_bytes, result, catalog) }
   }
 
   claim if succeeds { result.page_count == space.page_count() }
@@ -1092,13 +1100,13 @@ fn write_chain(file: io.File, edit space: Space, payload: [u8]) -> Chain {
     took_written_pages(old space, space) and io.File.write_at never failed
   }
 
-  claim every contents: List<u8> {
+  claim every file_bytes: List<u8> {
     every page_count: u32 {
-      if succeeds and has_written_pages(contents) and page_count >= space.page_count() {
-        any found: Contents {
-          chain.is_stored(contents, page_count, result, found)
-            and found.payload == payload
-            and every number in found.pages {
+      if succeeds and has_written_pages(file_bytes) and page_count >= space.page_count() {
+        any contents: Contents {
+          chain.is_stored(file_bytes, page_count, result, contents)
+            and contents.payload == payload
+            and every number in contents.pages {
               space.is_in_use(number) and not (old space).is_in_use(number)
             }
         }
