@@ -16,16 +16,19 @@ const primary_page: u32 = 0
 const backup_page: u32 = 1
 const magic = "pane templates 1\n"
 
-// Whatever lies past `page_count` pages was stranded by a change that didn't finish. A new file has
-// no catalog.
-pub data Header { page_count: u32, catalog: Chain?, spare: Spare = :absent }
+// Whatever lies past `page_count` pages was stranded by a change that didn't finish. The catalog's
+// first copy is its root, which a new file doesn't have.
+pub data Header { page_count: u32, root: Chain?, spare: Spare = :absent }
   where page_count >= first_chain_page
 
 // The catalog's second copy. It's absent from a new file, and from one that an older build wrote.
-// It's lost if either copy was found damaged, and then `catalog` is the one that's left.
+// It's lost if either copy was found damaged, and then the one that's left becomes the root.
 pub type Spare = absent | lost | stored(Chain)
 
-pub Header is Bytes { is_saved = true }
+pub Header is Bytes {
+  is_saved = true
+  root as "catalog"
+}
 
 // Each header is written to the primary and then to the backup, with the next generation. That's
 // stored in the page's pointer, which a header has no other use for, and wraps around. Older builds
@@ -45,7 +48,7 @@ pub table Flaw | description: LogLine {
 
 // Returns the bytes of a file with no outlines.
 pub fn new_file() -> List<u8> {
-  header = Header { page_count: first_chain_page, catalog: none }
+  header = Header { page_count: first_chain_page, root: none }
   content = to_page(HeaderCopy { header, generation: 0 })
   page.encode(primary_page, content) + page.encode(backup_page, content)
 }

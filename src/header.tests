@@ -2,7 +2,8 @@ import system { FakeDisk }
 
 with Fs, Disk, FileInfo, FileControl = FakeDisk.new()
 
-fn numbered(page_count: u32) -> Header { Header { page_count, catalog: none } }
+// The tests tell headers apart by their page counts, which rise with each change.
+fn numbered(page_count: u32) -> Header { Header { page_count, root: none } }
 
 fn open() -> io.File { io.open_to_write("pages", create: false) }
 
@@ -31,7 +32,7 @@ test "both copies hold what was published" {
   create()
   expect copies() == both(numbered(2), generation: 0)
 
-  header = Header { page_count: 9, catalog: Chain { first: 8, size: 70, checksum: 1 } }
+  header = Header { page_count: 9, root: Chain { first: 8, size: 70, checksum: 1 } }
   change_to(header)
   expect copies() == both(header, generation: 2)
 }
@@ -134,11 +135,11 @@ fn change_with_fault(header: Header, fault: Fault, edit unsaved: Set<u32>) -> Bo
 // The header must stay readable, and be no older than the last change that finished.
 fn expect_changes_survive(faults: [Fault], take last_done: u32) {
   Disk.garbles_torn_writes = true
-  var version = copies().current().page_count, unsaved = Set<u32>()
+  var page_count = copies().current().page_count, unsaved = Set<u32>()
   for fault in faults {
-    version += 1
-    if change_with_fault(numbered(version), fault, edit unsaved) { last_done = version }
-    expect read(open()) is some(found) and last_done <= found.current().page_count <= version
+    page_count += 1
+    if change_with_fault(numbered(page_count), fault, edit unsaved) { last_done = page_count }
+    expect read(open()) is some(found) and last_done <= found.current().page_count <= page_count
   }
 }
 
@@ -204,7 +205,7 @@ test "a copy that goes back to anything it held is damaged, and undoes nothing" 
 // Makes three changes, and puts either copy back. Returns the header that has to survive.
 fn outdate_a_copy() -> u32 {
   create()
-  for version in 3..=5 { change_to(numbered(u32(version))) }
+  for page_count in 3..=5 { change_to(numbered(u32(page_count))) }
   number = each(primary_page, backup_page)
   earlier = earlier_bytes(number)
   raw = earlier[each(0..earlier.size)]

@@ -185,7 +185,8 @@ test "check counts the pages of a sound file" with scenarios {
   })
 }
 
-// Puts arch in pages 2 to 4, gable in 7, the catalog in 8 and its spare in 9. 5 and 6 are free.
+// Puts arch in pages 2 to 4, gable in 7, the catalog's root in 8 and its spare in 9. 5 and 6 are
+// free.
 fn with_two_outlines(scene: fn()) {
   with_shop(() => {
     succeed("save shop arch", curve(1200))
@@ -343,8 +344,8 @@ test "two commands at once act as if one ran after the other" with scenarios {
 // Two of these names fit in a page of the catalog.
 fn long_name(index: Int) -> Text { "{index}".repeat(1900) }
 
-// Adds five long names to `with_two_outlines`, which puts the catalog in pages 12 to 14, and its
-// spare in 18 to 20. Pages 11 and 15 to 17 are free, and still hold the previous catalog.
+// Adds five long names to `with_two_outlines`, which puts the catalog's root in pages 12 to 14, and
+// its spare in 18 to 20. Pages 11 and 15 to 17 are free, and still hold the previous catalog.
 fn with_long_catalog(scene: fn()) {
   with_two_outlines(() => {
     for index in 0..5 { succeed("save shop {long_name(index)}", curve(3, index)) }
@@ -352,8 +353,7 @@ fn with_long_catalog(scene: fn()) {
   })
 }
 
-test "with no sound spare, damage to any page of a long catalog stops every command"
-    with scenarios {
+test "with no sound spare, damage to any page of a long root stops every command" with scenarios {
   (number, next, reason) = each(
     (12, none, "page 12 is corrupt"),
     (13, none, "page 13 is corrupt"),
@@ -1589,7 +1589,7 @@ test "whatever fails during a change to a file that lost padding, the state is o
     with scenarios {
   set_time_limit(120s)
   with_one_point(() => {
-    // The file then ends in the catalog's spare, in its first copy, or in arch.
+    // The file then ends in the catalog's spare, in its root, or in arch.
     lost = each(1, 4097, 8193)
     if lost > 2 * page.size { succeed("keep shop 5") }
     write_file("shop", shop_bytes()[..shop_bytes().size - lost])

@@ -350,14 +350,13 @@ fn load(take file: io.File) -> Store {
       result.page_count
           == min(Int(result.copies.current().page_count), file_bytes.size.ceil_div(page.size))
         and if result.root is some(root) {
-          (result.copies.current().catalog == root
-              or result.copies.current().spare == :stored(root))
+          (result.copies.current().root == root or result.copies.current().spare == :stored(root))
             and any contents: Contents {
               chain.is_stored(file_bytes, result.page_count, root, contents)
                 and bytes.try_decode<Catalog>(contents.payload) == result.catalog
             }
         } else {
-          result.copies.current().catalog is none and result.catalog == Catalog.new()
+          result.copies.current().root is none and result.catalog == Catalog.new()
         }
     }
   }
@@ -398,7 +397,7 @@ fn load(take file: io.File) -> Store {
           and io.holds(old file.name, file_bytes)
           and offset_of(result.copies.current().page_count) <= file_bytes.size
           and has_two_copies(file_bytes, result.copies.current(), catalog) {
-        result.root == result.copies.current().catalog
+        result.root == result.copies.current().root
           and result.spare == result.copies.current().spare
       }
     }
@@ -413,7 +412,7 @@ fn load(take file: io.File) -> Store {
   if size < offset_of(first_chain_page) { fail Damaged.header }
   page_count = u32(min(Int(current.page_count), size.ceil_div(page.size)))
 
-  first = current.catalog else return Store {
+  header_root = current.root else return Store {
     file,
     copies,
     page_count,
@@ -422,38 +421,43 @@ fn load(take file: io.File) -> Store {
     catalog: Catalog.new(),
   }
 
-  (root, spare, contents) = read_catalog(file, page_count, first, current.spare)
+  (root, spare, contents) = read_catalog(file, page_count, header_root, current.spare)
   catalog = bytes.try_decode<Catalog>(contents.payload) else fail Damaged.catalog(:wrong_contents)
 
   Store { file, copies, page_count, root, spare, catalog }
 }
 
-// Returns a sound copy of the catalog, what's become of the other, and what the sound one holds.
+// Returns the root and the spare as damage has left them, and what the root holds.
 fn read_catalog(
   file: io.File,
   page_count: u32,
-  first: Chain,
+  root: Chain,
   spare: Spare,
 ) -> (Chain, Spare, Contents) {
-  contents = chain.read(file, page_count, first) catch Damage(damage) {
-    :stored(second) = spare else fail Damaged.catalog(damage)
-    rescued = chain.read(file, page_count, second) catch Damage(_) { fail Damaged.catalog(damage) }
-    return (second, :lost, rescued)
+  contents = chain.read(file, page_count, root) catch Damage(damage) {
+    :stored(spare_chain) = spare else fail Damaged.catalog(damage)
+    rescued = chain.read(file, page_count, spare_chain) catch Damage(_) {
+      fail Damaged.catalog(damage)
+    }
+
+    return (spare_chain, :lost, rescued)
   }
 
-  :stored(second) = spare else return (first, spare, contents)
-  other = chain.read(file, page_count, second) catch Damage(_) { return (first, :lost, contents) }
+  :stored(spare_chain) = spare else return (root, spare, contents)
+  spare_contents = chain.read(file, page_count, spare_chain) catch Damage(_) {
+    return (root, :lost, contents)
+  }
 
   // The copies hold the same bytes, so no checksum shows that one has strayed into the other.
-  have_merged = other.pages.last() == contents.pages.last()
-  (first, if have_merged { :lost } else { spare }, contents)
+  have_merged = spare_contents.pages.last() == contents.pages.last()
+  (root, if have_merged { :lost } else { spare }, contents)
 }
 
-// Whether this header leads to this catalog in what's left of the file, by its first copy or, if
+// Whether this header leads to this catalog in what's left of the file, by its root or, if
 // that's damaged, by its spare.
 spec fn has_catalog(file_bytes: [u8], current: Header, catalog: Catalog) -> Bool {
   pages_left = u32(min(Int(current.page_count), file_bytes.size.ceil_div(page.size)))
-  current.catalog is some(root)
+  current.root is some(root)
     and if chain.is_sound(file_bytes, pages_left, root) {
       holds_catalog(file_bytes, pages_left, root, catalog)
     } else {
@@ -471,13 +475,13 @@ spec fn holds_catalog(file_bytes: [u8], page_count: u32, stored: Chain, catalog:
 // Whether this header leads to two sound copies of this catalog that have no page in common.
 spec fn has_two_copies(file_bytes: [u8], current: Header, catalog: Catalog) -> Bool {
   opaque
-  current.catalog is some(root) and current.spare is :stored(spare) and any first: Contents {
-    any second: Contents {
-      chain.is_stored(file_bytes, current.page_count, root, first)
-        and chain.is_stored(file_bytes, current.page_count, spare, second)
-        and bytes.spells(first.payload, catalog)
-        and second.payload == first.payload
-        and every number in first.pages { not second.pages.has(number) }
+  current.root is some(root) and current.spare is :stored(spare) and any in_root: Contents {
+    any in_spare: Contents {
+      chain.is_stored(file_bytes, current.page_count, root, in_root)
+        and chain.is_stored(file_bytes, current.page_count, spare, in_spare)
+        and bytes.spells(in_root.payload, catalog)
+        and in_spare.payload == in_root.payload
+        and every number in in_root.pages { not in_spare.pages.has(number) }
     }
   }
 }
@@ -511,7 +515,12 @@ spec fn Store.is_sound(self, file_bytes: [u8]) -> Bool {
 
 // Whether each sound version has the same shape in `new_bytes`, within its first `page_count`
 // pages.
-spec fn Store.keeps_outlines(self, file_bytes: [u8], new_bytes: [u8], page_count: u32) -> Bool {
+spec fn Store.keeps_version_shapes(
+  self,
+  file_bytes: [u8],
+  new_bytes: [u8],
+  page_count: u32,
+) -> Bool {
   opaque
   every stored: Chain {
     every shape: Outline {
@@ -522,7 +531,7 @@ spec fn Store.keeps_outlines(self, file_bytes: [u8], new_bytes: [u8], page_count
   }
 }
 
-proof fn outlines_need_only_reached_pages(
+proof fn versions_need_only_reached_pages(
   store: Store,
   file_bytes: [u8],
   new_bytes: [u8],
@@ -537,7 +546,7 @@ proof fn outlines_need_only_reached_pages(
     }
   }
 
-  claim store.keeps_outlines(file_bytes, new_bytes, page_count)
+  claim store.keeps_version_shapes(file_bytes, new_bytes, page_count)
 }
 
 spec fn is_marked(space: Space, file_bytes: [u8], stored: Chain) -> Bool {
@@ -822,8 +831,7 @@ fn Store.commit(take self, change: Change) -> Outcome {
   }
 
   claim before header.Copies.settle(found, _, settled) {
-    found == @copies
-      and settled == Header { page_count: @page_count, catalog: @root, spare: @spare }
+    found == @copies and settled == Header { page_count: @page_count, root: @root, spare: @spare }
   }
 
   // A copy of the header is written only when all else is on the disk, including the other copy.
@@ -890,7 +898,7 @@ fn Store.commit(take self, change: Change) -> Outcome {
       every new_bytes: List<u8> {
         if io.holds(@file.name, file_bytes)
             and keeps_unwritten_pages(file_bytes, new_bytes, @page_count) {
-          @keeps_outlines(file_bytes, new_bytes, next.page_count)
+          @keeps_version_shapes(file_bytes, new_bytes, next.page_count)
         }
       }
     }
@@ -939,7 +947,7 @@ fn Store.commit(take self, change: Change) -> Outcome {
   // This records what damage has left. A damaged copy of the catalog is dropped before its pages
   // are reused, so it can't lead to what an unfinished change put there. And after a cut, the pages
   // that such a change adds stay outside the count, where the next change will cut them off.
-  copies.settle(@file, Header { page_count: @page_count, catalog: @root, spare: @spare })
+  copies.settle(@file, Header { page_count: @page_count, root: @root, spare: @spare })
 
   // Pages that a crash stranded past the end are cut off rather than overwritten. If their sync
   // failed, some file systems never save what's written there again. A page that was cut in the
@@ -990,13 +998,13 @@ fn Store.commit(take self, change: Change) -> Outcome {
     every new_bytes: List<u8> {
       if io.holds(@file.name, file_bytes)
           and keeps_unwritten_pages(file_bytes, new_bytes, @page_count) {
-        @keeps_outlines(file_bytes, new_bytes, space.page_count())
+        @keeps_version_shapes(file_bytes, new_bytes, space.page_count())
       }
     }
   } by {
     if io.holds(@file.name, file_bytes)
         and keeps_unwritten_pages(file_bytes, new_bytes, @page_count) {
-      outlines_need_only_reached_pages(self, file_bytes, new_bytes, space.page_count())
+      versions_need_only_reached_pages(self, file_bytes, new_bytes, space.page_count())
     }
   }
 
@@ -1087,7 +1095,7 @@ fn write_catalog(file: io.File, edit space: Space, catalog: Catalog) -> Header {
   encoded = bytes.encode(catalog)
   root = write_chain(file, edit space, encoded)
   spare = write_chain(file, edit space, encoded)
-  Header { page_count: space.page_count(), catalog: root, spare: :stored(spare) }
+  Header { page_count: space.page_count(), root: root, spare: :stored(spare) }
 }
 
 fn write_chain(file: io.File, edit space: Space, payload: [u8]) -> Chain {

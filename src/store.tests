@@ -5,8 +5,8 @@ import ./outline { Coordinate, Point }
 
 with Fs, Disk, FileInfo, FileControl = FakeDisk.new()
 
-// Each version takes two pages.
-fn version(seed: Int) -> Outline {
+// A shape that takes two pages, and differs for each seed.
+fn shape(seed: Int) -> Outline {
   Outline {
     points: List.filled_by(500, i => Point {
       x: Coordinate.units((1000 + i) * 1_000_000),
@@ -20,12 +20,12 @@ const max_disk_changes = 20
 
 fn set_up() {
   create("shop")
-  _ = save("shop", "gable", version(9))
-  _ = save("shop", "arch", version(0))
+  _ = save("shop", "gable", shape(9))
+  _ = save("shop", "arch", shape(0))
 }
 
 fn try_replace(seed: Int) -> Bool {
-  _ = replace("shop", "arch", version(seed)) catch io.Error { .. } { return false }
+  _ = replace("shop", "arch", shape(seed)) catch io.Error { .. } { return false }
   true
 }
 
@@ -40,7 +40,7 @@ fn interrupt_replace(seed: Int, after_changes: Int) -> Bool {
 
 fn stored_arch() -> Outline {
   store = open("shop")
-  expect store.fetch("gable") == version(9)
+  expect store.fetch("gable") == shape(9)
   store.fetch("arch")
 }
 
@@ -54,7 +54,7 @@ fn expect_two_faults_leave_an_outline() {
 
   oldest_allowed = if is_second_done { 2 } else if is_first_done { 1 } else { 0 }
   arch = stored_arch()
-  expect [0, 1, 2].any(seed => seed >= oldest_allowed and arch == version(seed))
+  expect [0, 1, 2].any(seed => seed >= oldest_allowed and arch == shape(seed))
 }
 
 test "an interrupted replacement and then a power cut in the next leave a whole outline" {
@@ -77,15 +77,15 @@ test "pages stranded by any number of crashes are recovered" {
   // The file has only the room that it needs for a second version of arch and of the catalog.
   expect try_replace(6) and try_replace(7)
   Disk.restart(0)
-  expect stored_arch() == version(7)
+  expect stored_arch() == shape(7)
   expect open("shop").check() == :sound(Usage { outlines: 2, pages_in_use: 8, free_pages: 4 })
 }
 
 test "a full disk keeps the old outline, which can still be deleted" {
   set_up()
   Disk.free_bytes = 0
-  expect replace("shop", "arch", version(1)) fails io.Error { reason: :full, .. }
-  expect stored_arch() == version(0)
+  expect replace("shop", "arch", shape(1)) fails io.Error { reason: :full, .. }
+  expect stored_arch() == shape(0)
 
   _ = delete("shop", "arch")
   expect open("shop").names() == ["gable"]
@@ -107,9 +107,9 @@ test "a save lasts even if the run that created the file didn't sync its name" {
   file_details.make_symlink("links/shop", "shop")
 
   path: Path = each("jobs/shop", "links/shop", "shop")
-  _ = save(path, "arch", version(0))
+  _ = save(path, "arch", shape(0))
   Disk.restart(0)
-  expect open("jobs/shop").fetch("arch") == version(0)
+  expect open("jobs/shop").fetch("arch") == shape(0)
 }
 
 fn dot(seed: Int) -> Outline {
@@ -118,9 +118,9 @@ fn dot(seed: Int) -> Outline {
 
 fn pages_in_shop() -> Int { io.open("shop").size() / page.size }
 
-fn catalog_pages() -> List<u32> {
+fn root_pages() -> List<u32> {
   store = open("shop")
-  root = store.copies.current().catalog else return []
+  root = store.copies.current().root else return []
   chain.read(store.file, store.page_count, root).pages
 }
 
@@ -133,7 +133,7 @@ test "hundreds of outlines keep their names, and their pages are used again" {
   _ = replace("shop", job_name(0), dot(0))
 
   // There's room for the headers, the outlines, and a second version of one and of both catalogs.
-  expect catalog_pages().size == 4
+  expect root_pages().size == 4
   expect pages_in_shop() == 2 + 200 + 1 + 2 * 2 * 4
 
   for job in 0..200 by 5 { _ = delete("shop", job_name(job)) }
@@ -155,13 +155,13 @@ test "a catalog reads back wherever the end of a page splits an entry" {
   for size in page.capacity - 140..page.capacity {
     name = "n".repeat(size)
     _ = save("shop", name, dot(size))
-    page_counts.add(catalog_pages().size)
+    page_counts.add(root_pages().size)
     expect open("shop").fetch(name) == dot(size)
     _ = delete("shop", name)
   }
 
   expect page_counts.keys() == [1, 2]
-  expect stored_arch() == version(0)
+  expect stored_arch() == shape(0)
 }
 
 fn cut_shop_to(page_count: u32, extra_bytes: Size = 0) {
@@ -172,15 +172,15 @@ fn cut_shop_to(page_count: u32, extra_bytes: Size = 0) {
 
 test "a change to a file that was cut short lasts, even if an earlier one's sync failed" {
   set_up()
-  _ = replace("shop", "arch", version(1))
-  _ = replace("shop", "arch", version(0))
+  _ = replace("shop", "arch", shape(1))
+  _ = replace("shop", "arch", shape(0))
   cut_shop_to(u32(each(10, 11)), extra_bytes: each(0, 100))
   expect open("shop").check() == :damaged([:cut_short])
 
   _ = interrupt_replace(1, each(0..=max_disk_changes))
   expect try_replace(2)
   Disk.restart(0)
-  expect stored_arch() == version(2)
+  expect stored_arch() == shape(2)
   expect open("shop").check() is :sound(_)
 }
 
@@ -192,14 +192,14 @@ test "a page that the file grew past is safe to reuse, even after a failed sync"
   cut_shop_to(5)
 
   // These skip page 5, where lost was, and then leave it as the fourth free page.
-  _ = save("shop", "gable", version(9))
-  _ = save("shop", "arch", version(0))
+  _ = save("shop", "gable", shape(9))
+  _ = save("shop", "arch", shape(0))
   _ = delete("shop", "lost")
 
   _ = interrupt_replace(1, each(0..=max_disk_changes))
   expect try_replace(2)
   Disk.restart(0)
-  expect stored_arch() == version(2)
+  expect stored_arch() == shape(2)
   expect open("shop").check() is :sound(_)
 }
 
@@ -208,12 +208,12 @@ test "a sound chain that holds the wrong kind of thing is refused" {
   var store = open_to_change("shop")
   current = store.copies.current()
   store.catalog.retire("arch", Set())
-  store.catalog.add("arch", current.catalog else panic("there's a catalog"))
+  store.catalog.add("arch", current.root else panic("there's a catalog"))
   expect store.fetch("arch") fails Damaged.outline("arch", none, :wrong_contents)
 
   store.copies.publish(store.file, Header {
     ..current,
-    catalog: store.catalog.current("gable")?.chain,
+    root: store.catalog.current("gable")?.chain,
   })
 
   store.file.unlock()
@@ -239,10 +239,10 @@ test "a power cut after a failed repair of the header leaves the outlines readab
   Disk.power_loss_after = 3
   expect not try_replace(2)
   Disk.restart(each(0..4))
-  expect stored_arch() == version(0)
+  expect stored_arch() == shape(0)
 }
 
-// Damages the catalog in page 8, or its spare in page 9, which is the last.
+// Damages the catalog's root in page 8, or its spare in page 9, which is the last.
 fn set_up_with_one_catalog() {
   set_up()
   match each(0..4) {
@@ -263,7 +263,7 @@ test "check reports the catalog until a repair is stored, and then the repair la
   set_up_with_one_catalog()
   _ = interrupt_replace(1, each(0..=max_disk_changes))
   is_reported = open("shop").check() is :damaged(problems) and problems.has(:catalog_copy)
-  expect stored_arch() == version(if is_reported { 0 } else { 1 })
+  expect stored_arch() == shape(if is_reported { 0 } else { 1 })
 
   expect try_replace(2)
   Disk.restart(0)
