@@ -74,13 +74,25 @@ grows, until every damaged version has been dropped. A change that finds one and
 so in a line on standard error, and still exits with 0.
 
 ## Older files
-A file from a build without versions opens with a limit of 0, and its outlines numbered from 1 in `list`
-order. `check` passes it even if it has only one catalog. Its next change records those numbers, and
-adds the second catalog. Those builds refuse it after that. They call it damaged, but leave it alone.
+This build opens files in three older formats, and its first change to one brings it up to date. An
+older build goes by the name of the format that it writes.
 
-Older builds don't number the headers that they write, or look for the newer one. So an out-of-date
-header page can still undo a change if one of them made it, or is the next to change the file. And if
-one's first sync of page 0 failed, nothing shows it, so a power cut in the next change can lose the header.
+| Format | Copies of the catalog | Versions | Generations in the header |
+|-|-|-|-|
+| single-catalog | 1 | no | no |
+| unversioned | 2 | no | no |
+| pre-generation | 2 | yes | no |
+| current | 2 | yes | yes |
+
+A single-catalog or unversioned file opens with a limit of 0, and its outlines numbered from 1 in `list`
+order. `check` doesn't count a single catalog as damage. The first change records those numbers, and
+leaves two copies of the catalog. Single-catalog and unversioned builds refuse the file after that. They
+call it damaged, but leave it alone.
+
+None of the three older builds numbers the headers that it writes, or looks for the newer one. So an
+out-of-date header page can still undo a change if one of them made it, or is the next to change the
+file. And if its first sync of page 0 failed, nothing shows it, so a power cut in the next change can
+lose the header.
 
 ## Limits
 - A point is two exact decimals of up to six places, in whatever unit the shop uses. A number with
@@ -99,10 +111,10 @@ one's first sync of page 0 failed, nothing shows it, so a power cut in the next 
   only if the disk lost that one write.
 - If one header page is out of date and the other is corrupt or unreadable, nothing shows that the first
   is old. You get the file as it was then, or it's refused as damaged.
-- Earlier builds with versions still open a file that this one has changed, so you can go back to one.
-  But they trust an out-of-date page 0, and can then lose versions.
-- Until an old file's first change, an older build's `replace` changes what a number gives, and its
-  `save` or `delete` shifts the numbers.
+- A pre-generation build still opens a file that this one has changed, so you can go back to it. But it
+  trusts an out-of-date page 0, and can then lose versions.
+- Until this build first changes a single-catalog or unversioned file, its numbers aren't safe to write
+  down. An older build's `replace` changes what a number gives, and its `save` or `delete` shifts them.
 - Generations wrap around, so a header page that's over a billion changes old may be taken for the newer.
 - `delete`, `rename`, `forget` and setting the limit may fail on a full disk, since they need room for
   both copies of a new catalog. While any version is damaged, that room can't come from free pages. So
@@ -145,7 +157,7 @@ Reading:
 - A chain's page that was cut in the middle is read as if the rest were zeros. (src/page_file.stet)
 - Unless a file operation fails, a sound file opens with the catalog that its header points to, and
   `fetch` finds the shape that the name and number lead to. A new file, which has no catalog yet, and
-  an older build's file are only tested.
+  a single-catalog or unversioned file are only tested.
 - The header with the later generation is used, or the only one that can be read and passes its
   checksum. That a finished change has a later generation than any before it is only tested.
   (src/header.stet)
@@ -199,12 +211,12 @@ Pages and writes:
 - A kill, a power cut or a failing disk at any file operation leaves the old outline or the new one.
   The order of writes that this rests on is proved, but no proof has a crash in it. It's tried with a
   catalog of several pages, with a damaged outline or copy of the catalog, with a file that was cut
-  short, with an old file's first change, and with one fault after another. The header is tried with
+  short, with a single-catalog file's first change, and with one fault after another. The header is tried with
   every two faults in a row, with either copy corrupt to begin with, and with longer series at random.
   A power cut there may leave junk in any page whose sync failed, in that run or an earlier one.
   `restore`, `forget`, setting the limit and changes that drop versions are tried on a sound file.
-  `rename` leaves the history under just one of the two names, and is also tried on damaged and old
-  files.
+  `rename` leaves the history under just one of the two names, and is also tried on damaged and
+  single-catalog files.
   The built program is also killed for real, in a file of 300 outlines.
 - Damage to one page costs only the outline that's on it, and one change puts the file right. It's
   tried on every page, after changes that are drawn at random.
@@ -223,9 +235,9 @@ Pages and writes:
 - A change to a file with a looping chain comes to an end.
 - If a damaged chain points past the end of the file, it stays refused when the file grows past that
   page.
-- Files from both builds without versions still read and keep their numbers, even through a rename, and
+- Single-catalog and unversioned files still read and keep their numbers, even through a rename, and
   a first change protects one that had a single catalog. Those builds can't read the new catalog.
-  A file from the last build without generations keeps its versions.
+  A pre-generation file keeps its versions.
 
 ## What's checked as it runs
 Each page's checksum and each chain's are checked whenever a chain is read. They're 32 bits, and catch

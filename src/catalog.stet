@@ -46,7 +46,7 @@ pub Catalog is Bytes {
   }
 }
 
-// The catalog of the builds that had no versions.
+// The catalog of the single-catalog and unversioned formats.
 data CatalogV1 { chains: Map<Name, Chain> = Map() }
 
 pub CatalogV1 is Bytes

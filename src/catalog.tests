@@ -1,9 +1,11 @@
-// The catalog just as the builds without versions declare it.
-data OldCatalog { chains: Map<Name, Chain> = Map() }
+// The catalog just as single-catalog and unversioned builds declare it.
+data UnversionedCatalog { chains: Map<Name, Chain> = Map() }
 
-OldCatalog is Bytes { is_saved = true }
+UnversionedCatalog is Bytes { is_saved = true }
 
-test "an old catalog's outlines are numbered from 1, in order of name" (original: OldCatalog) {
+test "an unversioned catalog's outlines are numbered from 1, in order of name" (
+  original: UnversionedCatalog,
+) {
   catalog = bytes.try_decode<Catalog>(bytes.encode(original)) else panic("it can be read")
   expect catalog.limit == 0 and catalog.last_number == original.chains.size
   expect catalog.histories.size == original.chains.size
@@ -13,6 +15,6 @@ test "an old catalog's outlines are numbered from 1, in order of name" (original
   }
 }
 
-test "an older build can't read a new catalog, and so can't rewrite it" (catalog: Catalog) {
-  expect bytes.try_decode<OldCatalog>(bytes.encode(each(catalog, Catalog.new()))) is none
+test "an unversioned build can't read a new catalog, and so can't rewrite it" (catalog: Catalog) {
+  expect bytes.try_decode<UnversionedCatalog>(bytes.encode(each(catalog, Catalog.new()))) is none
 }

@@ -21,7 +21,7 @@ const magic = "pane templates 1\n"
 pub data Header { page_count: u32, root: Chain?, spare: Spare = :absent }
   where page_count >= first_chain_page
 
-// The catalog's second copy. It's absent from a new file, and from one that an older build wrote.
+// The catalog's second copy. It's absent from a new file, and from a single-catalog one.
 // It's lost if either copy was found damaged, and then the one that's left becomes the root.
 pub type Spare = absent | lost | stored(Chain)
 
@@ -31,8 +31,8 @@ pub Header is Bytes {
 }
 
 // Each header is written to the primary and then to the backup, with the next generation. That's
-// stored in the page's pointer, which a header has no other use for, and wraps around. Older builds
-// kept a count of repairs there.
+// stored in the page's pointer, which a header has no other use for, and wraps around. The three
+// older formats have 0 or a count of repairs there.
 type HeaderCopy { header: Header, generation: u32 }
 
 // What the two pages held. A copy is none if it's corrupt, or the disk failed to read it.

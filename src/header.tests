@@ -235,7 +235,7 @@ test "the newer copy is still found when the generation wraps around" {
   expect copies().current() == numbered(3) and copies().doubtful_page() == number
 }
 
-test "if an older build stopped between the copies, the primary is used, and written first" {
+test "if a pre-generation build stopped between the copies, the primary is used, and goes first" {
   create()
   write_page(open(), primary_page, to_page(HeaderCopy { header: numbered(3), generation: 0 }))
   expect copies().current() == numbered(3) and copies().doubtful_page() == primary_page

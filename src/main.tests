@@ -502,11 +502,11 @@ test "an outline that was cut off doesn't come back as one that's saved later" w
 
 // The other tests would pass if the layout changed for both writing and reading, so don't remake
 // this.
-const first_release: [u8] = embed "golden/first_release.panes"
+const single_catalog_file: [u8] = embed "golden/single_catalog.panes"
 
-test "a file that the first release wrote can be read and changed" with scenarios {
+test "a single-catalog file can be read and changed" with scenarios {
   with_shop(() => {
-    write_file("shop", first_release)
+    write_file("shop", single_catalog_file)
     expect_output("check shop", "ok: 2 outlines, 6 pages in use, 1 free\n")
     succeed("save shop oval", curve(3))
     expect_output("fetch shop arch", curve(700))
@@ -645,28 +645,29 @@ test "whatever fails during a repair of the catalog, the state is old or new" wi
   })
 }
 
-test "whatever fails during an old file's first change, the state is old or new" with scenarios {
+test "whatever fails during a single-catalog file's first change, the state is old or new"
+    with scenarios {
   set_time_limit(120s)
   command = each("replace shop arch", "save shop oval", "delete shop arch", "rename shop arch oval")
   with_shop(() => {
-    write_file("shop", first_release)
+    write_file("shop", single_catalog_file)
     check_all_or_nothing(command, input: curve(700, 1), reads: reads)
   })
 }
 
-test "an old file's first change protects it from damage to any page" with scenarios {
+test "a single-catalog file's first change protects it from damage to any page" with scenarios {
   harm =
     each(Harm.flipped(30), Harm.filled(0), Harm.loops, Harm.leaves(0), Harm.cut(0), Harm.cut(9))
   with_shop(() => {
-    write_file("shop", first_release)
+    write_file("shop", single_catalog_file)
     succeed("replace shop gable", peak)
     expect_only_owners_lost(Map.of_pairs([("arch", curve(700)), ("gable", peak)]), harm)
   })
 }
 
-test "an old file whose only catalog is damaged is left alone" with scenarios {
+test "a single-catalog file whose catalog is damaged is left alone" with scenarios {
   with_shop(() => {
-    write_file("shop", first_release)
+    write_file("shop", single_catalog_file)
     flip_bit(6 * page.size + 30)
     damaged = shop_bytes()
     for command in Concurrent.all {
@@ -736,12 +737,13 @@ test "versions take their numbers from one count, and none is used twice" with s
   })
 }
 
-// The last build without versions saved oval, gable and arch in this, in that order.
-const second_release: [u8] = embed "golden/second_release.panes"
+// The last unversioned build saved oval, gable and arch in this, in that order.
+const unversioned_file: [u8] = embed "golden/unversioned.panes"
 
-test "an old file's outlines are numbered in list order, and keep their numbers" with scenarios {
+test "an unversioned file's outlines are numbered in list order, and keep their numbers"
+    with scenarios {
   with_shop(() => {
-    write_file("shop", second_release)
+    write_file("shop", unversioned_file)
     expect_output("fetch shop arch --version 1", curve(3))
     expect_output("fetch shop oval --version 3", peak)
 
@@ -755,7 +757,10 @@ test "an old file's outlines are numbered in list order, and keep their numbers"
 
 test "the limit starts at 0, and can be set from 0 to 100" with scenarios {
   with_shop(() => {
-    if each(false, true) { write_file("shop", each(first_release, second_release)) }
+    if each(false, true) {
+      write_file("shop", each(single_catalog_file, unversioned_file))
+    }
+
     expect_output("keep shop", "0\n")
     succeed("keep shop 100")
     for limit in ["101", "-1", "1.5", "x", "99999999999999999999"] {
@@ -1331,12 +1336,13 @@ test "a rename keeps an outline that lost only padding, as other changes do" wit
   })
 }
 
-test "an old file's outlines keep their numbers when a rename reorders them" with scenarios {
+test "a rename keeps the numbers of a single-catalog or unversioned file's outlines"
+    with scenarios {
   with_shop(() => {
-    is_first = each(true, false)
-    write_file("shop", if is_first { first_release } else { second_release })
+    is_single = each(true, false)
+    write_file("shop", if is_single { single_catalog_file } else { unversioned_file })
     succeed("rename shop arch porch")
-    expect_output("fetch shop porch --version 1", curve(if is_first { 700 } else { 3 }))
+    expect_output("fetch shop porch --version 1", curve(if is_single { 700 } else { 3 }))
     expect_output("fetch shop gable --version 2", triangle)
     expect run_command("check shop").exit_code == 0
   })
@@ -1416,9 +1422,10 @@ test "after any changes, a header page of any age costs nothing" (actions: Actio
   })
 }
 
-test "a header page from before an old file's first change undoes nothing" with scenarios {
+test "a header page that goes back to the single-catalog or unversioned format undoes nothing"
+    with scenarios {
   with_shop(() => {
-    earlier = each(first_release, second_release)
+    earlier = each(single_catalog_file, unversioned_file)
     write_file("shop", earlier)
     succeed("replace shop arch", peak)
     put_back(each(0, 1), earlier)
@@ -1630,16 +1637,16 @@ test "an operand that's spelled like an option doesn't repeat it" with scenarios
   })
 }
 
-// The last build without generations gave arch two versions in this, and repaired page 0 once.
-const third_release: [u8] = embed "golden/third_release.panes"
+// The last pre-generation build gave arch two versions in this, and repaired page 0 once.
+const pre_generation_file: [u8] = embed "golden/pre_generation.panes"
 
-test "a file from before generations keeps its versions, and gains their protection"
+test "a pre-generation file keeps its versions, and its next change has a generation"
     with scenarios {
   with_shop(() => {
-    write_file("shop", third_release)
+    write_file("shop", pre_generation_file)
     expect_output("check shop", "ok: 1 outline, 6 pages in use, 2 free\n")
     succeed("replace shop arch", "3 3\n")
-    put_back(each(0, 1), third_release)
+    put_back(each(0, 1), pre_generation_file)
     for number in 1..=3 {
       expect_output("fetch shop arch --version {number}", "{number} {number}\n")
     }

@@ -3,6 +3,9 @@
 //
 // Nothing that the header reaches is ever overwritten. A change writes new chains to other pages,
 // syncs them, and only then replaces the header.
+//
+// It also opens three older formats, which README.md describes: single-catalog, unversioned and
+// pre-generation.
 import bytes
 import file_details
 import io
