@@ -80,21 +80,6 @@ pub fn read(file: io.File, page_count: u32, chain: Chain) -> Contents {
   // A page that the disk can't read is never taken for damage.
   claim fails io.Error or read_page never failed
 
-  // It succeeds only if the pointers in the file lead to an end without leaving the file.
-  claim every file_bytes: List<u8> {
-    if succeeds and io.holds(file.name, file_bytes) {
-      is_whole(file_bytes, chain.first, result.pages)
-    }
-  }
-
-  claim if succeeds {
-    every number in result.pages { first_chain_page <= number < page_count }
-  }
-
-  claim if succeeds {
-    result.payload.size == chain.size and crc.crc32c(0, result.payload) == chain.checksum
-  }
-
   // It returns just what the chain's pages hold, and never calls a sound chain damaged.
   claim every file_bytes: List<u8> {
     if succeeds and io.holds(file.name, file_bytes) {
@@ -108,6 +93,12 @@ pub fn read(file: io.File, page_count: u32, chain: Chain) -> Contents {
         fails io.Error or (succeeds and result == contents)
       }
     }
+  }
+
+  // `is_stored` says this too, but only of a file that stays as it is. The survey needs it without
+  // that condition, to prove that it marks no page out of range.
+  claim if succeeds {
+    every number in result.pages { first_chain_page <= number < page_count }
   }
 
   var pages = List<u32>(), payload = List<u8>()

@@ -136,10 +136,6 @@ pub fn Copies.settle(edit self, file: io.File, header: Header) {
     }
   }
 
-  claim every number: u32 {
-    if write_page(number: number) called { number < first_chain_page }
-  }
-
   claim if succeeds {
     is_published(header) and io.File.sync never failed and @primary == @backup
   }

@@ -11,12 +11,6 @@ pub fn offset_of(number: u32) -> Size { Int(number) * page.size }
 pub fn read_page(file: io.File, number: u32) -> Page? {
   claim never uses files except [files.read]
   claim every file_bytes: List<u8> {
-    if succeeds and io.holds(file.name, file_bytes) and result is some(found) {
-      found.next == next_in(file_bytes, number)
-    }
-  }
-
-  claim every file_bytes: List<u8> {
     if succeeds and io.holds(file.name, file_bytes) { result == page_in(file_bytes, number) }
   }
 
