@@ -3,6 +3,7 @@ import big
 import cli
 import io
 import ./catalog { Limit, Name, VersionNumber }
+import ./errors { Damaged, Refusal }
 import ./outline
 import ./store
 
@@ -126,7 +127,7 @@ fn run(command: Command) -> u8 {
 }
 
 fn version_number(name: Name, given: Positive) -> VersionNumber {
-  given.to_int() else fail store.Refusal.missing_version(name)
+  given.to_int() else fail Refusal.missing_version(name)
 }
 
 fn read_outline() -> outline.Outline { outline.parse(io.read_stdin()) }
@@ -194,8 +195,8 @@ fn main() -> u8 {
   run(command) catch e {
     match e {
       outline.ParseError(problem) => io.report(exit_refused, "panes: {problem}")
-      store.Refusal(refusal) => io.report(exit_refused, "panes: {refusal}")
-      store.Damaged(damaged) => io.report(exit_damaged, "panes: {damaged}")
+      Refusal(refusal) => io.report(exit_refused, "panes: {refusal}")
+      Damaged(damaged) => io.report(exit_damaged, "panes: {damaged}")
       io.Error(problem) => io.report(exit_io_error, "panes: {problem}")
     }
   }

@@ -11,6 +11,7 @@ import file_details
 import io
 import ./catalog { Catalog, Limit, Name, Version, VersionNumber }
 import ./chain { Chain, Contents, Damage }
+import ./errors { Damaged, Refusal }
 import ./header { Header, Spare }
 import ./outline { Outline, Summary }
 import ./page
@@ -19,53 +20,8 @@ import ./page_file {
   page_in, write_page,
 }
 import ./space { Space }
-
-// Why a sound file can't do what was asked.
-pub type Refusal =
-  | missing(Name)
-  | exists(Name)
-  | missing_version(Name)
-  | current_version(Name)
-  | no_earlier_versions(Name)
-  | deleted_with_versions(Name)
-
-pub Refusal is Shown {
-  fn text(self) -> LogLine {
-    match self {
-      :missing(name) => "there's no outline named {name}"
-      :exists(name) => "there's already an outline named {name}"
-      :missing_version(name) => "there's no such version of an outline named {name}"
-      :current_version(name) => "the current version of {name} can't be forgotten"
-      :no_earlier_versions(name) => "the outline {name} has no earlier versions"
-      :deleted_with_versions(name) =>
-        "the deleted outline {name} still has versions: forget them, or choose another name"
-    }
-  }
-}
-
-pub type Damaged =
-  | header
-  | header_copy(header.Flaw)
-  | cut_short
-  | catalog(Damage)
-  | catalog_copy
-  | outline(Name, VersionNumber?, Damage)
-
-pub Damaged is Shown {
-  fn text(self) -> LogLine {
-    match self {
-      :header => "this isn't a template file, or its header is beyond repair"
-      :header_copy(flaw) =>
-        "one copy of the header is {flaw.description}, which the next change will repair"
-      :cut_short => "the file has been cut short"
-      :catalog(damage) => "the catalog is damaged: {damage}"
-      :catalog_copy =>
-        "one copy of the catalog is damaged, but the next change will repair the catalog"
-      :outline(name, none, damage) => "the outline {name} is damaged: {damage}"
-      :outline(name, some(number), damage) =>
-        "version {number} of the outline {name} is damaged: {damage}"
-    }
-  }
+import ./versions {
+  Change, is_made, keeps_numbers, may_drop, name_after, name_before, remaining_versions,
 }
 
 // A template file as of its last commit. It holds a lock until it's dropped, so that stays true.
@@ -86,13 +42,6 @@ pub type VersionState = sound(Summary) | damaged(Damaged)
 
 // Whether a change found a damaged version that it didn't drop, which goes on stopping all reuse.
 pub data Outcome { has_damage_left: Bool }
-
-pub type Change =
-  | put(Name, read Outline)
-  | delete(Name)
-  | rename(from: Name, to: Name)
-  | forget(Name, VersionNumber?)
-  | keep(Limit)
 
 data Survey { space: Space, damaged: Set<Chain> }
 
@@ -679,48 +628,6 @@ fn Store.survey(self) -> Survey {
   Survey { space, damaged }
 }
 
-// Whether `next` has the change, and differs from `previous` in nothing that the change isn't
-// about.
-spec fn is_made(change: Change, previous: Catalog, next: Catalog) -> Bool {
-  opaque
-  next.limit == (if change is :keep(limit) { limit } else { previous.limit })
-    and next.last_number == previous.last_number + (if change is :put(_, _) { 1 } else { 0 })
-    and every name: Name {
-      match change {
-        :put(changed, _) if changed == name => next.current(name) is not none
-        :delete(changed) if changed == name => next.current(name) is none
-        :rename(from, to) if to == name => next.histories.get(name) == previous.histories.get(from)
-        :rename(from, _) if from == name => not next.histories.has(name)
-        :forget(changed, _) if changed == name => next.current(name) == previous.current(name)
-          and every version in next.earlier(name) { not forgets(change, name, version) }
-        :keep(_) => next.current(name) == previous.current(name)
-        else => next.histories.get(name) == previous.histories.get(name)
-      }
-    }
-}
-
-// The name that this one's versions have after the change.
-spec fn name_after(change: Change, name: Name) -> Name {
-  if change is :rename(from, to) and from == name { to } else { name }
-}
-
-// The name that this one's versions had before the change.
-spec fn name_before(change: Change, name: Name) -> Name {
-  if change is :rename(from, to) and to == name { from } else { name }
-}
-
-// Whether each number that had been used still has the same outline and chain, or is gone.
-spec fn keeps_numbers(change: Change, previous: Catalog, next: Catalog) -> Bool {
-  opaque
-  every name: Name {
-    every version: Version {
-      if next.has(name, version) and version.number <= previous.last_number {
-        previous.has(name_before(change, name), version)
-      }
-    }
-  }
-}
-
 // Whether the change's shape, if it has one, is the name's current version, with the last number.
 spec fn holds_new_shape(file_bytes: [u8], page_count: u32, change: Change, next: Catalog) -> Bool {
   opaque
@@ -731,21 +638,6 @@ spec fn holds_new_shape(file_bytes: [u8], page_count: u32, change: Change, next:
   } else {
     true
   }
-}
-
-spec fn forgets(change: Change, name: Name, version: Version) -> Bool {
-  change is :forget(changed, number)
-    and changed == name
-    and (number is none or number == version.number)
-}
-
-// Whether the version was forgotten, or the name has as many newer earlier ones as it may keep.
-// Versions that a rename brings to the name don't push out its own.
-spec fn may_drop(change: Change, next: Catalog, name: Name, version: Version) -> Bool {
-  if change is :rename(_, _) { return false }
-  forgets(change, name, version)
-    or (next.earlier(name).size == next.limit
-      and every kept in next.earlier(name) { kept.number > version.number })
 }
 
 spec fn Store.keeps_sound_versions(self, file_bytes: [u8], change: Change, next: Catalog) -> Bool {
@@ -769,41 +661,6 @@ spec fn Store.keeps_damage(self, file_bytes: [u8], change: Change, next: Catalog
         and not chain.is_sound(file_bytes, @page_count, version.chain)
     }
   }
-}
-
-// Returns the catalog as the change leaves it, except for any new version.
-fn remaining_versions(previous: Catalog, change: Change, damaged: Set<Chain>) -> Catalog {
-  proved require if change is :rename(_, to) { not previous.has_sound_version(to, damaged) }
-  claim result.last_number == previous.last_number
-  claim every name: Name {
-    every version: Version {
-      if result.has(name, version) { previous.has(name_before(change, name), version) }
-    }
-  }
-
-  claim every name: Name {
-    every version: Version {
-      if previous.has(name, version) and not damaged.has(version.chain) {
-        result.has(name_after(change, name), version) or may_drop(change, result, name, version)
-      }
-    }
-  }
-
-  claim if change is :put(name, _) {
-    is_made(:delete(name), previous, result)
-  } else {
-    is_made(change, previous, result)
-  }
-
-  var catalog = copy previous
-  match change {
-    :put(name, _) | :delete(name) => catalog.retire(name, damaged)
-    :rename(from, to) => catalog.rename(from, to)
-    :forget(name, number) => catalog.forget(name, number)
-    :keep(limit) => catalog.keep(limit)
-  }
-
-  catalog
 }
 
 // Stores a change. It takes the store because that's out of date afterward, even if the change

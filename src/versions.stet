@@ -1,0 +1,103 @@
+// The rules for versions: what each kind of change does to the catalog. Nothing here uses the file.
+import ./catalog { Catalog, Limit, Name, Version, VersionNumber }
+import ./chain { Chain }
+import ./outline { Outline }
+
+pub type Change =
+  | put(Name, read Outline)
+  | delete(Name)
+  | rename(from: Name, to: Name)
+  | forget(Name, VersionNumber?)
+  | keep(Limit)
+
+// Whether `next` has the change, and differs from `previous` in nothing that the change isn't
+// about.
+pub spec fn is_made(change: Change, previous: Catalog, next: Catalog) -> Bool {
+  opaque
+  next.limit == (if change is :keep(limit) { limit } else { previous.limit })
+    and next.last_number == previous.last_number + (if change is :put(_, _) { 1 } else { 0 })
+    and every name: Name {
+      match change {
+        :put(changed, _) if changed == name => next.current(name) is not none
+        :delete(changed) if changed == name => next.current(name) is none
+        :rename(from, to) if to == name => next.histories.get(name) == previous.histories.get(from)
+        :rename(from, _) if from == name => not next.histories.has(name)
+        :forget(changed, _) if changed == name => next.current(name) == previous.current(name)
+          and every version in next.earlier(name) { not forgets(change, name, version) }
+        :keep(_) => next.current(name) == previous.current(name)
+        else => next.histories.get(name) == previous.histories.get(name)
+      }
+    }
+}
+
+// The name that this one's versions have after the change.
+pub spec fn name_after(change: Change, name: Name) -> Name {
+  if change is :rename(from, to) and from == name { to } else { name }
+}
+
+// The name that this one's versions had before the change.
+pub spec fn name_before(change: Change, name: Name) -> Name {
+  if change is :rename(from, to) and to == name { from } else { name }
+}
+
+// Whether each number that had been used still has the same outline and chain, or is gone.
+pub spec fn keeps_numbers(change: Change, previous: Catalog, next: Catalog) -> Bool {
+  opaque
+  every name: Name {
+    every version: Version {
+      if next.has(name, version) and version.number <= previous.last_number {
+        previous.has(name_before(change, name), version)
+      }
+    }
+  }
+}
+
+spec fn forgets(change: Change, name: Name, version: Version) -> Bool {
+  change is :forget(changed, number)
+    and changed == name
+    and (number is none or number == version.number)
+}
+
+// Whether the version was forgotten, or the name has as many newer earlier ones as it may keep.
+// Versions that a rename brings to the name don't push out its own.
+pub spec fn may_drop(change: Change, next: Catalog, name: Name, version: Version) -> Bool {
+  if change is :rename(_, _) { return false }
+  forgets(change, name, version)
+    or (next.earlier(name).size == next.limit
+      and every kept in next.earlier(name) { kept.number > version.number })
+}
+
+// Returns the catalog as the change leaves it, except for any new version.
+pub fn remaining_versions(previous: Catalog, change: Change, damaged: Set<Chain>) -> Catalog {
+  proved require if change is :rename(_, to) { not previous.has_sound_version(to, damaged) }
+  claim result.last_number == previous.last_number
+  claim every name: Name {
+    every version: Version {
+      if result.has(name, version) { previous.has(name_before(change, name), version) }
+    }
+  }
+
+  claim every name: Name {
+    every version: Version {
+      if previous.has(name, version) and not damaged.has(version.chain) {
+        result.has(name_after(change, name), version) or may_drop(change, result, name, version)
+      }
+    }
+  }
+
+  claim if change is :put(name, _) {
+    is_made(:delete(name), previous, result)
+  } else {
+    is_made(change, previous, result)
+  }
+
+  var catalog = copy previous
+  match change {
+    :put(name, _) | :delete(name) => catalog.retire(name, damaged)
+    :rename(from, to) => catalog.rename(from, to)
+    :forget(name, number) => catalog.forget(name, number)
+    :keep(limit) => catalog.keep(limit)
+  }
+
+  catalog
+}
