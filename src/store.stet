@@ -24,6 +24,8 @@ import ./versions {
   Change, is_made, keeps_numbers, may_drop, name_after, name_before, remaining_versions,
 }
 
+part store/load, store/read
+
 // A template file as of its last commit. It holds a lock until it's dropped, so that stays true.
 pub type Store {
   file: io.File,
@@ -33,12 +35,6 @@ pub type Store {
   spare: Spare,  // the other, which is `stored` only if it's sound too
   catalog: Catalog,
 } where page_count >= first_chain_page
-
-pub type Report = sound(Usage) | damaged(List<Damaged>)
-pub data Usage { outlines: Size, pages_in_use: Size, free_pages: Int }
-
-pub data HistoryEntry { number: VersionNumber, is_current: Bool, state: VersionState }
-pub type VersionState = sound(Summary) | damaged(Damaged)
 
 // Whether a change found a damaged version that it didn't drop, which goes on stopping all reuse.
 pub data Outcome { has_damage_left: Bool }
@@ -56,123 +52,6 @@ pub fn open(path: Path) -> Store {
   file = io.open(path)
   file.lock(shared: true)
   load(file)
-}
-
-// Returns the names that have a current version, or else the deleted ones that have earlier ones.
-pub fn Store.names(self, deleted: Bool = false) -> List<Name> {
-  @catalog.histories.keys().filter(name => (@catalog.current(name) is none) == deleted).sorted()
-}
-
-pub fn Store.limit(self) -> Limit { @catalog.limit }
-
-// Returns the name's version with this number, or its current one if no number is given.
-pub fn Store.fetch(self, name: Name, number: VersionNumber? = none) -> Outline {
-  claim never uses files except [files.read]
-  claim (fails Refusal) == (@catalog.find(name, number) is none)
-
-  // It returns a shape only if that version's chain is sound, and then it's all the chain holds.
-  claim every file_bytes: List<u8> {
-    if succeeds and io.holds(@file.name, file_bytes) {
-      @catalog.find(name, number) is some(version) and any contents: Contents {
-        chain.is_stored(file_bytes, @page_count, version.chain, contents)
-          and outline.decode(contents.payload) == result
-      }
-    }
-  }
-
-  // If the file has a shape for that version, only a failing disk keeps it from being returned.
-  claim every file_bytes: List<u8> {
-    every shape: Outline {
-      if io.holds(@file.name, file_bytes)
-          and @catalog.find(name, number) is some(version)
-          and holds_shape(file_bytes, @page_count, version.chain, shape) {
-        fails io.Error or (succeeds and result == shape)
-      }
-    }
-  }
-
-  claim page_file.read_page.calls.size <= @page_count
-
-  version = @catalog.find(name, number) else {
-    if number is none { fail Refusal.missing(name) }
-    fail Refusal.missing_version(name)
-  }
-
-  contents = chain.read(@file, @page_count, version.chain) catch Damage(damage) {
-    fail Damaged.outline(name, number, damage)
-  }
-
-  outline.decode(contents.payload) else fail Damaged.outline(name, number, :wrong_contents)
-}
-
-// Describes each of the name's versions, newest first. Only one is held in memory at a time.
-pub fn Store.history(self, name: Name) -> List<HistoryEntry> {
-  claim never uses files except [files.read]
-
-  history = @catalog.histories.get(name) else fail Refusal.missing(name)
-  history.versions().map(version => {
-    state = VersionState.sound(@fetch(name, version.number).summary()) catch Damaged(problem) {
-      VersionState.damaged(problem)
-    }
-
-    HistoryEntry { number: version.number, is_current: history.current == version, state }
-  })
-}
-
-// Reads every version. Pages that a crash stranded aren't damage, and count as free.
-pub fn Store.check(self) -> Report {
-  claim never uses files except [files.read]
-
-  // It passes a file only if every version could be fetched.
-  claim if succeeds and result is :sound(_) {
-    every name, _ in @catalog.histories { @has_fetched_all(name) }
-  }
-
-  var problems = List<Damaged>()
-  if @copies.flaw() is some(flaw) { problems.push(:header_copy(flaw)) }
-  if @file.size() < offset_of(@copies.current().page_count) { problems.push(:cut_short) }
-  if @spare is :lost { problems.push(:catalog_copy) }
-  names = @catalog.histories.keys().sorted()
-  for index, name in names {
-    invariant if problems.is_empty() {
-      every done in names[..index] { @has_fetched_all(done) }
-    }
-
-    problems += @damage_to(name)
-  }
-
-  if not problems.is_empty() { return :damaged(problems) }
-
-  pages_in_use = @survey().space.count_in_use()
-  free_pages = @file.size().ceil_div(page.size) - pages_in_use
-  :sound(Usage { outlines: @names().size, pages_in_use, free_pages })
-}
-
-// Returns what's wrong with each of the name's damaged versions.
-fn Store.damage_to(self, name: Name) -> List<Damaged> {
-  claim if succeeds and result.is_empty() { @has_fetched_all(name) }
-
-  var problems = List<Damaged>()
-  versions = @catalog.histories[name].versions()
-  for index, version in versions {
-    invariant if problems.is_empty() {
-      every done in versions[..index] {
-        Store.fetch(name: name, number: some(done.number)) returned _
-      }
-    }
-
-    _ = @fetch(name, version.number) catch Damaged(problem) { problems.push(problem) }
-  }
-
-  problems
-}
-
-spec fn Store.has_fetched_all(self, name: Name) -> Bool {
-  every version: Version {
-    if @catalog.has(name, version) {
-      Store.fetch(name: name, number: some(version.number)) returned _
-    }
-  }
 }
 
 // Stores an outline under a name that isn't in use.
@@ -291,159 +170,6 @@ fn open_to_change(path: Path) -> Store {
   // link, that name is in another folder.
   io.sync_parent(file_details.resolve_link(path))
   load(file)
-}
-
-fn load(take file: io.File) -> Store {
-  claim never uses files except [files.read]
-
-  // What it returns is what the file holds, even if that was cut short.
-  claim every file_bytes: List<u8> {
-    if succeeds and io.holds(old file.name, file_bytes) {
-      result.page_count
-          == min(Int(result.copies.current().page_count), file_bytes.size.ceil_div(page.size))
-        and if result.root is some(root) {
-          (result.copies.current().root == root or result.copies.current().spare == :stored(root))
-            and any contents: Contents {
-              chain.is_stored(file_bytes, result.page_count, root, contents)
-                and bytes.try_decode<Catalog>(contents.payload) == result.catalog
-            }
-        } else {
-          result.copies.current().root is none and result.catalog == Catalog.new()
-        }
-    }
-  }
-
-  // A change discards what lies past the store's pages, so no byte that the header counts is there.
-  claim every file_bytes: List<u8> {
-    if succeeds and io.holds(old file.name, file_bytes) {
-      offset_of(result.page_count)
-        >= min(offset_of(result.copies.current().page_count), file_bytes.size)
-    }
-  }
-
-  // It never refuses a sound header and one sound copy of the catalog, even after a cut.
-  claim every file_bytes: List<u8> {
-    every current: Header {
-      every catalog: Catalog {
-        if io.holds(old file.name, file_bytes)
-            and header.is_current(file_bytes, current)
-            and offset_of(first_chain_page) <= file_bytes.size
-            and has_catalog(file_bytes, current, catalog) {
-          fails io.Error
-            or (succeeds and result.copies.current() == current and result.catalog == catalog)
-        }
-      }
-    }
-  }
-
-  // It counts on no spare that's damaged, and gives up neither of two separate, sound copies.
-  claim every file_bytes: List<u8> {
-    if succeeds and io.holds(old file.name, file_bytes) and result.spare is :stored(spare) {
-      chain.is_sound(file_bytes, result.page_count, spare)
-    }
-  }
-
-  claim every file_bytes: List<u8> {
-    every catalog: Catalog {
-      if succeeds
-          and io.holds(old file.name, file_bytes)
-          and offset_of(result.copies.current().page_count) <= file_bytes.size
-          and has_two_copies(file_bytes, result.copies.current(), catalog) {
-        result.root == result.copies.current().root
-          and result.spare == result.copies.current().spare
-      }
-    }
-  }
-
-  copies = header.read(file) else fail Damaged.header
-  current = copies.current()
-
-  // A file that was cut short may have fewer pages than its header says. One that's only partly
-  // there still counts, since it may be an outline's.
-  size = file.size()
-  if size < offset_of(first_chain_page) { fail Damaged.header }
-  page_count = u32(min(Int(current.page_count), size.ceil_div(page.size)))
-
-  header_root = current.root else return Store {
-    file,
-    copies,
-    page_count,
-    root: none,
-    spare: :absent,
-    catalog: Catalog.new(),
-  }
-
-  (root, spare, contents) = read_catalog(file, page_count, header_root, current.spare)
-  catalog = bytes.try_decode<Catalog>(contents.payload) else fail Damaged.catalog(:wrong_contents)
-
-  Store { file, copies, page_count, root, spare, catalog }
-}
-
-// Returns the root and the spare as damage has left them, and what the root holds.
-fn read_catalog(
-  file: io.File,
-  page_count: u32,
-  root: Chain,
-  spare: Spare,
-) -> (Chain, Spare, Contents) {
-  contents = chain.read(file, page_count, root) catch Damage(damage) {
-    :stored(spare_chain) = spare else fail Damaged.catalog(damage)
-    rescued = chain.read(file, page_count, spare_chain) catch Damage(_) {
-      fail Damaged.catalog(damage)
-    }
-
-    return (spare_chain, :lost, rescued)
-  }
-
-  :stored(spare_chain) = spare else return (root, spare, contents)
-  spare_contents = chain.read(file, page_count, spare_chain) catch Damage(_) {
-    return (root, :lost, contents)
-  }
-
-  // The copies hold the same bytes, so no checksum shows that one has strayed into the other.
-  have_merged = spare_contents.pages.last() == contents.pages.last()
-  (root, if have_merged { :lost } else { spare }, contents)
-}
-
-// Whether this header leads to this catalog in what's left of the file, by its root or, if
-// that's damaged, by its spare.
-spec fn has_catalog(file_bytes: [u8], current: Header, catalog: Catalog) -> Bool {
-  pages_left = u32(min(Int(current.page_count), file_bytes.size.ceil_div(page.size)))
-  current.root is some(root)
-    and if chain.is_sound(file_bytes, pages_left, root) {
-      holds_catalog(file_bytes, pages_left, root, catalog)
-    } else {
-      current.spare is :stored(spare) and holds_catalog(file_bytes, pages_left, spare, catalog)
-    }
-}
-
-spec fn holds_catalog(file_bytes: [u8], page_count: u32, stored: Chain, catalog: Catalog) -> Bool {
-  any contents: Contents {
-    chain.is_stored(file_bytes, page_count, stored, contents)
-      and bytes.spells(contents.payload, catalog)
-  }
-}
-
-// Whether this header leads to two sound copies of this catalog that have no page in common.
-spec fn has_two_copies(file_bytes: [u8], current: Header, catalog: Catalog) -> Bool {
-  opaque
-  current.root is some(root) and current.spare is :stored(spare) and any in_root: Contents {
-    any in_spare: Contents {
-      chain.is_stored(file_bytes, current.page_count, root, in_root)
-        and chain.is_stored(file_bytes, current.page_count, spare, in_spare)
-        and bytes.spells(in_root.payload, catalog)
-        and in_spare.payload == in_root.payload
-        and every number in in_root.pages { not in_spare.pages.has(number) }
-    }
-  }
-}
-
-// Whether this chain is sound, and holds this shape.
-spec fn holds_shape(file_bytes: [u8], page_count: u32, stored: Chain, shape: Outline) -> Bool {
-  any contents: Contents {
-    chain.is_stored(file_bytes, page_count, stored, contents)
-      and bytes.spells(contents.payload, shape)
-  }
 }
 
 // Whether following the pointers in the file leads to this page from a version, or from a copy of
