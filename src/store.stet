@@ -24,7 +24,7 @@ import ./versions {
   Change, is_made, keeps_numbers, may_drop, name_after, name_before, remaining_versions,
 }
 
-part store/load, store/read
+part store/load, store/read, store/survey, store/write
 
 // A template file as of its last commit. It holds a lock until it's dropped, so that stays true.
 pub type Store {
@@ -38,8 +38,6 @@ pub type Store {
 
 // Whether a change found a damaged version that it didn't drop, which goes on stopping all reuse.
 pub data Outcome { has_damage_left: Bool }
-
-data Survey { space: Space, damaged: Set<Chain> }
 
 // Makes a file with no outlines, unless the path is taken.
 pub fn create(path: Path) {
@@ -172,25 +170,6 @@ fn open_to_change(path: Path) -> Store {
   load(file)
 }
 
-// Whether following the pointers in the file leads to this page from a version, or from a copy of
-// the catalog that's being kept.
-spec fn Store.reaches(self, file_bytes: [u8], number: u32) -> Bool {
-  (@root is some(root) and chain.reaches(file_bytes, root.first, number))
-    or (@spare is :stored(spare) and chain.reaches(file_bytes, spare.first, number))
-    or any stored: Chain {
-      @catalog.has_chain(stored) and chain.reaches(file_bytes, stored.first, number)
-    }
-}
-
-// Whether all of those chains are sound.
-spec fn Store.is_sound(self, file_bytes: [u8]) -> Bool {
-  (if @root is some(root) { chain.is_sound(file_bytes, @page_count, root) })
-    and (if @spare is :stored(spare) { chain.is_sound(file_bytes, @page_count, spare) })
-    and every stored: Chain {
-      if @catalog.has_chain(stored) { chain.is_sound(file_bytes, @page_count, stored) }
-    }
-}
-
 // Whether each sound version has the same shape in `new_bytes`, within its first `page_count`
 // pages.
 spec fn Store.keeps_version_shapes(
@@ -225,133 +204,6 @@ proof fn versions_need_only_reached_pages(
   }
 
   claim store.keeps_version_shapes(file_bytes, new_bytes, page_count)
-}
-
-spec fn is_marked(space: Space, file_bytes: [u8], stored: Chain) -> Bool {
-  opaque
-  every number: u32 {
-    if chain.reaches(file_bytes, stored.first, number) { space.is_in_use(number) }
-  }
-}
-
-spec fn Store.has_just_this_damage(self, file_bytes: [u8], damaged: Set<Chain>) -> Bool {
-  opaque
-  every stored: Chain {
-    if @catalog.has_chain(stored) {
-      damaged.has(stored) == not chain.is_sound(file_bytes, @page_count, stored)
-    }
-  }
-}
-
-// Finds the pages in use, and the chains that are damaged, by following every one.
-fn Store.survey(self) -> Survey {
-  claim never uses files except [files.read]
-  claim if succeeds {
-    every number: u32 {
-      if number < first_chain_page { result.space.is_in_use(number) }
-    }
-  }
-
-  claim every file_bytes: List<u8> {
-    if succeeds and io.holds(@file.name, file_bytes) {
-      every number: u32 {
-        if @reaches(file_bytes, number) { result.space.is_in_use(number) }
-      }
-    }
-  }
-
-  // In a sound file, every other page is free, whatever it holds and however it was left behind.
-  claim if succeeds { result.space.page_count() == @page_count }
-  claim every file_bytes: List<u8> {
-    if succeeds and io.holds(@file.name, file_bytes) and @is_sound(file_bytes) {
-      every number: u32 {
-        if result.space.is_in_use(number) {
-          number < first_chain_page or @reaches(file_bytes, number)
-        }
-      }
-    }
-  }
-
-  claim every file_bytes: List<u8> {
-    if succeeds and io.holds(@file.name, file_bytes) {
-      @has_just_this_damage(file_bytes, result.damaged)
-    }
-  }
-
-  var chains = @catalog.chains()
-  if @root is some(root) { chains.push(root) }
-  if @spare is :stored(spare) { chains.push(spare) }
-
-  var space = Space.new(@page_count), damaged = Set<Chain>()
-  for index, stored in chains {
-    invariant every file_bytes: List<u8> {
-      if io.holds(@file.name, file_bytes) {
-        every done in 0..index {
-          damaged.has(chains[done])
-            or (chain.is_sound(file_bytes, @page_count, chains[done])
-              and is_marked(space, file_bytes, chains[done]))
-        }
-      }
-    }
-
-    invariant every file_bytes: List<u8> {
-      every other: Chain {
-        if io.holds(@file.name, file_bytes) and damaged.has(other) {
-          not chain.is_sound(file_bytes, @page_count, other)
-        }
-      }
-    }
-
-    invariant every file_bytes: List<u8> {
-      if io.holds(@file.name, file_bytes) {
-        every number: u32 {
-          if space.is_in_use(number) { number < first_chain_page or @reaches(file_bytes, number) }
-        }
-      }
-    }
-
-    invariant every file_bytes: List<u8> {
-      if io.holds(@file.name, file_bytes) and @is_sound(file_bytes) { damaged.is_empty() }
-    }
-
-    contents = chain.read(@file, @page_count, stored) catch Damage(_) {
-      damaged.add(stored)
-      continue
-    }
-
-    spec earlier = space
-    space.mark(contents.pages)
-    prove every file_bytes: List<u8> {
-      if io.holds(@file.name, file_bytes) { is_marked(space, file_bytes, stored) }
-    } by {
-      if io.holds(@file.name, file_bytes) {
-        chain.reaches_only_its_pages(file_bytes, stored.first, contents.pages)
-      }
-    }
-
-    prove every file_bytes: List<u8> {
-      if io.holds(@file.name, file_bytes) {
-        every number in contents.pages { chain.reaches(file_bytes, stored.first, number) }
-      }
-    } by {
-      if io.holds(@file.name, file_bytes) {
-        chain.reaches_all_its_pages(file_bytes, stored.first, contents.pages)
-      }
-    }
-
-    prove every file_bytes: List<u8> {
-      every other: Chain {
-        if is_marked(earlier, file_bytes, other) { is_marked(space, file_bytes, other) }
-      }
-    }
-  }
-
-  // Any page might be the rest of a damaged chain.
-  if not damaged.is_empty() {
-    space = Space.full(@page_count, chain.pages_reached(@file, chains))
-  }
-
-  Survey { space, damaged }
 }
 
 // Whether the change's shape, if it has one, is the name's current version, with the last number.
@@ -596,141 +448,4 @@ fn Store.commit(take self, change: Change) -> Outcome {
 
   copies.publish(@file, new_header)
   outcome
-}
-
-// Whether `space` is `earlier` with just the written pages added, each of which was free. It has
-// grown only if it's full.
-spec fn took_written_pages(earlier: Space, space: Space) -> Bool {
-  space.page_count() >= earlier.page_count() and every number: u32 {
-    space.is_in_use(number) == (earlier.is_in_use(number) or write_page(number: number) called)
-      and not (earlier.is_in_use(number) and write_page(number: number) called)
-      and if space.page_count() > earlier.page_count() and number < space.page_count() {
-        space.is_in_use(number)
-      }
-  }
-}
-
-// Writes the change's new version, if it has one, and returns the catalog that should be stored.
-fn Store.write_versions(
-  self,
-  edit space: Space,
-  change: Change,
-  damaged: Set<Chain>,
-) -> (Catalog, Outcome) {
-  proved require if change is :rename(_, to) { not @catalog.has_sound_version(to, damaged) }
-  claim before write_page(_, number, _) {
-    not (old space).is_in_use(number) and write_page(number: number) never called
-  }
-
-  claim before io.File.write_at(_, _, _) { io.File.write_at never failed }
-  claim if succeeds {
-    took_written_pages(old space, space) and io.File.write_at never failed
-  }
-
-  claim if succeeds {
-    is_made(change, @catalog, result.0) and keeps_numbers(change, @catalog, result.0)
-  }
-
-  claim every file_bytes: List<u8> {
-    if succeeds and @has_just_this_damage(file_bytes, damaged) {
-      @keeps_sound_versions(file_bytes, change, result.0)
-        and result.1.has_damage_left == @keeps_damage(file_bytes, change, result.0)
-    }
-  }
-
-  claim every file_bytes: List<u8> {
-    every page_count: u32 {
-      if succeeds and has_written_pages(file_bytes) and page_count >= space.page_count() {
-        holds_new_shape(file_bytes, page_count, change, result.0)
-      }
-    }
-  }
-
-  var catalog = remaining_versions(@catalog, change, damaged)
-  has_damage_left = catalog.chains().any(stored => damaged.has(stored))
-  prove every name: Name {
-    every version: Version {
-      if catalog.has(name, version) { name_after(change, name_before(change, name)) == name }
-    }
-  }
-
-  if change is :put(name, shape) {
-    catalog.add(name, write_chain(@file, edit space, shape.encode()))
-  }
-
-  (catalog, Outcome { has_damage_left })
-}
-
-// Writes both copies of the catalog, and returns the header that points to them.
-fn write_catalog(file: io.File, edit space: Space, catalog: Catalog) -> Header {
-  claim before write_page(_, number, _) {
-    not (old space).is_in_use(number) and write_page(number: number) never called
-  }
-
-  claim before io.File.write_at(_, _, _) { io.File.write_at never failed }
-  claim if succeeds {
-    took_written_pages(old space, space) and io.File.write_at never failed
-  }
-
-  claim every file_bytes: List<u8> {
-    if succeeds and has_written_pages(file_bytes) { has_two_copies(file_bytes, result, catalog) }
-  }
-
-  claim if succeeds { result.page_count == space.page_count() }
-
-  encoded = bytes.encode(catalog)
-  root = write_chain(file, edit space, encoded)
-  spare = write_chain(file, edit space, encoded)
-  Header { page_count: space.page_count(), root: root, spare: :stored(spare) }
-}
-
-fn write_chain(file: io.File, edit space: Space, payload: [u8]) -> Chain {
-  claim before write_page(_, number, _) {
-    not (old space).is_in_use(number) and write_page(number: number) never called
-  }
-
-  claim before io.File.write_at(_, _, _) { io.File.write_at never failed }
-  claim if succeeds {
-    took_written_pages(old space, space) and io.File.write_at never failed
-  }
-
-  claim every file_bytes: List<u8> {
-    every page_count: u32 {
-      if succeeds and has_written_pages(file_bytes) and page_count >= space.page_count() {
-        any contents: Contents {
-          chain.is_stored(file_bytes, page_count, result, contents)
-            and contents.payload == payload
-            and every number in contents.pages {
-              space.is_in_use(number) and not (old space).is_in_use(number)
-            }
-        }
-      }
-    }
-  }
-
-  pages = space.allocate(chain.pages_needed(payload.size)) else fail file.error(:too_large)
-  prove every page_count: u32 {
-    if page_count >= space.page_count() { chain.are_distinct_data_pages(pages, page_count) }
-  }
-
-  chain.write(file, pages, payload)
-}
-
-// Fills the reserved pages that the file grew past. Left as holes, they'd be as unsafe to reuse
-// after a failed sync as stranded pages are.
-fn blank_skipped_pages(file: io.File, surveyed: Space, page_count: u32) {
-  claim if succeeds {
-    every number in surveyed.page_count()..page_count {
-      if surveyed.is_in_use(number) { blank_page(number: number) called }
-    }
-  }
-
-  for number in surveyed.page_count()..page_count {
-    invariant io.File.write_at never failed
-    invariant every done in surveyed.page_count()..number {
-      if surveyed.is_in_use(done) { blank_page(number: done) called }
-    }
-
-    if surveyed.is_in_use(number) { blank_page(file, number) }
-  }
 }

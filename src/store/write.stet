@@ -1,0 +1,139 @@
+// Writes new chains to free pages. Nothing here syncs them, or touches the header.
+part of store
+
+// Whether `space` is `earlier` with just the written pages added, each of which was free. It has
+// grown only if it's full.
+spec fn took_written_pages(earlier: Space, space: Space) -> Bool {
+  space.page_count() >= earlier.page_count() and every number: u32 {
+    space.is_in_use(number) == (earlier.is_in_use(number) or write_page(number: number) called)
+      and not (earlier.is_in_use(number) and write_page(number: number) called)
+      and if space.page_count() > earlier.page_count() and number < space.page_count() {
+        space.is_in_use(number)
+      }
+  }
+}
+
+// Writes the change's new version, if it has one, and returns the catalog that should be stored.
+fn Store.write_versions(
+  self,
+  edit space: Space,
+  change: Change,
+  damaged: Set<Chain>,
+) -> (Catalog, Outcome) {
+  proved require if change is :rename(_, to) { not @catalog.has_sound_version(to, damaged) }
+  claim before write_page(_, number, _) {
+    not (old space).is_in_use(number) and write_page(number: number) never called
+  }
+
+  claim before io.File.write_at(_, _, _) { io.File.write_at never failed }
+  claim if succeeds {
+    took_written_pages(old space, space) and io.File.write_at never failed
+  }
+
+  claim if succeeds {
+    is_made(change, @catalog, result.0) and keeps_numbers(change, @catalog, result.0)
+  }
+
+  claim every file_bytes: List<u8> {
+    if succeeds and @has_just_this_damage(file_bytes, damaged) {
+      @keeps_sound_versions(file_bytes, change, result.0)
+        and result.1.has_damage_left == @keeps_damage(file_bytes, change, result.0)
+    }
+  }
+
+  claim every file_bytes: List<u8> {
+    every page_count: u32 {
+      if succeeds and has_written_pages(file_bytes) and page_count >= space.page_count() {
+        holds_new_shape(file_bytes, page_count, change, result.0)
+      }
+    }
+  }
+
+  var catalog = remaining_versions(@catalog, change, damaged)
+  has_damage_left = catalog.chains().any(stored => damaged.has(stored))
+  prove every name: Name {
+    every version: Version {
+      if catalog.has(name, version) { name_after(change, name_before(change, name)) == name }
+    }
+  }
+
+  if change is :put(name, shape) {
+    catalog.add(name, write_chain(@file, edit space, shape.encode()))
+  }
+
+  (catalog, Outcome { has_damage_left })
+}
+
+// Writes both copies of the catalog, and returns the header that points to them.
+fn write_catalog(file: io.File, edit space: Space, catalog: Catalog) -> Header {
+  claim before write_page(_, number, _) {
+    not (old space).is_in_use(number) and write_page(number: number) never called
+  }
+
+  claim before io.File.write_at(_, _, _) { io.File.write_at never failed }
+  claim if succeeds {
+    took_written_pages(old space, space) and io.File.write_at never failed
+  }
+
+  claim every file_bytes: List<u8> {
+    if succeeds and has_written_pages(file_bytes) { has_two_copies(file_bytes, result, catalog) }
+  }
+
+  claim if succeeds { result.page_count == space.page_count() }
+
+  encoded = bytes.encode(catalog)
+  root = write_chain(file, edit space, encoded)
+  spare = write_chain(file, edit space, encoded)
+  Header { page_count: space.page_count(), root: root, spare: :stored(spare) }
+}
+
+fn write_chain(file: io.File, edit space: Space, payload: [u8]) -> Chain {
+  claim before write_page(_, number, _) {
+    not (old space).is_in_use(number) and write_page(number: number) never called
+  }
+
+  claim before io.File.write_at(_, _, _) { io.File.write_at never failed }
+  claim if succeeds {
+    took_written_pages(old space, space) and io.File.write_at never failed
+  }
+
+  claim every file_bytes: List<u8> {
+    every page_count: u32 {
+      if succeeds and has_written_pages(file_bytes) and page_count >= space.page_count() {
+        any contents: Contents {
+          chain.is_stored(file_bytes, page_count, result, contents)
+            and contents.payload == payload
+            and every number in contents.pages {
+              space.is_in_use(number) and not (old space).is_in_use(number)
+            }
+        }
+      }
+    }
+  }
+
+  pages = space.allocate(chain.pages_needed(payload.size)) else fail file.error(:too_large)
+  prove every page_count: u32 {
+    if page_count >= space.page_count() { chain.are_distinct_data_pages(pages, page_count) }
+  }
+
+  chain.write(file, pages, payload)
+}
+
+// Fills the reserved pages that the file grew past. Left as holes, they'd be as unsafe to reuse
+// after a failed sync as stranded pages are.
+fn blank_skipped_pages(file: io.File, surveyed: Space, page_count: u32) {
+  claim if succeeds {
+    every number in surveyed.page_count()..page_count {
+      if surveyed.is_in_use(number) { blank_page(number: number) called }
+    }
+  }
+
+  for number in surveyed.page_count()..page_count {
+    invariant io.File.write_at never failed
+    invariant every done in surveyed.page_count()..number {
+      if surveyed.is_in_use(done) { blank_page(number: done) called }
+    }
+
+    if surveyed.is_in_use(number) { blank_page(file, number) }
+  }
+}
