@@ -63,14 +63,19 @@ claim never uses files except [
 // A file is locked before it's read, and a change has that lock to itself.
 claim before store.load(_) { io.File.lock returned _ }
 
-claim before store.Store.commit(_, _) {
+claim before store.Store.commit(_, _, _) {
   every io.File.lock(shared: is_shared) returned _ { not is_shared }
 }
 
 claim never uses io.File.unlock
 
+// A command makes one change, with a true survey, and takes over no name that has a sound version.
+claim before store.Store.commit(opened, change, survey) {
+  store.Store.commit never called and opened.is_ready_for(change, survey)
+}
+
 // No command stores a shape unless its input ended with a whole line, or the name had it already.
-claim before store.Store.commit(_, change) {
+claim before store.Store.commit(_, change, _) {
   if change is :put(name, shape) {
     (any io.read_stdin(_) returned input { input.ends_with("\n") })
       or any store.Store.fetch(_, asked, _) returned stored { asked == name and shape == stored }

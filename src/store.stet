@@ -54,7 +54,7 @@ pub fn open(path: Path) -> Store {
 
 // Stores an outline under a name that isn't in use.
 pub fn save(path: Path, name: Name, shape: Outline) -> Outcome {
-  claim before Store.commit(opened, change) {
+  claim before Store.commit(opened, change, _) {
     change is :put(changed, given)
       and changed == name
       and given == shape
@@ -65,12 +65,12 @@ pub fn save(path: Path, name: Name, shape: Outline) -> Outcome {
 
   store = open_to_change(path)
   if store.catalog.current(name) is not none { fail Refusal.exists(name) }
-  store.commit(:put(name, shape))
+  store.commit(:put(name, shape), store.survey())
 }
 
 // Stores an outline in place of the one with this name, even if that one is damaged.
 pub fn replace(path: Path, name: Name, shape: Outline) -> Outcome {
-  claim before Store.commit(opened, change) {
+  claim before Store.commit(opened, change, _) {
     change is :put(changed, given)
       and changed == name
       and given == shape
@@ -81,11 +81,11 @@ pub fn replace(path: Path, name: Name, shape: Outline) -> Outcome {
 
   store = open_to_change(path)
   if store.catalog.current(name) is none { fail Refusal.missing(name) }
-  store.commit(:put(name, shape))
+  store.commit(:put(name, shape), store.survey())
 }
 
 pub fn delete(path: Path, name: Name) -> Outcome {
-  claim before Store.commit(opened, change) {
+  claim before Store.commit(opened, change, _) {
     change is :delete(changed) and changed == name and opened.catalog.current(name) is not none
   }
 
@@ -93,12 +93,12 @@ pub fn delete(path: Path, name: Name) -> Outcome {
 
   store = open_to_change(path)
   if store.catalog.current(name) is none { fail Refusal.missing(name) }
-  store.commit(:delete(name))
+  store.commit(:delete(name), store.survey())
 }
 
 // Gives an outline and its earlier versions a name that isn't in use.
 pub fn rename(path: Path, from: Name, to: Name) -> Outcome {
-  claim before Store.commit(opened, change) {
+  claim before Store.commit(opened, change, _) {
     change is :rename(changed, given)
       and changed == from
       and given == to
@@ -108,16 +108,33 @@ pub fn rename(path: Path, from: Name, to: Name) -> Outcome {
 
   claim if succeeds { Store.commit returned _ }
 
+  // A deleted name is refused only if it has a sound version, and a refusal leaves the file alone.
+  claim every file_bytes: List<u8> {
+    if fails Refusal.deleted_with_versions(_) {
+      any Store.survey(opened) returned _ {
+        if io.holds(opened.file.name, file_bytes) { opened.has_sound_version(file_bytes, to) }
+      }
+    }
+  }
+
+  claim if fails Refusal(_) {
+    io.File.write_at never called and io.File.resize never called
+  }
+
   store = open_to_change(path)
   if store.catalog.current(from) is none { fail Refusal.missing(from) }
   if store.catalog.current(to) is not none { fail Refusal.exists(to) }
-  store.commit(:rename(from, to))
+
+  // A rename drops what's left of a deleted name, and it takes the survey to tell if that's sound.
+  survey = store.survey()
+  if store.catalog.has_sound_version(to, survey.damaged) { fail Refusal.deleted_with_versions(to) }
+  store.commit(:rename(from, to), survey)
 }
 
 // Stores a version's points as a new version. They're written afresh, so that the two share no
 // page.
 pub fn restore(path: Path, name: Name, number: VersionNumber) -> Outcome {
-  claim before Store.commit(_, change) {
+  claim before Store.commit(_, change, _) {
     change is :put(changed, given)
       and changed == name
       and any Store.fetch(_, asked, wanted) returned shape {
@@ -129,12 +146,12 @@ pub fn restore(path: Path, name: Name, number: VersionNumber) -> Outcome {
 
   store = open_to_change(path)
   shape = store.fetch(name, number)
-  store.commit(:put(name, shape))
+  store.commit(:put(name, shape), store.survey())
 }
 
 // Drops the name's earlier version with this number, or all of them if no number is given.
 pub fn forget(path: Path, name: Name, number: VersionNumber?) -> Outcome {
-  claim before Store.commit(_, change) {
+  claim before Store.commit(_, change, _) {
     change is :forget(changed, given) and changed == name and given == number
   }
 
@@ -149,15 +166,16 @@ pub fn forget(path: Path, name: Name, number: VersionNumber?) -> Outcome {
     if store.catalog.current(name) == version { fail Refusal.current_version(name) }
   }
 
-  store.commit(:forget(name, number))
+  store.commit(:forget(name, number), store.survey())
 }
 
 // Sets how many earlier versions each name keeps.
 pub fn keep(path: Path, limit: Limit) -> Outcome {
-  claim before Store.commit(_, change) { change is :keep(given) and given == limit }
+  claim before Store.commit(_, change, _) { change is :keep(given) and given == limit }
   claim if succeeds { Store.commit returned _ }
 
-  open_to_change(path).commit(:keep(limit))
+  store = open_to_change(path)
+  store.commit(:keep(limit), store.survey())
 }
 
 fn open_to_change(path: Path) -> Store {

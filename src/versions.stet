@@ -59,9 +59,10 @@ spec fn forgets(change: Change, name: Name, version: Version) -> Bool {
 }
 
 // Whether the version was forgotten, or the name has as many newer earlier ones as it may keep.
-// Versions that a rename brings to the name don't push out its own.
+// A rename drops just the versions of the name that it takes over. main.stet claims that none of
+// those is sound.
 pub spec fn may_drop(change: Change, next: Catalog, name: Name, version: Version) -> Bool {
-  if change is :rename(_, _) { return false }
+  if change is :rename(_, to) { return name == to }
   forgets(change, name, version)
     or (next.earlier(name).size == next.limit
       and every kept in next.earlier(name) { kept.number > version.number })
@@ -69,7 +70,6 @@ pub spec fn may_drop(change: Change, next: Catalog, name: Name, version: Version
 
 // Returns the catalog as the change leaves it, except for any new version.
 pub fn remaining_versions(previous: Catalog, change: Change, damaged: Set<Chain>) -> Catalog {
-  proved require if change is :rename(_, to) { not previous.has_sound_version(to, damaged) }
   claim result.last_number == previous.last_number
   claim every name: Name {
     every version: Version {

@@ -3,22 +3,23 @@ part of store
 
 // Stores a change. It takes the store because that's out of date afterward, even if the change
 // fails.
-fn Store.commit(take self, change: Change) -> Outcome {
+fn Store.commit(take self, change: Change, survey: Survey) -> Outcome fails io.Error {
+  proved require survey.space.page_count() == @page_count
+
   // It never writes to a page that the catalog or a stored version reaches, and that includes the
-  // versions that it's dropping. All of its reads come before its first write.
+  // versions that it's dropping.
   claim before write_page(_, number, _) {
     every file_bytes: List<u8> {
-      if io.holds(@file.name, file_bytes) and number >= first_chain_page {
+      if @is_surveyed(file_bytes, survey) and number >= first_chain_page {
         not @reaches(file_bytes, number)
       }
     }
   }
 
-  claim before io.File.read_exact(_, _, _) { write_page never called }
   claim before io.File.size(_) { write_page never called }
 
   // It changes the file in no other way, except to end it with its last page, or blank one past it.
-  claim never uses files except [files.read, write_page, blank_page, io.File.sync, io.File.resize]
+  claim never uses files except [io.File.size, write_page, blank_page, io.File.sync, io.File.resize]
   claim before io.File.resize(_, size) { size == Int(@page_count) * page.size }
   claim before blank_page(_, number) { number >= @page_count }
 
@@ -48,7 +49,7 @@ fn Store.commit(take self, change: Change) -> Outcome {
   // A sound file grows only if each of its pages is still reached, or has just been written.
   claim before header.Copies.publish(_, _, next) {
     every file_bytes: List<u8> {
-      if io.holds(@file.name, file_bytes)
+      if @is_surveyed(file_bytes, survey)
           and @is_sound(file_bytes)
           and next.page_count > @page_count {
         every number in first_chain_page..next.page_count {
@@ -83,10 +84,10 @@ fn Store.commit(take self, change: Change) -> Outcome {
     is_made(change, @catalog, catalog) and keeps_numbers(change, @catalog, catalog)
   }
 
-  // A sound version goes only if it's forgotten, or beyond the limit.
+  // A sound version goes only if it's forgotten, beyond the limit, or its name is taken over.
   claim before write_catalog(_, _, catalog) {
     every file_bytes: List<u8> {
-      if io.holds(@file.name, file_bytes) { @keeps_sound_versions(file_bytes, change, catalog) }
+      if @is_surveyed(file_bytes, survey) { @keeps_sound_versions(file_bytes, change, catalog) }
     }
   }
 
@@ -94,7 +95,7 @@ fn Store.commit(take self, change: Change) -> Outcome {
   claim before header.Copies.publish(_, _, next) {
     every file_bytes: List<u8> {
       every new_bytes: List<u8> {
-        if io.holds(@file.name, file_bytes)
+        if @is_surveyed(file_bytes, survey)
             and keeps_unwritten_pages(file_bytes, new_bytes, @page_count) {
           @keeps_version_shapes(file_bytes, new_bytes, next.page_count)
         }
@@ -111,34 +112,14 @@ fn Store.commit(take self, change: Change) -> Outcome {
 
   // It reports damage exactly when there is some in a version that it keeps.
   claim every file_bytes: List<u8> {
-    if succeeds and io.holds(old @file.name, file_bytes) {
+    if succeeds and (old self).is_surveyed(file_bytes, survey) {
       any write_catalog(_, _, catalog) returned _ {
         result.has_damage_left == (old self).keeps_damage(file_bytes, change, catalog)
       }
     }
   }
 
-  // It refuses only a rename to a name that has a sound version, and then leaves the file alone.
-  claim every file_bytes: List<u8> {
-    if fails Refusal and io.holds(old @file.name, file_bytes) {
-      change is :rename(_, to) and any version: Version {
-        (old @catalog).has(to, version)
-          and chain.is_sound(file_bytes, old @page_count, version.chain)
-      }
-    }
-  }
-
-  claim if fails Refusal(_) {
-    io.File.write_at never called and io.File.resize never called
-  }
-
-  Survey { space: surveyed, damaged } = @survey()
-
-  // A rename drops what's left of a deleted name, and it takes the survey to tell if that's sound.
-  if change is :rename(_, to) and @catalog.has_sound_version(to, damaged) {
-    fail Refusal.deleted_with_versions(to)
-  }
-
+  Survey { space: surveyed, damaged } = survey
   var space = copy surveyed, copies = copy @copies
   needs_resize = @file.size() != offset_of(@page_count)
 
@@ -194,13 +175,13 @@ fn Store.commit(take self, change: Change) -> Outcome {
 
   prove every file_bytes: List<u8> {
     every new_bytes: List<u8> {
-      if io.holds(@file.name, file_bytes)
+      if @is_surveyed(file_bytes, survey)
           and keeps_unwritten_pages(file_bytes, new_bytes, @page_count) {
         @keeps_version_shapes(file_bytes, new_bytes, space.page_count())
       }
     }
   } by {
-    if io.holds(@file.name, file_bytes)
+    if @is_surveyed(file_bytes, survey)
         and keeps_unwritten_pages(file_bytes, new_bytes, @page_count) {
       versions_need_only_reached_pages(self, file_bytes, new_bytes, space.page_count())
     }
@@ -208,6 +189,16 @@ fn Store.commit(take self, change: Change) -> Outcome {
 
   copies.publish(@file, new_header)
   outcome
+}
+
+// What `commit` relies on its callers for. main.stet claims it of every command.
+pub spec fn Store.is_ready_for(self, change: Change, survey: Survey) -> Bool {
+  every file_bytes: List<u8> {
+    if io.holds(@file.name, file_bytes) {
+      @is_surveyed(file_bytes, survey)
+        and if change is :rename(_, to) { not @has_sound_version(file_bytes, to) }
+    }
+  }
 }
 
 // Whether each sound version has the same shape in `new_bytes`, within its first `page_count`

@@ -1,41 +1,15 @@
 // Works out which pages are in use and which versions are damaged. Neither is saved in the file.
 part of store
 
+// While any chain is damaged, every page counts as in use.
 data Survey { space: Space, damaged: Set<Chain> }
 
 // Finds the pages in use, and the chains that are damaged, by following every one.
 fn Store.survey(self) -> Survey {
   claim never uses files except [files.read]
-  claim if succeeds {
-    every number: u32 {
-      if number < first_chain_page { result.space.is_in_use(number) }
-    }
-  }
-
-  claim every file_bytes: List<u8> {
-    if succeeds and io.holds(@file.name, file_bytes) {
-      every number: u32 {
-        if @reaches(file_bytes, number) { result.space.is_in_use(number) }
-      }
-    }
-  }
-
-  // In a sound file, every other page is free, whatever it holds and however it was left behind.
   claim if succeeds { result.space.page_count() == @page_count }
   claim every file_bytes: List<u8> {
-    if succeeds and io.holds(@file.name, file_bytes) and @is_sound(file_bytes) {
-      every number: u32 {
-        if result.space.is_in_use(number) {
-          number < first_chain_page or @reaches(file_bytes, number)
-        }
-      }
-    }
-  }
-
-  claim every file_bytes: List<u8> {
-    if succeeds and io.holds(@file.name, file_bytes) {
-      @has_just_this_damage(file_bytes, result.damaged)
-    }
+    if succeeds and io.holds(@file.name, file_bytes) { @is_surveyed(file_bytes, result) }
   }
 
   var chains = @catalog.chains()
@@ -114,6 +88,19 @@ fn Store.survey(self) -> Survey {
   Survey { space, damaged }
 }
 
+// Whether the survey is true of a file with these bytes. The header and each page that's reached
+// are in use. In a sound file every other page is free, whatever it holds and however it was left
+// behind.
+spec fn Store.is_surveyed(self, file_bytes: [u8], survey: Survey) -> Bool {
+  @has_just_this_damage(file_bytes, survey.damaged) and every number: u32 {
+    if number < first_chain_page or @reaches(file_bytes, number) {
+      survey.space.is_in_use(number)
+    } else {
+      if @is_sound(file_bytes) { not survey.space.is_in_use(number) }
+    }
+  }
+}
+
 // Whether following the pointers in the file leads to this page from a version, or from a copy of
 // the catalog that's being kept.
 spec fn Store.reaches(self, file_bytes: [u8], number: u32) -> Bool {
@@ -131,6 +118,12 @@ spec fn Store.is_sound(self, file_bytes: [u8]) -> Bool {
     and every stored: Chain {
       if @catalog.has_chain(stored) { chain.is_sound(file_bytes, @page_count, stored) }
     }
+}
+
+spec fn Store.has_sound_version(self, file_bytes: [u8], name: Name) -> Bool {
+  any version: Version {
+    @catalog.has(name, version) and chain.is_sound(file_bytes, @page_count, version.chain)
+  }
 }
 
 spec fn is_marked(space: Space, file_bytes: [u8], stored: Chain) -> Bool {

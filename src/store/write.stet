@@ -20,7 +20,6 @@ fn Store.write_versions(
   change: Change,
   damaged: Set<Chain>,
 ) -> (Catalog, Outcome) {
-  proved require if change is :rename(_, to) { not @catalog.has_sound_version(to, damaged) }
   claim before write_page(_, number, _) {
     not (old space).is_in_use(number) and write_page(number: number) never called
   }
