@@ -52,6 +52,28 @@ pub spec fn keeps_numbers(change: Change, previous: Catalog, next: Catalog) -> B
   }
 }
 
+// Whether each of `next`'s versions is one that `previous` had, and is under the name it should be.
+pub spec fn adds_no_version(change: Change, previous: Catalog, next: Catalog) -> Bool {
+  every name: Name {
+    every version: Version {
+      if next.has(name, version) {
+        previous.has(name_before(change, name), version)
+          and name_after(change, name_before(change, name)) == name
+      }
+    }
+  }
+}
+
+// Whether the catalogs have the same versions, apart from any with numbers that `next` has added.
+pub spec fn has_same_older_versions(previous: Catalog, next: Catalog) -> Bool {
+  every name: Name {
+    every version: Version {
+      version.number > previous.last_number
+        or next.has(name, version) == previous.has(name, version)
+    }
+  }
+}
+
 spec fn forgets(change: Change, name: Name, version: Version) -> Bool {
   change is :forget(changed, number)
     and changed == name
@@ -71,12 +93,7 @@ pub spec fn may_drop(change: Change, next: Catalog, name: Name, version: Version
 // Returns the catalog as the change leaves it, except for any new version.
 pub fn remaining_versions(previous: Catalog, change: Change, damaged: Set<Chain>) -> Catalog {
   claim result.last_number == previous.last_number
-  claim every name: Name {
-    every version: Version {
-      if result.has(name, version) { previous.has(name_before(change, name), version) }
-    }
-  }
-
+  claim adds_no_version(change, previous, result)
   claim every name: Name {
     every version: Version {
       if previous.has(name, version) and not damaged.has(version.chain) {

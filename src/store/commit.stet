@@ -119,76 +119,52 @@ fn Store.commit(take self, change: Change, survey: Survey) -> Outcome fails io.E
     }
   }
 
-  Survey { space: surveyed, damaged } = survey
-  var space = copy surveyed, copies = copy @copies
+  var catalog = remaining_versions(@catalog, change, survey.damaged)
+  outcome = @outcome_of(change, catalog, survey.damaged)
+
+  var copies = @prepare(), space = copy survey.space
+  if change is :put(name, shape) { write_version(@file, edit space, edit catalog, name, shape) }
+  new_header = write_catalog(@file, edit space, catalog)
+  blank_skipped_pages(@file, survey.space, space.page_count())
+  @file.sync()
+  copies.publish(@file, new_header)
+  outcome
+}
+
+// `remaining` is the catalog as the change leaves it, except for any new version.
+fn Store.outcome_of(self, change: Change, remaining: Catalog, damaged: Set<Chain>) -> Outcome {
+  proved require adds_no_version(change, @catalog, remaining)
+  proved require remaining.last_number == @catalog.last_number
+  claim every file_bytes: List<u8> {
+    every next: Catalog {
+      if @has_just_this_damage(file_bytes, damaged) and has_same_older_versions(remaining, next) {
+        result.has_damage_left == @keeps_damage(file_bytes, change, next)
+      }
+    }
+  }
+
+  Outcome { has_damage_left: remaining.chains().any(stored => damaged.has(stored)) }
+}
+
+// Makes it safe to write to the free pages, and past the end. Returns the header's settled copies.
+fn Store.prepare(self) -> header.Copies {
+  claim every number: u32 {
+    number < first_chain_page or write_page(number: number) never called
+  }
+
   needs_resize = @file.size() != offset_of(@page_count)
 
   // This records what damage has left. A damaged copy of the catalog is dropped before its pages
   // are reused, so it can't lead to what an unfinished change put there. And after a cut, the pages
   // that such a change adds stay outside the count, where the next change will cut them off.
+  var copies = copy @copies
   copies.settle(@file, Header { page_count: @page_count, root: @root, spare: @spare })
 
   // Pages that a crash stranded past the end are cut off rather than overwritten. If their sync
   // failed, some file systems never save what's written there again. A page that was cut in the
   // middle is filled out with zeros.
   if needs_resize { @file.resize(offset_of(@page_count)) }
-
-  prove every number: u32 {
-    number < first_chain_page or write_page(number: number) never called
-  }
-
-  (catalog, outcome) = @write_versions(edit space, change, damaged)
-  prove every number: u32 {
-    if surveyed.is_in_use(number) { space.is_in_use(number) }
-  }
-
-  prove every number: u32 {
-    if surveyed.is_in_use(number) {
-      space.is_in_use(number)
-        and (number < first_chain_page or write_page(number: number) never called)
-    }
-  }
-
-  new_header = write_catalog(@file, edit space, catalog)
-  prove every new_bytes: List<u8> {
-    if has_written_pages(new_bytes) { has_two_copies(new_bytes, new_header, catalog) }
-  }
-
-  prove every new_bytes: List<u8> {
-    if has_written_pages(new_bytes) {
-      holds_new_shape(new_bytes, new_header.page_count, change, catalog)
-    }
-  }
-
-  prove every number in @page_count..space.page_count() {
-    surveyed.is_in_use(number) or write_page(number: number) called
-  }
-
-  blank_skipped_pages(@file, surveyed, space.page_count())
-  @file.sync()
-
-  prove every number: u32 {
-    if number >= first_chain_page and surveyed.is_in_use(number) {
-      write_page(number: number) never called
-    }
-  }
-
-  prove every file_bytes: List<u8> {
-    every new_bytes: List<u8> {
-      if @is_surveyed(file_bytes, survey)
-          and keeps_unwritten_pages(file_bytes, new_bytes, @page_count) {
-        @keeps_version_shapes(file_bytes, new_bytes, space.page_count())
-      }
-    }
-  } by {
-    if @is_surveyed(file_bytes, survey)
-        and keeps_unwritten_pages(file_bytes, new_bytes, @page_count) {
-      versions_need_only_reached_pages(self, file_bytes, new_bytes, space.page_count())
-    }
-  }
-
-  copies.publish(@file, new_header)
-  outcome
+  copies
 }
 
 // What `commit` relies on its callers for. main.stet claims it of every command.
@@ -225,6 +201,8 @@ proof fn versions_need_only_reached_pages(
   new_bytes: [u8],
   page_count: u32,
 ) {
+  about store.keeps_version_shapes(file_bytes, new_bytes, page_count)
+
   require page_count >= store.page_count
   require every number: u32 {
     if first_chain_page <= number < store.page_count

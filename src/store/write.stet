@@ -13,13 +13,15 @@ spec fn took_written_pages(earlier: Space, space: Space) -> Bool {
   }
 }
 
-// Writes the change's new version, if it has one, and returns the catalog that should be stored.
-fn Store.write_versions(
-  self,
+// Writes a shape, and makes it the name's current version.
+fn write_version(
+  file: io.File,
   edit space: Space,
-  change: Change,
-  damaged: Set<Chain>,
-) -> (Catalog, Outcome) {
+  edit catalog: Catalog,
+  name: Name,
+  shape: Outline,
+) {
+  proved require catalog.current(name) is none
   claim before write_page(_, number, _) {
     not (old space).is_in_use(number) and write_page(number: number) never called
   }
@@ -29,38 +31,17 @@ fn Store.write_versions(
     took_written_pages(old space, space) and io.File.write_at never failed
   }
 
-  claim if succeeds {
-    is_made(change, @catalog, result.0) and keeps_numbers(change, @catalog, result.0)
-  }
-
-  claim every file_bytes: List<u8> {
-    if succeeds and @has_just_this_damage(file_bytes, damaged) {
-      @keeps_sound_versions(file_bytes, change, result.0)
-        and result.1.has_damage_left == @keeps_damage(file_bytes, change, result.0)
-    }
-  }
-
   claim every file_bytes: List<u8> {
     every page_count: u32 {
       if succeeds and has_written_pages(file_bytes) and page_count >= space.page_count() {
-        holds_new_shape(file_bytes, page_count, change, result.0)
+        holds_new_shape(file_bytes, page_count, :put(name, shape), catalog)
       }
     }
   }
 
-  var catalog = remaining_versions(@catalog, change, damaged)
-  has_damage_left = catalog.chains().any(stored => damaged.has(stored))
-  prove every name: Name {
-    every version: Version {
-      if catalog.has(name, version) { name_after(change, name_before(change, name)) == name }
-    }
-  }
+  claim if succeeds { has_same_older_versions(old catalog, catalog) }
 
-  if change is :put(name, shape) {
-    catalog.add(name, write_chain(@file, edit space, shape.encode()))
-  }
-
-  (catalog, Outcome { has_damage_left })
+  catalog.add(name, write_chain(file, edit space, shape.encode()))
 }
 
 // Writes both copies of the catalog, and returns the header that points to them.
