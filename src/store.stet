@@ -12,7 +12,7 @@ import io
 import ./catalog { Catalog, Limit, Name, Version, VersionNumber }
 import ./chain { Chain, Contents, Damage }
 import ./errors { Damaged, Refusal }
-import ./header { Header, Spare }
+import ./header { Copies, Header, Spare }
 import ./outline { Outline, Summary }
 import ./page
 import ./page_file {
@@ -25,12 +25,12 @@ import ./versions {
   name_before, remaining_versions,
 }
 
-part store/load, store/read, store/survey, store/write, store/commit
+part store/load, store/read, store/survey, store/write, store/commit, store/promises
 
 // A template file as of its last commit. It holds a lock until it's dropped, so that stays true.
 pub type Store {
   file: io.File,
-  copies: header.Copies,
+  copies: Copies,
   page_count: u32,
   root: Chain?,  // the copy of the catalog that was read
   spare: Spare,  // the other, which is `stored` only if it's sound too

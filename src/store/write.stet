@@ -1,4 +1,6 @@
 // Writes new chains to free pages. Nothing here syncs them, or touches the header.
+//
+// Each writer has the same first three claims, which the proof of its caller builds on.
 part of store
 
 // Whether `space` is `earlier` with just the written pages added, each of which was free. It has
@@ -23,7 +25,7 @@ fn write_version(
 ) {
   proved require catalog.current(name) is none
   claim before write_page(_, number, _) {
-    not (old space).is_in_use(number) and write_page(number: number) never called
+    not (old space).is_in_use(number) and is_unwritten(number)
   }
 
   claim before io.File.write_at(_, _, _) { io.File.write_at never failed }
@@ -39,7 +41,13 @@ fn write_version(
     }
   }
 
+  // It completes a change that has already retired the name's current version.
   claim if succeeds { has_same_older_versions(old catalog, catalog) }
+  claim every previous: Catalog {
+    if succeeds and is_made(:delete(name), previous, old catalog) {
+      is_made(:put(name, shape), previous, catalog)
+    }
+  }
 
   catalog.add(name, write_chain(file, edit space, shape.encode()))
 }
@@ -47,7 +55,7 @@ fn write_version(
 // Writes both copies of the catalog, and returns the header that points to them.
 fn write_catalog(file: io.File, edit space: Space, catalog: Catalog) -> Header {
   claim before write_page(_, number, _) {
-    not (old space).is_in_use(number) and write_page(number: number) never called
+    not (old space).is_in_use(number) and is_unwritten(number)
   }
 
   claim before io.File.write_at(_, _, _) { io.File.write_at never failed }
@@ -69,7 +77,7 @@ fn write_catalog(file: io.File, edit space: Space, catalog: Catalog) -> Header {
 
 fn write_chain(file: io.File, edit space: Space, payload: [u8]) -> Chain {
   claim before write_page(_, number, _) {
-    not (old space).is_in_use(number) and write_page(number: number) never called
+    not (old space).is_in_use(number) and is_unwritten(number)
   }
 
   claim before io.File.write_at(_, _, _) { io.File.write_at never failed }
