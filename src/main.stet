@@ -45,6 +45,9 @@ data Listing {
 // A number of any size is a valid argument, even if it's too large for a version to have.
 type Positive = big.Integer where it.sign() > 0, "has to be a positive whole number"
 
+// `check` or `history` found damage, and has already said what it is.
+type DamageReported {}
+
 Command is cli.Cli
 Fetch is cli.Cli { version as "--version V" }
 Restore is cli.Cli { version as "--version V" }
@@ -84,7 +87,7 @@ claim before store.Store.commit(_, change, _) {
 
 // Input is read before the file is locked, and output is printed after it's unlocked, so that a
 // slow pipe holds up nobody else.
-fn run(command: Command) -> u8 {
+fn run(command: Command) {
   // Points are printed only once the whole of the named shape has been fetched.
   claim before print_points(points) {
     command is :fetch(_, name, _) and any store.Store.fetch(_, asked, _) returned shape {
@@ -92,14 +95,14 @@ fn run(command: Command) -> u8 {
     }
   }
 
+  number = version_number(command)
   match command {
     :create(file) => store.create(file.path())
     :save(file, name) => warn_of_damage(store.save(file.path(), name, read_outline()))
     :replace(file, name) => warn_of_damage(store.replace(file.path(), name, read_outline()))
     :delete(file, name) => warn_of_damage(store.delete(file.path(), name))
     :rename(file, from, to) => warn_of_damage(store.rename(file.path(), from, to))
-    :fetch(file, name, options) => {
-      number = options.version.map(given => version_number(name, given))
+    :fetch(file, name, _) => {
       shape = store.open(file.path()).fetch(name, number)
       print_points(shape.points)
     }
@@ -109,14 +112,13 @@ fn run(command: Command) -> u8 {
     }
     :history(file, name) => {
       entries = store.open(file.path()).history(name)
-      return print_history(entries)
+      print_history(entries)
     }
-    :restore(file, name, options) =>
-      warn_of_damage(store.restore(file.path(), name, version_number(name, options.version)))
-    :forget(file, name, options) => {
-      number = options.version.map(given => version_number(name, given))
-      warn_of_damage(store.forget(file.path(), name, number))
+    :restore(file, name, _) => {
+      source = number else panic("restore can't be given without --version")
+      warn_of_damage(store.restore(file.path(), name, source))
     }
+    :forget(file, name, _) => warn_of_damage(store.forget(file.path(), name, number))
     :keep(file, some(limit)) => warn_of_damage(store.keep(file.path(), limit))
     :keep(file, none) => {
       limit = store.open(file.path()).limit()
@@ -124,14 +126,20 @@ fn run(command: Command) -> u8 {
     }
     :check(file) => {
       report = store.open(file.path()).check()
-      return print_report(report)
+      print_report(report)
     }
   }
-
-  0
 }
 
-fn version_number(name: Name, given: Positive) -> VersionNumber {
+// Returns the number after `--version`, or none if the command doesn't have one.
+fn version_number(command: Command) -> VersionNumber? {
+  (name, given) = match command {
+    :fetch(_, name, options) => (name, try options.version)
+    :restore(_, name, options) => (name, options.version)
+    :forget(_, name, options) => (name, try options.version)
+    else => return none
+  }
+
   given.to_int() else fail Refusal.missing_version(name)
 }
 
@@ -139,7 +147,7 @@ fn read_outline() -> outline.Outline { outline.parse(io.read_stdin()) }
 
 fn warn_of_damage(outcome: store.Outcome) {
   if outcome.has_damage_left {
-    io.print_error("panes: an outline is damaged, so space isn't being reused: run check")
+    print_problem("an outline is damaged, so space isn't being reused: run check")
   }
 }
 
@@ -149,43 +157,45 @@ fn print_points(points: [outline.Point]) {
   io.with_stdout(add => for point in points { add(point.line()) })
 }
 
-fn print_history(entries: [store.HistoryEntry]) -> u8 {
-  var exit_code: u8 = 0
+fn print_history(entries: [store.HistoryEntry]) {
   for entry in entries {
     role = if entry.is_current { "current" } else { "earlier" }
     match entry.state {
       :sound(summary) => io.write_stdout("{entry.number} {role} {summary.text()}\n")
       :damaged(problem) => {
         io.write_stdout("{entry.number} {role} damaged\n")
-        io.print_error("panes: {problem}")
-        exit_code = exit_damaged
+        print_problem("{problem}")
       }
     }
   }
 
-  exit_code
+  if entries.any(entry => entry.state is :damaged(_)) { fail DamageReported {} }
 }
 
-fn print_report(report: store.Report) -> u8 {
+fn print_report(report: store.Report) {
   match report {
     :sound(usage) => {
       outlines = usage.outlines.with_noun("outline", "outlines")
       pages =
         "{usage.pages_in_use.with_commas()} pages in use, {usage.free_pages.with_commas()} free"
       io.write_stdout("ok: {outlines}, {pages}\n")
-      0
     }
     :damaged(problems) => {
-      for problem in problems { io.print_error("panes: {problem}") }
-      exit_damaged
+      for problem in problems { print_problem("{problem}") }
+      fail DamageReported {}
     }
   }
 }
 
+fn print_problem(problem: LogLine) { io.print_error("{with_prefix(problem)}") }
+
+fn with_prefix(message: LogLine) -> LogLine { "panes: {message}" }
+
 fn read_command() -> Command {
   command = cli.read<Command>("panes", reject_repeats: true)
 
-  // That covers only options with a value. Whatever follows `--` is an operand.
+  // `reject_repeats` covers only options that take a value, so a repeated flag is looked for here.
+  // Whatever follows `--` is an operand.
   words = Env.args()
   options = words[..words.find_where(word => word == "--") else words.size]
   if options.count(word => word == "--deleted") > 1 {
@@ -198,11 +208,14 @@ fn read_command() -> Command {
 fn main() -> u8 {
   command = read_command() catch e { return cli.report(e) }
   run(command) catch e {
-    match e {
-      outline.ParseError(problem) => io.report(exit_refused, "panes: {problem}")
-      Refusal(refusal) => io.report(exit_refused, "panes: {refusal}")
-      Damaged(damaged) => io.report(exit_damaged, "panes: {damaged}")
-      io.Error(problem) => io.report(exit_io_error, "panes: {problem}")
+    return match e {
+      outline.ParseError(problem) => io.report(exit_refused, with_prefix("{problem}"))
+      Refusal(refusal) => io.report(exit_refused, with_prefix("{refusal}"))
+      Damaged(damaged) => io.report(exit_damaged, with_prefix("{damaged}"))
+      DamageReported(_) => exit_damaged
+      io.Error(problem) => io.report(exit_io_error, with_prefix("{problem}"))
     }
   }
+
+  0
 }
