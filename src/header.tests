@@ -1,4 +1,5 @@
 import system { FakeDisk }
+import ./page_file { scratch_page }
 
 with Fs, Disk, FileInfo, FileControl = FakeDisk.new()
 
@@ -15,11 +16,7 @@ fn both(header: Header, generation: u32) -> Copies {
   Copies { primary: HeaderCopy { header, generation }, backup: HeaderCopy { header, generation } }
 }
 
-fn scratch(number: u32) {
-  file = open()
-  file.write_at(page_file.offset_of(number) + 20, "scratch")
-  file.sync()
-}
+fn scratch(number: u32) { scratch_page("pages", number) }
 
 fn change_to(header: Header) {
   file = open()
@@ -27,6 +24,14 @@ fn change_to(header: Header) {
   found.settle(file, found.current())
   found.publish(file, header)
 }
+
+fn try_change_to(header: Header) -> Bool {
+  change_to(header) catch io.Error { .. } { return false }
+  true
+}
+
+// The writes and syncs in a change, so a fault that comes after this many lets it finish.
+const max_disk_changes = 11
 
 test "both copies hold what was published" {
   create()
@@ -59,14 +64,8 @@ test "two power cuts that garble what they tear leave a header that was publishe
   Disk.garbles_torn_writes = true
   for next in [numbered(3), numbered(4)] {
     previous = copies()
-    Disk.power_loss_after = each(0..13)
-    is_done = {
-      change_to(next)
-      true
-    } catch _ {
-      false
-    }
-
+    Disk.power_loss_after = each(0..=max_disk_changes)
+    is_done = try_change_to(next)
     Disk.restart(each(0..4))
 
     // A header that reached only the primary was never finished, and may give way to the backup's.
@@ -78,6 +77,8 @@ test "two power cuts that garble what they tear leave a header that was publishe
 
 test "a header that a failed sync lost is written again by settling" {
   create()
+
+  // The sync that fails is the primary's, or else the backup's, which has used up a generation.
   (good_syncs, generation) = each((0, 1), (1, 2))
   Disk.syncs_before_failure = good_syncs
   expect copies().publish(open(), numbered(3)) fails io.Error { .. }
@@ -88,9 +89,6 @@ test "a header that a failed sync lost is written again by settling" {
   expect copies() == both(numbered(3), u32(generation))
 }
 
-// The writes and syncs in a change, so a fault that comes after this many lets it finish.
-const max_disk_changes = 11
-
 type DiskChanges = Int where 0 <= it <= max_disk_changes
 type Fault = failing_disk(DiskChanges) | power_cut(DiskChanges, Loss)
 
@@ -98,11 +96,6 @@ type Fault = failing_disk(DiskChanges) | power_cut(DiskChanges, Loss)
 // failed as it was, where a real one may leave junk.
 type Loss = drawn(seed: u8) | junk
 type Faults = List<Fault> where it.size <= 12
-
-fn try_change_to(header: Header) -> Bool {
-  change_to(header) catch io.Error { .. } { return false }
-  true
-}
 
 // Keeps `unsaved` up to date with the pages whose last write no sync has saved.
 fn change_with_fault(header: Header, fault: Fault, edit unsaved: Set<u32>) -> Bool {
@@ -168,6 +161,10 @@ test "the tests' range of faults covers a whole change" {
   create()
   Disk.failing_changes = [max_disk_changes]
   expect try_change_to(numbered(3))
+
+  Disk.failing_changes = []
+  Disk.power_loss_after = max_disk_changes
+  expect try_change_to(numbered(4))
 }
 
 // All that's been written to the page since the file was made, except what it holds now.

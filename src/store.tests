@@ -2,6 +2,7 @@
 import file_details
 import system { FakeDisk }
 import ./outline { Coordinate, Point }
+import ./page_file { scratch_page }
 
 with Fs, Disk, FileInfo, FileControl = FakeDisk.new()
 
@@ -220,34 +221,78 @@ test "a sound chain that holds the wrong kind of thing is refused" {
   expect open("shop") fails Damaged.catalog(:wrong_contents)
 }
 
-fn scratch_page(number: u32) {
-  file = io.open_to_write("shop")
-  file.write_at(offset_of(number) + 20, "scratch")
-  file.sync()
+// A change syncs the file's folder, and then the file, before it writes anything.
+const syncs_before_first_write = 2
+
+// Runs a replacement that's been set up to stop at a sync, and returns the pages that it wrote.
+// Each caller checks those, so that a new order of writes can't move its fault unnoticed.
+fn pages_written_until_fault(replacement: Outline) -> List<u32> {
+  earlier_writes = Disk.write_at.calls.size
+  expect replace("shop", "arch", replacement) fails io.Error { .. }
+  writes = Disk.write_at.calls[earlier_writes..]
+  expect writes.all(call => call.result == :done)
+  writes.map(call => u32(call.args.at / page.size))
+}
+
+// Lets a replacement sync this many batches of writes, and fails the sync of the next.
+fn pages_written_until_failed_sync(replacement: Outline, good_batches: Int) -> List<u32> {
+  Disk.syncs_before_failure = syncs_before_first_write + good_batches
+  pages = pages_written_until_fault(replacement)
+  Disk.syncs_before_failure = none
+  pages
 }
 
 test "a power cut after a failed repair of the header leaves the outlines readable" {
   set_up()
-  scratch_page(0)
+  scratch_page("shop", 0)
 
   // The repair is written, but its sync fails, so the copy only looks sound.
-  Disk.syncs_before_failure = 2
-  expect not try_replace(1)
-  Disk.syncs_before_failure = none
+  expect pages_written_until_failed_sync(shape(1), good_batches: 0) == [0]
 
+  // The power goes just after the retry's first write, which has to be of the same page.
   Disk.garbles_torn_writes = true
-  Disk.power_loss_after = 3
-  expect not try_replace(2)
+  Disk.power_loss_after = syncs_before_first_write + 1
+  expect pages_written_until_fault(shape(2)) == [0]
   Disk.restart(each(0..4))
   expect stored_arch() == shape(0)
+}
+
+fn set_up_with_a_dot() {
+  create("shop")
+  _ = keep("shop", 5)
+  _ = save("shop", "arch", dot(1))
+}
+
+// The pages that each sync saves when that dot is replaced. Three batches settle the header, one
+// has the shape and both copies of the catalog, and two publish the new header.
+const batches: List<List<u32>> = [[1], [0], [1], [2, 3, 7], [0], [1]]
+
+test "the tests' batches of writes cover a whole replacement" {
+  set_up_with_a_dot()
+  Disk.syncs_before_failure = syncs_before_first_write + batches.size
+  expect replace("shop", "arch", dot(2)) succeeds
+}
+
+test "a failed sync that leaves junk, and a fault at the retry's first write, leave an outline" {
+  set_up_with_a_dot()
+  good_batches = each(0..batches.size)
+  written = pages_written_until_failed_sync(dot(2), good_batches)
+  expect written == batches[..good_batches + 1].flatten()
+
+  retried = pages_written_until_failed_sync(dot(2), good_batches: 0)
+  expect retried is [0] | [1]
+
+  Disk.restart(0)
+  for number in [written[written.size - 1], retried[0]] { scratch_page("shop", number) }
+  expect [dot(1), dot(2)].has(open("shop").fetch("arch"))
 }
 
 // Damages the catalog's root in page 8, or its spare in page 9, which is the last.
 fn set_up_with_one_catalog() {
   set_up()
   match each(0..4) {
-    0 => scratch_page(8)
-    1 => scratch_page(9)
+    0 => scratch_page("shop", 8)
+    1 => scratch_page("shop", 9)
     2 => cut_shop_to(9)
     else => cut_shop_to(9, extra_bytes: 20)
   }
@@ -268,29 +313,4 @@ test "check reports the catalog until a repair is stored, and then the repair la
   expect try_replace(2)
   Disk.restart(0)
   expect open("shop").check() is :sound(Usage { pages_in_use: 8, .. })
-}
-
-fn last_written_page() -> u32 {
-  call = Disk.write_at.calls.last() else panic("a page has been written")
-  u32(call.args.at / page.size)
-}
-
-// Returns the page that the failed sync should have saved.
-fn fail_sync_of_replace(ordinal: Int) -> u32 {
-  Disk.syncs_before_failure = ordinal - 1
-  expect replace("shop", "arch", dot(2)) fails io.Error { .. }
-  Disk.syncs_before_failure = none
-  last_written_page()
-}
-
-test "a failed sync that leaves junk, and a fault at the retry's third sync, leave an outline" {
-  create("shop")
-  _ = keep("shop", 5)
-  _ = save("shop", "arch", dot(1))
-  junk = fail_sync_of_replace(each(3..=8))
-  garbled = fail_sync_of_replace(3)
-
-  Disk.restart(0)
-  for number in [junk, garbled] { scratch_page(number) }
-  expect [dot(1), dot(2)].has(open("shop").fetch("arch"))
 }
