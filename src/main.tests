@@ -24,13 +24,23 @@ fn succeed_with_warning(arguments: Str, input: Str = "") {
   expect run_command(arguments, input: input) == CommandResult { stderr: damage_warning }
 }
 
-fn expect_output(arguments: Str, stdout: Str) {
-  expect run_command(arguments) == CommandResult { stdout }
+// Runs a command that has to leave the file just as it is.
+fn run_without_change(arguments: Str, input: Str = "") -> CommandResult {
+  saved = shop_bytes()
+  result = run_command(arguments, input: input)
+  expect shop_bytes() == saved
+  result
 }
 
-fn expect_failure(arguments: Str, exit_code: Int, message: Str, input: Str = "") {
-  expect run_command(arguments, input: input)
-    == CommandResult { exit_code, stderr: "panes: {message}\n" }
+fn expect_output(arguments: Str, stdout: Str) {
+  expect run_without_change(arguments) == CommandResult { stdout }
+}
+
+// The command has to fail, print no answer and change nothing. With no message, any will do.
+fn expect_refusal(arguments: Str, exit_code: Int, message: Str? = none, input: Str = "") {
+  result = run_without_change(arguments, input)
+  expect result.exit_code == exit_code and result.stdout == ""
+  if message is some(text) { expect result.stderr == "panes: {text}\n" }
 }
 
 fn shop_bytes() -> List<u8> { read_file_bytes("shop") else panic("the file exists") }
@@ -59,21 +69,21 @@ test "short and long outlines come back as they were saved" with scenarios {
 test "a mistake is refused, and changes nothing" with scenarios {
   with_shop(() => {
     succeed("save shop gable", triangle)
-    expect_failure("save shop gable", 1, "there's already an outline named gable", curve(3))
-    expect_failure("save shop arch", 1, "the outline has no points")
-    expect_failure("fetch shop arch", 1, "there's no outline named arch")
-    expect_failure("replace shop arch", 1, "there's no outline named arch", triangle)
-    expect_failure("delete shop arch", 1, "there's no outline named arch")
-    expect_failure(
+    expect_refusal("save shop gable", 1, "there's already an outline named gable", curve(3))
+    expect_refusal("save shop arch", 1, "the outline has no points")
+    expect_refusal("fetch shop arch", 1, "there's no outline named arch")
+    expect_refusal("replace shop arch", 1, "there's no outline named arch", triangle)
+    expect_refusal("delete shop arch", 1, "there's no outline named arch")
+    expect_refusal(
       "replace shop gable",
       1,
       "line 2: expected two numbers, below 9 trillion and with at most 6 decimal places",
       "0 0\n1\n",
     )
-    expect_failure("create shop", 4, "\"shop\": it already exists")
-    expect_failure("save shpo arch", 4, "\"shpo\": no such file or folder", triangle)
-    expect run_command("save shop ''", input: triangle).exit_code == 2
-    expect run_command("save shop 'a\nb'", input: triangle).exit_code == 2
+    expect_refusal("create shop", 4, "\"shop\": it already exists")
+    expect_refusal("save shpo arch", 4, "\"shpo\": no such file or folder", triangle)
+    expect_refusal("save shop ''", 2, input: triangle)
+    expect_refusal("save shop 'a\nb'", 2, input: triangle)
     expect_output("list shop", "gable\n")
     expect_output("fetch shop gable", triangle)
   })
@@ -84,12 +94,10 @@ const cut_off_message = "the input may have been cut off: it needs a final newli
 test "half a number neither replaces an outline nor makes a new one" with scenarios {
   with_shop(() => {
     succeed("save shop gable", "0 0\r\n600 0\r\n300 450.250\r\n\r\n")
-    saved = shop_bytes()
-    expect_failure("replace shop gable", 1, cut_off_message, "0 0\n620 0\n310 10")
+    expect_refusal("replace shop gable", 1, cut_off_message, "0 0\n620 0\n310 10")
     expect_output("fetch shop gable", "0 0\n600 0\n300 450.25\n")
-    expect_failure("save shop arch", 1, cut_off_message, "0 0\n500 0\n25")
+    expect_refusal("save shop arch", 1, cut_off_message, "0 0\n500 0\n25")
     expect_output("list shop", "gable\n")
-    expect shop_bytes() == saved
 
     succeed("replace shop gable", "0 0\n620 0\n310 1000.5\n")
     expect_output("fetch shop gable", "0 0\n620 0\n310 1000.5\n")
@@ -101,7 +109,7 @@ test "a file of another kind is left alone" with scenarios {
     text = curve(each(0, 2000))
     write_file("notes", text)
     message = "this isn't a template file, or its header is beyond repair"
-    expect_failure("save notes gable", 3, message, triangle)
+    expect_refusal("save notes gable", 3, message, triangle)
     expect read_file("notes") == text
   })
 }
@@ -220,8 +228,8 @@ test "a broken chain is refused, and the other outlines can still be fetched" wi
   )
   with_two_outlines(() => {
     redirect(3, u32(next))
-    expect_failure("fetch shop arch", 3, "the outline arch is damaged: {reason}")
-    expect_failure("check shop", 3, "version 1 of the outline arch is damaged: {reason}")
+    expect_refusal("fetch shop arch", 3, "the outline arch is damaged: {reason}")
+    expect_refusal("check shop", 3, "version 1 of the outline arch is damaged: {reason}")
     expect_output("fetch shop gable", triangle)
   })
 }
@@ -245,12 +253,9 @@ test "damage to both copies of the catalog stops every command" with scenarios {
   with_two_outlines(() => {
     redirect(8, 8)
     redirect(9, 9)
-    damaged = shop_bytes()
     for command in ["check shop", "list shop", "fetch shop arch", "save shop oval"] {
-      expect_failure(command, 3, "the catalog is damaged: its chain loops back to page 8", triangle)
+      expect_refusal(command, 3, "the catalog is damaged: its chain loops back to page 8", triangle)
     }
-
-    expect shop_bytes() == damaged
   })
 }
 
@@ -266,7 +271,7 @@ test "check reports every problem, and a change repairs the header" with scenari
     ]
 
     succeed_with_warning("delete shop arch")
-    expect_failure("check shop", 3, "version 2 of the outline gable is damaged: page 7 is corrupt")
+    expect_refusal("check shop", 3, "version 2 of the outline gable is damaged: page 7 is corrupt")
   })
 }
 
@@ -274,7 +279,7 @@ test "a file that lost only free pages from its end is reported, and still works
   with_two_outlines(() => {
     succeed("delete shop gable")
     write_file("shop", shop_bytes()[..7 * page.size + 100])
-    expect_failure("check shop", 3, "the file has been cut short")
+    expect_refusal("check shop", 3, "the file has been cut short")
     succeed("save shop oval", triangle)
     expect_output("check shop", "ok: 2 outlines, 8 pages in use, 2 free\n")
   })
@@ -371,13 +376,11 @@ test "with no sound spare, damage to any page of a long root stops every command
       flip_bit(number * page.size + 30)
     }
 
-    damaged = shop_bytes()
     for command in Concurrent.all {
-      expect_failure(command.arguments, 3, "the catalog is damaged: {reason}", triangle)
+      expect_refusal(command.arguments, 3, "the catalog is damaged: {reason}", triangle)
     }
 
-    expect_failure("list shop", 3, "the catalog is damaged: {reason}")
-    expect shop_bytes() == damaged
+    expect_refusal("list shop", 3, "the catalog is damaged: {reason}")
   })
 }
 
@@ -418,7 +421,7 @@ fn with_damaged_arch(damage: Break, scene: fn()) {
       :cut_in_a_page => write_file("shop", shop_bytes()[..9 * page.size + 100])
     }
 
-    expect run_command("fetch shop arch").exit_code == 3
+    expect_refusal("fetch shop arch", 3)
     scene()
   })
 }
@@ -444,8 +447,8 @@ test "a damaged outline stays refused as the file grows, and can be deleted" wit
   oval = each(triangle, curve(1200))
   with_damaged_arch(damage, () => {
     succeed_with_warning("save shop oval", oval)
-    expect_failure("fetch shop arch", 3, "the outline arch is damaged: {reason}")
-    expect_failure("check shop", 3, "version 3 of the outline arch is damaged: {reason}")
+    expect_refusal("fetch shop arch", 3, "the outline arch is damaged: {reason}")
+    expect_refusal("check shop", 3, "version 3 of the outline arch is damaged: {reason}")
     expect_output("fetch shop oval", oval)
 
     succeed("delete shop arch")
@@ -495,7 +498,7 @@ test "an outline that was cut off doesn't come back as one that's saved later" w
     write_file("shop", shop_bytes()[..5 * page.size])
 
     succeed_with_warning("save shop oval", twin)
-    expect_failure("fetch shop arch", 3, "the outline arch is damaged: page 5 is corrupt")
+    expect_refusal("fetch shop arch", 3, "the outline arch is damaged: page 5 is corrupt")
     expect_output("fetch shop oval", twin)
   })
 }
@@ -606,10 +609,8 @@ test "check reports a damaged copy of the catalog, and any change repairs it" wi
   )
   with_long_catalog(() => {
     harm_page(number, harm)
-    damaged = shop_bytes()
-    expect_failure("check shop", 3, catalog_copy_message)
+    expect_refusal("check shop", 3, catalog_copy_message)
     expect_output("fetch shop {long_name(4)}", curve(3, 4))
-    expect shop_bytes() == damaged
 
     succeed(command, triangle)
     expect_output("check shop", "ok: {usage}\n")
@@ -619,7 +620,7 @@ test "check reports a damaged copy of the catalog, and any change repairs it" wi
 test "check reports a copy of the catalog that was cut off" with scenarios {
   with_two_peaks(() => {
     harm_page(7, :cut(each(0, 10, start_of_zeros(7) % page.size - 1)))
-    expect_failure("check shop", 3, "the file has been cut short\npanes: {catalog_copy_message}")
+    expect_refusal("check shop", 3, "the file has been cut short\npanes: {catalog_copy_message}")
     succeed("replace shop gable", triangle)
     expect_output("check shop", "ok: 2 outlines, 6 pages in use, 2 free\n")
   })
@@ -629,7 +630,7 @@ test "a copy of the catalog that strays into the other counts as damaged" with s
   (number, next) = each((12, 19), (19, 14))
   with_long_catalog(() => {
     redirect(u32(number), u32(next))
-    expect_failure("check shop", 3, catalog_copy_message)
+    expect_refusal("check shop", 3, catalog_copy_message)
     succeed("replace shop gable", triangle)
     expect_output("check shop", "ok: 7 outlines, 17 pages in use, 4 free\n")
   })
@@ -669,12 +670,9 @@ test "a single-catalog file whose catalog is damaged is left alone" with scenari
   with_shop(() => {
     write_file("shop", single_catalog_file)
     flip_bit(6 * page.size + 30)
-    damaged = shop_bytes()
     for command in Concurrent.all {
-      expect_failure(command.arguments, 3, "the catalog is damaged: page 6 is corrupt", triangle)
+      expect_refusal(command.arguments, 3, "the catalog is damaged: page 6 is corrupt", triangle)
     }
-
-    expect shop_bytes() == damaged
   })
 }
 
@@ -682,7 +680,7 @@ test "each change says so while a damaged outline makes the file grow" with scen
   with_two_peaks(() => {
     flip_bit(2 * page.size + 30)
     for _ in 0..100 { succeed_with_warning("replace shop gable", peak) }
-    expect_failure("save shop gable", 1, "there's already an outline named gable", peak)
+    expect_refusal("save shop gable", 1, "there's already an outline named gable", peak)
 
     succeed("replace shop arch", peak)
     pages = pages_in_shop()
@@ -723,16 +721,16 @@ fn no_version(name: Str) -> Text { "there's no such version of an outline named 
 test "versions take their numbers from one count, and none is used twice" with scenarios {
   with_two_peaks(() => {
     succeed("delete shop gable")
-    expect_failure("save shop arch", 1, "there's already an outline named arch", triangle)
+    expect_refusal("save shop arch", 1, "there's already an outline named arch", triangle)
     succeed("save shop gable", triangle)
     expect_output("fetch shop arch --version 1", peak)
     expect_output("fetch shop gable --version 3", triangle)
     for number in ["1", "2", "4", "9223372036854775808", "99999999999999999999999"] {
-      expect_failure("fetch shop gable --version {number}", 1, no_version("gable"))
+      expect_refusal("fetch shop gable --version {number}", 1, no_version("gable"))
     }
 
     for number in ["0", "-1", "1.5", "x", "''", ""] {
-      expect run_command("fetch shop gable --version {number}").exit_code == 2
+      expect_refusal("fetch shop gable --version {number}", 2)
     }
   })
 }
@@ -764,7 +762,7 @@ test "the limit starts at 0, and can be set from 0 to 100" with scenarios {
     expect_output("keep shop", "0\n")
     succeed("keep shop 100")
     for limit in ["101", "-1", "1.5", "x", "99999999999999999999"] {
-      expect run_command("keep shop {limit}").exit_code == 2
+      expect_refusal("keep shop {limit}", 2)
     }
 
     expect_output("keep shop", "100\n")
@@ -789,7 +787,7 @@ fn expect_arch_versions(numbers: [Int]) {
     if numbers.has(number) {
       expect_output(command, curve(3, number))
     } else {
-      expect_failure(command, 1, no_version("arch"))
+      expect_refusal(command, 1, no_version("arch"))
     }
   }
 }
@@ -818,7 +816,7 @@ test "a deleted name is unknown, but keeps its versions for when it's saved agai
   with_versions(() => {
     succeed("delete shop arch")
     for verb in ["fetch", "replace", "delete"] {
-      expect_failure("{verb} shop arch", 1, "there's no outline named arch", peak)
+      expect_refusal("{verb} shop arch", 1, "there's no outline named arch", peak)
     }
 
     expect_output("list shop", "gable\n")
@@ -860,8 +858,8 @@ test "a damaged earlier version is reported, and stops reuse until it's dropped"
     damaged_pages = copy shop_bytes()[2 * page.size..]
     succeed_with_warning("keep shop 2")
     succeed_with_warning(each("replace shop arch", "delete shop arch"), peak)
-    expect_failure("check shop", 3, message)
-    expect_failure("fetch shop arch --version 2", 3, message)
+    expect_refusal("check shop", 3, message)
+    expect_refusal("fetch shop arch --version 2", 3, message)
 
     succeed("keep shop 1")
     expect shop_bytes()[2 * page.size..].starts_with(damaged_pages)
@@ -883,7 +881,7 @@ test "history describes each version, newest first" with scenarios {
     expect_output("history shop gable", "6 earlier points=1200 width=1199 height=0\n{earlier}")
 
     succeed("keep shop 0")
-    expect_failure("history shop gable", 1, "there's no outline named gable")
+    expect_refusal("history shop gable", 1, "there's no outline named gable")
   })
 }
 
@@ -912,7 +910,7 @@ test "a mistaken replacement can be undone" with scenarios {
       "3 current points=3 width=600 height=450.25\n2 earlier points=2 width=620.5 height=0\n",
     )
     expect_output("fetch shop gable --version 2", "10 5\n630.5 5\n")
-    expect_failure("fetch shop gable --version 1", 1, no_version("gable"))
+    expect_refusal("fetch shop gable --version 1", 1, no_version("gable"))
   })
 }
 
@@ -932,13 +930,11 @@ test "restoring a missing or damaged version changes nothing" with scenarios {
   with_versions(() => {
     message = "version 2 of the outline arch is damaged: page {damage_version(2)} is corrupt"
     flip_bit(30)
-    damaged = shop_bytes()
-    expect_failure("restore shop arch --version 2", 3, message)
-    expect_failure("restore shop arch --version 4", 1, no_version("arch"))
-    expect_failure("restore shop oval --version 1", 1, no_version("oval"))
-    expect run_command("restore shop arch").exit_code == 2
-    expect run_command("restore shop arch --version 0").exit_code == 2
-    expect shop_bytes() == damaged
+    expect_refusal("restore shop arch --version 2", 3, message)
+    expect_refusal("restore shop arch --version 4", 1, no_version("arch"))
+    expect_refusal("restore shop oval --version 1", 1, no_version("oval"))
+    expect_refusal("restore shop arch", 2)
+    expect_refusal("restore shop arch --version 0", 2)
   })
 }
 
@@ -961,18 +957,16 @@ test "forget drops one earlier version, or all of them" with scenarios {
 
 test "forget refuses whatever isn't an earlier version, and changes nothing" with scenarios {
   with_versions(() => {
-    saved = shop_bytes()
-    expect_failure(
+    expect_refusal(
       "forget shop arch --version 3",
       1,
       "the current version of arch can't be forgotten",
     )
-    expect_failure("forget shop gable --version 1", 1, no_version("gable"))
-    expect_failure("forget shop gable", 1, "the outline gable has no earlier versions")
-    expect_failure("forget shop oval", 1, "there's no outline named oval")
-    expect run_command("forget shop arch --version 0").exit_code == 2
-    expect run_command("forget shop arch --version").exit_code == 2
-    expect shop_bytes() == saved
+    expect_refusal("forget shop gable --version 1", 1, no_version("gable"))
+    expect_refusal("forget shop gable", 1, "the outline gable has no earlier versions")
+    expect_refusal("forget shop oval", 1, "there's no outline named oval")
+    expect_refusal("forget shop arch --version 0", 2)
+    expect_refusal("forget shop arch --version", 2)
   })
 }
 
@@ -1052,11 +1046,6 @@ fn Model.expect_change(self, arguments: Str, input: Str = "") {
   expect run_command(arguments, input: input) == CommandResult { stderr }
 }
 
-fn expect_refusal(arguments: Str, exit_code: Int = 1) {
-  saved = shop_bytes()
-  expect run_command(arguments).exit_code == exit_code and shop_bytes() == saved
-}
-
 // A restored version has the same bytes as its source, so this tries each page that has them.
 fn damage_page_of(version: ModelVersion) {
   (sound, payload) = (shop_bytes(), outline.parse(version.text).encode())
@@ -1081,7 +1070,7 @@ fn Model.act(edit self, action: Action) {
     }
     :delete(pane) => {
       command = "delete shop {pane.name}"
-      if not @has(pane.name, is_current: true) { return expect_refusal(command) }
+      if not @has(pane.name, is_current: true) { return expect_refusal(command, 1) }
       @delete(pane.name)
       @expect_change(command)
     }
@@ -1089,7 +1078,7 @@ fn Model.act(edit self, action: Action) {
       command = "rename shop {from.name} {to.name}"
       is_taken = @has(to.name, is_current: true)
         or @versions.any(version => version.name == to.name and not version.is_damaged)
-      if is_taken or not @has(from.name, is_current: true) { return expect_refusal(command) }
+      if is_taken or not @has(from.name, is_current: true) { return expect_refusal(command, 1) }
       @versions.retain(version => version.name != to.name)
       for edit version in @versions {
         if version.name == from.name { version.name = to.name }
@@ -1100,20 +1089,20 @@ fn Model.act(edit self, action: Action) {
     :restore(choice) => {
       chosen = @pick(choice) else return
       command = "restore shop {chosen.name} --version {chosen.number}"
-      if chosen.is_damaged { return expect_refusal(command, exit_code: 3) }
+      if chosen.is_damaged { return expect_refusal(command, 3) }
       @store(chosen.name, chosen.text)
       @expect_change(command)
     }
     :forget(choice) => {
       chosen = @pick(choice) else return
       command = "forget shop {chosen.name} --version {chosen.number}"
-      if chosen.is_current { return expect_refusal(command) }
+      if chosen.is_current { return expect_refusal(command, 1) }
       @versions.retain(version => version != chosen)
       @expect_change(command)
     }
     :forget_all(pane) => {
       command = "forget shop {pane.name}"
-      if not @has(pane.name, is_current: false) { return expect_refusal(command) }
+      if not @has(pane.name, is_current: false) { return expect_refusal(command, 1) }
       @versions.retain(version => version.is_current or version.name != pane.name)
       @expect_change(command)
     }
@@ -1159,7 +1148,7 @@ fn Model.expect_same_as_file(self, bad_header_pages: Int = 0) {
   for version in @versions {
     command = "fetch shop {version.name} --version {version.number}"
     if version.is_damaged {
-      expect_refusal(command, exit_code: 3)
+      expect_refusal(command, 3)
     } else {
       expect_output(command, version.text)
     }
@@ -1240,12 +1229,12 @@ test "a quote's template takes the job's name, and keeps its history" with scena
     succeed("save shop quote-14", "0 0\n600 0\n300 450.25\n")
     succeed("replace shop quote-14", "0 0\n620 0\n620 300\n0 465.5\n")
     succeed("rename shop quote-14 porch")
-    expect_failure("rename shop porch porch", 1, "there's already an outline named porch")
+    expect_refusal("rename shop porch porch", 1, "there's already an outline named porch")
     expect_output(
       "history shop porch",
       "2 current points=4 width=620 height=465.5\n1 earlier points=3 width=600 height=450.25\n",
     )
-    expect_failure("fetch shop quote-14 --version 1", 1, no_version("quote-14"))
+    expect_refusal("fetch shop quote-14 --version 1", 1, no_version("quote-14"))
   })
 }
 
@@ -1255,11 +1244,11 @@ test "a rename uses no number, and leaves the old name unknown" with scenarios {
     expect_output("list shop", "Arch\ngable\n")
     expect_output("list shop --deleted", "")
     for verb in ["fetch", "replace", "delete", "history", "forget"] {
-      expect_failure("{verb} shop arch", 1, "there's no outline named arch", peak)
+      expect_refusal("{verb} shop arch", 1, "there's no outline named arch", peak)
     }
 
     for verb in ["fetch", "restore", "forget"] {
-      expect_failure("{verb} shop arch --version 2", 1, no_version("arch"))
+      expect_refusal("{verb} shop arch --version 2", 1, no_version("arch"))
     }
 
     succeed("save shop arch", curve(3, 5))
@@ -1275,17 +1264,14 @@ test "a rename that's refused leaves the file untouched, even if it needs repair
     succeed("save shop oval", peak)
     succeed("delete shop oval")
     flip_bit(30)
-    damaged = shop_bytes()
-    expect_failure("rename shop bay porch", 1, "there's no outline named bay")
-    expect_failure("rename shop oval porch", 1, "there's no outline named oval")
-    expect_failure("rename shop arch gable", 1, "there's already an outline named gable")
-    expect_failure("rename shop arch arch", 1, "there's already an outline named arch")
-    expect_failure("rename shop arch oval", 1, still_has_versions("oval"))
+    expect_refusal("rename shop bay porch", 1, "there's no outline named bay")
+    expect_refusal("rename shop oval porch", 1, "there's no outline named oval")
+    expect_refusal("rename shop arch gable", 1, "there's already an outline named gable")
+    expect_refusal("rename shop arch arch", 1, "there's already an outline named arch")
+    expect_refusal("rename shop arch oval", 1, still_has_versions("oval"))
     for names in ["", "arch", "arch ''", "'' porch", "arch 'a\nb'", "'a\nb' porch", "arch -x"] {
-      expect run_command("rename shop {names}").exit_code == 2
+      expect_refusal("rename shop {names}", 2)
     }
-
-    expect shop_bytes() == damaged
   })
 }
 
@@ -1299,7 +1285,7 @@ test "a rename takes a deleted name only once it has no sound version" with scen
     (first, second) = each((2, 3), (3, 2))
     var stderr = ""
     for number in [first, second] {
-      expect_failure("rename shop gable arch", 1, still_has_versions("arch"))
+      expect_refusal("rename shop gable arch", 1, still_has_versions("arch"))
       expect_output("fetch shop arch --version {number}", curve(3, number))
       if each(true, false) {
         expect run_command("forget shop arch --version {number}") == CommandResult { stderr }
@@ -1321,7 +1307,7 @@ test "a damaged version stays damaged under its new name" with scenarios {
     reason = "page {damage_version(number)} is corrupt"
     succeed_with_warning("rename shop arch porch")
     for command in ["check shop", "fetch shop porch --version {number}"] {
-      expect_failure(command, 3, "version {number} of the outline porch is damaged: {reason}")
+      expect_refusal(command, 3, "version {number} of the outline porch is damaged: {reason}")
     }
 
     expect_output("fetch shop porch --version 1", curve(3, 1))
@@ -1396,7 +1382,7 @@ test "a header page that's one or two changes old undoes nothing" with scenarios
     if each(false, true) { succeed("save shop gable", peak) }
     put_back(each(0, 1), earlier)
     expect_output("fetch shop arch", "2 2\n")
-    expect_failure("check shop", 3, out_of_date_message)
+    expect_refusal("check shop", 3, out_of_date_message)
 
     succeed("replace shop arch", "3 3\n")
     expect_output("fetch shop arch --version 2", "2 2\n")
@@ -1431,7 +1417,7 @@ test "a header page that goes back to the single-catalog or unversioned format u
     put_back(each(0, 1), earlier)
     expect_output("fetch shop arch", peak)
     expect_output("fetch shop gable --version 2", triangle)
-    expect_failure("check shop", 3, out_of_date_message)
+    expect_refusal("check shop", 3, out_of_date_message)
   })
 }
 
@@ -1528,7 +1514,7 @@ test "a version that lost only padding to a cut is fetched, and kept" with scena
     succeed("keep shop 5")
     write_file("shop", shop_bytes()[..20_479])
     expect_output("fetch shop arch", "1 1\n")
-    expect_failure("check shop", 3, "the file has been cut short")
+    expect_refusal("check shop", 3, "the file has been cut short")
 
     succeed(each("replace shop arch", "delete shop arch"), "2 2\n")
     expect_output("fetch shop arch --version 1", "1 1\n")
@@ -1540,7 +1526,7 @@ test "a last copy of the catalog that lost only padding to a cut is used" with s
   with_one_point(() => {
     write_file("shop", shop_bytes()[..shop_bytes().size - 4097])
     expect_output("fetch shop arch", "1 1\n")
-    expect_failure("check shop", 3, "the file has been cut short\npanes: {catalog_copy_message}")
+    expect_refusal("check shop", 3, "the file has been cut short\npanes: {catalog_copy_message}")
 
     succeed("keep shop 5")
     expect run_command("check shop").exit_code == 0
@@ -1568,7 +1554,7 @@ test "a cut that takes only a page's zeros is like one at its end, for every com
       expected_bytes = if shop_bytes() == whole { cut } else { shop_bytes() }
 
       write_file("shop", cut)
-      expect run_command("check shop").exit_code == 3
+      expect_refusal("check shop", 3)
       expect run_command(command, input: peak) == expected and shop_bytes() == expected_bytes
     }
   })
@@ -1579,16 +1565,14 @@ test "a deleted name whose version lost only padding can't be taken by a rename"
     succeed("keep shop 1")
     succeed("delete shop arch")
     write_file("shop", shop_bytes()[..10 * page.size - 1])
-    expect_failure("rename shop gable arch", 1, still_has_versions("arch"))
+    expect_refusal("rename shop gable arch", 1, still_has_versions("arch"))
   })
 }
 
 test "a cut inside the header is refused, even if it took only zeros" with scenarios {
   with_shop(() => {
     write_file("shop", shop_bytes()[..each(page.size - 1, page.size, 2 * page.size - 1)])
-    for command in ["list shop", "check shop", "keep shop 1"] {
-      expect_refusal(command, exit_code: 3)
-    }
+    for command in ["list shop", "check shop", "keep shop 1"] { expect_refusal(command, 3) }
   })
 }
 
@@ -1617,10 +1601,9 @@ test "an option that's given twice is refused by name, and changes nothing" with
     succeed("save shop arch", "0 0\n600 450\n")
     succeed("replace shop arch", "0 0\n610 455.5\n")
     succeed("replace shop arch", "0 0\n620 0\n310 460\n")
-    saved = shop_bytes()
 
-    result = run_command(command)
-    expect result.exit_code == 2 and result.stdout == "" and shop_bytes() == saved
+    result = run_without_change(command)
+    expect result.exit_code == 2 and result.stdout == ""
     expect result.stderr.contains("{option} was given twice")
     expect_output(
       "history shop arch",
@@ -1651,6 +1634,6 @@ test "a pre-generation file keeps its versions, and its next change has a genera
       expect_output("fetch shop arch --version {number}", "{number} {number}\n")
     }
 
-    expect_failure("check shop", 3, out_of_date_message)
+    expect_refusal("check shop", 3, out_of_date_message)
   })
 }
