@@ -203,13 +203,23 @@ fn with_two_outlines(scene: fn()) {
   })
 }
 
-// Changes a page's pointer and keeps its checksum right.
-fn redirect(number: u32, next: u32) {
+fn bytes_of_page(file_bytes: [u8], number: Int) -> [u8] {
+  file_bytes[number * page.size..(number + 1) * page.size]
+}
+
+fn overwrite_page(number: Int, raw: [u8]) {
   var file_bytes = shop_bytes()
-  edit raw = file_bytes[Int(number) * page.size..(Int(number) + 1) * page.size]
-  found = page.decode(number, raw) else panic("the page was sound")
-  raw.copy_from(page.encode(number, page.Page { ..found, next }))
+  file_bytes[number * page.size..(number + 1) * page.size].copy_from(raw)
   write_file("shop", file_bytes)
+}
+
+fn decode_page(number: Int) -> page.Page {
+  page.decode(u32(number), bytes_of_page(shop_bytes(), number)) else panic("the page is sound")
+}
+
+fn redirect(number: Int, next: Int) {
+  redirected = page.Page { ..decode_page(number), next: u32(next) }
+  overwrite_page(number, page.encode(u32(number), redirected))
 }
 
 fn flip_bit(at: Int) {
@@ -227,7 +237,7 @@ test "a broken chain is refused, and the other outlines can still be fetched" wi
     (7, "its chain doesn't hold what was saved"),
   )
   with_two_outlines(() => {
-    redirect(3, u32(next))
+    harm_page(3, :points_to(u8(next)))
     expect_refusal("fetch shop arch", 3, "the outline arch is damaged: {reason}")
     expect_refusal("check shop", 3, "version 1 of the outline arch is damaged: {reason}")
     expect_output("fetch shop gable", triangle)
@@ -236,7 +246,7 @@ test "a broken chain is refused, and the other outlines can still be fetched" wi
 
 test "no page is reused until the damaged outline is replaced or deleted" with scenarios {
   with_two_outlines(() => {
-    redirect(2, 2)
+    harm_page(2, :loops)
     damaged_pages = copy shop_bytes()[2 * page.size..]
     succeed_with_warning("save shop oval", curve(1200, 1))
     succeed(each("replace shop arch", "delete shop arch"), triangle)
@@ -251,8 +261,8 @@ test "no page is reused until the damaged outline is replaced or deleted" with s
 
 test "damage to both copies of the catalog stops every command" with scenarios {
   with_two_outlines(() => {
-    redirect(8, 8)
-    redirect(9, 9)
+    harm_page(8, :loops)
+    harm_page(9, :loops)
     for command in ["check shop", "list shop", "fetch shop arch", "save shop oval"] {
       expect_refusal(command, 3, "the catalog is damaged: its chain loops back to page 8", triangle)
     }
@@ -261,9 +271,9 @@ test "damage to both copies of the catalog stops every command" with scenarios {
 
 test "check reports every problem, and a change repairs the header" with scenarios {
   with_two_outlines(() => {
-    flip_bit(each(0, 1) * page.size + 30)
-    flip_bit(4 * page.size + 30)
-    flip_bit(7 * page.size + 30)
+    corrupt_page(each(0, 1))
+    corrupt_page(4)
+    corrupt_page(7)
     expect run_command("check shop").stderr.lines() == [
       "panes: one copy of the header is corrupt, which the next change will repair",
       "panes: version 1 of the outline arch is damaged: page 4 is corrupt",
@@ -278,7 +288,7 @@ test "check reports every problem, and a change repairs the header" with scenari
 test "a file that lost only free pages from its end is reported, and still works" with scenarios {
   with_two_outlines(() => {
     succeed("delete shop gable")
-    write_file("shop", shop_bytes()[..7 * page.size + 100])
+    cut_shop_to(7 * page.size + 100)
     expect_refusal("check shop", 3, "the file has been cut short")
     succeed("save shop oval", triangle)
     expect_output("check shop", "ok: 2 outlines, 8 pages in use, 2 free\n")
@@ -298,7 +308,7 @@ test "after any flipped bit or cut, fetch prints all of a shape or nothing" (
   with_two_outlines(() => {
     at = Int(position) % shop_bytes().size
     is_lost = if is_cut { at < start_of_zeros(8) } else { at / page.size is 2..=4 }
-    if is_cut { write_file("shop", shop_bytes()[..at]) } else { flip_bit(at) }
+    if is_cut { cut_shop_to(at) } else { flip_bit(at) }
 
     fetched = run_command("fetch shop arch")
     if is_lost {
@@ -359,23 +369,18 @@ fn with_long_catalog(scene: fn()) {
 }
 
 test "with no sound spare, damage to any page of a long root stops every command" with scenarios {
-  (number, next, reason) = each(
-    (12, none, "page 12 is corrupt"),
-    (13, none, "page 13 is corrupt"),
-    (14, none, "page 14 is corrupt"),
-    (14, some(12), "its chain loops back to page 12"),
-    (13, some(21), "its chain points to page 21, outside the file's data pages"),
-    (13, some(0), "its chain doesn't hold what was saved"),
-    (12, some(15), "its chain doesn't hold what was saved"),
+  (number, harm, reason) = each(
+    (12, Harm.flipped(payload_byte), "page 12 is corrupt"),
+    (13, Harm.flipped(payload_byte), "page 13 is corrupt"),
+    (14, Harm.flipped(payload_byte), "page 14 is corrupt"),
+    (14, Harm.points_to(12), "its chain loops back to page 12"),
+    (13, Harm.points_to(21), "its chain points to page 21, outside the file's data pages"),
+    (13, Harm.points_to(0), "its chain doesn't hold what was saved"),
+    (12, Harm.points_to(15), "its chain doesn't hold what was saved"),
   )
   with_long_catalog(() => {
-    flip_bit(19 * page.size + 30)
-    if next is some(target) {
-      redirect(u32(number), u32(target))
-    } else {
-      flip_bit(number * page.size + 30)
-    }
-
+    corrupt_page(19)
+    harm_page(number, harm)
     for command in Concurrent.all {
       expect_refusal(command.arguments, 3, "the catalog is damaged: {reason}", triangle)
     }
@@ -397,8 +402,6 @@ test "whatever fails as a long catalog grows or shrinks, the state is old or new
   with_long_catalog(() => check_all_or_nothing(command, input: triangle, reads: reads + fetches))
 }
 
-type Break = loops | corrupt | strays | cut | cut_in_a_page
-
 // Makes a file of 12 pages, with gable in 2, arch in 3, 4, 8 and 9, and the catalog in 6 and 7.
 fn with_arch_after_catalog(scene: fn()) {
   with_shop(() => {
@@ -410,17 +413,10 @@ fn with_arch_after_catalog(scene: fn()) {
   })
 }
 
-// Breaks arch after page 8.
-fn with_damaged_arch(damage: Break, scene: fn()) {
+// Harms one of those pages of arch.
+fn with_damaged_arch(number: Int, harm: Harm, scene: fn()) {
   with_arch_after_catalog(() => {
-    match damage {
-      :loops => redirect(8, 3)
-      :corrupt => flip_bit(9 * page.size + 30)
-      :strays => redirect(8, 13)
-      :cut => write_file("shop", shop_bytes()[..9 * page.size])
-      :cut_in_a_page => write_file("shop", shop_bytes()[..9 * page.size + 100])
-    }
-
+    harm_page(number, harm)
     expect_refusal("fetch shop arch", 3)
     scene()
   })
@@ -430,22 +426,30 @@ test "whatever fails during a change to a damaged file, the state is old or new"
   set_time_limit(120s)
   command =
     each("replace shop arch", "replace shop gable", "delete shop arch", "rename shop arch oval")
+  (number, harm) = each(
+    (8, Harm.points_to(3)),
+    (8, Harm.points_to(13)),
+    (9, Harm.flipped(payload_byte)),
+    (9, Harm.cut(0)),
+    (9, Harm.cut(100)),
+  )
   with_damaged_arch(
-    each(Break.all),
+    number,
+    harm,
     () => check_all_or_nothing(command, input: curve(700, 1), reads: reads),
   )
 }
 
 test "a damaged outline stays refused as the file grows, and can be deleted" with scenarios {
-  (damage, reason) = each(
-    (Break.cut, "page 9 is corrupt"),
-    (Break.cut_in_a_page, "page 9 is corrupt"),
-    (Break.strays, "page 13 is corrupt"),
+  (number, harm, reason) = each(
+    (9, Harm.cut(0), "page 9 is corrupt"),
+    (9, Harm.cut(100), "page 9 is corrupt"),
+    (8, Harm.points_to(13), "page 13 is corrupt"),
   )
 
   // With a short outline, it's the catalog that would have gone in page 13.
   oval = each(triangle, curve(1200))
-  with_damaged_arch(damage, () => {
+  with_damaged_arch(number, harm, () => {
     succeed_with_warning("save shop oval", oval)
     expect_refusal("fetch shop arch", 3, "the outline arch is damaged: {reason}")
     expect_refusal("check shop", 3, "version 3 of the outline arch is damaged: {reason}")
@@ -464,7 +468,7 @@ test "a damaged outline stays refused as the file grows, and can be deleted" wit
 
 test "an outline that lost only padding to a cut survives a change to another" with scenarios {
   with_arch_after_catalog(() => {
-    write_file("shop", shop_bytes()[..10 * page.size - 1])
+    cut_shop_to(10 * page.size - 1)
     succeed("replace shop gable", curve(3))
     expect_output("fetch shop arch", curve(1500))
   })
@@ -477,7 +481,7 @@ test "wherever a cut falls, a change keeps all that's left of the outline" (left
   command = each("save shop oval", "replace shop gable", "delete shop gable")
   with_arch_after_catalog(() => {
     stderr = if 8 * page.size + left < start_of_zeros(9) { damage_warning } else { "" }
-    write_file("shop", shop_bytes()[..8 * page.size + left])
+    cut_shop_to(8 * page.size + left)
     remains = copy shop_bytes()[8 * page.size..]
     expect run_command(command, input: curve(700, 1)) == CommandResult { stderr }
     expect shop_bytes()[8 * page.size..].starts_with(remains)
@@ -495,7 +499,7 @@ test "an outline that was cut off doesn't come back as one that's saved later" w
     succeed("save shop gable", triangle)
     succeed("save shop arch", lost)
     succeed("delete shop gable")
-    write_file("shop", shop_bytes()[..5 * page.size])
+    cut_shop_to(5 * page.size)
 
     succeed_with_warning("save shop oval", twin)
     expect_refusal("fetch shop arch", 3, "the outline arch is damaged: page 5 is corrupt")
@@ -531,34 +535,46 @@ fn with_two_peaks(scene: fn()) {
 test "a flipped bit or a lost byte in the catalog costs no outline" with scenarios {
   with_two_peaks(() => {
     last = shop_bytes().size - 1
-    if each(true, false) { flip_bit(last) } else { write_file("shop", shop_bytes()[..last]) }
+    if each(true, false) { flip_bit(last) } else { cut_shop_to(last) }
     expect_output("fetch shop arch", peak)
     expect_output("fetch shop gable", peak)
   })
 }
 
 type PageOffset = Int where 0 <= it < page.size
-type Harm = flipped(PageOffset) | filled(u8) | loops | leaves(distance: u8) | cut(PageOffset)
 
-// A cut takes all that follows, so it's only for the last page.
+// The three that change a page's pointer keep its checksum right.
+type Harm =
+  | flipped(PageOffset)
+  | filled(u8)
+  | loops  // points to itself
+  | points_to(number: u8)
+  | leaves(distance: u8)   // points this far past the end of the file
+  | cut(left: PageOffset)  // takes all the pages that follow too
+
+// Any byte would spoil a page's checksum. This one is past the page's three fields, so a flipped
+// bit there leaves its pointer as it was.
+const payload_byte = 30
+
 fn harm_page(number: Int, harm: Harm) {
-  (start, file_bytes) = (number * page.size, shop_bytes())
+  start = number * page.size
   match harm {
     :flipped(at) => flip_bit(start + at)
-    :filled(byte) => {
-      filling = List.filled(page.size, byte)
-      write_file("shop", concat([file_bytes[..start], filling, file_bytes[start + page.size..]]))
-    }
-    :loops => redirect(u32(number), u32(number))
-    :leaves(distance) => redirect(u32(number), u32(pages_in_shop() + distance))
-    :cut(left) => write_file("shop", file_bytes[..start + left])
+    :filled(byte) => overwrite_page(number, List.filled(page.size, byte))
+    :loops => redirect(number, number)
+    :points_to(next) => redirect(number, next)
+    :leaves(distance) => redirect(number, pages_in_shop() + distance)
+    :cut(left) => cut_shop_to(start + left)
   }
 }
 
+fn corrupt_page(number: Int) { harm_page(number, :flipped(payload_byte)) }
+
+fn cut_shop_to(size: Int) { write_file("shop", shop_bytes()[..size]) }
+
 // The outline whose points are on this page. It goes by the bytes, and doesn't ask the catalog.
 fn owner_of(number: Int, model: Map<Text, Text>) -> Text? {
-  raw = copy shop_bytes()[number * page.size..(number + 1) * page.size]
-  found = page.decode(u32(number), raw) else panic("the page is sound")
+  found = decode_page(number)
   for name, text in model {
     payload = outline.parse(text).encode()
     if payload.chunks(page.capacity).any(part => part == found.payload) { return name }
@@ -570,6 +586,8 @@ fn owner_of(number: Int, model: Map<Text, Text>) -> Text? {
 // Tries the harm on each page in turn. One change has to put everything right again.
 fn expect_only_owners_lost(model: Map<Text, Text>, harm: Harm) {
   (sound, page_count) = (shop_bytes(), pages_in_shop())
+
+  // A cut anywhere else would damage more than one page.
   first = if harm is :cut(_) { page_count - 1 } else { 0 }
   for number in first..page_count {
     lost = owner_of(number, model)
@@ -598,7 +616,8 @@ const catalog_copy_message =
 
 test "check reports a damaged copy of the catalog, and any change repairs it" with scenarios {
   number = each(12, 13, 14, 18, 19, 20)
-  harm = each(Harm.flipped(30), Harm.flipped(page.next_offset), Harm.loops, Harm.leaves(0))
+  harm =
+    each(Harm.flipped(payload_byte), Harm.flipped(page.next_offset), Harm.loops, Harm.leaves(0))
 
   // The damaged copy's pages are used again at once, so the file keeps its 21 pages.
   (command, usage) = each(
@@ -629,7 +648,7 @@ test "check reports a copy of the catalog that was cut off" with scenarios {
 test "a copy of the catalog that strays into the other counts as damaged" with scenarios {
   (number, next) = each((12, 19), (19, 14))
   with_long_catalog(() => {
-    redirect(u32(number), u32(next))
+    harm_page(number, :points_to(u8(next)))
     expect_refusal("check shop", 3, catalog_copy_message)
     succeed("replace shop gable", triangle)
     expect_output("check shop", "ok: 7 outlines, 17 pages in use, 4 free\n")
@@ -638,7 +657,8 @@ test "a copy of the catalog that strays into the other counts as damaged" with s
 
 test "whatever fails during a repair of the catalog, the state is old or new" with scenarios {
   set_time_limit(120s)
-  (number, harm) = each((8, Harm.flipped(30)), (9, Harm.loops), (9, Harm.cut(0)), (9, Harm.cut(20)))
+  (number, harm) =
+    each((8, Harm.flipped(payload_byte)), (9, Harm.loops), (9, Harm.cut(0)), (9, Harm.cut(20)))
   command = each("replace shop arch", "delete shop arch", "rename shop arch oval")
   with_two_outlines(() => {
     harm_page(number, harm)
@@ -657,8 +677,14 @@ test "whatever fails during a single-catalog file's first change, the state is o
 }
 
 test "a single-catalog file's first change protects it from damage to any page" with scenarios {
-  harm =
-    each(Harm.flipped(30), Harm.filled(0), Harm.loops, Harm.leaves(0), Harm.cut(0), Harm.cut(9))
+  harm = each(
+    Harm.flipped(payload_byte),
+    Harm.filled(0),
+    Harm.loops,
+    Harm.leaves(0),
+    Harm.cut(0),
+    Harm.cut(9),
+  )
   with_shop(() => {
     write_file("shop", single_catalog_file)
     succeed("replace shop gable", peak)
@@ -669,7 +695,7 @@ test "a single-catalog file's first change protects it from damage to any page" 
 test "a single-catalog file whose catalog is damaged is left alone" with scenarios {
   with_shop(() => {
     write_file("shop", single_catalog_file)
-    flip_bit(6 * page.size + 30)
+    corrupt_page(6)
     for command in Concurrent.all {
       expect_refusal(command.arguments, 3, "the catalog is damaged: page 6 is corrupt", triangle)
     }
@@ -678,7 +704,7 @@ test "a single-catalog file whose catalog is damaged is left alone" with scenari
 
 test "each change says so while a damaged outline makes the file grow" with scenarios {
   with_two_peaks(() => {
-    flip_bit(2 * page.size + 30)
+    corrupt_page(2)
     for _ in 0..100 { succeed_with_warning("replace shop gable", peak) }
     expect_refusal("save shop gable", 1, "there's already an outline named gable", peak)
 
@@ -697,7 +723,7 @@ test "a change warns exactly when an outline other than its own is damaged" with
     ("delete", "arch"),
     ("delete", "gable"),
   )
-  harm = each(Harm.flipped(30), Harm.loops, Harm.leaves(0))
+  harm = each(Harm.flipped(payload_byte), Harm.loops, Harm.leaves(0))
   with_shop(() => {
     model = run_steps(Pane.all.map(pane => Step.save(pane, 1)))
     var has_other_damage = false
@@ -709,11 +735,15 @@ test "a change warns exactly when an outline other than its own is damaged" with
     }
 
     // Damage to a copy of the header or of the catalog doesn't stop reuse.
-    if each(none, some(0), some(8)) is some(number) { flip_bit(number * page.size + 30) }
+    if each(none, some(0), some(8)) is some(number) { corrupt_page(number) }
 
     expect run_command("{verb} shop {target}", input: triangle)
       == CommandResult { stderr: if has_other_damage { damage_warning } else { "" } }
   })
+}
+
+fn corrupt_message(name: Str, number: Int, page_number: Int) -> Text {
+  "version {number} of the outline {name} is damaged: page {page_number} is corrupt"
 }
 
 fn no_version(name: Str) -> Text { "there's no such version of an outline named {name}" }
@@ -830,16 +860,24 @@ test "a deleted name is unknown, but keeps its versions for when it's saved agai
   })
 }
 
-// Flips a bit in one of the versions from `with_versions`, and returns its page.
-fn damage_version(number: Int) -> Int {
-  at = shop_bytes().find_bytes(outline.parse(curve(3, number)).encode()) else panic("it's stored")
-  flip_bit(at)
-  at / page.size
+// Corrupts a sound version of one page, and returns that page. A restored version has the same
+// bytes as its source, so this tries each page that has them.
+fn damage_version(name: Str, number: Int) -> Int {
+  (sound, fetch) = (shop_bytes(), "fetch shop {name} --version {number}")
+  payload = outline.parse(run_command(fetch).stdout).encode()
+  for candidate in 0..pages_in_shop() {
+    if not bytes_of_page(sound, candidate).contains(payload) { continue }
+    corrupt_page(candidate)
+    if run_command(fetch).exit_code == 3 { return candidate }
+    write_file("shop", sound)
+  }
+
+  panic("a sound version is on some page")
 }
 
 test "a damaged current version is dropped, and pushes out no earlier one" with scenarios {
   with_versions(() => {
-    _ = damage_version(3)
+    _ = damage_version("arch", 3)
     if each(true, false) {
       succeed("replace shop arch", curve(3, 5))
       expect_arch_versions([1, 2, 5])
@@ -854,7 +892,7 @@ test "a damaged current version is dropped, and pushes out no earlier one" with 
 
 test "a damaged earlier version is reported, and stops reuse until it's dropped" with scenarios {
   with_versions(() => {
-    message = "version 2 of the outline arch is damaged: page {damage_version(2)} is corrupt"
+    message = corrupt_message("arch", 2, damage_version("arch", 2))
     damaged_pages = copy shop_bytes()[2 * page.size..]
     succeed_with_warning("keep shop 2")
     succeed_with_warning(each("replace shop arch", "delete shop arch"), peak)
@@ -888,7 +926,7 @@ test "history describes each version, newest first" with scenarios {
 test "history marks damaged versions, and still describes the rest" with scenarios {
   with_versions(() => {
     problems = [3, 2].map(number => {
-      "panes: version {number} of the outline arch is damaged: page {damage_version(number)} is corrupt\n"
+      "panes: {corrupt_message("arch", number, damage_version("arch", number))}\n"
     })
 
     expect run_command("history shop arch") == CommandResult {
@@ -916,7 +954,7 @@ test "a mistaken replacement can be undone" with scenarios {
 
 test "restore brings back a deleted name, or mends a damaged one" with scenarios {
   with_versions(() => {
-    _ = damage_version(3)
+    _ = damage_version("arch", 3)
     if each(true, false) { succeed("delete shop arch") }
     succeed("restore shop arch --version 2")
     expect_output("fetch shop arch", curve(3, 2))
@@ -928,8 +966,8 @@ test "restore brings back a deleted name, or mends a damaged one" with scenarios
 
 test "restoring a missing or damaged version changes nothing" with scenarios {
   with_versions(() => {
-    message = "version 2 of the outline arch is damaged: page {damage_version(2)} is corrupt"
-    flip_bit(30)
+    message = corrupt_message("arch", 2, damage_version("arch", 2))
+    corrupt_page(0)
     expect_refusal("restore shop arch --version 2", 3, message)
     expect_refusal("restore shop arch --version 4", 1, no_version("arch"))
     expect_refusal("restore shop oval --version 1", 1, no_version("oval"))
@@ -972,7 +1010,7 @@ test "forget refuses whatever isn't an earlier version, and changes nothing" wit
 
 test "forget warns of a damaged version unless it drops it" with scenarios {
   with_versions(() => {
-    _ = damage_version(2)
+    _ = damage_version("arch", 2)
     succeed_with_warning("forget shop arch --version 1")
     succeed(each("forget shop arch", "forget shop arch --version 2"))
     expect run_command("check shop").exit_code == 0
@@ -1046,19 +1084,6 @@ fn Model.expect_change(self, arguments: Str, input: Str = "") {
   expect run_command(arguments, input: input) == CommandResult { stderr }
 }
 
-// A restored version has the same bytes as its source, so this tries each page that has them.
-fn damage_page_of(version: ModelVersion) {
-  (sound, payload) = (shop_bytes(), outline.parse(version.text).encode())
-  for start in 0..sound.size by page.size {
-    at = sound[start..start + page.size].find_bytes(payload) else continue
-    flip_bit(start + at)
-    if run_command("fetch shop {version.name} --version {version.number}").exit_code == 3 { return }
-    write_file("shop", sound)
-  }
-
-  panic("a sound version is on some page")
-}
-
 // Does the same to the model and to the file.
 fn Model.act(edit self, action: Action) {
   match action {
@@ -1113,7 +1138,7 @@ fn Model.act(edit self, action: Action) {
     }
     :damage(choice) => {
       chosen = @pick(choice) else return
-      if not chosen.is_damaged { damage_page_of(chosen) }
+      if not chosen.is_damaged { _ = damage_version(chosen.name, chosen.number) }
       for edit version in @versions {
         if version == chosen { version.is_damaged = true }
       }
@@ -1211,8 +1236,8 @@ test "a change to the versions and another command act as if one ran after the o
 
 test "each change to the versions repairs the header and the catalog" with scenarios {
   with_versions(() => {
-    flip_bit(each(0, 1) * page.size + 30)
-    flip_bit(each(7, 9) * page.size + 30)
+    corrupt_page(each(0, 1))
+    corrupt_page(each(7, 9))
     expect run_command("check shop").stderr.lines() == [
       "panes: one copy of the header is corrupt, which the next change will repair",
       "panes: {catalog_copy_message}",
@@ -1263,7 +1288,7 @@ test "a rename that's refused leaves the file untouched, even if it needs repair
   with_versions(() => {
     succeed("save shop oval", peak)
     succeed("delete shop oval")
-    flip_bit(30)
+    corrupt_page(0)
     expect_refusal("rename shop bay porch", 1, "there's no outline named bay")
     expect_refusal("rename shop oval porch", 1, "there's no outline named oval")
     expect_refusal("rename shop arch gable", 1, "there's already an outline named gable")
@@ -1290,7 +1315,7 @@ test "a rename takes a deleted name only once it has no sound version" with scen
       if each(true, false) {
         expect run_command("forget shop arch --version {number}") == CommandResult { stderr }
       } else {
-        _ = damage_version(number)
+        _ = damage_version("arch", number)
         stderr = damage_warning
       }
     }
@@ -1304,10 +1329,10 @@ test "a rename takes a deleted name only once it has no sound version" with scen
 test "a damaged version stays damaged under its new name" with scenarios {
   number = each(2, 3)
   with_versions(() => {
-    reason = "page {damage_version(number)} is corrupt"
+    message = corrupt_message("porch", number, damage_version("arch", number))
     succeed_with_warning("rename shop arch porch")
     for command in ["check shop", "fetch shop porch --version {number}"] {
-      expect_refusal(command, 3, "version {number} of the outline porch is damaged: {reason}")
+      expect_refusal(command, 3, message)
     }
 
     expect_output("fetch shop porch --version 1", curve(3, 1))
@@ -1316,7 +1341,7 @@ test "a damaged version stays damaged under its new name" with scenarios {
 
 test "a rename keeps an outline that lost only padding, as other changes do" with scenarios {
   with_arch_after_catalog(() => {
-    write_file("shop", shop_bytes()[..10 * page.size - 1])
+    cut_shop_to(10 * page.size - 1)
     succeed("rename shop arch porch")
     expect_output("fetch shop porch", curve(1500))
   })
@@ -1367,10 +1392,7 @@ fn with_one_point(scene: fn()) {
 }
 
 // Gives one page the bytes that it had in an earlier copy of the file.
-fn put_back(number: Int, earlier: [u8]) {
-  (start, end) = (number * page.size, (number + 1) * page.size)
-  write_file("shop", concat([shop_bytes()[..start], earlier[start..end], shop_bytes()[end..]]))
-}
+fn put_back(number: Int, earlier: [u8]) { overwrite_page(number, bytes_of_page(earlier, number)) }
 
 const out_of_date_message =
   "one copy of the header is out of date, which the next change will repair"
@@ -1463,7 +1485,7 @@ fn reads_and_changes() -> List<Text> {
 // Leaves junk in each page of the header that isn't sound, and returns those that can't be read.
 fn spoil_header(states: [PageState]) -> List<Int> {
   for number, state in states {
-    if state != :sound { flip_bit(number * page.size + 30) }
+    if state != :sound { corrupt_page(number) }
   }
 
   [0, 1].filter(number => states[number] == :unreadable)
@@ -1512,7 +1534,7 @@ test "an unreadable page of the catalog or of a version still stops a change" wi
 test "a version that lost only padding to a cut is fetched, and kept" with scenarios {
   with_one_point(() => {
     succeed("keep shop 5")
-    write_file("shop", shop_bytes()[..20_479])
+    cut_shop_to(20_479)
     expect_output("fetch shop arch", "1 1\n")
     expect_refusal("check shop", 3, "the file has been cut short")
 
@@ -1524,7 +1546,7 @@ test "a version that lost only padding to a cut is fetched, and kept" with scena
 
 test "a last copy of the catalog that lost only padding to a cut is used" with scenarios {
   with_one_point(() => {
-    write_file("shop", shop_bytes()[..shop_bytes().size - 4097])
+    cut_shop_to(shop_bytes().size - 4097)
     expect_output("fetch shop arch", "1 1\n")
     expect_refusal("check shop", 3, "the file has been cut short\npanes: {catalog_copy_message}")
 
@@ -1564,14 +1586,14 @@ test "a deleted name whose version lost only padding can't be taken by a rename"
   with_arch_after_catalog(() => {
     succeed("keep shop 1")
     succeed("delete shop arch")
-    write_file("shop", shop_bytes()[..10 * page.size - 1])
+    cut_shop_to(10 * page.size - 1)
     expect_refusal("rename shop gable arch", 1, still_has_versions("arch"))
   })
 }
 
 test "a cut inside the header is refused, even if it took only zeros" with scenarios {
   with_shop(() => {
-    write_file("shop", shop_bytes()[..each(page.size - 1, page.size, 2 * page.size - 1)])
+    cut_shop_to(each(page.size - 1, page.size, 2 * page.size - 1))
     for command in ["list shop", "check shop", "keep shop 1"] { expect_refusal(command, 3) }
   })
 }
@@ -1583,7 +1605,7 @@ test "whatever fails during a change to a file that lost padding, the state is o
     // The file then ends in the catalog's spare, in its root, or in arch.
     lost = each(1, 4097, 8193)
     if lost > 2 * page.size { succeed("keep shop 5") }
-    write_file("shop", shop_bytes()[..shop_bytes().size - lost])
+    cut_shop_to(shop_bytes().size - lost)
     check_all_or_nothing("replace shop arch", input: triangle, reads: version_reads)
   })
 }
