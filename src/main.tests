@@ -263,9 +263,7 @@ test "damage to both copies of the catalog stops every command" with scenarios {
   with_two_outlines(() => {
     harm_page(8, :loops)
     harm_page(9, :loops)
-    for command in ["check shop", "list shop", "fetch shop arch", "save shop oval"] {
-      expect_refusal(command, 3, "the catalog is damaged: its chain loops back to page 8", triangle)
-    }
+    expect_every_command_refused("the catalog is damaged: its chain loops back to page 8")
   })
 }
 
@@ -335,16 +333,38 @@ test "whatever fails, a new file is whole or missing" with scenarios {
   with_shop(() => check_all_or_nothing("create other", reads: ["check other"]))
 }
 
-table Concurrent | arguments: Str {
-  save           | "save shop oval"
-  replace        | "replace shop arch"
-  delete         | "delete shop arch"
-  fetch          | "fetch shop arch"
-  check          | "check shop"
+// Every command on an existing file. Each one succeeds on the file that `with_versions` makes.
+table ShopCommand | arguments: Str                  | is_change: Bool {
+  save            | "save shop oval"                | true
+  replace         | "replace shop arch"             | true
+  delete          | "delete shop arch"              | true
+  rename          | "rename shop arch porch"        | true
+  restore         | "restore shop arch --version 1" | true
+  forget          | "forget shop arch --version 1"  | true
+  set_limit       | "keep shop 0"                   | true
+  print_limit     | "keep shop"                     | false
+  fetch           | "fetch shop arch"               | false
+  list            | "list shop"                     | false
+  history         | "history shop arch"             | false
+  check           | "check shop"                    | false
+}
+
+fn each_change() -> Text {
+  each(ShopCommand.all.filter(command => command.is_change)).arguments
+}
+
+// These answer the same in spite of damage that can be got around, which only `check` reports.
+fn commands_but_check() -> List<Text> {
+  ShopCommand.all.filter(command => command != :check).map(command => "{command.arguments}")
+}
+
+fn expect_every_command_refused(damage: Str) {
+  for command in ShopCommand.all { expect_refusal(command.arguments, 3, damage, triangle) }
 }
 
 test "two commands at once act as if one ran after the other" with scenarios {
-  (first, second) = (each(Concurrent.all), each(Concurrent.all))
+  commands = [ShopCommand.save, :replace, :delete, :fetch, :check]
+  (first, second) = (each(commands), each(commands))
   with_two_outlines(
     () => check_concurrent(
       first.arguments,
@@ -381,11 +401,7 @@ test "with no sound spare, damage to any page of a long root stops every command
   with_long_catalog(() => {
     corrupt_page(19)
     harm_page(number, harm)
-    for command in Concurrent.all {
-      expect_refusal(command.arguments, 3, "the catalog is damaged: {reason}", triangle)
-    }
-
-    expect_refusal("list shop", 3, "the catalog is damaged: {reason}")
+    expect_every_command_refused("the catalog is damaged: {reason}")
   })
 }
 
@@ -696,9 +712,7 @@ test "a single-catalog file whose catalog is damaged is left alone" with scenari
   with_shop(() => {
     write_file("shop", single_catalog_file)
     corrupt_page(6)
-    for command in Concurrent.all {
-      expect_refusal(command.arguments, 3, "the catalog is damaged: page 6 is corrupt", triangle)
-    }
+    expect_every_command_refused("the catalog is damaged: page 6 is corrupt")
   })
 }
 
@@ -1202,6 +1216,7 @@ test "any series of changes and damage matches a plain list of versions" (action
 
 const version_reads: List<Text> = [
   "keep shop",
+  "list shop",
   "history shop arch",
   "fetch shop arch",
   "fetch shop arch --version 1",
@@ -1210,25 +1225,16 @@ const version_reads: List<Text> = [
   "fetch shop porch --version 1",
 ]
 
-table VersionChange | arguments: Str {
-  restore           | "restore shop arch --version 1"
-  forget            | "forget shop arch --version 1"
-  keep              | "keep shop 0"
-  replace           | "replace shop arch"
-  delete            | "delete shop arch"
-  rename            | "rename shop arch porch"
-}
-
 test "whatever fails during a change to the versions, the state is old or new" with scenarios {
   set_time_limit(120s)
-  command = each(VersionChange.all).arguments
+  command = each_change()
   with_versions(() => check_all_or_nothing(command, input: curve(700), reads: version_reads))
 }
 
 test "a change to the versions and another command act as if one ran after the other"
     with scenarios {
   set_time_limit(120s)
-  change = each(VersionChange.all).arguments
+  change = each_change()
   paused =
     each("restore shop arch --version 1", "forget shop arch", "keep shop 1", "history shop arch")
   with_versions(() => check_concurrent(paused, change, reads: version_reads, second_input: peak))
@@ -1243,7 +1249,7 @@ test "each change to the versions repairs the header and the catalog" with scena
       "panes: {catalog_copy_message}",
     ]
 
-    succeed(each(VersionChange.all).arguments, peak)
+    succeed(each_change(), peak)
     expect run_command("check shop").exit_code == 0
   })
 }
@@ -1375,7 +1381,7 @@ test "a rename and a command on either name act as if one ran after the other" w
     () => check_concurrent(
       first,
       second,
-      reads: version_reads + ["list shop"],
+      reads: version_reads,
       first_input: peak,
       second_input: peak,
     )
@@ -1475,13 +1481,6 @@ test "one header page that can't be read locks nothing away" with scenarios {
 
 type PageState = sound | corrupt | unreadable
 
-fn reads_and_changes() -> List<Text> {
-  others: List<Text> = [
-    "list shop", "keep shop", "history shop arch", "fetch shop arch", "save shop oval",
-  ]
-  others + VersionChange.all.map(change => change.arguments)
-}
-
 // Leaves junk in each page of the header that isn't sound, and returns those that can't be read.
 fn spoil_header(states: [PageState]) -> List<Int> {
   for number, state in states {
@@ -1495,7 +1494,7 @@ test "every command works with one good header page, and leaves a file with none
     with scenarios {
   set_time_limit(120s)
   states = [each(PageState.all), each(PageState.all)]
-  command = each(reads_and_changes())
+  command = each(commands_but_check())
   with_versions(() => {
     sound = shop_bytes()
     expected = run_command(command, input: peak)
@@ -1570,7 +1569,7 @@ test "a cut that takes only a page's zeros is like one at its end, for every com
     if zeros == 0 { return }
 
     cut = copy whole[..whole.size - zeros + zeros_left % zeros]
-    for command in reads_and_changes() {
+    for command in commands_but_check() {
       write_file("shop", whole)
       expected = run_command(command, input: peak)
       expected_bytes = if shop_bytes() == whole { cut } else { shop_bytes() }
