@@ -1,54 +1,28 @@
 // These tests run the real main on a simulated machine.
 import crc
 import server/scenarios {
-  CommandResult, check_all_or_nothing, check_concurrent, read_file, read_file_bytes, run_command,
-  write_file,
+  CommandResult, check_all_or_nothing, check_concurrent, read_file, run_command, write_file,
 }
 import ./outline
 import ./page
-
-const triangle = "0 0\n600 0\n300.5 -450.25\n"
-
-// The text of an outline. 400 points take one page, 700 take two, and 1,200 take three.
-fn curve(points: Int, seed: Int = 0) -> Text {
-  List.filled_by(points, i => "{1000 + i} {1000 + seed}.5\n").join("")
+import ./tests/helpers/commands {
+  ShopCommand, catalog_copy_message, commands_but_check, corrupt_message, damage_warning,
+  each_change, expect_every_command_refused, expect_output, expect_refusal, no_version,
+  out_of_date_message, pages_in_shop, run_without_change, shop_bytes, still_has_versions, succeed,
+  succeed_with_warning,
 }
-
-fn succeed(arguments: Str, input: Str = "") {
-  expect run_command(arguments, input: input) == CommandResult {}
+import ./tests/helpers/harm {
+  Harm, PageOffset, corrupt_page, cut_shop_to, damage_version, decode_page, flip_bit, harm_page,
+  payload_byte, put_back, start_of_zeros, with_damaged_arch,
 }
-
-const damage_warning = "panes: an outline is damaged, so space isn't being reused: run check\n"
-
-fn succeed_with_warning(arguments: Str, input: Str = "") {
-  expect run_command(arguments, input: input) == CommandResult { stderr: damage_warning }
+import ./tests/helpers/shops {
+  curve, expect_arch_versions, long_name, peak, pre_generation_file, reads, single_catalog_file,
+  triangle, unversioned_file, version_reads, with_arch_after_catalog, with_long_catalog,
+  with_one_point, with_two_outlines, with_two_peaks, with_versions,
 }
-
-// Runs a command that has to leave the file just as it is.
-fn run_without_change(arguments: Str, input: Str = "") -> CommandResult {
-  saved = shop_bytes()
-  result = run_command(arguments, input: input)
-  expect shop_bytes() == saved
-  result
-}
-
-fn expect_output(arguments: Str, stdout: Str) {
-  expect run_without_change(arguments) == CommandResult { stdout }
-}
-
-// The command has to fail, print no answer and change nothing. With no message, any will do.
-fn expect_refusal(arguments: Str, exit_code: Int, message: Str? = none, input: Str = "") {
-  result = run_without_change(arguments, input)
-  expect result.exit_code == exit_code and result.stdout == ""
-  if message is some(text) { expect result.stderr == "panes: {text}\n" }
-}
-
-fn shop_bytes() -> List<u8> { read_file_bytes("shop") else panic("the file exists") }
-
-fn pages_in_shop() -> Int { shop_bytes().size / page.size }
 
 // Runs a test's commands on a machine with an empty template file named shop.
-fn with_shop(scene: fn()) {
+pub fn with_shop(scene: fn()) {
   scenarios.run(main, autostart: false, () => {
     succeed("create shop")
     scene()
@@ -193,41 +167,6 @@ test "check counts the pages of a sound file" with scenarios {
   })
 }
 
-// Puts arch in pages 2 to 4, gable in 7, the catalog's root in 8 and its spare in 9. 5 and 6 are
-// free.
-fn with_two_outlines(scene: fn()) {
-  with_shop(() => {
-    succeed("save shop arch", curve(1200))
-    succeed("save shop gable", triangle)
-    scene()
-  })
-}
-
-fn bytes_of_page(file_bytes: [u8], number: Int) -> [u8] {
-  file_bytes[number * page.size..(number + 1) * page.size]
-}
-
-fn overwrite_page(number: Int, raw: [u8]) {
-  var file_bytes = shop_bytes()
-  file_bytes[number * page.size..(number + 1) * page.size].copy_from(raw)
-  write_file("shop", file_bytes)
-}
-
-fn decode_page(number: Int) -> page.Page {
-  page.decode(u32(number), bytes_of_page(shop_bytes(), number)) else panic("the page is sound")
-}
-
-fn redirect(number: Int, next: Int) {
-  redirected = page.Page { ..decode_page(number), next: u32(next) }
-  overwrite_page(number, page.encode(u32(number), redirected))
-}
-
-fn flip_bit(at: Int) {
-  var file_bytes = shop_bytes()
-  file_bytes[at] ^= 1
-  write_file("shop", file_bytes)
-}
-
 test "a broken chain is refused, and the other outlines can still be fetched" with scenarios {
   (next, reason) = each(
     (2, "its chain loops back to page 2"),
@@ -293,12 +232,6 @@ test "a file that lost only free pages from its end is reported, and still works
   })
 }
 
-// Where in the file the zeros that end this page begin.
-fn start_of_zeros(number: Int) -> Int {
-  file_bytes = copy shop_bytes()[..(number + 1) * page.size]
-  1 + (file_bytes.find_last_where(byte => byte != 0) else panic("a header isn't blank"))
-}
-
 test "after any flipped bit or cut, fetch prints all of a shape or nothing" (
   position: u16,
   is_cut: Bool,
@@ -320,8 +253,6 @@ test "after any flipped bit or cut, fetch prints all of a shape or nothing" (
   })
 }
 
-const reads: List<Text> = ["list shop", "fetch shop arch", "fetch shop gable", "fetch shop oval"]
-
 // The file has two free pages, so a long outline both reuses pages and makes the file grow.
 test "whatever fails during a change, the state is the old one or the new one" with scenarios {
   set_time_limit(120s)
@@ -331,35 +262,6 @@ test "whatever fails during a change, the state is the old one or the new one" w
 
 test "whatever fails, a new file is whole or missing" with scenarios {
   with_shop(() => check_all_or_nothing("create other", reads: ["check other"]))
-}
-
-// Every command on an existing file. Each one succeeds on the file that `with_versions` makes.
-table ShopCommand | arguments: Str                  | is_change: Bool {
-  save            | "save shop oval"                | true
-  replace         | "replace shop arch"             | true
-  delete          | "delete shop arch"              | true
-  rename          | "rename shop arch porch"        | true
-  restore         | "restore shop arch --version 1" | true
-  forget          | "forget shop arch --version 1"  | true
-  set_limit       | "keep shop 0"                   | true
-  print_limit     | "keep shop"                     | false
-  fetch           | "fetch shop arch"               | false
-  list            | "list shop"                     | false
-  history         | "history shop arch"             | false
-  check           | "check shop"                    | false
-}
-
-fn each_change() -> Text {
-  each(ShopCommand.all.filter(command => command.is_change)).arguments
-}
-
-// These answer the same in spite of damage that can be got around, which only `check` reports.
-fn commands_but_check() -> List<Text> {
-  ShopCommand.all.filter(command => command != :check).map(command => "{command.arguments}")
-}
-
-fn expect_every_command_refused(damage: Str) {
-  for command in ShopCommand.all { expect_refusal(command.arguments, 3, damage, triangle) }
 }
 
 test "two commands at once act as if one ran after the other" with scenarios {
@@ -374,18 +276,6 @@ test "two commands at once act as if one ran after the other" with scenarios {
       second_input: curve(700, 2),
     )
   )
-}
-
-// Two of these names fit in a page of the catalog.
-fn long_name(index: Int) -> Text { "{index}".repeat(1900) }
-
-// Adds five long names to `with_two_outlines`, which puts the catalog's root in pages 12 to 14, and
-// its spare in 18 to 20. Pages 11 and 15 to 17 are free, and still hold the previous catalog.
-fn with_long_catalog(scene: fn()) {
-  with_two_outlines(() => {
-    for index in 0..5 { succeed("save shop {long_name(index)}", curve(3, index)) }
-    scene()
-  })
 }
 
 test "with no sound spare, damage to any page of a long root stops every command" with scenarios {
@@ -416,26 +306,6 @@ test "whatever fails as a long catalog grows or shrinks, the state is old or new
   )
   fetches = [page_long_name, long_name(0), long_name(4)].map(name => "fetch shop {name}")
   with_long_catalog(() => check_all_or_nothing(command, input: triangle, reads: reads + fetches))
-}
-
-// Makes a file of 12 pages, with gable in 2, arch in 3, 4, 8 and 9, and the catalog in 6 and 7.
-fn with_arch_after_catalog(scene: fn()) {
-  with_shop(() => {
-    succeed("save shop gable", triangle)
-    succeed("save shop oval", triangle)
-    succeed("save shop arch", curve(1500))
-    succeed("delete shop oval")
-    scene()
-  })
-}
-
-// Harms one of those pages of arch.
-fn with_damaged_arch(number: Int, harm: Harm, scene: fn()) {
-  with_arch_after_catalog(() => {
-    harm_page(number, harm)
-    expect_refusal("fetch shop arch", 3)
-    scene()
-  })
 }
 
 test "whatever fails during a change to a damaged file, the state is old or new" with scenarios {
@@ -523,10 +393,6 @@ test "an outline that was cut off doesn't come back as one that's saved later" w
   })
 }
 
-// The other tests would pass if the layout changed for both writing and reading, so don't remake
-// this.
-const single_catalog_file: [u8] = embed "golden/single_catalog.panes"
-
 test "a single-catalog file can be read and changed" with scenarios {
   with_shop(() => {
     write_file("shop", single_catalog_file)
@@ -534,17 +400,6 @@ test "a single-catalog file can be read and changed" with scenarios {
     succeed("save shop oval", curve(3))
     expect_output("fetch shop arch", curve(700))
     expect_output("fetch shop gable", triangle)
-  })
-}
-
-const peak = "0 0\n600 0\n300 450\n"
-
-// Puts arch in page 2, and ends the file with a page of the catalog.
-fn with_two_peaks(scene: fn()) {
-  with_shop(() => {
-    succeed("save shop arch", peak)
-    succeed("save shop gable", peak)
-    scene()
   })
 }
 
@@ -556,37 +411,6 @@ test "a flipped bit or a lost byte in the catalog costs no outline" with scenari
     expect_output("fetch shop gable", peak)
   })
 }
-
-type PageOffset = Int where 0 <= it < page.size
-
-// The three that change a page's pointer keep its checksum right.
-type Harm =
-  | flipped(PageOffset)
-  | filled(u8)
-  | loops  // points to itself
-  | points_to(number: u8)
-  | leaves(distance: u8)   // points this far past the end of the file
-  | cut(left: PageOffset)  // takes all the pages that follow too
-
-// Any byte would spoil a page's checksum. This one is past the page's three fields, so a flipped
-// bit there leaves its pointer as it was.
-const payload_byte = 30
-
-fn harm_page(number: Int, harm: Harm) {
-  start = number * page.size
-  match harm {
-    :flipped(at) => flip_bit(start + at)
-    :filled(byte) => overwrite_page(number, List.filled(page.size, byte))
-    :loops => redirect(number, number)
-    :points_to(next) => redirect(number, next)
-    :leaves(distance) => redirect(number, pages_in_shop() + distance)
-    :cut(left) => cut_shop_to(start + left)
-  }
-}
-
-fn corrupt_page(number: Int) { harm_page(number, :flipped(payload_byte)) }
-
-fn cut_shop_to(size: Int) { write_file("shop", shop_bytes()[..size]) }
 
 // The outline whose points are on this page. It goes by the bytes, and doesn't ask the catalog.
 fn owner_of(number: Int, model: Map<Text, Text>) -> Text? {
@@ -626,9 +450,6 @@ test "after any changes, damage to one page costs only the outline that's on it"
   set_time_limit(120s)
   with_shop(() => expect_only_owners_lost(run_steps([Step.save(:arch, 1)] + steps), harm))
 }
-
-const catalog_copy_message =
-  "one copy of the catalog is damaged, but the next change will repair the catalog"
 
 test "check reports a damaged copy of the catalog, and any change repairs it" with scenarios {
   number = each(12, 13, 14, 18, 19, 20)
@@ -756,12 +577,6 @@ test "a change warns exactly when an outline other than its own is damaged" with
   })
 }
 
-fn corrupt_message(name: Str, number: Int, page_number: Int) -> Text {
-  "version {number} of the outline {name} is damaged: page {page_number} is corrupt"
-}
-
-fn no_version(name: Str) -> Text { "there's no such version of an outline named {name}" }
-
 test "versions take their numbers from one count, and none is used twice" with scenarios {
   with_two_peaks(() => {
     succeed("delete shop gable")
@@ -778,9 +593,6 @@ test "versions take their numbers from one count, and none is used twice" with s
     }
   })
 }
-
-// The last unversioned build saved oval, gable and arch in this, in that order.
-const unversioned_file: [u8] = embed "golden/unversioned.panes"
 
 test "an unversioned file's outlines are numbered in list order, and keep their numbers"
     with scenarios {
@@ -811,29 +623,6 @@ test "the limit starts at 0, and can be set from 0 to 100" with scenarios {
 
     expect_output("keep shop", "100\n")
   })
-}
-
-// Gives arch versions 1 to 3, of which 3 is current, and gable version 4. Each has one page, which
-// holds `curve(3, number)`. The limit is 2.
-fn with_versions(scene: fn()) {
-  with_shop(() => {
-    succeed("keep shop 2")
-    succeed("save shop arch", curve(3, 1))
-    for number in 2..=3 { succeed("replace shop arch", curve(3, number)) }
-    succeed("save shop gable", curve(3, 4))
-    scene()
-  })
-}
-
-fn expect_arch_versions(numbers: [Int]) {
-  for number in 1..=6 {
-    command = "fetch shop arch --version {number}"
-    if numbers.has(number) {
-      expect_output(command, curve(3, number))
-    } else {
-      expect_refusal(command, 1, no_version("arch"))
-    }
-  }
 }
 
 test "a name keeps its newest versions, and the pages of the rest are used again" with scenarios {
@@ -872,21 +661,6 @@ test "a deleted name is unknown, but keeps its versions for when it's saved agai
     expect_output("list shop --deleted", "")
     expect_arch_versions([2, 3, 5])
   })
-}
-
-// Corrupts a sound version of one page, and returns that page. A restored version has the same
-// bytes as its source, so this tries each page that has them.
-fn damage_version(name: Str, number: Int) -> Int {
-  (sound, fetch) = (shop_bytes(), "fetch shop {name} --version {number}")
-  payload = outline.parse(run_command(fetch).stdout).encode()
-  for candidate in 0..pages_in_shop() {
-    if not bytes_of_page(sound, candidate).contains(payload) { continue }
-    corrupt_page(candidate)
-    if run_command(fetch).exit_code == 3 { return candidate }
-    write_file("shop", sound)
-  }
-
-  panic("a sound version is on some page")
 }
 
 test "a damaged current version is dropped, and pushes out no earlier one" with scenarios {
@@ -1214,17 +988,6 @@ test "any series of changes and damage matches a plain list of versions" (action
   })
 }
 
-const version_reads: List<Text> = [
-  "keep shop",
-  "list shop",
-  "history shop arch",
-  "fetch shop arch",
-  "fetch shop arch --version 1",
-  "fetch shop gable",
-  "history shop porch",
-  "fetch shop porch --version 1",
-]
-
 test "whatever fails during a change to the versions, the state is old or new" with scenarios {
   set_time_limit(120s)
   command = each_change()
@@ -1306,10 +1069,6 @@ test "a rename that's refused leaves the file untouched, even if it needs repair
   })
 }
 
-fn still_has_versions(name: Str) -> Text {
-  "the deleted outline {name} still has versions: forget them, or choose another name"
-}
-
 test "a rename takes a deleted name only once it has no sound version" with scenarios {
   with_versions(() => {
     succeed("delete shop arch")
@@ -1387,21 +1146,6 @@ test "a rename and a command on either name act as if one ran after the other" w
     )
   )
 }
-
-// Gives arch version 1, which is the point 1 1. The limit is 5.
-fn with_one_point(scene: fn()) {
-  with_shop(() => {
-    succeed("keep shop 5")
-    succeed("save shop arch", "1 1\n")
-    scene()
-  })
-}
-
-// Gives one page the bytes that it had in an earlier copy of the file.
-fn put_back(number: Int, earlier: [u8]) { overwrite_page(number, bytes_of_page(earlier, number)) }
-
-const out_of_date_message =
-  "one copy of the header is out of date, which the next change will repair"
 
 test "a header page that's one or two changes old undoes nothing" with scenarios {
   with_one_point(() => {
@@ -1640,9 +1384,6 @@ test "an operand that's spelled like an option doesn't repeat it" with scenarios
     expect_output("list --deleted -- --deleted", "")
   })
 }
-
-// The last pre-generation build gave arch two versions in this, and repaired page 0 once.
-const pre_generation_file: [u8] = embed "golden/pre_generation.panes"
 
 test "a pre-generation file keeps its versions, and its next change has a generation"
     with scenarios {
