@@ -12,14 +12,18 @@ import ./tests/helpers/commands {
   succeed_with_warning,
 }
 import ./tests/helpers/harm {
-  Harm, PageOffset, corrupt_page, cut_shop_to, damage_version, decode_page, flip_bit, harm_page,
-  payload_byte, put_back, start_of_zeros, with_damaged_arch,
+  Harm, PageOffset, corrupt_page, cut_shop_to, damage_version, flip_bit, harm_page, payload_byte,
+  put_back, start_of_zeros, with_damaged_arch,
+}
+import ./tests/helpers/outline_model {
+  Pane, Step, Steps, expect_only_owners_lost, expect_outlines, owner_of, run_steps,
 }
 import ./tests/helpers/shops {
   curve, expect_arch_versions, long_name, peak, pre_generation_file, reads, single_catalog_file,
   triangle, unversioned_file, version_reads, with_arch_after_catalog, with_long_catalog,
   with_one_point, with_two_outlines, with_two_peaks, with_versions,
 }
+import ./tests/helpers/version_model { Action, Actions, Model }
 
 // Runs a test's commands on a machine with an empty template file named shop.
 pub fn with_shop(scene: fn()) {
@@ -113,41 +117,6 @@ test "a deleted outline's pages go to the next ones" with scenarios {
     expect_output("fetch shop oval", curve(1200, 1))
     expect_output("fetch shop gable", triangle)
   })
-}
-
-type Pane = arch | gable | oval
-type Pages = Int where 1 <= it <= 3
-type Step = save(Pane, Pages) | replace(Pane, Pages) | delete(Pane)
-type Steps = List<Step> where it.size <= 12
-
-fn curve_of(pages: Pages, seed: Int) -> Text { curve([3, 700, 1200][pages - 1], seed) }
-
-// Runs the steps on the file and on a map from names to outlines, and returns the map.
-fn run_steps(steps: [Step]) -> Map<Text, Text> {
-  var model = Map<Text, Text>()
-  for seed, step in steps {
-    (verb, name, input) = match step {
-      :save(pane, pages) => ("save", pane.name, curve_of(pages, seed))
-      :replace(pane, pages) => ("replace", pane.name, curve_of(pages, seed))
-      :delete(pane) => ("delete", pane.name, "")
-    }
-
-    is_allowed = model.has(name) != (step is :save(_, _))
-    result = run_command("{verb} shop {name}", input: input)
-    expect result.exit_code == if is_allowed { 0 } else { 1 }
-    if not is_allowed { continue }
-    if step is :delete(_) { _ = model.swap_remove(name) } else { model[name] = input }
-  }
-
-  model
-}
-
-// The file must list all of the map's names, and give back each outline but the one that's lost.
-fn expect_outlines(model: Map<Text, Text>, lost: Text? = none) {
-  expect_output("list shop", model.keys().sorted().map(name => "{name}\n").join(""))
-  for name, text in model {
-    if lost != name { expect_output("fetch shop {name}", text) }
-  }
 }
 
 test "any series of changes matches a map from names to outlines" (steps: Steps) with scenarios {
@@ -410,37 +379,6 @@ test "a flipped bit or a lost byte in the catalog costs no outline" with scenari
     expect_output("fetch shop arch", peak)
     expect_output("fetch shop gable", peak)
   })
-}
-
-// The outline whose points are on this page. It goes by the bytes, and doesn't ask the catalog.
-fn owner_of(number: Int, model: Map<Text, Text>) -> Text? {
-  found = decode_page(number)
-  for name, text in model {
-    payload = outline.parse(text).encode()
-    if payload.chunks(page.capacity).any(part => part == found.payload) { return name }
-  }
-
-  none
-}
-
-// Tries the harm on each page in turn. One change has to put everything right again.
-fn expect_only_owners_lost(model: Map<Text, Text>, harm: Harm) {
-  (sound, page_count) = (shop_bytes(), pages_in_shop())
-
-  // A cut anywhere else would damage more than one page.
-  first = if harm is :cut(_) { page_count - 1 } else { 0 }
-  for number in first..page_count {
-    lost = owner_of(number, model)
-    harm_page(number, harm)
-    expect_outlines(model, lost)
-
-    succeed(if lost is some(name) { "replace shop {name}" } else { "save shop round" }, triangle)
-    var mended = copy model
-    mended[lost else "round"] = triangle
-    expect_outlines(mended)
-    expect run_command("check shop").exit_code == 0
-    write_file("shop", sound)
-  }
 }
 
 test "after any changes, damage to one page costs only the outline that's on it" (
@@ -803,176 +741,6 @@ test "forget warns of a damaged version unless it drops it" with scenarios {
     succeed(each("forget shop arch", "forget shop arch --version 2"))
     expect run_command("check shop").exit_code == 0
   })
-}
-
-// A plain model of the rules for versions. It lists every name's versions together, newest first.
-data Model { versions: List<ModelVersion> = [], limit: Int = 0, count: Int = 0 }
-
-data ModelVersion {
-  name: Text,
-  number: Int,
-  text: Text,
-  is_current: Bool = true,
-  is_damaged: Bool = false,
-}
-
-type SmallLimit = Int where 0 <= it <= 3
-
-// A `choice` picks one of the versions that are stored at the time.
-type Action =
-  | store(Pane)
-  | delete(Pane)
-  | rename(Pane, Pane)
-  | restore(choice: u8)
-  | forget(choice: u8)
-  | forget_all(Pane)
-  | keep(SmallLimit)
-  | damage(choice: u8)
-
-type Actions = List<Action> where it.size <= 20
-
-fn Model.has(self, name: Str, is_current: Bool) -> Bool {
-  @versions.any(version => version.name == name and version.is_current == is_current)
-}
-
-fn Model.pick(self, choice: u8) -> ModelVersion? {
-  if @versions.is_empty() { none } else { @versions[Int(choice) % @versions.size] }
-}
-
-fn Model.drop_beyond_limit(edit self) {
-  earlier = @versions.filter(version => not version.is_current)
-  limit = @limit
-  @versions.retain(
-    version => version.is_current
-      or earlier.count(other => other.name == version.name and other.number > version.number)
-        < limit
-  )
-}
-
-fn Model.delete(edit self, name: Str) {
-  @versions.retain(
-    version => not (version.name == name and version.is_current and version.is_damaged)
-  )
-  for edit version in @versions {
-    if version.name == name { version.is_current = false }
-  }
-
-  @drop_beyond_limit()
-}
-
-fn Model.store(edit self, name: Str, text: Str) {
-  @delete(name)
-  @count += 1
-  @versions.insert(0, ModelVersion { name, number: @count, text })
-}
-
-// Runs a change that the model has just made.
-fn Model.expect_change(self, arguments: Str, input: Str = "") {
-  stderr = if @versions.any(version => version.is_damaged) { damage_warning } else { "" }
-  expect run_command(arguments, input: input) == CommandResult { stderr }
-}
-
-// Does the same to the model and to the file.
-fn Model.act(edit self, action: Action) {
-  match action {
-    :store(pane) => {
-      verb = if @has(pane.name, is_current: true) { "replace" } else { "save" }
-      text = curve(@count + 1, @count)
-      @store(pane.name, text)
-      @expect_change("{verb} shop {pane.name}", text)
-    }
-    :delete(pane) => {
-      command = "delete shop {pane.name}"
-      if not @has(pane.name, is_current: true) { return expect_refusal(command, 1) }
-      @delete(pane.name)
-      @expect_change(command)
-    }
-    :rename(from, to) => {
-      command = "rename shop {from.name} {to.name}"
-      is_taken = @has(to.name, is_current: true)
-        or @versions.any(version => version.name == to.name and not version.is_damaged)
-      if is_taken or not @has(from.name, is_current: true) { return expect_refusal(command, 1) }
-      @versions.retain(version => version.name != to.name)
-      for edit version in @versions {
-        if version.name == from.name { version.name = to.name }
-      }
-
-      @expect_change(command)
-    }
-    :restore(choice) => {
-      chosen = @pick(choice) else return
-      command = "restore shop {chosen.name} --version {chosen.number}"
-      if chosen.is_damaged { return expect_refusal(command, 3) }
-      @store(chosen.name, chosen.text)
-      @expect_change(command)
-    }
-    :forget(choice) => {
-      chosen = @pick(choice) else return
-      command = "forget shop {chosen.name} --version {chosen.number}"
-      if chosen.is_current { return expect_refusal(command, 1) }
-      @versions.retain(version => version != chosen)
-      @expect_change(command)
-    }
-    :forget_all(pane) => {
-      command = "forget shop {pane.name}"
-      if not @has(pane.name, is_current: false) { return expect_refusal(command, 1) }
-      @versions.retain(version => version.is_current or version.name != pane.name)
-      @expect_change(command)
-    }
-    :keep(limit) => {
-      @limit = limit
-      @drop_beyond_limit()
-      @expect_change("keep shop {limit}")
-    }
-    :damage(choice) => {
-      chosen = @pick(choice) else return
-      if not chosen.is_damaged { _ = damage_version(chosen.name, chosen.number) }
-      for edit version in @versions {
-        if version == chosen { version.is_damaged = true }
-      }
-    }
-  }
-}
-
-fn ModelVersion.history_line(self) -> Text {
-  (role, points) = (if @is_current { "current" } else { "earlier" }, @text.count("\n"))
-  if @is_damaged { return "{@number} {role} damaged\n" }
-  "{@number} {role} points={points} width={points - 1} height=0\n"
-}
-
-fn Model.expect_same_as_file(self, bad_header_pages: Int = 0) {
-  var listed = "", deleted = ""
-  for pane in Pane.all {
-    own = @versions.filter(version => version.name == pane.name)
-    history = run_command("history shop {pane.name}")
-    expect history.stdout == own.map(version => version.history_line()).join("")
-    expect history.exit_code
-      == if own.is_empty() { 1 } else if own.any(version => version.is_damaged) { 3 } else { 0 }
-    if @has(pane.name, is_current: true) {
-      listed.add("{pane.name}\n")
-    } else if not own.is_empty() {
-      deleted.add("{pane.name}\n")
-    }
-  }
-
-  expect_output("list shop", listed)
-  expect_output("list shop --deleted", deleted)
-  expect_output("keep shop", "{@limit}\n")
-  for version in @versions {
-    command = "fetch shop {version.name} --version {version.number}"
-    if version.is_damaged {
-      expect_refusal(command, 3)
-    } else {
-      expect_output(command, version.text)
-    }
-  }
-
-  checked = run_command("check shop")
-  expect checked.stderr.count("\n")
-    == bad_header_pages + @versions.count(version => version.is_damaged)
-  if checked.stderr.is_empty() {
-    expect checked.stdout.contains(", {4 + @versions.size} pages in use")
-  }
 }
 
 test "any series of changes and damage matches a plain list of versions" (actions: Actions)
