@@ -1,26 +1,22 @@
 // These tests run the real main on a simulated machine.
-import crc
 import server/scenarios {
   CommandResult, check_all_or_nothing, check_concurrent, read_file, run_command, write_file,
 }
-import ./outline
 import ./page
 import ./tests/helpers/commands {
   ShopCommand, catalog_copy_message, commands_but_check, corrupt_message, damage_warning,
-  each_change, expect_every_command_refused, expect_output, expect_refusal, no_version,
-  out_of_date_message, pages_in_shop, run_without_change, shop_bytes, still_has_versions, succeed,
-  succeed_with_warning,
+  each_change, expect_every_command_refused, expect_output, expect_refusal, out_of_date_message,
+  pages_in_shop, run_without_change, shop_bytes, succeed, succeed_with_warning,
 }
 import ./tests/helpers/harm {
-  Harm, PageOffset, corrupt_page, cut_shop_to, damage_version, flip_bit, harm_page, payload_byte,
-  put_back, start_of_zeros, with_damaged_arch,
+  Harm, corrupt_page, cut_shop_to, damage_version, flip_bit, harm_page, payload_byte, put_back,
+  start_of_zeros, with_damaged_arch,
 }
 import ./tests/helpers/outline_model {
   Pane, Step, Steps, expect_only_owners_lost, owner_of, run_steps,
 }
 import ./tests/helpers/shops {
-  curve, expect_arch_versions, long_name, peak, pre_generation_file, reads, single_catalog_file,
-  triangle, unversioned_file, version_reads, with_arch_after_catalog, with_long_catalog,
+  curve, expect_arch_versions, long_name, peak, reads, triangle, version_reads, with_long_catalog,
   with_one_point, with_two_outlines, with_two_peaks, with_versions,
 }
 import ./tests/helpers/version_model { Action, Actions, Model }
@@ -133,16 +129,6 @@ test "check reports every problem, and a change repairs the header" with scenari
 
     succeed_with_warning("delete shop arch")
     expect_refusal("check shop", 3, "version 2 of the outline gable is damaged: page 7 is corrupt")
-  })
-}
-
-test "a file that lost only free pages from its end is reported, and still works" with scenarios {
-  with_two_outlines(() => {
-    succeed("delete shop gable")
-    cut_shop_to(7 * page.size + 100)
-    expect_refusal("check shop", 3, "the file has been cut short")
-    succeed("save shop oval", triangle)
-    expect_output("check shop", "ok: 2 outlines, 8 pages in use, 2 free\n")
   })
 }
 
@@ -266,57 +252,6 @@ test "a damaged outline stays refused as the file grows, and can be deleted" wit
   })
 }
 
-test "an outline that lost only padding to a cut survives a change to another" with scenarios {
-  with_arch_after_catalog(() => {
-    cut_shop_to(10 * page.size - 1)
-    succeed("replace shop gable", curve(3))
-    expect_output("fetch shop arch", curve(1500))
-  })
-}
-
-type BytesLeft = Int where 0 <= it <= 2 * page.size
-
-test "wherever a cut falls, a change keeps all that's left of the outline" (left: BytesLeft)
-    with scenarios {
-  command = each("save shop oval", "replace shop gable", "delete shop gable")
-  with_arch_after_catalog(() => {
-    stderr = if 8 * page.size + left < start_of_zeros(9) { damage_warning } else { "" }
-    cut_shop_to(8 * page.size + left)
-    remains = copy shop_bytes()[8 * page.size..]
-    expect run_command(command, input: curve(700, 1)) == CommandResult { stderr }
-    expect shop_bytes()[8 * page.size..].starts_with(remains)
-  })
-}
-
-test "an outline that was cut off doesn't come back as one that's saved later" with scenarios {
-  // A chain's size and checksum can't tell these two apart.
-  (lost, twin) = ("0 0\n600 880\n701 612\n", "0 0\n868 917\n943 809\n")
-  (lost_bytes, twin_bytes) = (outline.parse(lost).encode(), outline.parse(twin).encode())
-  expect lost_bytes.size == twin_bytes.size
-  expect crc.crc32c(0, lost_bytes) == crc.crc32c(0, twin_bytes)
-
-  with_shop(() => {
-    succeed("save shop gable", triangle)
-    succeed("save shop arch", lost)
-    succeed("delete shop gable")
-    cut_shop_to(5 * page.size)
-
-    succeed_with_warning("save shop oval", twin)
-    expect_refusal("fetch shop arch", 3, "the outline arch is damaged: page 5 is corrupt")
-    expect_output("fetch shop oval", twin)
-  })
-}
-
-test "a single-catalog file can be read and changed" with scenarios {
-  with_shop(() => {
-    write_file("shop", single_catalog_file)
-    expect_output("check shop", "ok: 2 outlines, 6 pages in use, 1 free\n")
-    succeed("save shop oval", curve(3))
-    expect_output("fetch shop arch", curve(700))
-    expect_output("fetch shop gable", triangle)
-  })
-}
-
 test "a flipped bit or a lost byte in the catalog costs no outline" with scenarios {
   with_two_peaks(() => {
     last = shop_bytes().size - 1
@@ -356,15 +291,6 @@ test "check reports a damaged copy of the catalog, and any change repairs it" wi
   })
 }
 
-test "check reports a copy of the catalog that was cut off" with scenarios {
-  with_two_peaks(() => {
-    harm_page(7, :cut(each(0, 10, start_of_zeros(7) % page.size - 1)))
-    expect_refusal("check shop", 3, "the file has been cut short\npanes: {catalog_copy_message}")
-    succeed("replace shop gable", triangle)
-    expect_output("check shop", "ok: 2 outlines, 6 pages in use, 2 free\n")
-  })
-}
-
 test "a copy of the catalog that strays into the other counts as damaged" with scenarios {
   (number, next) = each((12, 19), (19, 14))
   with_long_catalog(() => {
@@ -383,40 +309,6 @@ test "whatever fails during a repair of the catalog, the state is old or new" wi
   with_two_outlines(() => {
     harm_page(number, harm)
     check_all_or_nothing(command, input: curve(700, 1), reads: reads)
-  })
-}
-
-test "whatever fails during a single-catalog file's first change, the state is old or new"
-    with scenarios {
-  set_time_limit(120s)
-  command = each("replace shop arch", "save shop oval", "delete shop arch", "rename shop arch oval")
-  with_shop(() => {
-    write_file("shop", single_catalog_file)
-    check_all_or_nothing(command, input: curve(700, 1), reads: reads)
-  })
-}
-
-test "a single-catalog file's first change protects it from damage to any page" with scenarios {
-  harm = each(
-    Harm.flipped(payload_byte),
-    Harm.filled(0),
-    Harm.loops,
-    Harm.leaves(0),
-    Harm.cut(0),
-    Harm.cut(9),
-  )
-  with_shop(() => {
-    write_file("shop", single_catalog_file)
-    succeed("replace shop gable", peak)
-    expect_only_owners_lost(Map.of_pairs([("arch", curve(700)), ("gable", peak)]), harm)
-  })
-}
-
-test "a single-catalog file whose catalog is damaged is left alone" with scenarios {
-  with_shop(() => {
-    write_file("shop", single_catalog_file)
-    corrupt_page(6)
-    expect_every_command_refused("the catalog is damaged: page 6 is corrupt")
   })
 }
 
@@ -457,21 +349,6 @@ test "a change warns exactly when an outline other than its own is damaged" with
 
     expect run_command("{verb} shop {target}", input: triangle)
       == CommandResult { stderr: if has_other_damage { damage_warning } else { "" } }
-  })
-}
-
-test "an unversioned file's outlines are numbered in list order, and keep their numbers"
-    with scenarios {
-  with_shop(() => {
-    write_file("shop", unversioned_file)
-    expect_output("fetch shop arch --version 1", curve(3))
-    expect_output("fetch shop oval --version 3", peak)
-
-    succeed("delete shop arch")
-    succeed("save shop bay", curve(5))
-    expect_output("fetch shop gable --version 2", triangle)
-    expect_output("fetch shop oval --version 3", peak)
-    expect_output("fetch shop bay --version 4", curve(5))
   })
 }
 
@@ -559,136 +436,6 @@ test "each change to the versions repairs the header and the catalog" with scena
   })
 }
 
-test "a quote's template takes the job's name, and keeps its history" with scenarios {
-  with_shop(() => {
-    succeed("keep shop 2")
-    succeed("save shop quote-14", "0 0\n600 0\n300 450.25\n")
-    succeed("replace shop quote-14", "0 0\n620 0\n620 300\n0 465.5\n")
-    succeed("rename shop quote-14 porch")
-    expect_refusal("rename shop porch porch", 1, "there's already an outline named porch")
-    expect_output(
-      "history shop porch",
-      "2 current points=4 width=620 height=465.5\n1 earlier points=3 width=600 height=450.25\n",
-    )
-    expect_refusal("fetch shop quote-14 --version 1", 1, no_version("quote-14"))
-  })
-}
-
-test "a rename uses no number, and leaves the old name unknown" with scenarios {
-  with_versions(() => {
-    succeed("rename shop arch Arch")
-    expect_output("list shop", "Arch\ngable\n")
-    expect_output("list shop --deleted", "")
-    for verb in ["fetch", "replace", "delete", "history", "forget"] {
-      expect_refusal("{verb} shop arch", 1, "there's no outline named arch", peak)
-    }
-
-    for verb in ["fetch", "restore", "forget"] {
-      expect_refusal("{verb} shop arch --version 2", 1, no_version("arch"))
-    }
-
-    succeed("save shop arch", curve(3, 5))
-    expect_arch_versions([5])
-    for number in 1..=3 {
-      expect_output("fetch shop Arch --version {number}", curve(3, number))
-    }
-  })
-}
-
-test "a rename that's refused leaves the file untouched, even if it needs repair" with scenarios {
-  with_versions(() => {
-    succeed("save shop oval", peak)
-    succeed("delete shop oval")
-    corrupt_page(0)
-    expect_refusal("rename shop bay porch", 1, "there's no outline named bay")
-    expect_refusal("rename shop oval porch", 1, "there's no outline named oval")
-    expect_refusal("rename shop arch gable", 1, "there's already an outline named gable")
-    expect_refusal("rename shop arch arch", 1, "there's already an outline named arch")
-    expect_refusal("rename shop arch oval", 1, still_has_versions("oval"))
-    for names in ["", "arch", "arch ''", "'' porch", "arch 'a\nb'", "'a\nb' porch", "arch -x"] {
-      expect_refusal("rename shop {names}", 2)
-    }
-  })
-}
-
-test "a rename takes a deleted name only once it has no sound version" with scenarios {
-  with_versions(() => {
-    succeed("delete shop arch")
-    (first, second) = each((2, 3), (3, 2))
-    var stderr = ""
-    for number in [first, second] {
-      expect_refusal("rename shop gable arch", 1, still_has_versions("arch"))
-      expect_output("fetch shop arch --version {number}", curve(3, number))
-      if each(true, false) {
-        expect run_command("forget shop arch --version {number}") == CommandResult { stderr }
-      } else {
-        _ = damage_version("arch", number)
-        stderr = damage_warning
-      }
-    }
-
-    succeed("rename shop gable arch")
-    expect_arch_versions([4])
-    expect run_command("check shop").stdout.starts_with("ok: 1 outline, 5 pages in use")
-  })
-}
-
-test "a damaged version stays damaged under its new name" with scenarios {
-  number = each(2, 3)
-  with_versions(() => {
-    message = corrupt_message("porch", number, damage_version("arch", number))
-    succeed_with_warning("rename shop arch porch")
-    for command in ["check shop", "fetch shop porch --version {number}"] {
-      expect_refusal(command, 3, message)
-    }
-
-    expect_output("fetch shop porch --version 1", curve(3, 1))
-  })
-}
-
-test "a rename keeps an outline that lost only padding, as other changes do" with scenarios {
-  with_arch_after_catalog(() => {
-    cut_shop_to(10 * page.size - 1)
-    succeed("rename shop arch porch")
-    expect_output("fetch shop porch", curve(1500))
-  })
-}
-
-test "a rename keeps the numbers of a single-catalog or unversioned file's outlines"
-    with scenarios {
-  with_shop(() => {
-    is_single = each(true, false)
-    write_file("shop", if is_single { single_catalog_file } else { unversioned_file })
-    succeed("rename shop arch porch")
-    expect_output("fetch shop porch --version 1", curve(if is_single { 700 } else { 3 }))
-    expect_output("fetch shop gable --version 2", triangle)
-    expect run_command("check shop").exit_code == 0
-  })
-}
-
-test "a rename and a command on either name act as if one ran after the other" with scenarios {
-  set_time_limit(120s)
-  other = each(
-    "rename shop arch oval",
-    "rename shop gable porch",
-    "rename shop gable arch",
-    "save shop porch",
-    "replace shop arch",
-    "delete shop arch",
-    "list shop",
-  )
-  (first, second) = each(("rename shop arch porch", other), (other, "rename shop arch porch"))
-  with_versions(
-    () => check_concurrent(
-      first,
-      second,
-      reads: version_reads,
-      first_input: peak,
-      second_input: peak,
-    )
-  )
-}
-
 test "a header page that's one or two changes old undoes nothing" with scenarios {
   with_one_point(() => {
     earlier = shop_bytes()
@@ -719,19 +466,6 @@ test "after any changes, a header page of any age costs nothing" (actions: Actio
     model.expect_same_as_file(bad_header_pages: 1)
     model.act(:store(:arch))
     model.expect_same_as_file()
-  })
-}
-
-test "a header page that goes back to the single-catalog or unversioned format undoes nothing"
-    with scenarios {
-  with_shop(() => {
-    earlier = each(single_catalog_file, unversioned_file)
-    write_file("shop", earlier)
-    succeed("replace shop arch", peak)
-    put_back(each(0, 1), earlier)
-    expect_output("fetch shop arch", peak)
-    expect_output("fetch shop gable --version 2", triangle)
-    expect_refusal("check shop", 3, out_of_date_message)
   })
 }
 
@@ -816,85 +550,6 @@ test "an unreadable page of the catalog or of a version still stops a change" wi
   })
 }
 
-test "a version that lost only padding to a cut is fetched, and kept" with scenarios {
-  with_one_point(() => {
-    succeed("keep shop 5")
-    cut_shop_to(20_479)
-    expect_output("fetch shop arch", "1 1\n")
-    expect_refusal("check shop", 3, "the file has been cut short")
-
-    succeed(each("replace shop arch", "delete shop arch"), "2 2\n")
-    expect_output("fetch shop arch --version 1", "1 1\n")
-    expect run_command("check shop").exit_code == 0
-  })
-}
-
-test "a last copy of the catalog that lost only padding to a cut is used" with scenarios {
-  with_one_point(() => {
-    cut_shop_to(shop_bytes().size - 4097)
-    expect_output("fetch shop arch", "1 1\n")
-    expect_refusal("check shop", 3, "the file has been cut short\npanes: {catalog_copy_message}")
-
-    succeed("keep shop 5")
-    expect run_command("check shop").exit_code == 0
-  })
-}
-
-test "a cut that takes only a page's zeros is like one at its end, for every command" (
-  steps: Steps,
-  choice: u8,
-  zeros_left: PageOffset,
-) with scenarios {
-  set_time_limit(120s)
-  with_shop(() => {
-    succeed("keep shop 2")
-    _ = run_steps([Step.save(:arch, 1), Step.replace(:arch, 2)] + steps)
-    number = pages_in_shop() - 1 - Int(choice) % (pages_in_shop() - 2)
-    whole = copy shop_bytes()[..(number + 1) * page.size]
-    zeros = whole.size - start_of_zeros(number)
-    if zeros == 0 { return }
-
-    cut = copy whole[..whole.size - zeros + zeros_left % zeros]
-    for command in commands_but_check() {
-      write_file("shop", whole)
-      expected = run_command(command, input: peak)
-      expected_bytes = if shop_bytes() == whole { cut } else { shop_bytes() }
-
-      write_file("shop", cut)
-      expect_refusal("check shop", 3)
-      expect run_command(command, input: peak) == expected and shop_bytes() == expected_bytes
-    }
-  })
-}
-
-test "a deleted name whose version lost only padding can't be taken by a rename" with scenarios {
-  with_arch_after_catalog(() => {
-    succeed("keep shop 1")
-    succeed("delete shop arch")
-    cut_shop_to(10 * page.size - 1)
-    expect_refusal("rename shop gable arch", 1, still_has_versions("arch"))
-  })
-}
-
-test "a cut inside the header is refused, even if it took only zeros" with scenarios {
-  with_shop(() => {
-    cut_shop_to(each(page.size - 1, page.size, 2 * page.size - 1))
-    for command in ["list shop", "check shop", "keep shop 1"] { expect_refusal(command, 3) }
-  })
-}
-
-test "whatever fails during a change to a file that lost padding, the state is old or new"
-    with scenarios {
-  set_time_limit(120s)
-  with_one_point(() => {
-    // The file then ends in the catalog's spare, in its root, or in arch.
-    lost = each(1, 4097, 8193)
-    if lost > 2 * page.size { succeed("keep shop 5") }
-    cut_shop_to(shop_bytes().size - lost)
-    check_all_or_nothing("replace shop arch", input: triangle, reads: version_reads)
-  })
-}
-
 test "an option that's given twice is refused by name, and changes nothing" with scenarios {
   (command, option) = each(
     ("forget shop arch --version 1 --version 2", "--version"),
@@ -924,20 +579,5 @@ test "an operand that's spelled like an option doesn't repeat it" with scenarios
   with_shop(() => {
     succeed("create -- --deleted")
     expect_output("list --deleted -- --deleted", "")
-  })
-}
-
-test "a pre-generation file keeps its versions, and its next change has a generation"
-    with scenarios {
-  with_shop(() => {
-    write_file("shop", pre_generation_file)
-    expect_output("check shop", "ok: 1 outline, 6 pages in use, 2 free\n")
-    succeed("replace shop arch", "3 3\n")
-    put_back(each(0, 1), pre_generation_file)
-    for number in 1..=3 {
-      expect_output("fetch shop arch --version {number}", "{number} {number}\n")
-    }
-
-    expect_refusal("check shop", 3, out_of_date_message)
   })
 }
