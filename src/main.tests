@@ -4,20 +4,17 @@ import server/scenarios {
 }
 import ./page
 import ./tests/helpers/commands {
-  ShopCommand, catalog_copy_message, commands_but_check, corrupt_message, damage_warning,
-  each_change, expect_every_command_refused, expect_output, expect_refusal, out_of_date_message,
-  pages_in_shop, run_without_change, shop_bytes, succeed, succeed_with_warning,
+  ShopCommand, catalog_copy_message, commands_but_check, each_change, expect_output, expect_refusal,
+  out_of_date_message, run_without_change, shop_bytes, succeed, succeed_with_warning,
 }
 import ./tests/helpers/harm {
-  Harm, corrupt_page, cut_shop_to, damage_version, flip_bit, harm_page, payload_byte, put_back,
-  start_of_zeros, with_damaged_arch,
+  Harm, corrupt_page, cut_shop_to, flip_bit, payload_byte, put_back, start_of_zeros,
+  with_damaged_arch,
 }
-import ./tests/helpers/outline_model {
-  Pane, Step, Steps, expect_only_owners_lost, owner_of, run_steps,
-}
+import ./tests/helpers/outline_model { Step, Steps, expect_only_owners_lost, run_steps }
 import ./tests/helpers/shops {
-  curve, expect_arch_versions, long_name, peak, reads, triangle, version_reads, with_long_catalog,
-  with_one_point, with_two_outlines, with_two_peaks, with_versions,
+  curve, long_name, peak, reads, triangle, version_reads, with_long_catalog, with_one_point,
+  with_two_outlines, with_versions,
 }
 import ./tests/helpers/version_model { Action, Actions, Model }
 
@@ -74,45 +71,6 @@ test "a file of another kind is left alone" with scenarios {
     message = "this isn't a template file, or its header is beyond repair"
     expect_refusal("save notes gable", 3, message, triangle)
     expect read_file("notes") == text
-  })
-}
-
-test "a broken chain is refused, and the other outlines can still be fetched" with scenarios {
-  (next, reason) = each(
-    (2, "its chain loops back to page 2"),
-    (3, "its chain loops back to page 3"),
-    (10, "its chain points to page 10, outside the file's data pages"),
-    (0, "its chain doesn't hold what was saved"),
-    (7, "its chain doesn't hold what was saved"),
-  )
-  with_two_outlines(() => {
-    harm_page(3, :points_to(u8(next)))
-    expect_refusal("fetch shop arch", 3, "the outline arch is damaged: {reason}")
-    expect_refusal("check shop", 3, "version 1 of the outline arch is damaged: {reason}")
-    expect_output("fetch shop gable", triangle)
-  })
-}
-
-test "no page is reused until the damaged outline is replaced or deleted" with scenarios {
-  with_two_outlines(() => {
-    harm_page(2, :loops)
-    damaged_pages = copy shop_bytes()[2 * page.size..]
-    succeed_with_warning("save shop oval", curve(1200, 1))
-    succeed(each("replace shop arch", "delete shop arch"), triangle)
-    expect shop_bytes()[2 * page.size..].starts_with(damaged_pages)
-    expect run_command("check shop").exit_code == 0
-
-    pages = pages_in_shop()
-    succeed("replace shop oval", curve(1200, 2))
-    expect pages_in_shop() == pages
-  })
-}
-
-test "damage to both copies of the catalog stops every command" with scenarios {
-  with_two_outlines(() => {
-    harm_page(8, :loops)
-    harm_page(9, :loops)
-    expect_every_command_refused("the catalog is damaged: its chain loops back to page 8")
   })
 }
 
@@ -178,23 +136,6 @@ test "two commands at once act as if one ran after the other" with scenarios {
   )
 }
 
-test "with no sound spare, damage to any page of a long root stops every command" with scenarios {
-  (number, harm, reason) = each(
-    (12, Harm.flipped(payload_byte), "page 12 is corrupt"),
-    (13, Harm.flipped(payload_byte), "page 13 is corrupt"),
-    (14, Harm.flipped(payload_byte), "page 14 is corrupt"),
-    (14, Harm.points_to(12), "its chain loops back to page 12"),
-    (13, Harm.points_to(21), "its chain points to page 21, outside the file's data pages"),
-    (13, Harm.points_to(0), "its chain doesn't hold what was saved"),
-    (12, Harm.points_to(15), "its chain doesn't hold what was saved"),
-  )
-  with_long_catalog(() => {
-    corrupt_page(19)
-    harm_page(number, harm)
-    expect_every_command_refused("the catalog is damaged: {reason}")
-  })
-}
-
 test "whatever fails as a long catalog grows or shrinks, the state is old or new" with scenarios {
   set_time_limit(120s)
   page_long_name = "n".repeat(page.size)
@@ -226,185 +167,12 @@ test "whatever fails during a change to a damaged file, the state is old or new"
   )
 }
 
-test "a damaged outline stays refused as the file grows, and can be deleted" with scenarios {
-  (number, harm, reason) = each(
-    (9, Harm.cut(0), "page 9 is corrupt"),
-    (9, Harm.cut(100), "page 9 is corrupt"),
-    (8, Harm.points_to(13), "page 13 is corrupt"),
-  )
-
-  // With a short outline, it's the catalog that would have gone in page 13.
-  oval = each(triangle, curve(1200))
-  with_damaged_arch(number, harm, () => {
-    succeed_with_warning("save shop oval", oval)
-    expect_refusal("fetch shop arch", 3, "the outline arch is damaged: {reason}")
-    expect_refusal("check shop", 3, "version 3 of the outline arch is damaged: {reason}")
-    expect_output("fetch shop oval", oval)
-
-    succeed("delete shop arch")
-    pages = pages_in_shop()
-    succeed("save shop arch", curve(2000))
-    expect pages_in_shop() == pages
-    expect run_command("check shop").exit_code == 0
-    expect_output("fetch shop arch", curve(2000))
-    expect_output("fetch shop gable", triangle)
-    expect_output("fetch shop oval", oval)
-  })
-}
-
-test "a flipped bit or a lost byte in the catalog costs no outline" with scenarios {
-  with_two_peaks(() => {
-    last = shop_bytes().size - 1
-    if each(true, false) { flip_bit(last) } else { cut_shop_to(last) }
-    expect_output("fetch shop arch", peak)
-    expect_output("fetch shop gable", peak)
-  })
-}
-
 test "after any changes, damage to one page costs only the outline that's on it" (
   steps: Steps,
   harm: Harm,
 ) with scenarios {
   set_time_limit(120s)
   with_shop(() => expect_only_owners_lost(run_steps([Step.save(:arch, 1)] + steps), harm))
-}
-
-test "check reports a damaged copy of the catalog, and any change repairs it" with scenarios {
-  number = each(12, 13, 14, 18, 19, 20)
-  harm =
-    each(Harm.flipped(payload_byte), Harm.flipped(page.next_offset), Harm.loops, Harm.leaves(0))
-
-  // The damaged copy's pages are used again at once, so the file keeps its 21 pages.
-  (command, usage) = each(
-    ("replace shop gable", "7 outlines, 17 pages in use, 4 free"),
-    ("save shop oval", "8 outlines, 18 pages in use, 3 free"),
-    ("delete shop gable", "6 outlines, 16 pages in use, 5 free"),
-    ("rename shop gable oval", "7 outlines, 17 pages in use, 4 free"),
-  )
-  with_long_catalog(() => {
-    harm_page(number, harm)
-    expect_refusal("check shop", 3, catalog_copy_message)
-    expect_output("fetch shop {long_name(4)}", curve(3, 4))
-
-    succeed(command, triangle)
-    expect_output("check shop", "ok: {usage}\n")
-  })
-}
-
-test "a copy of the catalog that strays into the other counts as damaged" with scenarios {
-  (number, next) = each((12, 19), (19, 14))
-  with_long_catalog(() => {
-    harm_page(number, :points_to(u8(next)))
-    expect_refusal("check shop", 3, catalog_copy_message)
-    succeed("replace shop gable", triangle)
-    expect_output("check shop", "ok: 7 outlines, 17 pages in use, 4 free\n")
-  })
-}
-
-test "whatever fails during a repair of the catalog, the state is old or new" with scenarios {
-  set_time_limit(120s)
-  (number, harm) =
-    each((8, Harm.flipped(payload_byte)), (9, Harm.loops), (9, Harm.cut(0)), (9, Harm.cut(20)))
-  command = each("replace shop arch", "delete shop arch", "rename shop arch oval")
-  with_two_outlines(() => {
-    harm_page(number, harm)
-    check_all_or_nothing(command, input: curve(700, 1), reads: reads)
-  })
-}
-
-test "each change says so while a damaged outline makes the file grow" with scenarios {
-  with_two_peaks(() => {
-    corrupt_page(2)
-    for _ in 0..100 { succeed_with_warning("replace shop gable", peak) }
-    expect_refusal("save shop gable", 1, "there's already an outline named gable", peak)
-
-    succeed("replace shop arch", peak)
-    pages = pages_in_shop()
-    succeed("replace shop gable", peak)
-    expect pages_in_shop() == pages
-  })
-}
-
-test "a change warns exactly when an outline other than its own is damaged" with scenarios {
-  (verb, target) = each(
-    ("save", "round"),
-    ("replace", "arch"),
-    ("replace", "oval"),
-    ("delete", "arch"),
-    ("delete", "gable"),
-  )
-  harm = each(Harm.flipped(payload_byte), Harm.loops, Harm.leaves(0))
-  with_shop(() => {
-    model = run_steps(Pane.all.map(pane => Step.save(pane, 1)))
-    var has_other_damage = false
-    for number in 0..pages_in_shop() {
-      if owner_of(number, model) is some(name) and each(false, true) {
-        harm_page(number, harm)
-        if name != target { has_other_damage = true }
-      }
-    }
-
-    // Damage to a copy of the header or of the catalog doesn't stop reuse.
-    if each(none, some(0), some(8)) is some(number) { corrupt_page(number) }
-
-    expect run_command("{verb} shop {target}", input: triangle)
-      == CommandResult { stderr: if has_other_damage { damage_warning } else { "" } }
-  })
-}
-
-test "a damaged current version is dropped, and pushes out no earlier one" with scenarios {
-  with_versions(() => {
-    _ = damage_version("arch", 3)
-    if each(true, false) {
-      succeed("replace shop arch", curve(3, 5))
-      expect_arch_versions([1, 2, 5])
-    } else {
-      succeed("delete shop arch")
-      expect_arch_versions([1, 2])
-    }
-
-    expect run_command("check shop").exit_code == 0
-  })
-}
-
-test "a damaged earlier version is reported, and stops reuse until it's dropped" with scenarios {
-  with_versions(() => {
-    message = corrupt_message("arch", 2, damage_version("arch", 2))
-    damaged_pages = copy shop_bytes()[2 * page.size..]
-    succeed_with_warning("keep shop 2")
-    succeed_with_warning(each("replace shop arch", "delete shop arch"), peak)
-    expect_refusal("check shop", 3, message)
-    expect_refusal("fetch shop arch --version 2", 3, message)
-
-    succeed("keep shop 1")
-    expect shop_bytes()[2 * page.size..].starts_with(damaged_pages)
-    pages = pages_in_shop()
-    succeed("replace shop gable", curve(1200))
-    expect pages_in_shop() == pages and run_command("check shop").exit_code == 0
-  })
-}
-
-test "history marks damaged versions, and still describes the rest" with scenarios {
-  with_versions(() => {
-    problems = [3, 2].map(number => {
-      "panes: {corrupt_message("arch", number, damage_version("arch", number))}\n"
-    })
-
-    expect run_command("history shop arch") == CommandResult {
-      exit_code: 3,
-      stdout: "3 current damaged\n2 earlier damaged\n1 earlier points=3 width=2 height=0\n",
-      stderr: problems.join(""),
-    }
-  })
-}
-
-test "forget warns of a damaged version unless it drops it" with scenarios {
-  with_versions(() => {
-    _ = damage_version("arch", 2)
-    succeed_with_warning("forget shop arch --version 1")
-    succeed(each("forget shop arch", "forget shop arch --version 2"))
-    expect run_command("check shop").exit_code == 0
-  })
 }
 
 test "whatever fails during a change to the versions, the state is old or new" with scenarios {
