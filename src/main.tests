@@ -1,14 +1,8 @@
-// These tests run the real main on a simulated machine.
-import server/scenarios { check_all_or_nothing, check_concurrent, read_file, write_file }
-import ./page
-import ./tests/helpers/commands {
-  ShopCommand, each_change, expect_output, expect_refusal, run_without_change, succeed,
-}
-import ./tests/helpers/harm { Harm, payload_byte, with_damaged_arch }
-import ./tests/helpers/shops {
-  curve, long_name, peak, reads, triangle, version_reads, with_long_catalog, with_two_outlines,
-  with_versions,
-}
+// These tests run the real main on a simulated machine. Here are those of the command line and the
+// input. Each other subject has a file in tests/, and what they share is in tests/helpers/.
+import server/scenarios { read_file, write_file }
+import ./tests/helpers/commands { expect_output, expect_refusal, run_without_change, succeed }
+import ./tests/helpers/shops { curve, triangle }
 
 // Runs a test's commands on a machine with an empty template file named shop.
 pub fn with_shop(scene: fn()) {
@@ -64,77 +58,6 @@ test "a file of another kind is left alone" with scenarios {
     expect_refusal("save notes gable", 3, message, triangle)
     expect read_file("notes") == text
   })
-}
-
-// The file has two free pages, so a long outline both reuses pages and makes the file grow.
-test "whatever fails during a change, the state is the old one or the new one" with scenarios {
-  set_time_limit(120s)
-  command = each("replace shop arch", "save shop oval", "delete shop arch")
-  with_two_outlines(() => check_all_or_nothing(command, input: curve(1200, 1), reads: reads))
-}
-
-test "whatever fails, a new file is whole or missing" with scenarios {
-  with_shop(() => check_all_or_nothing("create other", reads: ["check other"]))
-}
-
-test "two commands at once act as if one ran after the other" with scenarios {
-  commands = [ShopCommand.save, :replace, :delete, :fetch, :check]
-  (first, second) = (each(commands), each(commands))
-  with_two_outlines(
-    () => check_concurrent(
-      first.arguments,
-      second.arguments,
-      reads: reads,
-      first_input: curve(700, 1),
-      second_input: curve(700, 2),
-    )
-  )
-}
-
-test "whatever fails as a long catalog grows or shrinks, the state is old or new" with scenarios {
-  set_time_limit(120s)
-  page_long_name = "n".repeat(page.size)
-  command = each(
-    "replace shop arch",
-    "save shop {page_long_name}",
-    "delete shop {long_name(0)}",
-    "rename shop arch {page_long_name}",
-  )
-  fetches = [page_long_name, long_name(0), long_name(4)].map(name => "fetch shop {name}")
-  with_long_catalog(() => check_all_or_nothing(command, input: triangle, reads: reads + fetches))
-}
-
-test "whatever fails during a change to a damaged file, the state is old or new" with scenarios {
-  set_time_limit(120s)
-  command =
-    each("replace shop arch", "replace shop gable", "delete shop arch", "rename shop arch oval")
-  (number, harm) = each(
-    (8, Harm.points_to(3)),
-    (8, Harm.points_to(13)),
-    (9, Harm.flipped(payload_byte)),
-    (9, Harm.cut(0)),
-    (9, Harm.cut(100)),
-  )
-  with_damaged_arch(
-    number,
-    harm,
-    () => check_all_or_nothing(command, input: curve(700, 1), reads: reads),
-  )
-}
-
-test "whatever fails during a change to the versions, the state is old or new" with scenarios {
-  set_time_limit(120s)
-  command = each_change()
-  with_versions(() => check_all_or_nothing(command, input: curve(700), reads: version_reads))
-}
-
-test "a change to the versions and another command act as if one ran after the other"
-    with scenarios {
-  set_time_limit(120s)
-  change = each_change()
-  paused =
-    each("restore shop arch --version 1", "forget shop arch", "keep shop 1", "history shop arch")
-  with_versions(() => check_concurrent(paused, change, reads: version_reads, second_input: peak))
 }
 
 test "an option that's given twice is refused by name, and changes nothing" with scenarios {
