@@ -21,8 +21,8 @@ import ./page_file {
 }
 import ./space { Space }
 import ./versions {
-  Change, adds_no_version, has_same_older_versions, is_made, keeps_numbers, may_drop, name_after,
-  name_before, remaining_versions,
+  Change, adds_no_version, has_same_older_versions, is_made, keeps_numbers, keeps_undamaged,
+  may_drop, name_after, name_before, remaining_versions,
 }
 
 part store/load, store/read, store/survey, store/write, store/commit, store/promises

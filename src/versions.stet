@@ -90,18 +90,28 @@ pub spec fn may_drop(change: Change, next: Catalog, name: Name, version: Version
       and every kept in next.earlier(name) { kept.number > version.number })
 }
 
+// Whether each version that isn't damaged is still there, or else is one that the change may drop.
+pub spec fn keeps_undamaged(
+  change: Change,
+  previous: Catalog,
+  next: Catalog,
+  damaged: Set<Chain>,
+) -> Bool {
+  opaque
+  every name: Name {
+    every version: Version {
+      if previous.has(name, version) and not damaged.has(version.chain) {
+        next.has(name_after(change, name), version) or may_drop(change, next, name, version)
+      }
+    }
+  }
+}
+
 // Returns the catalog as the change leaves it, except for any new version.
 pub fn remaining_versions(previous: Catalog, change: Change, damaged: Set<Chain>) -> Catalog {
   claim result.last_number == previous.last_number
   claim adds_no_version(change, previous, result)
-  claim every name: Name {
-    every version: Version {
-      if previous.has(name, version) and not damaged.has(version.chain) {
-        result.has(name_after(change, name), version) or may_drop(change, result, name, version)
-      }
-    }
-  }
-
+  claim keeps_undamaged(change, previous, result, damaged)
   claim if change is :put(name, _) {
     is_made(:delete(name), previous, result)
   } else {

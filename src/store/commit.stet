@@ -40,6 +40,7 @@ fn Store.commit(take self, change: Change, survey: Survey) -> Outcome fails io.E
   var copies = @prepare(), space = copy survey.space
   if change is :put(name, shape) { write_version(@file, edit space, edit catalog, name, shape) }
   new_header = write_catalog(@file, edit space, catalog)
+  prove holds_written_shape(new_header.page_count, change, catalog)  // This steadies the proof.
   blank_skipped_pages(@file, survey.space, space.page_count())
   @file.sync()
 

@@ -50,6 +50,22 @@ spec fn Store.keeps_sound_versions(self, file_bytes: [u8], change: Change, next:
   }
 }
 
+proof fn sound_versions_are_undamaged(
+  store: Store,
+  file_bytes: [u8],
+  change: Change,
+  next: Catalog,
+  damaged: Set<Chain>,
+) {
+  about store.keeps_sound_versions(file_bytes, change, next),
+    keeps_undamaged(change, store.catalog, next, damaged)
+
+  require store.has_just_this_damage(file_bytes, damaged)
+  require keeps_undamaged(change, store.catalog, next, damaged)
+
+  claim store.keeps_sound_versions(file_bytes, change, next)
+}
+
 // Whether the header leads to two copies of the catalog that was written, and so to any new shape.
 spec fn leads_to_written_catalog(next: Header, change: Change) -> Bool {
   any write_catalog(_, _, catalog) returned _ {
@@ -59,6 +75,13 @@ spec fn leads_to_written_catalog(next: Header, change: Change) -> Bool {
           and holds_new_shape(new_bytes, next.page_count, change, catalog)
       }
     }
+  }
+}
+
+// Whether any file that keeps the pages written so far has the change's shape.
+spec fn holds_written_shape(page_count: u32, change: Change, next: Catalog) -> Bool {
+  every new_bytes: List<u8> {
+    if has_written_pages(new_bytes) { holds_new_shape(new_bytes, page_count, change, next) }
   }
 }
 

@@ -49,6 +49,14 @@ fn write_version(
     }
   }
 
+  claim every previous: Catalog {
+    every damaged: Set<Chain> {
+      if succeeds and keeps_undamaged(:put(name, shape), previous, old catalog, damaged) {
+        keeps_undamaged(:put(name, shape), previous, catalog, damaged)
+      }
+    }
+  }
+
   catalog.add(name, write_chain(file, edit space, shape.encode()))
 }
 
